@@ -1,0 +1,42 @@
+// The race committee's connection. A command is confirmed only once it's on disk.
+import error
+import server/auth_throttle
+import server/config
+import server/listener
+import server/rules
+import ./commands
+import ./protocol
+import ./refusal { Refusal }
+import ./state { database }
+
+// This is the only way in to the committee's commands.
+pub fn serve(edit connection: listener.Connection, token: Str, tokens: config.Tokens) {
+  match auth_throttle.verify_token_text(connection.socket, token, tokens) {
+    :valid(_) => connection.send("OK\n")
+    :invalid => return connection.send("ERR wrong_token\n")
+    :try_later => return connection.send("ERR try_later\n")
+  }
+
+  connection.idle_timeout = forever  // The committee may wait hours for wind.
+  loop {
+    connection.mark_idle()
+    line = connection.read_line(protocol.max_line_size)
+    connection.send("{respond(line)}\n")
+  }
+}
+
+fn respond(line: [u8]) -> Text {
+  carry_out(protocol.parse_command(line)) catch e {
+    match e {
+      Refusal(refusal) => "ERR {refusal.words()}"
+      error.Error(failure) => {
+        Log.line("can't save a command: {failure}")
+        if failure.had_no_effect() { "ERR not_saved" } else { "ERR maybe_saved" }
+      }
+    }
+  }
+}
+
+fn carry_out(command: protocol.Command) -> Text {
+  database.change(rules.no_caller(), (state, _) => commands.run(edit state, command))
+}
