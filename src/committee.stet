@@ -8,6 +8,7 @@ import ./commands
 import ./protocol
 import ./refusal { Refusal }
 import ./state { database }
+import ./times
 
 // This is the only way in to the committee's commands.
 pub fn serve(edit connection: listener.Connection, token: Str, tokens: config.Tokens) {
@@ -26,7 +27,7 @@ pub fn serve(edit connection: listener.Connection, token: Str, tokens: config.To
 }
 
 fn respond(line: [u8]) -> Text {
-  carry_out(protocol.parse_command(line)) catch e {
+  carry_out(protocol.parse_request(line)) catch e {
     match e {
       Refusal(refusal) => "ERR {refusal.words()}"
       error.Error(failure) => {
@@ -37,6 +38,11 @@ fn respond(line: [u8]) -> Text {
   }
 }
 
-fn carry_out(command: protocol.Command) -> Text {
-  database.change(rules.no_caller(), (state, _) => commands.run(edit state, command))
+fn carry_out(request: protocol.Request) -> Text {
+  match request {
+    :list_order => commands.list(database.state().order)
+    :change(command) => database.change(rules.no_caller(), (state, tx) => {
+      commands.run(edit state, command, times.of(tx.now))
+    })
+  }
 }

@@ -1,22 +1,46 @@
 // These tests run the real main on a simulated network, disk and clock.
-import server/scenarios { checkpoint, power_loss, send_sigterm, start, wait, write_bytes }
+import tasks
+import server/scenarios {
+  checkpoint, move_clock, power_loss, send_sigterm, start, wait, write_bytes,
+}
 
 with scenarios
 
 const token = "a-token-for-the-tests"
+const date = "2040-06-02"
+const nine_o_clock = Moment.from_seconds(2_222_240_400)
 
-// Starts the broker, with the committee signed in.
+// Starts the broker at 09:00 on the race day, with the committee signed in.
 fn with_broker(scenario: fn()) {
   scenarios.run(main, settings: ["--listen", "127.0.0.1:8090", "COMMITTEE_TOKEN={token}"], () => {
+    move_clock(nine_o_clock - clock())
     sign_in("committee")
     scenario()
   })
 }
 
+// The same, with boats in three fleets. Two of them share start A at 09:10, and B is at 09:15.
+fn with_race_day(scenario: fn()) {
+  with_broker(() => {
+    for line in ["ENTER laser L1 L2", "ENTER finn F1", "ENTER opti O1"] {
+      expect command(line) == "OK"
+    }
+
+    expect command("SCHEDULE a {at("09:10")} laser finn") == "OK SCHEDULED A 09:10 LASER FINN"
+    expect command("SCHEDULE b next opti") == "OK SCHEDULED B 09:15 OPTI"
+    scenario()
+  })
+}
+
+fn clock() -> Moment { Moment.from_ms(checkpoint().at) }
+
+fn at(minute: Str) -> Text { "{date}T{minute}:00Z" }
+
 // Sends text on the named connection, which stays open, and returns the lines that have arrived.
+// A time in them is shortened to its hour and minute, if it's a whole minute of the race day.
 fn exchange(connection: Str, text: Str) -> List<Text> {
   reply = write_bytes(connection, text, 1s).bytes().utf8_lossy()
-  reply.lines().map(line => copy line)
+  reply.lines().map(line => line.replace("{date}T", "").replace(":00Z", ""))
 }
 
 fn send(connection: Str, line: Str) -> List<Text> { exchange(connection, "{line}\n") }
@@ -40,6 +64,35 @@ test "entries survive a power failure" {
     sign_in_again()
     expect command("WITHDRAW 2") == "ERR unknown_boat 2"
     expect command("WITHDRAW 1") == "OK"
+  })
+}
+
+test "the committee schedules starts, and lists their order" {
+  with_race_day(() => {
+    expect command("GAP 600") == "OK"
+    expect command("SCHEDULE c next moth") == "ERR unknown_fleet MOTH"
+    expect command("SCHEDULE c next{" opti".repeat(33)}") == "ERR too_many_fleets"
+    expect command("SCHEDULE c {at("08:00")} opti") == "ERR in_the_past"
+    expect send("committee", "ORDER")
+      == ["OK 2 GAP 600", "SCHEDULED A 09:10 LASER FINN", "SCHEDULED B 09:20 OPTI"]
+  })
+}
+
+test "officers who ask for the same time at once get times that are the gap apart" {
+  with_broker(() => {
+    for i in 0..3 {
+      expect command("ENTER fleet{i} {i}") == "OK"
+      sign_in("officer-{i}")
+    }
+
+    replies = simulate(only: [], () => tasks.map_index(3, i => {
+      send("officer-{i}", "SCHEDULE s{i} {at("10:00")} fleet{i}")
+    }))
+
+    expect replies.all(reply => reply[0].starts_with("OK "))
+
+    listing = send("committee", "ORDER")[1..].map(line => copy line.words().list()[2])
+    expect listing == ["10:00", "10:05", "10:10"]
   })
 }
 

@@ -1,14 +1,21 @@
 // Parses the lines that clients send. README.md describes them.
 import ./names { Fleet, Name, Sail }
 import ./refusal { Refusal }
+import ./times { Seconds, When }
 
 pub const max_line_size = 4_096
 
 // A connection's first line, which says who is calling.
 pub type Greeting = committee(token: Text)
 
-// What the committee can change.
-pub type Command = enter(fleet: Fleet, sails: List<Sail>) | withdraw(Sail)
+// What the committee sends once it has signed in.
+pub type Request = list_order | change(Command)
+
+pub type Command =
+  | enter(fleet: Fleet, sails: List<Sail>)
+  | withdraw(Sail)
+  | set_gap(Seconds)
+  | schedule(start: Name, when: When?, fleets: List<Fleet>)  // With no time, it goes last.
 
 pub fn parse_greeting(line: [u8]) -> Greeting {
   (verb, arguments) = split(line)
@@ -18,11 +25,23 @@ pub fn parse_greeting(line: [u8]) -> Greeting {
   }
 }
 
-pub fn parse_command(line: [u8]) -> Command {
+pub fn parse_request(line: [u8]) -> Request {
   (verb, arguments) = split(line)
+  if verb != "ORDER" { return :change(parse_command(verb, arguments)) }
+  check_count(arguments, 0)
+  :list_order
+}
+
+fn parse_command(verb: Str, arguments: [Str]) -> Command {
   match verb {
     "ENTER" => :enter(name(word_at(arguments, 0)), names_from(arguments, 1))
     "WITHDRAW" => :withdraw(name(only(arguments)))
+    "GAP" => :set_gap(seconds(only(arguments)))
+    "SCHEDULE" => {
+      fleets = names_from(arguments, 2)
+      is_next = arguments[1].equals_no_case_ascii("NEXT")
+      :schedule(name(arguments[0]), if is_next { none } else { when(arguments[1]) }, fleets)
+    }
     else => fail Refusal.unknown_command
   }
 }
@@ -36,16 +55,27 @@ fn split(line: [u8]) -> (Text, List<Str>) {
   (verb, words)
 }
 
+fn check_count(arguments: [Str], count: Size) {
+  if arguments.size != count { fail Refusal.bad_arguments }
+}
+
 fn word_at(arguments: [Str], index: Size) -> Str {
   arguments.get(index) else fail Refusal.bad_arguments
 }
 
 fn only(arguments: [Str]) -> Str {
-  [word] = arguments else fail Refusal.bad_arguments
-  word
+  check_count(arguments, 1)
+  arguments[0]
 }
 
 fn name(word: Str) -> Name { names.parse(word) else fail Refusal.bad_arguments }
+
+fn when(word: Str) -> When { times.parse(word) else fail Refusal.bad_arguments }
+
+fn seconds(word: Str) -> Seconds {
+  number = word.parse_digits(10) else fail Refusal.bad_arguments
+  Seconds.of(number) else fail Refusal.bad_arguments
+}
 
 // The rest of the arguments, which have to be one name or more.
 fn names_from(arguments: [Str], index: Size) -> List<Name> {

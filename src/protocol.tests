@@ -1,11 +1,29 @@
 expect parse_greeting("committee Secret") == :committee("Secret")
 expect parse_greeting("ENTER LASER 1") fails :unknown_command
 
-expect parse_command(" enter  Laser gbr1 2") == :enter("LASER", ["GBR1", "2"])
-expect parse_command(each("", " ", "HOIST")) fails :unknown_command
-expect parse_command([0xff]) fails :unknown_command
+expect parse_request(" enter  Laser gbr1 2") == :change(:enter("LASER", ["GBR1", "2"]))
+expect parse_request("schedule a next b c") == :change(:schedule("A", none, ["B", "C"]))
+expect parse_request(each("", " ", "HOIST")) fails :unknown_command
+expect parse_request([0xff]) fails :unknown_command
 
 test "a command with missing, extra or malformed arguments is refused" {
-  line = each("ENTER", "ENTER LASER", "ENTER LASER 1,2", "WITHDRAW", "WITHDRAW 1 2")
-  expect parse_command(line) fails :bad_arguments
+  lines = [
+    "ENTER",
+    "ENTER LASER",
+    "ENTER LASER 1,2",
+    "WITHDRAW",
+    "WITHDRAW 1 2",
+    "ORDER A",
+    "GAP 0",
+    "GAP -1",
+    "GAP 86401",
+    "SCHEDULE A +600",
+    "SCHEDULE A noon LASER",
+  ]
+  for line in lines { expect parse_request(line) fails :bad_arguments }
+}
+
+test "any line is either read or refused" (line: List<u8>) {
+  _ = parse_greeting(line) catch _ {}
+  _ = parse_request(line) catch _ {}
 }

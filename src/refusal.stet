@@ -1,7 +1,19 @@
 // Why a request was refused. A refused request changes nothing.
-import ./names { Sail }
+import ./names { Fleet, Name, Sail }
 
-pub type Refusal = unknown_command | bad_arguments | unknown_boat(Sail) | too_many_boats
+pub type Refusal =
+  | unknown_command
+  | bad_arguments
+  | unknown_boat(Sail)
+  | unknown_fleet(Fleet)  // No boat is entered in it.
+  | unknown_start(Name)
+  | start_exists(Name)
+  | fleet_busy(Fleet)  // It's in another start.
+  | in_the_past
+  | too_far_ahead
+  | too_many_boats
+  | too_many_fleets
+  | too_many_starts
 
 // The words that follow "ERR" in the reply.
 pub fn Refusal.words(self) -> Text {
@@ -9,6 +21,14 @@ pub fn Refusal.words(self) -> Text {
     :unknown_command => "unknown_command"
     :bad_arguments => "bad_arguments"
     :unknown_boat(sail) => "unknown_boat {sail}"
+    :unknown_fleet(fleet) => "unknown_fleet {fleet}"
+    :unknown_start(name) => "unknown_start {name}"
+    :start_exists(name) => "start_exists {name}"
+    :fleet_busy(fleet) => "fleet_busy {fleet}"
+    :in_the_past => "in_the_past"
+    :too_far_ahead => "too_far_ahead"
     :too_many_boats => "too_many_boats"
+    :too_many_fleets => "too_many_fleets"
+    :too_many_starts => "too_many_starts"
   }
 }

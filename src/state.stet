@@ -2,13 +2,23 @@
 import server/saved_state
 import server/store
 import ./names { Fleet, Sail }
+import ./order { Order }
 import ./refusal { Refusal }
 
 const max_boats = 10_000
 
 data Boat { fleet: Fleet }
 
-pub type State { boats: store.Table<Sail, Boat> = store.Table(max_rows: max_boats) }
+data BoatIndexes { fleet: store.Index<Fleet> }
+
+BoatIndexes is store.Indexes<Sail, Boat> {
+  fn add_keys(edit self, _sail: Sail, boat: Boat) { @fleet.add(boat.fleet) }
+}
+
+pub type State {
+  boats: store.Table<Sail, Boat, store.InMemory, BoatIndexes> = store.Table(max_rows: max_boats),
+  pub order: Order = Order(),
+}
 
 pub State is store.Tables
 
@@ -19,6 +29,8 @@ pub State is saved_state.Stored {
 pub const database = saved_state.Database<State>.new()
 
 pub fn State.new() -> State { State {} }
+
+pub fn State.has_fleet(self, fleet: Fleet) -> Bool { @boats.count_by(it => it.fleet, fleet) > 0 }
 
 // Enters a boat in a fleet, or moves her there from another.
 pub fn State.enter(edit self, sail: Sail, fleet: Fleet) {
