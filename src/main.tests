@@ -45,6 +45,11 @@ fn exchange(connection: Str, text: Str) -> List<Text> {
 
 fn send(connection: Str, line: Str) -> List<Text> { exchange(connection, "{line}\n") }
 
+fn receive(connection: Str) -> List<Text> { exchange(connection, "") }
+
+// Connects a boat, on a connection that's named for her.
+fn subscribe(sail: Str) -> List<Text> { send(sail, "SUBSCRIBE {sail}") }
+
 fn sign_in(connection: Str) { expect send(connection, "COMMITTEE {token}") == ["OK"] }
 
 fn sign_in_again() {
@@ -93,6 +98,54 @@ test "officers who ask for the same time at once get times that are the gap apar
 
     listing = send("committee", "ORDER")[1..].map(line => copy line.words().list()[2])
     expect listing == ["10:00", "10:05", "10:10"]
+  })
+}
+
+test "a boat is told her own start's time, and is told again only if it changes" {
+  with_race_day(() => {
+    expect subscribe("l1") == ["OK 1", "SIGNAL SCHEDULED A 09:10"]
+    expect subscribe("o1") == ["OK 1", "SIGNAL SCHEDULED B 09:15"]
+
+    expect command("GAP 600") == "OK"
+    expect receive("l1") == []
+    expect receive("o1") == ["ENDED SCHEDULED B 09:15", "SIGNAL SCHEDULED B 09:20"]
+  })
+}
+
+test "a boat that changes fleet follows her new start, until she's withdrawn" {
+  with_race_day(() => {
+    _ = subscribe("l1")
+    expect command("ENTER opti l1") == "OK"
+    expect receive("l1") == ["ENDED SCHEDULED A 09:10", "SIGNAL SCHEDULED B 09:15"]
+
+    expect command("WITHDRAW l1") == "OK"
+    expect receive("l1") == ["ENDED SCHEDULED B 09:15", "ERR unknown_boat L1"]
+    expect subscribe("x9") == ["ERR unknown_boat X9"]
+  })
+}
+
+test "a boat can ask the time, but can't give commands" {
+  with_race_day(() => {
+    _ = subscribe("l1")
+    expect send("l1", "ping")[0].starts_with("PONG 09:00:0")
+    expect send("l1", "WITHDRAW l2") == ["ERR unknown_command"]
+    expect subscribe("l2") == ["OK 1", "SIGNAL SCHEDULED A 09:10"]
+  })
+}
+
+test "a boat that has sent half a line is still told" {
+  with_race_day(() => {
+    _ = exchange("o1", "SUBSCRIBE o1\nPI")
+    expect command("GAP 600") == "OK"
+    expect receive("o1") == ["ENDED SCHEDULED B 09:15", "SIGNAL SCHEDULED B 09:20"]
+  })
+}
+
+test "a boat that subscribes just as her time changes ends up with the new one" {
+  with_race_day(() => {
+    (heard, _) =
+      simulate(only: [], () => tasks.all(() => subscribe("o1"), () => command("GAP 600")))
+    expect (heard + receive("o1")).last() == "SIGNAL SCHEDULED B 09:20"
   })
 }
 

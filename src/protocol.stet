@@ -6,7 +6,7 @@ import ./times { Seconds, When }
 pub const max_line_size = 4_096
 
 // A connection's first line, which says who is calling.
-pub type Greeting = committee(token: Text)
+pub type Greeting = committee(token: Text) | subscribe(Sail)
 
 // What the committee sends once it has signed in.
 pub type Request = list_order | change(Command)
@@ -21,9 +21,13 @@ pub fn parse_greeting(line: [u8]) -> Greeting {
   (verb, arguments) = split(line)
   match verb {
     "COMMITTEE" => :committee(only(arguments))
+    "SUBSCRIBE" => :subscribe(name(only(arguments)))
     else => fail Refusal.unknown_command
   }
 }
+
+// This is all that a boat can send once she has subscribed.
+pub fn is_ping(line: [u8]) -> Bool { line.trim().equals_no_case_ascii("PING") }
 
 pub fn parse_request(line: [u8]) -> Request {
   (verb, arguments) = split(line)

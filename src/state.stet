@@ -4,6 +4,7 @@ import server/store
 import ./names { Fleet, Sail }
 import ./order { Order }
 import ./refusal { Refusal }
+import ./signals { Signal }
 
 const max_boats = 10_000
 
@@ -29,6 +30,12 @@ pub State is saved_state.Stored {
 pub const database = saved_state.Database<State>.new()
 
 pub fn State.new() -> State { State {} }
+
+// Returns none if the boat isn't entered.
+pub fn State.signals_for(self, sail: Sail) -> List<Signal>? {
+  boat = try @boats.get(sail)
+  signals.in_force(@order, boat.fleet)
+}
 
 pub fn State.has_fleet(self, fleet: Fleet) -> Bool { @boats.count_by(it => it.fleet, fleet) > 0 }
 

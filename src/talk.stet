@@ -2,6 +2,7 @@
 import net
 import server/config
 import server/listener
+import ./boat
 import ./committee
 import ./protocol
 
@@ -22,6 +23,7 @@ pub fn handle_connection(edit connection: listener.Connection, tokens: config.To
 
   match greeting {
     :committee(token) => committee.serve(edit connection, token, tokens)
+    :subscribe(sail) => boat.serve(edit connection, sail)
   }
 }
 
