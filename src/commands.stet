@@ -12,6 +12,9 @@ const max_fleets_in_start = 32
 
 // Returns the reply.
 pub fn run(edit state: State, command: Command, now: Time) -> Text {
+  // A command that comes just after a gun's time mustn't get in ahead of the timekeeper.
+  state.order.advance(now)
+
   match command {
     :enter(fleet, sails) => for sail in sails { state.enter(sail, fleet) }
     :withdraw(sail) => state.withdraw(sail)
@@ -20,6 +23,7 @@ pub fn run(edit state: State, command: Command, now: Time) -> Text {
       schedule(edit state, name, when, fleets, now)
       return "OK {describe(state.order.start(name))}"
     }
+    :close(name) => state.order.close(name)
   }
 
   "OK"
@@ -37,11 +41,12 @@ fn schedule(edit state: State, name: Name, when: When?, fleets: [Fleet], now: Ti
 
 // The reply to ORDER.
 pub fn list(order: Order) -> Text {
-  var reply = "OK {order.waiting.size} GAP {order.gap}"
-  for start in order.waiting { reply.add("\n{describe(start)}") }
+  listed = order.past + order.waiting
+  var reply = "OK {listed.size} GAP {order.gap}"
+  for start in listed { reply.add("\n{describe(start)}") }
   reply
 }
 
 fn describe(start: Start) -> Text {
-  "SCHEDULED {start.name} {times.format(start.time)} {start.fleets.join(" ")}"
+  "{start.stage.word()} {start.name} {times.format(start.time)} {start.fleets.join(" ")}"
 }

@@ -10,6 +10,7 @@ import server/listener
 import server/saved_state
 import ./state { database }
 import ./talk
+import ./timekeeper
 
 data Options is cli.Cli {
   listen: net.Address,  // where the committee and the boats connect
@@ -17,6 +18,9 @@ data Options is cli.Cli {
 }
 
 fn run_listener(address: net.Address, tokens: config.Tokens) {
+  // Catch up first, or an early boat would get the signals from before the broker went down.
+  timekeeper.give_due_signals() catch e { Log.line("can't catch up with the clock: {e}") }
+
   has_listened = listener.serve(
     address.host,
     address.port,
@@ -24,6 +28,7 @@ fn run_listener(address: net.Address, tokens: config.Tokens) {
     port => Console.line("listening on {address.line_with_port(port)}"),
     connection => talk.handle_connection(edit connection, tokens),
     talk.send_goodbye,
+    background: timekeeper.run,
   )
   if not has_listened { tasks.quit(1) }
 }

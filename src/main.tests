@@ -1,5 +1,6 @@
 // These tests run the real main on a simulated network, disk and clock.
 import tasks
+import time
 import server/scenarios {
   checkpoint, move_clock, power_loss, send_sigterm, start, wait, write_bytes,
 }
@@ -36,6 +37,11 @@ fn clock() -> Moment { Moment.from_ms(checkpoint().at) }
 
 fn at(minute: Str) -> Text { "{date}T{minute}:00Z" }
 
+// Waits until this many seconds past a minute of the race day.
+fn wait_until(minute: Str, seconds: Duration = 0s) {
+  wait((time.parse(at(minute)) else panic("it's a time")) + seconds - clock())
+}
+
 // Sends text on the named connection, which stays open, and returns the lines that have arrived.
 // A time in them is shortened to its hour and minute, if it's a whole minute of the race day.
 fn exchange(connection: Str, text: Str) -> List<Text> {
@@ -46,6 +52,11 @@ fn exchange(connection: Str, text: Str) -> List<Text> {
 fn send(connection: Str, line: Str) -> List<Text> { exchange(connection, "{line}\n") }
 
 fn receive(connection: Str) -> List<Text> { exchange(connection, "") }
+
+// The new signals that a boat has had, leaving out the endings.
+fn signals(sail: Str) -> List<Text> {
+  receive(sail).filter_map(line => line.strip_prefix("SIGNAL ").map(signal => copy signal))
+}
 
 // Connects a boat, on a connection that's named for her.
 fn subscribe(sail: Str) -> List<Text> { send(sail, "SUBSCRIBE {sail}") }
@@ -146,6 +157,50 @@ test "a boat that subscribes just as her time changes ends up with the new one" 
     (heard, _) =
       simulate(only: [], () => tasks.all(() => subscribe("o1"), () => command("GAP 600")))
     expect (heard + receive("o1")).last() == "SIGNAL SCHEDULED B 09:20"
+  })
+}
+
+test "fleets that share a start get the same countdown, and the next fleet gets its own" {
+  with_race_day(() => {
+    for sail in ["l1", "f1", "o1"] { _ = subscribe(sail) }
+    wait_until("09:10", 1s)
+    expect signals(each("l1", "f1"))
+      == ["WARNING A 09:10", "PREPARATORY A 09:10", "FINAL A 09:10", "STARTED A 09:10"]
+    expect signals("o1") == ["WARNING B 09:15"]
+  })
+}
+
+test "the gun comes on the second, and is in force until the start is closed" {
+  with_race_day(() => {
+    wait_until("09:09", 58_500ms)
+    expect subscribe("l1") == ["OK 1", "SIGNAL FINAL A 09:10"]
+    expect write_bytes("l1", "", 5s).contains("SIGNAL STARTED A")
+    gun_read_at = clock()
+
+    // A read only ends after a silence, so take off the time that an instant reply takes.
+    _ = send("l1", "PING")
+    read_time = clock() - gun_read_at
+    expect -5ms <= gun_read_at - read_time - (nine_o_clock + 10m) <= 10ms
+
+    wait(1h)
+    expect subscribe("l2") == ["OK 1", "SIGNAL STARTED A 09:10"]
+    expect command("CLOSE a") == "OK"
+    expect receive("l2") == ["ENDED STARTED A 09:10"]
+    expect subscribe("f1") == ["OK 0"]
+  })
+}
+
+test "countdowns catch up after a restart, and after the clock is set forward" {
+  with_race_day(() => {
+    power_loss()
+    wait_until("09:10", 30s)
+    start([])
+    expect subscribe("l1") == ["OK 1", "SIGNAL STARTED A 09:10"]
+    expect subscribe("o1") == ["OK 1", "SIGNAL WARNING B 09:15"]
+
+    move_clock(4m)
+    wait(1s)
+    expect signals("o1") == ["FINAL B 09:15"]
   })
 }
 

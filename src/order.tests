@@ -46,3 +46,45 @@ test "the order has room for 200 starts" {
   for number in 0..200 { order.add("S{number}", 0) }
   expect order.add("LAST", 0) fails :too_many_starts
 }
+
+fn Order.stages(self) -> Text {
+  (@past + @waiting).map(start => "{start.name} {start.stage.name}").join(", ")
+}
+
+test "each signal comes at its second, and stays if the clock goes back" {
+  var order = Order(), stage = "scheduled"
+  order.add("A", 1000)
+  for (due, next) in [(700, "warning"), (760, "preparatory"), (940, "final"), (1000, "started")] {
+    expect order.next_due() == due
+    order.advance(Time(due - 1))
+    expect order.stages() == "A {stage}"
+    order.advance(Time(due))
+    order.advance(0)
+    expect order.stages() == "A {next}"
+    stage = next
+  }
+
+  expect order.next_due() is none
+}
+
+test "a countdown that a wider gap delays begins again, with full notice" {
+  var order = three_starts()
+  order.advance(1250)
+  expect order.stages() == "A started, B final, C scheduled"
+  order.set_gap(301, 1250)
+  expect order.stages() == "A started, B scheduled, C scheduled"
+  expect order.times() == "B 1610, C 5000"
+}
+
+test "a start that's been closed still keeps the next one the gap away" {
+  var order = Order()
+  order.set_gap(900, 0)
+  order.add("A", 1000)
+  expect order.close("A") fails :wrong_stage(:scheduled)
+  order.advance(1000)
+  expect order.add("A", 1000, now: 1000) fails :start_exists("A")
+  order.close("A")
+  expect order.close("A") fails :unknown_start("A")
+  order.add("A", 1000, now: 1000)
+  expect order.times() == "A 1900"
+}

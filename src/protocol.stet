@@ -16,6 +16,7 @@ pub type Command =
   | withdraw(Sail)
   | set_gap(Seconds)
   | schedule(start: Name, when: When?, fleets: List<Fleet>)  // With no time, it goes last.
+  | close(start: Name)
 
 pub fn parse_greeting(line: [u8]) -> Greeting {
   (verb, arguments) = split(line)
@@ -46,6 +47,7 @@ fn parse_command(verb: Str, arguments: [Str]) -> Command {
       is_next = arguments[1].equals_no_case_ascii("NEXT")
       :schedule(name(arguments[0]), if is_next { none } else { when(arguments[1]) }, fleets)
     }
+    "CLOSE" => :close(name(only(arguments)))
     else => fail Refusal.unknown_command
   }
 }

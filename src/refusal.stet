@@ -1,5 +1,6 @@
 // Why a request was refused. A refused request changes nothing.
 import ./names { Fleet, Name, Sail }
+import ./starts { Stage }
 
 pub type Refusal =
   | unknown_command
@@ -8,7 +9,8 @@ pub type Refusal =
   | unknown_fleet(Fleet)  // No boat is entered in it.
   | unknown_start(Name)
   | start_exists(Name)
-  | fleet_busy(Fleet)  // It's in another start.
+  | fleet_busy(Fleet)   // It's in another start.
+  | wrong_stage(Stage)  // The command doesn't apply to a start that's at this stage.
   | in_the_past
   | too_far_ahead
   | too_many_boats
@@ -25,6 +27,7 @@ pub fn Refusal.words(self) -> Text {
     :unknown_start(name) => "unknown_start {name}"
     :start_exists(name) => "start_exists {name}"
     :fleet_busy(fleet) => "fleet_busy {fleet}"
+    :wrong_stage(stage) => "wrong_stage {stage.word()}"
     :in_the_past => "in_the_past"
     :too_far_ahead => "too_far_ahead"
     :too_many_boats => "too_many_boats"

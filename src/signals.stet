@@ -3,32 +3,38 @@
 // remember whom to tell.
 import ./names { Fleet, Name }
 import ./order { Order }
-import ./starts { Start }
+import ./starts { Stage, Start }
 import ./times { Time }
 
-pub data Signal { start: Name, time: Time }
+pub data Signal { stage: Stage, start: Name, time: Time }
 
 pub data Update { ended: List<Signal>, given: List<Signal> }
 
 // When a start has a signal in force for a boat.
 spec fn applies(signal: Signal, start: Start, fleet: Fleet) -> Bool {
-  start.fleets.has(fleet) and signal.start == start.name and signal.time == start.time
+  start.fleets.has(fleet)
+    and signal.stage == start.stage
+    and signal.start == start.name
+    and signal.time == start.time
 }
 
 pub fn in_force(order: Order, fleet: Fleet) -> List<Signal> {
   // **A boat's signals.** She gets all that apply to her, and no others.
   claim every signal: Signal {
-    result.has(signal) == any start in order.waiting { applies(signal, start, fleet) }
+    result.has(signal)
+      == (any start in order.past { applies(signal, start, fleet) }
+        or any start in order.waiting { applies(signal, start, fleet) })
   }
 
-  order.waiting.flat_map(start => from_start(start, fleet))
+  order.past.flat_map(start => from_start(start, fleet))
+    + order.waiting.flat_map(start => from_start(start, fleet))
 }
 
 fn from_start(start: Start, fleet: Fleet) -> List<Signal> {
   claim every signal: Signal { result.has(signal) == applies(signal, start, fleet) }
 
   if not start.fleets.has(fleet) { return [] }
-  [Signal { start: start.name, time: start.time }]
+  [Signal { stage: start.stage, start: start.name, time: start.time }]
 }
 
 // What to send a boat that knows of `known`, when `current` are in force.
@@ -48,7 +54,7 @@ pub fn update(known: [Signal], current: [Signal]) -> Update {
   }
 }
 
-pub fn Signal.words(self) -> Text { "SCHEDULED {@start} {times.format(@time)}" }
+pub fn Signal.words(self) -> Text { "{@stage.word()} {@start} {times.format(@time)}" }
 
 // Endings come first, so that a boat never holds two times at once.
 pub fn Update.lines(self) -> Text {

@@ -1,13 +1,66 @@
-// One start, which is shared by one fleet or several.
+// One start, which is shared by one fleet or several, and its countdown.
 import ./names { Fleet, Name }
-import ./times { Time }
+import ./times { Seconds, Time }
 
-// A five-minute countdown, after a minute to get ready for it.
-const notice = 360
+// The latest signal that a start has had.
+pub type Stage = scheduled | warning | preparatory | final | started
 
-pub data Start { name: Name, fleets: List<Fleet>, time: Time }
+pub fn Stage.word(self) -> Text { @name.upper_ascii() }
 
-// Gives the start a new time, which is `earliest` unless that's too soon for a whole countdown.
+// How long before the gun each signal comes. The defaults are those of the racing rules (rule 26).
+pub data Sequence { warning: Seconds = 300, preparatory: Seconds = 240, final: Seconds = 60 }
+  where warning > preparatory > final
+
+// The least notice of a new time: the whole countdown, after a pause as long as its final part.
+pub fn Sequence.notice(self) -> Int { @warning + @final }
+
+pub data Start {
+  name: Name,
+  fleets: List<Fleet>,
+  time: Time,
+  sequence: Sequence = Sequence {},
+  stage: Stage = :scheduled,
+}
+
+// Begins the countdown afresh. The new time is `earliest`, unless that's too little notice.
 pub fn Start.move_to(edit self, earliest: Int, now: Time) {
-  @time = Time(max(earliest, now + notice))
+  @time = Time(max(earliest, now + @sequence.notice()))
+  @stage = :scheduled
+}
+
+// When the countdown's next signal is due, in seconds since 1970.
+pub fn Start.next_due(self) -> Int? {
+  match @stage {
+    :scheduled => @time - @sequence.warning
+    :warning => @time - @sequence.preparatory
+    :preparatory => @time - @sequence.final
+    :final => @time
+    :started => none
+  }
+}
+
+pub fn Start.is_gun_due(self, now: Time) -> Bool { @next_due() is not none and @time <= now }
+
+// Gives the latest signal that's due, short of the gun. One that's been given is never taken back,
+// even if the clock is.
+pub fn Start.count_down(edit self, now: Time) {
+  // **The countdown.** No signal comes before its time.
+  claim self == Start { ..old self, stage: @stage }
+  claim @stage == old @stage or match @stage {
+    :warning => now >= @time - @sequence.warning
+    :preparatory => now >= @time - @sequence.preparatory
+    :final => now >= @time - @sequence.final
+    else => false
+  }
+
+  due = @next_due() else return
+  if now < due { return }
+  left = @time - now
+  @stage = if left <= @sequence.final {
+    :final
+  } else if left <= @sequence.preparatory {
+    :preparatory
+  } else {
+    :warning
+  }
 }
