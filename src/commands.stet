@@ -23,6 +23,13 @@ pub fn run(edit state: State, command: Command, now: Time) -> Text {
       schedule(edit state, name, when, fleets, now)
       return "OK {describe(state.order.start(name))}"
     }
+    :postpone(name) => state.order.postpone(name)
+    :resume => state.order.resume(now)
+    :delay(name, when) => {
+      state.order.delay(name, when.resolve(now), now)
+      return "OK {describe(state.order.start(name))}"
+    }
+    :cancel(name) => state.order.cancel(name)
     :close(name) => state.order.close(name)
   }
 
@@ -48,5 +55,6 @@ pub fn list(order: Order) -> Text {
 }
 
 fn describe(start: Start) -> Text {
-  "{start.stage.word()} {start.name} {times.format(start.time)} {start.fleets.join(" ")}"
+  time = start.announced_time().map(at => times.format(at)) else "-"
+  "{start.stage.word()} {start.name} {time} {start.fleets.join(" ")}"
 }

@@ -42,6 +42,8 @@ fn carry_out(request: protocol.Request) -> Text {
   match request {
     :list_order => commands.list(database.state().order)
     :change(command) => database.change(rules.no_caller(), (state, tx) => {
+      // A countdown has to be stoppable even when the disk is nearly full.
+      if command is :postpone(_) | :cancel(_) { tx.allow_when_full() }
       commands.run(edit state, command, times.of(tx.now))
     })
   }

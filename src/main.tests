@@ -2,7 +2,7 @@
 import tasks
 import time
 import server/scenarios {
-  checkpoint, move_clock, power_loss, send_sigterm, start, wait, write_bytes,
+  checkpoint, move_clock, power_loss, send_sigterm, set_disk_fault, start, wait, write_bytes,
 }
 
 with scenarios
@@ -201,6 +201,68 @@ test "countdowns catch up after a restart, and after the clock is set forward" {
     move_clock(4m)
     wait(1s)
     expect signals("o1") == ["FINAL B 09:15"]
+  })
+}
+
+test "a postponed countdown stops, and begins again a minute after it's resumed" {
+  with_race_day(() => {
+    wait_until("09:09", 50s)
+    for sail in ["l1", "o1"] { _ = subscribe(sail) }
+    expect command("POSTPONE a") == "OK"
+    wait_until("09:30")
+    expect send("committee", "ORDER")
+      == ["OK 2 GAP 300", "POSTPONED A - LASER FINN", "POSTPONED B - OPTI"]
+    expect command("RESUME") == "OK"
+    expect signals("o1") == ["POSTPONED B", "SCHEDULED B 09:41"]
+
+    wait_until("09:31", 1s)
+    expect signals("l1") == ["POSTPONED A", "SCHEDULED A 09:36", "WARNING A 09:36"]
+  })
+}
+
+test "a delay is sent to the fleets behind it too, and the old time passes in silence" {
+  with_race_day(() => {
+    wait_until("09:09", 50s)
+    for sail in ["l1", "o1"] { _ = subscribe(sail) }
+    expect command("DELAY a {at("09:30")}") == "OK SCHEDULED A 09:30 LASER FINN"
+    wait_until("09:20")
+    expect receive("l1") == ["ENDED FINAL A 09:10", "SIGNAL SCHEDULED A 09:30"]
+    expect receive("o1") == ["ENDED SCHEDULED B 09:15", "SIGNAL SCHEDULED B 09:35"]
+  })
+}
+
+test "a cancelled countdown never fires, even if its name is used again" {
+  with_race_day(() => {
+    wait_until("09:09", 50s)
+    _ = subscribe("l1")
+    expect command("CANCEL a") == "OK"
+    expect subscribe("f1") == ["OK 1", "SIGNAL CANCELLED A"]
+    expect command("CLOSE a") == "OK"
+    expect command("SCHEDULE a next laser") == "OK SCHEDULED A 09:20 LASER"
+    wait_until("09:11")
+    expect signals("l1") == ["CANCELLED A", "SCHEDULED A 09:20"]
+    expect receive("f1") == ["ENDED CANCELLED A"]
+  })
+}
+
+test "a postponement that races the gun either stops it or is refused, even on a slow disk" {
+  with_race_day(() => {
+    move_clock(9m + 50s)
+    wait(2s)
+    _ = subscribe("l1")
+    set_disk_fault(:slow(400ms))
+    offset = each(-500ms, -200ms, -2ms, 0s, 200ms)
+    wait_until("09:10", offset)
+    reply = simulate(only: [], () => command("POSTPONE a"))
+    wait(5s)
+
+    if offset <= -200ms { expect reply == "OK" }
+    if offset >= 0s { expect reply != "OK" }
+    if reply == "OK" {
+      expect signals("l1") == ["POSTPONED A"]
+    } else {
+      expect reply == "ERR wrong_stage STARTED" and signals("l1") == ["STARTED A 09:10"]
+    }
   })
 }
 

@@ -11,11 +11,19 @@ const max_starts = 200
 pub type Order {
   pub readonly gap: Seconds = 300,
   pub readonly waiting: List<Start> = [],  // the starts that are still to go, earliest first
-  pub readonly past: List<Start> = [],     // those that have gone, until the committee closes them
-  pub readonly last_gun: Time? = none,     // the time of the latest start that went
+  pub readonly past: List<Start> = [],  // those that went or were cancelled, until they're closed
+  pub readonly last_gun: Time? = none,  // the time of the latest start that went
 }
-  claim every start in @waiting { start.stage is not :started }
-  claim every start in @past { start.stage is :started }
+  claim every start in @waiting { start.stage is not (:started | :cancelled) }
+  claim every start in @past { start.stage is :started | :cancelled }
+
+  // No start goes while one ahead of it is postponed.
+  // allow(slow-guard): there are at most `max_starts`.
+  claim every j in 0..@waiting.size {
+    every i in 0..j {
+      @waiting[i].stage is not :postponed or @waiting[j].stage is :postponed
+    }
+  }
 
   // **The gap.** No two waiting starts are closer than the gap.
   // allow(slow-guard): there are at most `max_starts`.
@@ -53,8 +61,48 @@ pub fn Order.advance(edit self, now: Time) {
   for edit start in @waiting { start.count_down(now) }
 }
 
+// Stops this start's countdown, and those of all the starts behind it, until `resume`.
+pub fn Order.postpone(edit self, name: Name) {
+  place = @find_waiting(name)
+  for edit start in @waiting[place..] { start.stage = :postponed }
+}
+
+// Gives every postponed start a time again, which is no earlier than the one that it had.
+pub fn Order.resume(edit self, now: Time) {
+  if not @waiting.any(start => start.stage is :postponed) { fail Refusal.nothing_postponed }
+  for edit start in @waiting {
+    if start.stage is :postponed {
+      start.stage = :scheduled
+      start.move_to(start.time, now)
+    }
+  }
+
+  space_out(edit @waiting, @last_gun, @gap, now)
+}
+
+// Postpones a start to a set time. It keeps its place, so it may delay the starts behind it.
+pub fn Order.delay(edit self, name: Name, time: Time, now: Time) {
+  place = @find_waiting(name)
+  if @waiting[place].stage is :postponed { fail Refusal.wrong_stage(:postponed) }
+  if time <= @waiting[place].time { fail Refusal.not_later }
+  @waiting[place].move_to(time, now)
+  space_out(edit @waiting, @last_gun, @gap, now)
+}
+
+// Calls a start off, before or after its gun. The other starts keep their times.
+pub fn Order.cancel(edit self, name: Name) {
+  cancelled = Start { ..@start(name), stage: :cancelled }
+  @waiting.retain(start => start.name != name)
+  @past.retain(start => start.name != name)
+  @past.push(cancelled)
+}
+
 // Ends a start's signals, and frees its name and its fleets for another race.
 pub fn Order.close(edit self, name: Name) { _ = @past.remove(@find_past(name)) }
+
+fn Order.find_waiting(self, name: Name) -> Size {
+  @waiting.find_where(start => start.name == name) else fail @wrong_stage(name)
+}
 
 fn Order.find_past(self, name: Name) -> Size {
   @past.find_where(start => start.name == name) else fail @wrong_stage(name)
@@ -93,11 +141,20 @@ fn Order.check_can_add(self, start: Start) {
   }
 }
 
-// Delays each start that's too close to the one ahead of it. Every change to the order ends with
-// this.
+// Delays each start that's too close to the one ahead of it, and postpones each that's behind a
+// postponed one. Every change to a start's time ends with this.
 fn space_out(edit starts: List<Start>, last_gun: Time?, gap: Seconds, now: Time) {
   claim starts.size == old starts.size
-  claim every i in 0..starts.size { starts[i] == old starts[i] or starts[i].stage is :scheduled }
+  claim every i in 0..starts.size {
+    starts[i] == old starts[i] or starts[i].stage is :scheduled | :postponed
+  }
+
+  claim every j in 0..starts.size {
+    every i in 0..j {
+      starts[i].stage is not :postponed or starts[j].stage is :postponed
+    }
+  }
+
   claim if last_gun is some(gun) {
     every start in starts { start.time - gun >= gap }
   }
@@ -113,6 +170,7 @@ fn space_out(edit starts: List<Start>, last_gun: Time?, gap: Seconds, now: Time)
       every i in 0..j { starts[j].time - starts[i].time >= gap }
     }
 
+    if at > 0 and starts[at - 1].stage is :postponed { starts[at].stage = :postponed }
     if starts[at].time < earliest { starts[at].move_to(earliest, now) }
     earliest = starts[at].time + gap
   }

@@ -88,3 +88,43 @@ test "a start that's been closed still keeps the next one the gap away" {
   order.add("A", 1000, now: 1000)
   expect order.times() == "A 1900"
 }
+
+test "a postponement holds the starts behind it, and none comes earlier when it ends" {
+  var order = three_starts()
+  order.advance(999)
+  order.postpone("A")
+  order.add("D", 2500, now: 999)
+  order.advance(2000)
+  expect order.stages() == "A postponed, B postponed, D postponed, C postponed"
+  expect order.next_due() is none
+  expect order.delay("A", 3000, 2000) fails :wrong_stage(:postponed)
+
+  order.resume(2000)
+  expect order.times() == "A 2360, B 2660, D 2960, C 5000"
+  expect order.resume(2000) fails :nothing_postponed
+}
+
+test "a postponement leaves the starts ahead of it to run" {
+  var order = three_starts()
+  order.postpone("B")
+  order.advance(9000)
+  expect order.stages() == "A started, B postponed, C postponed"
+  expect order.postpone("A") fails :wrong_stage(:started)
+}
+
+test "a delayed start keeps its place" {
+  var order = three_starts()
+  expect order.delay("A", each(999, 1000), 0) fails :not_later
+  order.delay("A", 2000, 0)
+  expect order.times() == "A 2000, B 2300, C 5000"
+}
+
+test "a start can be cancelled before or after its gun" {
+  var order = three_starts()
+  order.advance(1299)
+  order.cancel("A")
+  order.cancel("B")
+  order.advance(9000)
+  expect order.stages() == "A cancelled, B cancelled, C started"
+  expect order.cancel("D") fails :unknown_start("D")
+}

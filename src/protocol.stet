@@ -16,6 +16,10 @@ pub type Command =
   | withdraw(Sail)
   | set_gap(Seconds)
   | schedule(start: Name, when: When?, fleets: List<Fleet>)  // With no time, it goes last.
+  | postpone(start: Name)
+  | resume
+  | delay(start: Name, when: When)
+  | cancel(start: Name)
   | close(start: Name)
 
 pub fn parse_greeting(line: [u8]) -> Greeting {
@@ -47,6 +51,16 @@ fn parse_command(verb: Str, arguments: [Str]) -> Command {
       is_next = arguments[1].equals_no_case_ascii("NEXT")
       :schedule(name(arguments[0]), if is_next { none } else { when(arguments[1]) }, fleets)
     }
+    "POSTPONE" => :postpone(name(only(arguments)))
+    "RESUME" => {
+      check_count(arguments, 0)
+      :resume
+    }
+    "DELAY" => {
+      check_count(arguments, 2)
+      :delay(name(arguments[0]), when(arguments[1]))
+    }
+    "CANCEL" => :cancel(name(only(arguments)))
     "CLOSE" => :close(name(only(arguments)))
     else => fail Refusal.unknown_command
   }

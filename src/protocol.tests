@@ -14,6 +14,10 @@ test "a command with missing, extra or malformed arguments is refused" {
     "WITHDRAW",
     "WITHDRAW 1 2",
     "ORDER A",
+    "POSTPONE A +600",
+    "RESUME A",
+    "DELAY A",
+    "DELAY A NEXT",
     "GAP 0",
     "GAP -1",
     "GAP 86401",

@@ -11,6 +11,8 @@ pub type Refusal =
   | start_exists(Name)
   | fleet_busy(Fleet)   // It's in another start.
   | wrong_stage(Stage)  // The command doesn't apply to a start that's at this stage.
+  | nothing_postponed
+  | not_later  // A delay has to be to a later time.
   | in_the_past
   | too_far_ahead
   | too_many_boats
@@ -28,6 +30,8 @@ pub fn Refusal.words(self) -> Text {
     :start_exists(name) => "start_exists {name}"
     :fleet_busy(fleet) => "fleet_busy {fleet}"
     :wrong_stage(stage) => "wrong_stage {stage.word()}"
+    :nothing_postponed => "nothing_postponed"
+    :not_later => "not_later"
     :in_the_past => "in_the_past"
     :too_far_ahead => "too_far_ahead"
     :too_many_boats => "too_many_boats"

@@ -6,7 +6,7 @@ import ./order { Order }
 import ./starts { Stage, Start }
 import ./times { Time }
 
-pub data Signal { stage: Stage, start: Name, time: Time }
+pub data Signal { stage: Stage, start: Name, time: Time? }
 
 pub data Update { ended: List<Signal>, given: List<Signal> }
 
@@ -15,7 +15,7 @@ spec fn applies(signal: Signal, start: Start, fleet: Fleet) -> Bool {
   start.fleets.has(fleet)
     and signal.stage == start.stage
     and signal.start == start.name
-    and signal.time == start.time
+    and signal.time == if start.stage is :postponed | :cancelled { none } else { some(start.time) }
 }
 
 pub fn in_force(order: Order, fleet: Fleet) -> List<Signal> {
@@ -34,7 +34,7 @@ fn from_start(start: Start, fleet: Fleet) -> List<Signal> {
   claim every signal: Signal { result.has(signal) == applies(signal, start, fleet) }
 
   if not start.fleets.has(fleet) { return [] }
-  [Signal { stage: start.stage, start: start.name, time: start.time }]
+  [Signal { stage: start.stage, start: start.name, time: start.announced_time() }]
 }
 
 // What to send a boat that knows of `known`, when `current` are in force.
@@ -54,7 +54,10 @@ pub fn update(known: [Signal], current: [Signal]) -> Update {
   }
 }
 
-pub fn Signal.words(self) -> Text { "{@stage.word()} {@start} {times.format(@time)}" }
+pub fn Signal.words(self) -> Text {
+  time = @time else return "{@stage.word()} {@start}"
+  "{@stage.word()} {@start} {times.format(time)}"
+}
 
 // Endings come first, so that a boat never holds two times at once.
 pub fn Update.lines(self) -> Text {

@@ -3,7 +3,7 @@ import ./names { Fleet, Name }
 import ./times { Seconds, Time }
 
 // The latest signal that a start has had.
-pub type Stage = scheduled | warning | preparatory | final | started
+pub type Stage = scheduled | warning | preparatory | final | started | postponed | cancelled
 
 pub fn Stage.word(self) -> Text { @name.upper_ascii() }
 
@@ -17,15 +17,21 @@ pub fn Sequence.notice(self) -> Int { @warning + @final }
 pub data Start {
   name: Name,
   fleets: List<Fleet>,
-  time: Time,
+  time: Time,  // While it's postponed, this is the earliest that it can go.
   sequence: Sequence = Sequence {},
   stage: Stage = :scheduled,
 }
 
-// Begins the countdown afresh. The new time is `earliest`, unless that's too little notice.
+// A start that's postponed or cancelled has no time to tell anyone.
+pub fn Start.announced_time(self) -> Time? {
+  if @stage is :postponed | :cancelled { none } else { @time }
+}
+
+// Begins the countdown afresh, unless it's postponed. The new time is `earliest`, unless that's too
+// little notice.
 pub fn Start.move_to(edit self, earliest: Int, now: Time) {
   @time = Time(max(earliest, now + @sequence.notice()))
-  @stage = :scheduled
+  if @stage is not :postponed { @stage = :scheduled }
 }
 
 // When the countdown's next signal is due, in seconds since 1970.
@@ -35,7 +41,7 @@ pub fn Start.next_due(self) -> Int? {
     :warning => @time - @sequence.preparatory
     :preparatory => @time - @sequence.final
     :final => @time
-    :started => none
+    :started | :postponed | :cancelled => none
   }
 }
 
@@ -45,6 +51,7 @@ pub fn Start.is_gun_due(self, now: Time) -> Bool { @next_due() is not none and @
 // even if the clock is.
 pub fn Start.count_down(edit self, now: Time) {
   // **The countdown.** No signal comes before its time.
+  claim if old @stage is :postponed { @stage is :postponed }
   claim self == Start { ..old self, stage: @stage }
   claim @stage == old @stage or match @stage {
     :warning => now >= @time - @sequence.warning
