@@ -1,6 +1,6 @@
 // Carries out the committee's commands. Each edits a draft of the State, which is discarded if the
 // command is refused.
-import ./names { Fleet, Name }
+import ./names { Fleet, Name, Sail }
 import ./order { Order }
 import ./protocol { Command }
 import ./refusal { Refusal }
@@ -29,6 +29,12 @@ pub fn run(edit state: State, command: Command, now: Time) -> Text {
       state.order.delay(name, when.resolve(now), now)
       return "OK {describe(state.order.start(name))}"
     }
+    :recall(name, sails) => for sail in sails { recall(edit state, name, sail) }
+    :clear(name, sails) => for sail in sails { state.order.clear(name, sail) }
+    :general_recall(name) => {
+      state.order.general_recall(name, now)
+      return "OK {describe(state.order.start(name))}"
+    }
     :cancel(name) => state.order.cancel(name)
     :close(name) => state.order.close(name)
   }
@@ -44,6 +50,12 @@ fn schedule(edit state: State, name: Name, when: When?, fleets: [Fleet], now: Ti
 
   time = if when is some(wanted) { wanted.resolve(now) } else { state.order.back(now) }
   state.order.schedule(Start { name, fleets: Set.of(fleets).keys(), time }, now)
+}
+
+fn recall(edit state: State, name: Name, sail: Sail) {
+  fleet = state.fleet_of(sail) else fail Refusal.unknown_boat(sail)
+  if not state.order.start(name).fleets.has(fleet) { fail Refusal.not_in_start(sail) }
+  state.order.recall(name, sail)
 }
 
 // The reply to ORDER.

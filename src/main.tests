@@ -266,6 +266,55 @@ test "a postponement that races the gun either stops it or is refused, even on a
   })
 }
 
+test "only an early starter gets a recall, and it stands until she's cleared" {
+  with_race_day(() => {
+    expect command("RECALL a l1") == "ERR wrong_stage SCHEDULED"
+    wait_until("09:10", 1s)
+    for sail in ["l1", "l2"] { _ = subscribe(sail) }
+
+    // One wrong number refuses the whole command.
+    expect command("RECALL a l2 o1") == "ERR not_in_start O1"
+    expect command("RECALL a l2 x9") == "ERR unknown_boat X9"
+    expect command("RECALL a l1 f1") == "OK"
+    expect receive("l1") == ["SIGNAL RECALL A"]
+    expect receive("l2") == []
+
+    expect command("CLEAR a l1") == "OK"
+    expect command("CLEAR a l1") == "ERR not_recalled L1"
+    expect receive("l1") == ["ENDED RECALL A"]
+    expect subscribe("f1") == ["OK 2", "SIGNAL STARTED A 09:10", "SIGNAL RECALL A"]
+  })
+}
+
+test "a general recall gives every fleet in the start a new time, and ends individual recalls" {
+  with_race_day(() => {
+    wait_until("09:10", 1s)
+    expect command("RECALL a l1") == "OK"
+    for sail in ["l1", "f1", "o1"] { _ = subscribe(sail) }
+    expect command("GENERAL_RECALL a") == "OK SCHEDULED A 09:20 LASER FINN"
+
+    restart: List<Text> = ["SIGNAL GENERAL_RECALL A", "SIGNAL SCHEDULED A 09:20"]
+    expect receive("l1") == ["ENDED STARTED A 09:10", "ENDED RECALL A"] + restart
+    expect receive("f1") == ["ENDED STARTED A 09:10"] + restart
+    expect receive("o1") == []
+
+    // The recall ends with the new warning, and a postponement doesn't bring it back.
+    wait_until("09:15", 1s)
+    expect command("POSTPONE a") == "OK"
+    expect subscribe("l2") == ["OK 1", "SIGNAL POSTPONED A"]
+  })
+}
+
+test "when two officers signal the same general recall at once, the start moves once" {
+  with_race_day(() => {
+    move_clock(10m)
+    for i in 0..2 { sign_in("officer-{i}") }
+    replies =
+      simulate(only: [], () => tasks.map_index(2, i => send("officer-{i}", "GENERAL_RECALL a")))
+    expect replies.sorted() == [["ERR wrong_stage SCHEDULED"], ["OK SCHEDULED A 09:20 LASER FINN"]]
+  })
+}
+
 test "without the token, a client is disconnected and none of its commands run" {
   with_broker(() => {
     for (greeting, error) in [("COMMITTEE guess", "wrong_token"), ("HELLO", "unknown_command")] {

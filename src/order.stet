@@ -1,7 +1,7 @@
 // The order of starts. No other module can write its fields, and nothing here waits or reads a
 // clock.
 import server/store
-import ./names { Name }
+import ./names { Name, Sail }
 import ./refusal { Refusal }
 import ./starts { Start }
 import ./times { Seconds, Time }
@@ -53,7 +53,7 @@ pub fn Order.next_due(self) -> Int? { @waiting.filter_map(start => start.next_du
 pub fn Order.advance(edit self, now: Time) {
   guns = @waiting.find_where(start => not start.is_gun_due(now)) else @waiting.size
   for start in @waiting[..guns] {
-    @past.push(Start { ..start, stage: :started })
+    @past.push(start.afresh(:started))
     @last_gun = start.time
   }
 
@@ -89,9 +89,30 @@ pub fn Order.delay(edit self, name: Name, time: Time, now: Time) {
   space_out(edit @waiting, @last_gun, @gap, now)
 }
 
+// Sends a start that has gone to the back of the order. The other starts keep their times.
+pub fn Order.general_recall(edit self, name: Name, now: Time) {
+  place = @find_started(name)
+  var start = @past.remove(place).afresh(:scheduled)
+  start.has_general_recall = true
+  start.move_to(start.time, now)
+  @waiting.push(start)
+  space_out(edit @waiting, @last_gun, @gap, now)
+}
+
+pub fn Order.recall(edit self, name: Name, sail: Sail) {
+  place = @find_started(name)
+  @past[place].recalled.add(sail)
+}
+
+// Ends the recall of a boat that has come back and started properly.
+pub fn Order.clear(edit self, name: Name, sail: Sail) {
+  place = @find_started(name)
+  if not @past[place].recalled.swap_remove(sail) { fail Refusal.not_recalled(sail) }
+}
+
 // Calls a start off, before or after its gun. The other starts keep their times.
 pub fn Order.cancel(edit self, name: Name) {
-  cancelled = Start { ..@start(name), stage: :cancelled }
+  cancelled = @start(name).afresh(:cancelled)
   @waiting.retain(start => start.name != name)
   @past.retain(start => start.name != name)
   @past.push(cancelled)
@@ -102,6 +123,11 @@ pub fn Order.close(edit self, name: Name) { _ = @past.remove(@find_past(name)) }
 
 fn Order.find_waiting(self, name: Name) -> Size {
   @waiting.find_where(start => start.name == name) else fail @wrong_stage(name)
+}
+
+fn Order.find_started(self, name: Name) -> Size {
+  @past.find_where(start => start.name == name and start.stage is :started)
+    else fail @wrong_stage(name)
 }
 
 fn Order.find_past(self, name: Name) -> Size {
@@ -146,7 +172,7 @@ fn Order.check_can_add(self, start: Start) {
 fn space_out(edit starts: List<Start>, last_gun: Time?, gap: Seconds, now: Time) {
   claim starts.size == old starts.size
   claim every i in 0..starts.size {
-    starts[i] == old starts[i] or starts[i].stage is :scheduled | :postponed
+    identical(starts[i], old starts[i]) or starts[i].stage is :scheduled | :postponed
   }
 
   claim every j in 0..starts.size {

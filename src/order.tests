@@ -128,3 +128,30 @@ test "a start can be cancelled before or after its gun" {
   expect order.stages() == "A cancelled, B cancelled, C started"
   expect order.cancel("D") fails :unknown_start("D")
 }
+
+test "a general recall goes behind even a distant start, and moves no other" {
+  var order = three_starts()
+  expect order.general_recall("A", 0) fails :wrong_stage(:scheduled)
+  order.advance(1010)
+  order.general_recall("A", 1010)
+  expect order.times() == "B 1300, C 5000, A 5300"
+  expect order.stages() == "B warning, C scheduled, A scheduled"
+}
+
+test "a recalled start with none to wait for needs only its notice, and the gap from its own gun" {
+  (gap, time) = each((60, 1370), (900, 1900))
+  var order = Order()
+  order.set_gap(Seconds(gap), 0)
+  order.add("A", 1000)
+  order.advance(1010)
+  order.general_recall("A", 1010)
+  expect order.times() == "A {time}"
+}
+
+test "a start that's recalled behind a postponed one is postponed too" {
+  var order = three_starts()
+  order.advance(1010)
+  order.postpone("C")
+  order.general_recall("A", 1010)
+  expect order.stages() == "B warning, C postponed, A postponed"
+}

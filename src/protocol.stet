@@ -19,6 +19,9 @@ pub type Command =
   | postpone(start: Name)
   | resume
   | delay(start: Name, when: When)
+  | recall(start: Name, sails: List<Sail>)
+  | clear(start: Name, sails: List<Sail>)
+  | general_recall(start: Name)
   | cancel(start: Name)
   | close(start: Name)
 
@@ -60,6 +63,9 @@ fn parse_command(verb: Str, arguments: [Str]) -> Command {
       check_count(arguments, 2)
       :delay(name(arguments[0]), when(arguments[1]))
     }
+    "RECALL" => :recall(name(word_at(arguments, 0)), names_from(arguments, 1))
+    "CLEAR" => :clear(name(word_at(arguments, 0)), names_from(arguments, 1))
+    "GENERAL_RECALL" => :general_recall(name(only(arguments)))
     "CANCEL" => :cancel(name(only(arguments)))
     "CLOSE" => :close(name(only(arguments)))
     else => fail Refusal.unknown_command

@@ -18,6 +18,9 @@ test "a command with missing, extra or malformed arguments is refused" {
     "RESUME A",
     "DELAY A",
     "DELAY A NEXT",
+    "RECALL A",
+    "CLEAR",
+    "GENERAL_RECALL A 1",
     "GAP 0",
     "GAP -1",
     "GAP 86401",

@@ -11,6 +11,8 @@ pub type Refusal =
   | start_exists(Name)
   | fleet_busy(Fleet)   // It's in another start.
   | wrong_stage(Stage)  // The command doesn't apply to a start that's at this stage.
+  | not_in_start(Sail)
+  | not_recalled(Sail)
   | nothing_postponed
   | not_later  // A delay has to be to a later time.
   | in_the_past
@@ -30,6 +32,8 @@ pub fn Refusal.words(self) -> Text {
     :start_exists(name) => "start_exists {name}"
     :fleet_busy(fleet) => "fleet_busy {fleet}"
     :wrong_stage(stage) => "wrong_stage {stage.word()}"
+    :not_in_start(sail) => "not_in_start {sail}"
+    :not_recalled(sail) => "not_recalled {sail}"
     :nothing_postponed => "nothing_postponed"
     :not_later => "not_later"
     :in_the_past => "in_the_past"

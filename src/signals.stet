@@ -1,40 +1,50 @@
 // What a boat is told. Her signals are worked out from the order as it stands, and she's sent the
 // difference from what she knows. So joining late is the same as catching up, and no command has to
 // remember whom to tell.
-import ./names { Fleet, Name }
+import ./names { Fleet, Name, Sail }
 import ./order { Order }
 import ./starts { Stage, Start }
 import ./times { Time }
 
-pub data Signal { stage: Stage, start: Name, time: Time? }
+pub type Signal =
+  | stage(start: Name, stage: Stage, time: Time?)
+  | general_recall(start: Name)
+  | individual_recall(start: Name)
 
 pub data Update { ended: List<Signal>, given: List<Signal> }
 
 // When a start has a signal in force for a boat.
-spec fn applies(signal: Signal, start: Start, fleet: Fleet) -> Bool {
-  start.fleets.has(fleet)
-    and signal.stage == start.stage
-    and signal.start == start.name
-    and signal.time == if start.stage is :postponed | :cancelled { none } else { some(start.time) }
+spec fn applies(signal: Signal, start: Start, sail: Sail, fleet: Fleet) -> Bool {
+  start.fleets.has(fleet) and match signal {
+    :stage(name, stage, time) => name == start.name
+      and stage == start.stage
+      and time == if stage is :postponed | :cancelled { none } else { some(start.time) }
+    :general_recall(name) => name == start.name and start.has_general_recall
+    :individual_recall(name) => name == start.name and start.recalled.has(sail)
+  }
 }
 
-pub fn in_force(order: Order, fleet: Fleet) -> List<Signal> {
+pub fn in_force(order: Order, sail: Sail, fleet: Fleet) -> List<Signal> {
   // **A boat's signals.** She gets all that apply to her, and no others.
   claim every signal: Signal {
     result.has(signal)
-      == (any start in order.past { applies(signal, start, fleet) }
-        or any start in order.waiting { applies(signal, start, fleet) })
+      == (any start in order.past { applies(signal, start, sail, fleet) }
+        or any start in order.waiting { applies(signal, start, sail, fleet) })
   }
 
-  order.past.flat_map(start => from_start(start, fleet))
-    + order.waiting.flat_map(start => from_start(start, fleet))
+  order.past.flat_map(start => from_start(start, sail, fleet))
+    + order.waiting.flat_map(start => from_start(start, sail, fleet))
 }
 
-fn from_start(start: Start, fleet: Fleet) -> List<Signal> {
-  claim every signal: Signal { result.has(signal) == applies(signal, start, fleet) }
+fn from_start(start: Start, sail: Sail, fleet: Fleet) -> List<Signal> {
+  claim every signal: Signal { result.has(signal) == applies(signal, start, sail, fleet) }
 
-  if not start.fleets.has(fleet) { return [] }
-  [Signal { stage: start.stage, start: start.name, time: start.announced_time() }]
+  var signals = List<Signal>()
+  if not start.fleets.has(fleet) { return signals }
+  if start.has_general_recall { signals.push(:general_recall(start.name)) }
+  signals.push(:stage(start.name, start.stage, start.announced_time()))
+  if start.recalled.has(sail) { signals.push(:individual_recall(start.name)) }
+  signals
 }
 
 // What to send a boat that knows of `known`, when `current` are in force.
@@ -55,8 +65,12 @@ pub fn update(known: [Signal], current: [Signal]) -> Update {
 }
 
 pub fn Signal.words(self) -> Text {
-  time = @time else return "{@stage.word()} {@start}"
-  "{@stage.word()} {@start} {times.format(time)}"
+  match self {
+    :stage(start, stage, some(time)) => "{stage.word()} {start} {times.format(time)}"
+    :stage(start, stage, none) => "{stage.word()} {start}"
+    :general_recall(start) => "GENERAL_RECALL {start}"
+    :individual_recall(start) => "RECALL {start}"
+  }
 }
 
 // Endings come first, so that a boat never holds two times at once.

@@ -1,5 +1,5 @@
 // One start, which is shared by one fleet or several, and its countdown.
-import ./names { Fleet, Name }
+import ./names { Fleet, Name, Sail }
 import ./times { Seconds, Time }
 
 // The latest signal that a start has had.
@@ -20,6 +20,13 @@ pub data Start {
   time: Time,  // While it's postponed, this is the earliest that it can go.
   sequence: Sequence = Sequence {},
   stage: Stage = :scheduled,
+  has_general_recall: Bool = false,  // from the recall until the new countdown's first signal
+  recalled: Set<Sail> = Set(),       // the boats that started early and haven't come back
+}
+
+// The same start at another stage, with no recall of either kind in force.
+pub fn Start.afresh(self, stage: Stage) -> Start {
+  Start { ..self, stage, has_general_recall: false, recalled: Set() }
 }
 
 // A start that's postponed or cancelled has no time to tell anyone.
@@ -52,7 +59,12 @@ pub fn Start.is_gun_due(self, now: Time) -> Bool { @next_due() is not none and @
 pub fn Start.count_down(edit self, now: Time) {
   // **The countdown.** No signal comes before its time.
   claim if old @stage is :postponed { @stage is :postponed }
-  claim self == Start { ..old self, stage: @stage }
+  claim identical(self, Start {
+    ..old self,
+    stage: @stage,
+    has_general_recall: @has_general_recall,
+  })
+
   claim @stage == old @stage or match @stage {
     :warning => now >= @time - @sequence.warning
     :preparatory => now >= @time - @sequence.preparatory
@@ -62,6 +74,7 @@ pub fn Start.count_down(edit self, now: Time) {
 
   due = @next_due() else return
   if now < due { return }
+  @has_general_recall = false
   left = @time - now
   @stage = if left <= @sequence.final {
     :final

@@ -33,9 +33,10 @@ pub fn State.new() -> State { State {} }
 
 // Returns none if the boat isn't entered.
 pub fn State.signals_for(self, sail: Sail) -> List<Signal>? {
-  boat = try @boats.get(sail)
-  signals.in_force(@order, boat.fleet)
+  signals.in_force(@order, sail, try @fleet_of(sail))
 }
+
+pub fn State.fleet_of(self, sail: Sail) -> Fleet? { @boats.get(sail)?.fleet }
 
 pub fn State.has_fleet(self, fleet: Fleet) -> Bool { @boats.count_by(it => it.fleet, fleet) > 0 }
 
