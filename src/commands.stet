@@ -19,6 +19,7 @@ pub fn run(edit state: State, command: Command, now: Time) -> Text {
     :enter(fleet, sails) => for sail in sails { state.enter(sail, fleet) }
     :withdraw(sail) => state.withdraw(sail)
     :set_gap(gap) => state.order.set_gap(gap, now)
+    :set_sequence(sequence) => state.sequence = sequence
     :schedule(name, when, fleets) => {
       schedule(edit state, name, when, fleets, now)
       return "OK {describe(state.order.start(name))}"
@@ -49,7 +50,8 @@ fn schedule(edit state: State, name: Name, when: When?, fleets: [Fleet], now: Ti
   }
 
   time = if when is some(wanted) { wanted.resolve(now) } else { state.order.back(now) }
-  state.order.schedule(Start { name, fleets: Set.of(fleets).keys(), time }, now)
+  start = Start { name, fleets: Set.of(fleets).keys(), time, sequence: state.sequence }
+  state.order.schedule(start, now)
 }
 
 fn recall(edit state: State, name: Name, sail: Sail) {

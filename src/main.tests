@@ -315,6 +315,20 @@ test "when two officers signal the same general recall at once, the start moves 
   })
 }
 
+test "each start keeps the sequence that it was scheduled with" {
+  with_race_day(() => {
+    for line in ["ENTER moth m1", "SEQUENCE 180 120 60"] { expect command(line) == "OK" }
+    wait_until("09:01")
+    expect command("SCHEDULE c +0 moth") == "OK SCHEDULED C 09:05 MOTH"
+    wait_until("09:02", 30s)
+    expect subscribe("m1") == ["OK 1", "SIGNAL WARNING C 09:05"]
+    wait_until("09:03", 1s)
+    expect signals("m1") == ["PREPARATORY C 09:05"]
+    wait_until("09:05", 1s)
+    expect subscribe("l1") == ["OK 1", "SIGNAL WARNING A 09:10"]
+  })
+}
+
 test "without the token, a client is disconnected and none of its commands run" {
   with_broker(() => {
     for (greeting, error) in [("COMMITTEE guess", "wrong_token"), ("HELLO", "unknown_command")] {

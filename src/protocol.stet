@@ -1,6 +1,7 @@
 // Parses the lines that clients send. README.md describes them.
 import ./names { Fleet, Name, Sail }
 import ./refusal { Refusal }
+import ./starts { Sequence }
 import ./times { Seconds, When }
 
 pub const max_line_size = 4_096
@@ -15,6 +16,7 @@ pub type Command =
   | enter(fleet: Fleet, sails: List<Sail>)
   | withdraw(Sail)
   | set_gap(Seconds)
+  | set_sequence(Sequence)
   | schedule(start: Name, when: When?, fleets: List<Fleet>)  // With no time, it goes last.
   | postpone(start: Name)
   | resume
@@ -49,6 +51,7 @@ fn parse_command(verb: Str, arguments: [Str]) -> Command {
     "ENTER" => :enter(name(word_at(arguments, 0)), names_from(arguments, 1))
     "WITHDRAW" => :withdraw(name(only(arguments)))
     "GAP" => :set_gap(seconds(only(arguments)))
+    "SEQUENCE" => :set_sequence(sequence(arguments))
     "SCHEDULE" => {
       fleets = names_from(arguments, 2)
       is_next = arguments[1].equals_no_case_ascii("NEXT")
@@ -101,6 +104,12 @@ fn when(word: Str) -> When { times.parse(word) else fail Refusal.bad_arguments }
 fn seconds(word: Str) -> Seconds {
   number = word.parse_digits(10) else fail Refusal.bad_arguments
   Seconds.of(number) else fail Refusal.bad_arguments
+}
+
+fn sequence(arguments: [Str]) -> Sequence {
+  [warning, preparatory, final] = arguments else fail Refusal.bad_arguments
+  starts.sequence_of(seconds(warning), seconds(preparatory), seconds(final))
+    else fail Refusal.bad_arguments
 }
 
 // The rest of the arguments, which have to be one name or more.

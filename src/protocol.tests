@@ -21,6 +21,10 @@ test "a command with missing, extra or malformed arguments is refused" {
     "RECALL A",
     "CLEAR",
     "GENERAL_RECALL A 1",
+    "SEQUENCE 3 2",
+    "SEQUENCE 3 3 1",
+    "SEQUENCE 1 2 3",
+    "SEQUENCE 2 1 0",
     "GAP 0",
     "GAP -1",
     "GAP 86401",

@@ -11,6 +11,11 @@ pub fn Stage.word(self) -> Text { @name.upper_ascii() }
 pub data Sequence { warning: Seconds = 300, preparatory: Seconds = 240, final: Seconds = 60 }
   where warning > preparatory > final
 
+// Returns none unless the signals are in order.
+pub fn sequence_of(warning: Seconds, preparatory: Seconds, final: Seconds) -> Sequence? {
+  if warning > preparatory > final { Sequence { warning, preparatory, final } } else { none }
+}
+
 // The least notice of a new time: the whole countdown, after a pause as long as its final part.
 pub fn Sequence.notice(self) -> Int { @warning + @final }
 

@@ -5,6 +5,7 @@ import ./names { Fleet, Sail }
 import ./order { Order }
 import ./refusal { Refusal }
 import ./signals { Signal }
+import ./starts { Sequence }
 
 const max_boats = 10_000
 
@@ -19,6 +20,7 @@ BoatIndexes is store.Indexes<Sail, Boat> {
 pub type State {
   boats: store.Table<Sail, Boat, store.InMemory, BoatIndexes> = store.Table(max_rows: max_boats),
   pub order: Order = Order(),
+  pub sequence: Sequence = Sequence {},  // for the starts that are scheduled from now on
 }
 
 pub State is store.Tables
