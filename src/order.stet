@@ -36,7 +36,50 @@ pub type Order {
     every start in @waiting { start.time - gun >= @gap }
   }
 
+  // No two starts have the same name.
+  claim has_unique_names(@waiting) and has_unique_names(@past)
+
+  // allow(slow-guard): there are at most `max_starts`.
+  claim every start in @waiting {
+    every other in @past { start.name != other.name }
+  }
+
+  // **Moving.** A waiting start never comes earlier, and if it moves, its countdown is dropped.
+  claim every method {
+    every before in old @waiting {
+      every after in @waiting { after.name != before.name or follows(after, before) }
+    }
+  }
+
+  // **Firing.** Only `advance` fires a gun.
+  claim every method except [advance] {
+    @last_gun == old @last_gun and every start in @past {
+      start.stage is :cancelled or any before in old @past {
+        before.name == start.name and before.time == start.time and before.stage is :started
+      }
+    }
+  }
+
+  // Only `resume` ends a postponement, for a start that stays in the order.
+  claim every method except [resume] {
+    every before in old @waiting {
+      every after in @waiting {
+        after.name != before.name or before.stage is not :postponed or after.stage is :postponed
+      }
+    }
+  }
+
 pub Order is store.Row
+
+fn has_unique_names(starts: [Start]) -> Bool {
+  every j in 0..starts.size {
+    every i in 0..j { starts[i].name != starts[j].name }
+  }
+}
+
+spec fn follows(after: Start, before: Start) -> Bool {
+  after.time == before.time or (after.time > before.time and after.stage is :scheduled | :postponed)
+}
 
 pub fn Order.new() -> Order { Order {} }
 
@@ -51,6 +94,23 @@ pub fn Order.next_due(self) -> Int? { @waiting.filter_map(start => start.next_du
 
 // Gives the signals that are due.
 pub fn Order.advance(edit self, now: Time) {
+  spec earlier = (old @past).size
+  spec waited = old @waiting
+  claim @past.size >= earlier and @past.size + @waiting.size == earlier + waited.size
+  claim every i in 0..earlier { identical(@past[i], (old @past)[i]) }
+
+  // **Guns.** A gun fires only for a waiting start that isn't postponed, and whose time has come.
+  claim every i in 0..@past.size - earlier {
+    @past[earlier + i].name == waited[i].name
+      and @past[earlier + i].time == waited[i].time
+      and waited[i].stage is not :postponed
+      and waited[i].time <= now
+  }
+
+  // It fires for every such start, and the gap is then kept from the latest.
+  claim every start in @waiting { start.stage is :postponed or start.time > now }
+  claim @last_gun == if @past.size == earlier { old @last_gun } else { @past.last()?.time }
+
   guns = @waiting.find_where(start => not start.is_gun_due(now)) else @waiting.size
   for start in @waiting[..guns] {
     @past.push(start.afresh(:started))
@@ -63,6 +123,9 @@ pub fn Order.advance(edit self, now: Time) {
 
 // Stops this start's countdown, and those of all the starts behind it, until `resume`.
 pub fn Order.postpone(edit self, name: Name) {
+  claim succeeds == any start in old @waiting { start.name == name }
+  claim every start in @waiting { start.name != name or start.stage is :postponed }
+
   place = @find_waiting(name)
   for edit start in @waiting[place..] { start.stage = :postponed }
 }
@@ -91,6 +154,14 @@ pub fn Order.delay(edit self, name: Name, time: Time, now: Time) {
 
 // Sends a start that has gone to the back of the order. The other starts keep their times.
 pub fn Order.general_recall(edit self, name: Name, now: Time) {
+  claim succeeds == any start in old @past { start.name == name and start.stage is :started }
+  claim if succeeds {
+    @waiting.last() is some(last)
+      and last.name == name
+      and last.has_general_recall
+      and any before in old @past { before.name == name and before.fleets == last.fleets }
+  }
+
   place = @find_started(name)
   var start = @past.remove(place).afresh(:scheduled)
   start.has_general_recall = true
@@ -112,6 +183,9 @@ pub fn Order.clear(edit self, name: Name, sail: Sail) {
 
 // Calls a start off, before or after its gun. The other starts keep their times.
 pub fn Order.cancel(edit self, name: Name) {
+  claim every start in @waiting { start.name != name }
+  claim every start in @past { start.name != name or start.stage is :cancelled }
+
   cancelled = @start(name).afresh(:cancelled)
   @waiting.retain(start => start.name != name)
   @past.retain(start => start.name != name)
@@ -171,6 +245,12 @@ fn Order.check_can_add(self, start: Start) {
 // postponed one. Every change to a start's time ends with this.
 fn space_out(edit starts: List<Start>, last_gun: Time?, gap: Seconds, now: Time) {
   claim starts.size == old starts.size
+  claim every i in 0..starts.size {
+    identical(starts[i], Start { ..old starts[i], time: starts[i].time, stage: starts[i].stage })
+      and follows(starts[i], old starts[i])
+      and (old starts[i].stage is not :postponed or starts[i].stage is :postponed)
+  }
+
   claim every i in 0..starts.size {
     identical(starts[i], old starts[i]) or starts[i].stage is :scheduled | :postponed
   }

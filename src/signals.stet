@@ -64,6 +64,20 @@ pub fn update(known: [Signal], current: [Signal]) -> Update {
   }
 }
 
+// **A new time is told.** Whatever the committee did between two looks at the order, a boat whose
+// start has a time that it didn't have before is sent that time.
+pub proof fn new_time_is_told(before: Order, after: Order, place: Size, sail: Sail, fleet: Fleet) {
+  require place < after.waiting.size
+
+  spec start = after.waiting[place]
+
+  require start.fleets.has(fleet) and start.stage is not :postponed
+  require every other in before.waiting { other.name != start.name or other.time != start.time }
+
+  claim update(in_force(before, sail, fleet), in_force(after, sail, fleet)).given
+    .has(:stage(start.name, start.stage, start.time))
+}
+
 pub fn Signal.words(self) -> Text {
   match self {
     :stage(start, stage, some(time)) => "{stage.word()} {start} {times.format(time)}"
