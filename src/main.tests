@@ -329,6 +329,65 @@ test "each start keeps the sequence that it was scheduled with" {
   })
 }
 
+// This runs many times, each with a crash, a power loss or a disk fault at a different step.
+test "whatever fails, a confirmed cancellation is kept, and its gun never fires" {
+  with_race_day(() => {
+    move_clock(6m)
+    reply = simulate(() => command("CANCEL a"))
+
+    move_clock(5m)
+    power_loss()
+    start([])
+    heard = subscribe("l1")
+    was_saved = heard == ["OK 1", "SIGNAL CANCELLED A"]
+    was_dropped = heard == ["OK 1", "SIGNAL STARTED A 09:10"]
+    expect (was_saved and reply != "ERR not_saved") or (was_dropped and reply != "OK")
+  })
+}
+
+test "whatever fails around a gun, the start goes and the next countdown runs" {
+  with_race_day(() => {
+    simulate(() => {
+      move_clock(10m)
+      wait(2s)
+    })
+
+    wait(2s)
+    expect subscribe("l1") == ["OK 1", "SIGNAL STARTED A 09:10"]
+
+    // A simulation lets a minute pass after some faults, so look at a time that's past that.
+    wait_until("09:13")
+    expect subscribe("o1") == ["OK 1", "SIGNAL PREPARATORY B 09:15"]
+  })
+}
+
+test "no boat hears of a command that couldn't be saved" {
+  with_race_day(() => {
+    _ = subscribe("l1")
+    set_disk_fault(:full)
+    expect command("DELAY a {at("09:30")}") == "ERR not_saved"
+    expect receive("l1") == []
+
+    set_disk_fault(:ok)
+    expect command("POSTPONE a") == "OK"
+    expect signals("l1") == ["POSTPONED A"]
+  })
+}
+
+test "a boat that stops reading holds up nobody, and skips what ended meanwhile" {
+  with_race_day(() => {
+    for sail in ["l1", "l2"] { _ = subscribe(sail) }
+
+    // The replies to these fill her connection.
+    _ = write_bytes("l1", "PING\n".repeat(8_000), 0s)
+    wait(1s)
+    expect command("DELAY a {at("09:30")}") == "OK SCHEDULED A 09:30 LASER FINN"
+    expect command("CANCEL a") == "OK"
+    expect signals("l2") == ["SCHEDULED A 09:30", "CANCELLED A"]
+    expect signals("l1") == ["CANCELLED A"]
+  })
+}
+
 test "without the token, a client is disconnected and none of its commands run" {
   with_broker(() => {
     for (greeting, error) in [("COMMITTEE guess", "wrong_token"), ("HELLO", "unknown_command")] {
@@ -355,8 +414,9 @@ test "a line that's too long ends the connection" {
   })
 }
 
-test "a shutdown doesn't wait for idle clients" {
-  with_broker(() => {
+test "a shutdown doesn't wait for idle clients or for countdowns" {
+  with_race_day(() => {
+    _ = subscribe("l1")
     since = checkpoint()
     send_sigterm()
     expect since.exit_codes() == [0]
