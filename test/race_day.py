@@ -1,0 +1,122 @@
+#!/usr/bin/env python3
+"""Runs the built broker on real sockets and the real clock: a short race day with a crash in it,
+and then a regatta of the largest size. The test runner sets PROGRAM and PORT."""
+import contextlib
+import os
+import resource
+import socket
+import subprocess
+import time
+from datetime import datetime
+
+TOKEN = "a-token-for-the-tests"
+PORT = int(os.environ["PORT"])
+MAX_BOATS, MAX_STARTS, MAX_FLEETS_IN_START = 10_000, 200, 32
+
+
+@contextlib.contextmanager
+def broker(data):
+    command = [os.environ["PROGRAM"], "--listen", f"127.0.0.1:{PORT}", "--data", data]
+    environment = {**os.environ, "COMMITTEE_TOKEN": TOKEN}
+    with subprocess.Popen(command, env=environment, stdout=subprocess.PIPE) as process:
+        try:
+            assert process.stdout.readline().startswith(b"listening"), "the broker didn't start"
+            yield process
+        finally:
+            process.kill()
+
+
+class Client:
+    def __init__(self, greeting):
+        self.socket = socket.create_connection(("127.0.0.1", PORT), timeout=30)
+        self.input = self.socket.makefile()
+        self.welcome = self.ask(greeting)
+
+    def ask(self, line):
+        self.socket.sendall(f"{line}\n".encode())
+        return self.read()
+
+    def read(self):
+        line = self.input.readline()
+        assert line, "the broker closed the connection"
+        return line.split()
+
+    def command(self, line):
+        reply = self.ask(line)
+        assert reply[0] == "OK", (line, reply)
+        return reply[1:]
+
+    def next_signal(self):
+        while (words := self.read())[0] == "ENDED":
+            pass
+        assert words[0] == "SIGNAL", words
+        return words[1:]
+
+    def expect(self, *signal):
+        heard = self.next_signal()
+        assert heard == list(signal), (heard, signal)
+
+
+def seconds(text):
+    return datetime.strptime(text, "%Y-%m-%dT%H:%M:%S%z").timestamp()
+
+
+def short_day():
+    with broker("short"):
+        committee = Client(f"COMMITTEE {TOKEN}")
+        for line in ["ENTER laser L1", "ENTER opti O1", "GAP 600", "SEQUENCE 9 6 3"]:
+            committee.command(line)
+        boat = Client("SUBSCRIBE L1")
+        gun = committee.command("SCHEDULE a NEXT laser")[2]
+        second_gun = committee.command("SCHEDULE b NEXT opti")[2]
+        for stage in ["SCHEDULED", "WARNING", "PREPARATORY", "FINAL", "STARTED"]:
+            boat.expect(stage, "A", gun)
+        assert time.time() >= seconds(gun), "the gun came early"
+        print(f"the gun came {(time.time() - seconds(gun)) * 1000:.0f} ms after its time")
+
+        committee.command("RECALL a L1")
+        boat.expect("RECALL", "A")
+        new_gun = committee.command("GENERAL_RECALL a")[2]
+        assert seconds(new_gun) == seconds(second_gun) + 600
+
+    with broker("short") as process:
+        boat = Client("SUBSCRIBE L1")
+        assert boat.welcome == ["OK", "2"], boat.welcome
+        boat.expect("GENERAL_RECALL", "A")
+        boat.expect("SCHEDULED", "A", new_gun)
+        process.terminate()
+        assert process.wait(10) == 0, "the broker didn't stop cleanly"
+
+
+def largest_regatta(connected):
+    fleets = [f"FLEET-{number:026}" for number in range(MAX_STARTS * MAX_FLEETS_IN_START)]
+    sails = [f"SAIL-{number:027}" for number in range(MAX_BOATS)]
+    with broker("large"):
+        committee = Client(f"COMMITTEE {TOKEN}")
+        entries = [
+            f"ENTER {fleet} {' '.join(sails[number::len(fleets)])}\n"
+            for number, fleet in enumerate(fleets)
+        ]
+        committee.socket.sendall("".join(entries).encode())
+        assert all(committee.read() == ["OK"] for _ in entries)
+        for start in range(MAX_STARTS):
+            shared_by = fleets[start * MAX_FLEETS_IN_START:][:MAX_FLEETS_IN_START]
+            committee.command(f"SCHEDULE S{start} NEXT {' '.join(shared_by)}")
+
+        boats = [Client(f"SUBSCRIBE {sail}") for sail in sails[:connected]]
+        assert all(boat.next_signal()[0] == "SCHEDULED" for boat in boats)
+        for line, stage in [("POSTPONE S0", "POSTPONED"), ("RESUME", "SCHEDULED")]:
+            began = time.monotonic()
+            committee.command(line)
+            for number, boat in enumerate(boats):
+                start = number % len(fleets) // MAX_FLEETS_IN_START
+                assert boat.next_signal()[:2] == [stage, f"S{start}"]
+            print(f"{line} reached {len(boats)} boats in {time.monotonic() - began:.2f} s")
+
+
+# The broker gives three quarters of its files to connections, so connect as many as that allows.
+_, max_files = resource.getrlimit(resource.RLIMIT_NOFILE)
+files = 2 * MAX_BOATS if max_files == resource.RLIM_INFINITY else min(max_files, 2 * MAX_BOATS)
+resource.setrlimit(resource.RLIMIT_NOFILE, (files, max_files))
+short_day()
+largest_regatta(connected=files // 2)
