@@ -12,3 +12,18 @@
 4. Two starts never come closer than the committee's gap.
 5. A general recall sends my whole start to the back of the order, and my start never comes earlier than I was told.
 6. Only the committee gives signals, and one that the broker has confirmed isn't lost in a crash.
+
+## Other rules
+- A fleet is in one start at a time, so its next race can't be scheduled until the last is closed. Nothing closes by itself, even overnight.
+- A fleet needs a boat in it before it can be scheduled, which catches a misspelled name.
+- A start that's scheduled for a time goes ahead of those with later times, and behind any with the same one. A postponed start keeps its last time for this purpose, and never goes before it.
+- A start that's scheduled or recalled to a place behind a postponed one is postponed too.
+- To make a start earlier, cancel it, close it and schedule it again. A narrower gap or a cancellation doesn't move the others up.
+- The gap is also kept from a gun whose start was later recalled, cancelled or closed.
+- A postponement or a delay that arrives once the gun's time has come is refused.
+- A boat's individual recall is in force only while she's in one of that start's fleets.
+- A boat that can't keep up skips the signals that began and ended meanwhile, and one that reads nothing for a minute while she has output waiting is disconnected.
+- A signal is sent only once it's saved, so while the disk is failing, countdowns stand still. They catch up when it recovers.
+- Times follow the machine's clock. If that's set forward, the signals that are then due are given. If it's set back, none is taken back.
+- A wrong token, a bad first line, or anything but `PING` from a boat ends the connection. The committee's connection survives a typo.
+- There's room for 10,000 boats, 200 starts that haven't been closed, and 32 fleets in a start. A line can have 4,096 bytes, a time that's asked for can be 366 days ahead, and a gap or a countdown can be up to a day.

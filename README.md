@@ -1,2 +1,80 @@
 # Regatta Signal Broker
-A TCP server that sends a race committee's signals to the boats that they concern.
+A TCP server that sends a race committee's signals to the boats that they concern. It runs each start's countdown, follows it through postponements and recalls, and saves the race day so that it survives a restart.
+
+    stet build
+    COMMITTEE_TOKEN=choose-a-long-random-token tmp/main --listen 127.0.0.1:7000 --data data
+
+Connect with a line client, such as `nc 127.0.0.1 7000`. Here the committee sets up a start with a short countdown, and recalls it after the gun:
+
+    COMMITTEE choose-a-long-random-token    OK
+    ENTER laser GBR1 GBR2                   OK
+    ENTER finn NZL7                         OK
+    SEQUENCE 30 20 10                       OK
+    SCHEDULE first NEXT laser finn          OK SCHEDULED FIRST 2027-06-05T10:00:40Z LASER FINN
+    GENERAL_RECALL first                    OK SCHEDULED FIRST 2027-06-05T10:05:40Z LASER FINN
+
+A boat that sends `SUBSCRIBE GBR1` just after the start is scheduled gets:
+
+    OK 1
+    SIGNAL SCHEDULED FIRST 2027-06-05T10:00:40Z
+    ENDED SCHEDULED FIRST 2027-06-05T10:00:40Z
+    SIGNAL WARNING FIRST 2027-06-05T10:00:40Z
+    …
+    SIGNAL STARTED FIRST 2027-06-05T10:00:40Z
+    ENDED STARTED FIRST 2027-06-05T10:00:40Z
+    SIGNAL GENERAL_RECALL FIRST
+    SIGNAL SCHEDULED FIRST 2027-06-05T10:05:40Z
+
+Boats need no password, and nothing is encrypted, so the committee should connect over a network that it trusts.
+
+## The protocol
+Each message is a line of words, and only the token is case-sensitive. A sail number, a fleet or a start is named by up to 32 letters, digits, `-` or `_`. The broker writes times in RFC 3339, in UTC. The committee can write them in RFC 3339 with any offset, or as `+600` for that many seconds from now.
+
+### Boats
+A boat begins with `SUBSCRIBE sail`, once the committee has entered her. She gets `OK n` and the n signals that are in force for her. From then on, she gets `SIGNAL …` when one begins, and `ENDED …` with the same words when it ends. She can send `PING`, and gets `PONG` with the broker's time.
+
+| Signal | Meaning |
+|-|-|
+| `SCHEDULED start time` | Her start has this time. |
+| `WARNING start time`, `PREPARATORY start time`, `FINAL start time` | The countdown, by default 5, 4 and 1 minutes before that time. |
+| `STARTED start time` | The gun. |
+| `POSTPONED start` | There's no time yet. |
+| `CANCELLED start` | The start, or its race, is off. |
+| `RECALL start` | She started early, and has to come back. |
+| `GENERAL_RECALL start` | Her start will be run again. This lasts until its new countdown begins. |
+
+While her fleet is in a start, one signal from the first five rows is in force, and a recall may be too.
+
+### The committee
+The committee begins with `COMMITTEE token`, on as many connections as it likes.
+
+| Command | What it does |
+|-|-|
+| `ENTER fleet sail…` | Puts boats in a fleet, taking them out of any other. |
+| `WITHDRAW sail` | Removes a boat, and disconnects her. |
+| `GAP seconds` | Sets the least time between two starts, which is 300 at first. |
+| `SEQUENCE warning preparatory final` | Sets the seconds from each signal to the gun, for starts that are scheduled afterward. |
+| `SCHEDULE start time fleet…` | Adds a start that those fleets share. With `NEXT` for its time, it goes last. |
+| `DELAY start time` | Postpones a start to a set time. It keeps its place in the order. |
+| `POSTPONE start` | Postpones it indefinitely, with every start behind it. |
+| `RESUME` | Gives the postponed starts times again. |
+| `RECALL start sail…`, `CLEAR start sail…` | Gives or ends individual recalls, after the gun. |
+| `GENERAL_RECALL start` | Sends a start that has gone to the back of the order, and ends its individual recalls. |
+| `CANCEL start` | Calls a start off, before or after its gun. |
+| `CLOSE start` | Ends the signals of a start that went or was cancelled. Its name and fleets can then be scheduled again. |
+| `ORDER` | Replies `OK n GAP seconds`, and a line for each of the n starts: its stage, name, time (or `-`) and fleets. |
+
+A time that the committee asks for is the earliest that the start can go. The broker makes it later if it has to, to keep the gap and to leave room for the whole countdown after a pause as long as its final part (six minutes in all, by default). It then delays any starts behind that are too close. `SCHEDULE`, `DELAY` and `GENERAL_RECALL` reply with the start's line, which has its real time.
+
+`OK` means that the command is saved. `ERR` is followed by a reason, such as `unknown_boat GBR9` or `wrong_stage STARTED` (src/refusal.stet lists them), and means that the command changed nothing. If the disk fails, the reason is `not_saved`, or `maybe_saved` if the command may have taken effect after all. After that or no reply, check `ORDER` before you try again.
+
+## What's proved
+These are about the order of starts (src/order.stet) and the signals that are worked out from it (src/signals.stet).
+- No waiting start is closer than the gap to another, or to the last gun.
+- A waiting start never comes earlier, and if its time moves, its countdown is dropped.
+- A gun fires only for a waiting start that isn't postponed, and only once its time has come. Cancelling a start takes it out of those that are waiting, and only resuming restarts one that's postponed.
+- A general recall is accepted exactly when the start has gone and hasn't been cancelled or closed, and puts it last in the order with the same fleets.
+- The signals that are worked out for a boat are exactly those that her fleet's start has in force, with an individual recall only if it's hers.
+- Her update holds exactly the signals that began or ended since the last one, so a waiting start's new time is always in it.
+
+The rest is only tested. That includes which time a start gets, when each recall begins and ends, finding a boat's fleet, the wording of lines, that updates are sent and guns fire promptly, sign-in, and that confirmed commands survive a crash. The tests compare generated race days with a plain model, and run the whole server through races, power cuts and disk faults. With 10,000 boats connected and 200 starts, a postponement reached them all in under a second.
