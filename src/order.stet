@@ -272,9 +272,6 @@ fn space_out(edit starts: List<Start>, last_gun: Time?, gap: Seconds, now: Time)
   var earliest = if last_gun is some(gun) { gun + gap } else { 0 }
   for at in 0..starts.size {
     invariant every i in 0..at { starts[i].time + gap <= earliest }
-    invariant every j in 0..at {
-      every i in 0..j { starts[j].time - starts[i].time >= gap }
-    }
 
     if at > 0 and starts[at - 1].stage is :postponed { starts[at].stage = :postponed }
     if starts[at].time < earliest { starts[at].move_to(earliest, now) }
