@@ -2,8 +2,9 @@
 import tasks
 import time
 import server/scenarios {
-  checkpoint, move_clock, power_loss, send_sigterm, set_disk_fault, start, wait, write_bytes,
+  checkpoint, kill, move_clock, power_loss, send_sigterm, set_disk_fault, start, wait, write_bytes,
 }
+import ./model { Boat, Model, Span, Step, all_boats, busy_first_start, follow }
 
 with scenarios
 
@@ -421,5 +422,108 @@ test "a shutdown doesn't wait for idle clients or for countdowns" {
     send_sigterm()
     expect since.exit_codes() == [0]
     expect checkpoint().at - since.at < 1000
+  })
+}
+
+// ## Generated race days
+
+type Stop = killed | power_cut | shut_down
+
+// Steps come in runs, so that they outnumber the restarts.
+type Event = steps(Steps) | reconnect(Boat) | restart(Stop, down_for: Span?)
+type Steps = List<Step> where it.size <= 6
+type Events = List<Event> where it.size <= 8
+
+// The model, and the signals that each connected boat holds.
+data Day { model: Model, boards: Map<Boat, List<Text>> = Map() }
+
+fn ask(connection: Str, line: Str) -> List<Text> {
+  write_bytes(connection, "{line}\n", 1s).bytes().utf8_lossy().lines().map(each => copy each)
+}
+
+// Brings the model's clock to the start of the broker's next second, and checks every boat within
+// that second. One that isn't connected subscribes.
+fn Day.check_boats(edit self) {
+  second = clock().seconds() + 1
+  wait(Moment.from_seconds(second) + 50ms - clock())
+  @model.pass_time(second - @model.now)
+
+  boats = all_boats()
+  heard = tasks.map(boats, boat => {
+    ask(boat.sail(), if @boards.has(boat) { "PING" } else { "SUBSCRIBE {boat.sail()}" })
+  })
+
+  for i, boat in boats {
+    (lines, expected) = (heard[i], @model.signals(boat))
+    is_connected = @boards.has(boat)
+    edit board = @boards.get_or_insert(boat, [])
+    if expected is none {
+      expect lines.last() == "ERR unknown_boat {boat.sail()}"
+    } else if is_connected {
+      // A PING makes the broker look for news too, so there mustn't be any after its reply.
+      expect lines.last()?.starts_with("PONG ") == true
+    } else {
+      expect lines.first() == "OK {lines.size - 1}"
+    }
+
+    news = if is_connected or expected is none { lines[..lines.size - 1] } else { lines[1..] }
+    for line in news { follow(edit board, line) }
+    expect board.sorted() == (expected else [])
+    if expected is none { @disconnect(boat) }
+  }
+
+  expect clock().seconds() == @model.now
+}
+
+fn Day.disconnect(edit self, boat: Boat) {
+  if @boards.swap_remove(boat) is not none { scenarios.close(boat.sail()) }
+}
+
+fn Day.take_step(edit self, step: Step) {
+  began = @model.now
+  expected = @model.reply(step)
+  if step.line() is some(line) {
+    reply = ask("committee", line).join("\n")
+    expect if expected == "ERR" { reply.starts_with("ERR ") } else { reply == expected }
+  } else {
+    // The timekeeper has a second to notice that the clock has moved.
+    move_clock(1s * (@model.now - began))
+    wait(1s)
+  }
+
+  @check_boats()
+}
+
+fn Day.restart(edit self, stop: Stop, down_for: Span?) {
+  match stop {
+    :killed => kill()
+    :power_cut => power_loss()
+    :shut_down => send_sigterm()
+  }
+
+  if down_for is some(span) { move_clock(1s * model.length(span)) }
+  for boat in all_boats() { @disconnect(boat) }
+  start([])
+  sign_in_again()
+  @check_boats()
+}
+
+test "through restarts, the broker gives the model's replies and signals" (events: Events) {
+  set_time_limit(120s)
+  with_broker(() => {
+    for boat in all_boats() { expect command("ENTER {boat.home} {boat.sail()}") == "OK" }
+    var day = Day { model: Model { now: clock().seconds() } }
+    day.check_boats()
+    for step in busy_first_start { day.take_step(step) }
+
+    for event in events {
+      match event {
+        :steps(steps) => for step in steps { day.take_step(step) }
+        :reconnect(boat) => day.disconnect(boat)
+        :restart(stop, down_for) => day.restart(stop, down_for)
+      }
+    }
+
+    day.restart(:power_cut, none)
   })
 }
