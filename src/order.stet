@@ -69,12 +69,34 @@ pub type Order {
     }
   }
 
+  // **Nothing is lost.** Only its gun or a cancellation takes a start out of those that wait.
+  claim every method except [advance, cancel] {
+    every before in old @waiting {
+      any after in @waiting { is_same_start(after, before) }
+    }
+  }
+
+  // **Cancelling.** A cancelled start stays cancelled until it's closed.
+  claim every method except [close] {
+    every before in old @past {
+      before.stage is not :cancelled
+        or any after in @past { is_same_start(after, before) and after.stage is :cancelled }
+    }
+  }
+
+  // Only `set_gap` changes the gap.
+  claim every method except [set_gap] { @gap == old @gap }
+
 pub Order is store.Row
 
 fn has_unique_names(starts: [Start]) -> Bool {
   every j in 0..starts.size {
     every i in 0..j { starts[i].name != starts[j].name }
   }
+}
+
+spec fn is_same_start(after: Start, before: Start) -> Bool {
+  after.name == before.name and after.fleets == before.fleets and after.sequence == before.sequence
 }
 
 spec fn follows(after: Start, before: Start) -> Bool {
@@ -101,10 +123,17 @@ pub fn Order.advance(edit self, now: Time) {
 
   // **Guns.** A gun fires only for a waiting start that isn't postponed, and whose time has come.
   claim every i in 0..@past.size - earlier {
-    @past[earlier + i].name == waited[i].name
+    is_same_start(@past[earlier + i], waited[i])
+      and @past[earlier + i].stage is :started
       and @past[earlier + i].time == waited[i].time
       and waited[i].stage is not :postponed
       and waited[i].time <= now
+  }
+
+  // The others go on waiting, in the same order and for the same times.
+  claim every i in 0..@waiting.size {
+    is_same_start(@waiting[i], waited[@past.size - earlier + i])
+      and @waiting[i].time == waited[@past.size - earlier + i].time
   }
 
   // It fires for every such start, and the gap is then kept from the latest.
@@ -185,6 +214,12 @@ pub fn Order.clear(edit self, name: Name, sail: Sail) {
 pub fn Order.cancel(edit self, name: Name) {
   claim every start in @waiting { start.name != name }
   claim every start in @past { start.name != name or start.stage is :cancelled }
+  claim succeeds == any start in old @waiting + old @past { start.name == name }
+  claim if succeeds {
+    any start in @past { start.name == name }
+  }
+
+  claim identical(@waiting, (old @waiting).filter(start => start.name != name))
 
   cancelled = @start(name).afresh(:cancelled)
   @waiting.retain(start => start.name != name)
@@ -193,7 +228,16 @@ pub fn Order.cancel(edit self, name: Name) {
 }
 
 // Ends a start's signals, and frees its name and its fleets for another race.
-pub fn Order.close(edit self, name: Name) { _ = @past.remove(@find_past(name)) }
+pub fn Order.close(edit self, name: Name) {
+  claim succeeds == any start in old @past { start.name == name }
+  claim every start in @past { start.name != name }
+  claim identical(@waiting, old @waiting)
+  claim every before in old @past {
+    before.name == name or any after in @past { identical(after, before) }
+  }
+
+  _ = @past.remove(@find_past(name))
+}
 
 fn Order.find_waiting(self, name: Name) -> Size {
   @waiting.find_where(start => start.name == name) else fail @wrong_stage(name)
