@@ -44,6 +44,20 @@ pub type Order {
     every other in @past { start.name != other.name }
   }
 
+  // **Recalls.** Only a start that has gone has individual recalls, and only one whose countdown is
+  // still to begin has a general recall.
+  claim every start in @waiting { start.recalled.is_empty() }
+  claim every start in @waiting {
+    not start.has_general_recall or start.stage is :scheduled | :postponed
+  }
+  claim every start in @past { start.stage is :started or start.recalled.is_empty() }
+  claim every start in @past { not start.has_general_recall }
+
+  // The last gun is the latest, so the gap is kept from every start that has gone.
+  claim every start in @past {
+    start.stage is :cancelled or (@last_gun is some(gun) and start.time <= gun)
+  }
+
   // **Moving.** A waiting start never comes earlier, and if it moves, its countdown is dropped.
   claim every method {
     every before in old @waiting {
@@ -265,6 +279,8 @@ pub fn Order.set_gap(edit self, gap: Seconds, now: Time) {
 // Adds a start at its own time, or as soon after it as its countdown and the gap allow. The starts
 // behind it are delayed if they have to be.
 pub fn Order.schedule(edit self, take start: Start, now: Time) {
+  proved require start.recalled.is_empty() and not start.has_general_recall
+
   @check_can_add(start)
   start.move_to(start.time, now)
   place = @waiting.find_where(other => other.time > start.time) else @waiting.size
