@@ -1,7 +1,7 @@
 // The order of starts. No other module can write its fields, and nothing here waits or reads a
 // clock.
 import server/store
-import ./names { Name, Sail }
+import ./names { Fleet, Name, Sail }
 import ./refusal { Refusal }
 import ./starts { Start }
 import ./times { Seconds, Time }
@@ -58,6 +58,12 @@ pub type Order {
     start.stage is :cancelled or (@last_gun is some(gun) and start.time <= gun)
   }
 
+  // **Fleets.** A fleet is in one start at a time. This isn't a claim on the value, since the store
+  // tests those at each save, and this one makes a save 30 times slower when the order is full.
+  claim every method {
+    if (old self).has_each_fleet_once() { @has_each_fleet_once() }
+  }
+
   // **Moving.** A waiting start never comes earlier, and if it moves, its countdown is dropped.
   claim every method {
     every before in old @waiting {
@@ -109,6 +115,24 @@ fn has_unique_names(starts: [Start]) -> Bool {
   }
 }
 
+pub spec fn Order.has_each_fleet_once(self) -> Bool {
+  share_no_fleet(@waiting, @waiting)
+    and share_no_fleet(@waiting, @past)
+    and share_no_fleet(@past, @past)
+}
+
+spec fn share_no_fleet(starts: [Start], others: [Start]) -> Bool {
+  every start in starts {
+    every other in others {
+      start.name == other.name or are_apart(start.fleets, other.fleets)
+    }
+  }
+}
+
+spec fn are_apart(fleets: [Fleet], others: [Fleet]) -> Bool {
+  every fleet in fleets { not others.has(fleet) }
+}
+
 spec fn is_same_start(after: Start, before: Start) -> Bool {
   after.name == before.name and after.fleets == before.fleets and after.sequence == before.sequence
 }
@@ -117,7 +141,11 @@ spec fn follows(after: Start, before: Start) -> Bool {
   after.time == before.time or (after.time > before.time and after.stage is :scheduled | :postponed)
 }
 
-pub fn Order.new() -> Order { Order {} }
+pub fn Order.new() -> Order {
+  claim result.has_each_fleet_once()
+
+  Order {}
+}
 
 pub fn Order.start(self, name: Name) -> read Start {
   @waiting.first_where(start => start.name == name)
@@ -292,6 +320,15 @@ pub fn Order.schedule(edit self, take start: Start, now: Time) {
 pub fn Order.back(self, now: Time) -> Time { max(@waiting.last()?.time else now, now) }
 
 fn Order.check_can_add(self, start: Start) {
+  claim succeeds
+    == (@waiting.size + @past.size < max_starts
+      and every other in @waiting {
+        other.name != start.name and are_apart(start.fleets, other.fleets)
+      }
+      and every other in @past {
+        other.name != start.name and are_apart(start.fleets, other.fleets)
+      })
+
   if @waiting.size + @past.size >= max_starts { fail Refusal.too_many_starts }
   for other in @waiting + @past {
     if other.name == start.name { fail Refusal.start_exists(start.name) }
