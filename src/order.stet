@@ -104,6 +104,13 @@ pub type Order {
     }
   }
 
+  // Only these give a start a time, and each of them claims that it gives notice.
+  claim every method except [schedule, delay, resume, general_recall, set_gap] {
+    every after in @waiting {
+      any before in old @waiting { keeps_time(after, before) }
+    }
+  }
+
   // Only `set_gap` changes the gap.
   claim every method except [set_gap] { @gap == old @gap }
 
@@ -135,6 +142,25 @@ spec fn are_apart(fleets: [Fleet], others: [Fleet]) -> Bool {
 
 spec fn is_same_start(after: Start, before: Start) -> Bool {
   after.name == before.name and after.fleets == before.fleets and after.sequence == before.sequence
+}
+
+// Its countdown hasn't begun, and won't until a pause as long as its final part has passed.
+pub spec fn has_room(start: Start, now: Int) -> Bool {
+  start.stage is :scheduled | :postponed
+    and start.time - start.sequence.warning >= now + start.sequence.final
+}
+
+// **Notice.** A start that's added, moved or resumed has room for its whole countdown.
+pub spec fn gives_notice(before: [Start], after: [Start], now: Int) -> Bool {
+  every start in after {
+    has_room(start, now) or any was in before { keeps_time(start, was) }
+  }
+}
+
+spec fn keeps_time(after: Start, before: Start) -> Bool {
+  after.name == before.name
+    and after.time == before.time
+    and (before.stage is not :postponed or after.stage is :postponed)
 }
 
 spec fn follows(after: Start, before: Start) -> Bool {
@@ -203,6 +229,10 @@ pub fn Order.postpone(edit self, name: Name) {
 
 // Gives every postponed start a time again, which is no earlier than the one that it had.
 pub fn Order.resume(edit self, now: Time) {
+  claim succeeds == any start in old @waiting { start.stage is :postponed }
+  claim every start in @waiting { start.stage is not :postponed }
+  claim gives_notice(old @waiting, @waiting, now)
+
   if not @waiting.any(start => start.stage is :postponed) { fail Refusal.nothing_postponed }
   for edit start in @waiting {
     if start.stage is :postponed {
@@ -216,6 +246,16 @@ pub fn Order.resume(edit self, now: Time) {
 
 // Postpones a start to a set time. It keeps its place, so it may delay the starts behind it.
 pub fn Order.delay(edit self, name: Name, time: Time, now: Time) {
+  claim succeeds == any start in old @waiting {
+    start.name == name and start.stage is not :postponed and start.time < time
+  }
+
+  claim if succeeds {
+    every start in @waiting { start.name != name or start.time >= time }
+  }
+
+  claim gives_notice(old @waiting, @waiting, now)
+
   place = @find_waiting(name)
   if @waiting[place].stage is :postponed { fail Refusal.wrong_stage(:postponed) }
   if time <= @waiting[place].time { fail Refusal.not_later }
@@ -232,6 +272,8 @@ pub fn Order.general_recall(edit self, name: Name, now: Time) {
       and last.has_general_recall
       and any before in old @past { before.name == name and before.fleets == last.fleets }
   }
+
+  claim gives_notice(old @waiting, @waiting, now)
 
   place = @find_started(name)
   var start = @past.remove(place).afresh(:scheduled)
@@ -299,6 +341,7 @@ fn Order.wrong_stage(self, name: Name) -> Refusal { :wrong_stage(@start(name).st
 // A wider gap delays the starts that it has to. A narrower one moves none.
 pub fn Order.set_gap(edit self, gap: Seconds, now: Time) {
   claim @gap == gap
+  claim gives_notice(old @waiting, @waiting, now)
 
   space_out(edit @waiting, @last_gun, gap, now)
   @gap = gap
@@ -308,6 +351,14 @@ pub fn Order.set_gap(edit self, gap: Seconds, now: Time) {
 // behind it are delayed if they have to be.
 pub fn Order.schedule(edit self, take start: Start, now: Time) {
   proved require start.recalled.is_empty() and not start.has_general_recall
+  claim succeeds == (old self).can_add(old start)
+  claim if succeeds {
+    any added in @waiting {
+      is_same_start(added, old start) and added.time >= (old start).time
+    }
+  }
+
+  claim gives_notice(old @waiting, @waiting, now)
 
   @check_can_add(start)
   start.move_to(start.time, now)
@@ -319,15 +370,18 @@ pub fn Order.schedule(edit self, take start: Start, now: Time) {
 // The earliest time that's behind every waiting start.
 pub fn Order.back(self, now: Time) -> Time { max(@waiting.last()?.time else now, now) }
 
+spec fn Order.can_add(self, start: Start) -> Bool {
+  @waiting.size + @past.size < max_starts
+    and every other in @waiting {
+      other.name != start.name and are_apart(start.fleets, other.fleets)
+    }
+    and every other in @past {
+      other.name != start.name and are_apart(start.fleets, other.fleets)
+    }
+}
+
 fn Order.check_can_add(self, start: Start) {
-  claim succeeds
-    == (@waiting.size + @past.size < max_starts
-      and every other in @waiting {
-        other.name != start.name and are_apart(start.fleets, other.fleets)
-      }
-      and every other in @past {
-        other.name != start.name and are_apart(start.fleets, other.fleets)
-      })
+  claim succeeds == @can_add(start)
 
   if @waiting.size + @past.size >= max_starts { fail Refusal.too_many_starts }
   for other in @waiting + @past {
@@ -350,6 +404,10 @@ fn space_out(edit starts: List<Start>, last_gun: Time?, gap: Seconds, now: Time)
 
   claim every i in 0..starts.size {
     identical(starts[i], old starts[i]) or starts[i].stage is :scheduled | :postponed
+  }
+
+  claim every i in 0..starts.size {
+    starts[i].time == old starts[i].time or has_room(starts[i], now)
   }
 
   claim every j in 0..starts.size {
