@@ -163,6 +163,16 @@ spec fn keeps_time(after: Start, before: Start) -> Bool {
     and (before.stage is not :postponed or after.stage is :postponed)
 }
 
+// The starts that have any other name are the same in both lists.
+pub spec fn keeps_others(before: [Start], after: [Start], name: Name) -> Bool {
+  every was in before {
+    was.name == name or any start in after { identical(start, was) }
+  }
+    and every start in after {
+      start.name == name or any was in before { identical(start, was) }
+    }
+}
+
 spec fn follows(after: Start, before: Start) -> Bool {
   after.time == before.time or (after.time > before.time and after.stage is :scheduled | :postponed)
 }
@@ -275,6 +285,12 @@ pub fn Order.general_recall(edit self, name: Name, now: Time) {
 
   claim gives_notice(old @waiting, @waiting, now)
 
+  // **The other starts** are just as they were.
+  spec ahead = old @waiting
+  claim @waiting.size == ahead.size + if succeeds { 1 } else { 0 }
+  claim every i in 0..ahead.size { identical(@waiting[i], ahead[i]) }
+  claim keeps_others(old @past, @past, name)
+
   place = @find_started(name)
   var start = @past.remove(place).afresh(:scheduled)
   start.has_general_recall = true
@@ -304,6 +320,7 @@ pub fn Order.cancel(edit self, name: Name) {
   }
 
   claim identical(@waiting, (old @waiting).filter(start => start.name != name))
+  claim keeps_others(old @past, @past, name)
 
   cancelled = @start(name).afresh(:cancelled)
   @waiting.retain(start => start.name != name)
@@ -316,9 +333,7 @@ pub fn Order.close(edit self, name: Name) {
   claim succeeds == any start in old @past { start.name == name }
   claim every start in @past { start.name != name }
   claim identical(@waiting, old @waiting)
-  claim every before in old @past {
-    before.name == name or any after in @past { identical(after, before) }
-  }
+  claim keeps_others(old @past, @past, name)
 
   _ = @past.remove(@find_past(name))
 }
@@ -410,6 +425,12 @@ fn space_out(edit starts: List<Start>, last_gun: Time?, gap: Seconds, now: Time)
     starts[i].time == old starts[i].time or has_room(starts[i], now)
   }
 
+  // It leaves alone the starts that are ahead of the first one that it has to change.
+  spec settled = range_list(0, old starts.size)
+      .find_where(at => is_out_of_place(old starts, at, last_gun, gap))
+    else old starts.size
+  claim every i in 0..settled { identical(starts[i], old starts[i]) }
+
   claim every j in 0..starts.size {
     every i in 0..j {
       starts[i].stage is not :postponed or starts[j].stage is :postponed
@@ -427,9 +448,24 @@ fn space_out(edit starts: List<Start>, last_gun: Time?, gap: Seconds, now: Time)
   var earliest = if last_gun is some(gun) { gun + gap } else { 0 }
   for at in 0..starts.size {
     invariant every i in 0..at { starts[i].time + gap <= earliest }
+    invariant every i in 0..settled { identical(starts[i], old starts[i]) }
+    invariant earliest
+      == if at > 0 {
+        starts[at - 1].time + gap
+      } else if last_gun is some(gun) {
+        gun + gap
+      } else {
+        0
+      }
 
     if at > 0 and starts[at - 1].stage is :postponed { starts[at].stage = :postponed }
     if starts[at].time < earliest { starts[at].move_to(earliest, now) }
     earliest = starts[at].time + gap
   }
+}
+
+spec fn is_out_of_place(starts: [Start], at: Int, last_gun: Time?, gap: Int) -> Bool {
+  start = starts.get(at) else return false
+  ahead = starts.get(at - 1) else return last_gun is some(gun) and start.time - gun < gap
+  start.time - ahead.time < gap or (ahead.stage is :postponed and start.stage is not :postponed)
 }
