@@ -24,12 +24,15 @@ spec fn applies(signal: Signal, start: Start, sail: Sail, fleet: Fleet) -> Bool 
   }
 }
 
+pub spec fn is_in_force(signal: Signal, order: Order, sail: Sail, fleet: Fleet) -> Bool {
+  any start in order.past { applies(signal, start, sail, fleet) }
+    or any start in order.waiting { applies(signal, start, sail, fleet) }
+}
+
 pub fn in_force(order: Order, sail: Sail, fleet: Fleet) -> List<Signal> {
   // **A boat's signals.** She gets all that apply to her, and no others.
   claim every signal: Signal {
-    result.has(signal)
-      == (any start in order.past { applies(signal, start, sail, fleet) }
-        or any start in order.waiting { applies(signal, start, sail, fleet) })
+    result.has(signal) == is_in_force(signal, order, sail, fleet)
   }
 
   order.past.flat_map(start => from_start(start, sail, fleet))
@@ -76,6 +79,30 @@ pub proof fn new_time_is_told(before: Order, after: Order, place: Size, sail: Sa
 
   claim update(in_force(before, sail, fleet), in_force(after, sail, fleet)).given
     .has(:stage(start.name, start.stage, start.time))
+}
+
+// **One time.** A boat never holds two times, or the signals of two starts.
+pub proof fn signals_agree(order: Order, sail: Sail, fleet: Fleet, one: Signal, other: Signal) {
+  require order.has_each_fleet_once()
+  require is_in_force(one, order, sail, fleet) and is_in_force(other, order, sail, fleet)
+
+  claim one.start() == other.start()
+  claim if one is :stage(_, _, _) and other is :stage(_, _, _) { one == other }
+
+  // She's only told to come back after her gun, and only told of a new start before its countdown.
+  claim if one is :stage(_, stage, _) {
+    match other {
+      :stage(_, _, _) => true
+      :individual_recall(_) => stage is :started
+      :general_recall(_) => stage is :scheduled | :postponed
+    }
+  }
+}
+
+spec fn Signal.start(self) -> Name {
+  match self {
+    :stage(name, _, _) | :general_recall(name) | :individual_recall(name) => name
+  }
 }
 
 pub fn Signal.words(self) -> Text {

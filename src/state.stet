@@ -35,20 +35,46 @@ pub fn State.new() -> State { State {} }
 
 // Returns none if the boat isn't entered.
 pub fn State.signals_for(self, sail: Sail) -> List<Signal>? {
+  // **Her own fleet.** Her signals are those of the fleet that she's entered in now.
+  claim match (result, @entry(sail)) {
+    (some(given), some(fleet)) => every signal: Signal {
+      given.has(signal) == signals.is_in_force(signal, @order, sail, fleet)
+    }
+    (none, none) => true
+    else => false
+  }
+
   signals.in_force(@order, sail, try @fleet_of(sail))
 }
 
-pub fn State.fleet_of(self, sail: Sail) -> Fleet? { @boats.get(sail)?.fleet }
+pub fn State.fleet_of(self, sail: Sail) -> Fleet? {
+  claim result == @entry(sail)
+
+  @boats.get(sail)?.fleet
+}
+
+// The fleet that a boat is entered in.
+pub spec fn State.entry(self, sail: Sail) -> Fleet? { @boats.row(sail)?.fleet }
 
 pub fn State.has_fleet(self, fleet: Fleet) -> Bool { @boats.count_by(it => it.fleet, fleet) > 0 }
 
 // Enters a boat in a fleet, or moves her there from another.
 pub fn State.enter(edit self, sail: Sail, fleet: Fleet) {
+  claim succeeds == ((old self).entry(sail) is not none or (old @boats).size() < max_boats)
+  claim every other: Sail {
+    @entry(other) == if succeeds and other == sail { some(fleet) } else { (old self).entry(other) }
+  }
+
   if @boats.size() >= max_boats and not @boats.has(sail) { fail Refusal.too_many_boats }
   @boats.put(sail, Boat { fleet })
 }
 
 pub fn State.withdraw(edit self, sail: Sail) {
+  claim succeeds == ((old self).entry(sail) is not none)
+  claim every other: Sail {
+    @entry(other) == if other == sail { none } else { (old self).entry(other) }
+  }
+
   if not @boats.has(sail) { fail Refusal.unknown_boat(sail) }
   @boats.remove(sail)
 }
