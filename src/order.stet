@@ -111,6 +111,15 @@ pub type Order {
     }
   }
 
+  // Only `recall` recalls a boat, and only `clear` ends that while her start's gun stands.
+  claim every method except [recall, clear] {
+    every start in @past {
+      start.stage is :cancelled or every sail: Sail {
+        start.recalled.has(sail) == (old self).is_recalled(start.name, sail)
+      }
+    }
+  }
+
   // Only `set_gap` changes the gap.
   claim every method except [set_gap] { @gap == old @gap }
 
@@ -175,6 +184,25 @@ pub spec fn keeps_others(before: [Start], after: [Start], name: Name) -> Bool {
 
 spec fn follows(after: Start, before: Start) -> Bool {
   after.time == before.time or (after.time > before.time and after.stage is :scheduled | :postponed)
+}
+
+// The start has had its gun, and hasn't been sent back, cancelled or closed since.
+pub spec fn Order.has_gone(self, name: Name) -> Bool {
+  any start in @past { start.name == name and start.stage is :started }
+}
+
+pub spec fn Order.is_recalled(self, name: Name, sail: Sail) -> Bool {
+  any start in @past { start.name == name and start.recalled.has(sail) }
+}
+
+pub spec fn Order.differs_only_in_recalls(self, other: Order) -> Bool {
+  @gap == other.gap
+    and @last_gun == other.last_gun
+    and identical(@waiting, other.waiting)
+    and @past.size == other.past.size
+    and every i in 0..@past.size {
+      identical(@past[i], Start { ..other.past[i], recalled: @past[i].recalled })
+    }
 }
 
 pub fn Order.new() -> Order {
@@ -275,7 +303,7 @@ pub fn Order.delay(edit self, name: Name, time: Time, now: Time) {
 
 // Sends a start that has gone to the back of the order. The other starts keep their times.
 pub fn Order.general_recall(edit self, name: Name, now: Time) {
-  claim succeeds == any start in old @past { start.name == name and start.stage is :started }
+  claim succeeds == (old self).has_gone(name)
   claim if succeeds {
     @waiting.last() is some(last)
       and last.name == name
@@ -300,12 +328,30 @@ pub fn Order.general_recall(edit self, name: Name, now: Time) {
 }
 
 pub fn Order.recall(edit self, name: Name, sail: Sail) {
+  claim succeeds == (old self).has_gone(name)
+  claim @differs_only_in_recalls(old self)
+  claim every start: Name {
+    every boat: Sail {
+      @is_recalled(start, boat)
+        == ((old self).is_recalled(start, boat) or (succeeds and start == name and boat == sail))
+    }
+  }
+
   place = @find_started(name)
   @past[place].recalled.add(sail)
 }
 
 // Ends the recall of a boat that has come back and started properly.
 pub fn Order.clear(edit self, name: Name, sail: Sail) {
+  claim succeeds == (old self).is_recalled(name, sail)
+  claim @differs_only_in_recalls(old self)
+  claim every start: Name {
+    every boat: Sail {
+      @is_recalled(start, boat)
+        == ((old self).is_recalled(start, boat) and not (start == name and boat == sail))
+    }
+  }
+
   place = @find_started(name)
   if not @past[place].recalled.swap_remove(sail) { fail Refusal.not_recalled(sail) }
 }
