@@ -182,6 +182,13 @@ pub spec fn keeps_others(before: [Start], after: [Start], name: Name) -> Bool {
     }
 }
 
+spec fn counts_down(after: Start, before: Start, now: Int) -> Bool {
+  is_same_start(after, before)
+    and after.time == before.time
+    and after.stage == if before.is_owed_signal(now) { before.stage_at(now) } else { before.stage }
+    and after.has_general_recall == (before.has_general_recall and after.stage == before.stage)
+}
+
 spec fn follows(after: Start, before: Start) -> Bool {
   after.time == before.time or (after.time > before.time and after.stage is :scheduled | :postponed)
 }
@@ -218,7 +225,14 @@ pub fn Order.start(self, name: Name) -> read Start {
 }
 
 // When the next signal of any countdown is due.
-pub fn Order.next_due(self) -> Int? { @waiting.filter_map(start => start.next_due()).min() }
+pub fn Order.next_due(self) -> Int? {
+  // So a timekeeper who waits until then misses no signal, and finds one to give.
+  claim every now: Time {
+    (result is some(due) and due <= now) == any start in @waiting { start.is_owed_signal(now) }
+  }
+
+  @waiting.filter_map(start => start.next_due()).min()
+}
 
 // Gives the signals that are due.
 pub fn Order.advance(edit self, now: Time) {
@@ -236,10 +250,10 @@ pub fn Order.advance(edit self, now: Time) {
       and waited[i].time <= now
   }
 
-  // The others go on waiting, in the same order and for the same times.
+  // The others go on waiting, in the same order and for the same times. Each gets the signal that
+  // it's owed, if there is one.
   claim every i in 0..@waiting.size {
-    is_same_start(@waiting[i], waited[@past.size - earlier + i])
-      and @waiting[i].time == waited[@past.size - earlier + i].time
+    counts_down(@waiting[i], waited[@past.size - earlier + i], now)
   }
 
   // It fires for every such start, and the gap is then kept from the latest.

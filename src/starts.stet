@@ -46,6 +46,18 @@ pub fn Start.move_to(edit self, earliest: Int, now: Time) {
   if @stage is not :postponed { @stage = :scheduled }
 }
 
+// The stage that a countdown which is running should have reached.
+pub spec fn Start.stage_at(self, now: Int) -> Stage {
+  if now < @time - @sequence.warning { return :scheduled }
+  if now < @time - @sequence.preparatory { return :warning }
+  if now < @time - @sequence.final { return :preparatory }
+  if now < @time { :final } else { :started }
+}
+
+pub spec fn Start.is_owed_signal(self, now: Int) -> Bool {
+  @stage is not (:postponed | :cancelled) and Int(@stage) < Int(@stage_at(now))
+}
+
 // When the countdown's next signal is due, in seconds since 1970.
 pub fn Start.next_due(self) -> Int? {
   match @stage {
@@ -76,6 +88,14 @@ pub fn Start.count_down(edit self, now: Time) {
     :final => now >= @time - @sequence.final
     else => false
   }
+
+  // The one that's due is given, and that ends a general recall.
+  spec is_owed = (old self).is_owed_signal(now)
+  claim if now < @time {
+    @stage == if is_owed { @stage_at(now) } else { old @stage }
+  }
+
+  claim @has_general_recall == (old @has_general_recall and not is_owed)
 
   due = @next_due() else return
   if now < due { return }
