@@ -1,5 +1,6 @@
 // Carries out the committee's commands. Each edits a draft of the State, which is discarded if the
 // command is refused.
+import ./changes
 import ./names { Fleet, Name, Sail }
 import ./order { Order }
 import ./protocol { Command }
@@ -12,8 +13,16 @@ const max_fleets_in_start = 32
 
 // Returns the reply.
 pub fn run(edit state: State, command: Command, now: Time) -> Text {
+  claim changes.keep_rules(old state.order, state.order, now)
+
   // A command that comes just after a gun's time mustn't get in ahead of the timekeeper.
   state.order.advance(now)
+  apply(edit state, command, now)
+}
+
+fn apply(edit state: State, command: Command, now: Time) -> Text {
+  claim changes.keep_rules(old state.order, state.order, now)
+  claim state.order.last_gun == old state.order.last_gun
 
   match command {
     :enter(fleet, sails) => for sail in sails { state.enter(sail, fleet) }

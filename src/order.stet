@@ -149,7 +149,7 @@ spec fn are_apart(fleets: [Fleet], others: [Fleet]) -> Bool {
   every fleet in fleets { not others.has(fleet) }
 }
 
-spec fn is_same_start(after: Start, before: Start) -> Bool {
+pub spec fn is_same_start(after: Start, before: Start) -> Bool {
   after.name == before.name and after.fleets == before.fleets and after.sequence == before.sequence
 }
 
@@ -189,7 +189,7 @@ spec fn counts_down(after: Start, before: Start, now: Int) -> Bool {
     and after.has_general_recall == (before.has_general_recall and after.stage == before.stage)
 }
 
-spec fn follows(after: Start, before: Start) -> Bool {
+pub spec fn follows(after: Start, before: Start) -> Bool {
   after.time == before.time or (after.time > before.time and after.stage is :scheduled | :postponed)
 }
 

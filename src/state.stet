@@ -1,6 +1,7 @@
 // All that the broker saves.
 import server/saved_state
 import server/store
+import ./changes
 import ./names { Fleet, Sail }
 import ./order { Order }
 import ./refusal { Refusal }
@@ -26,7 +27,10 @@ pub type State {
 pub State is store.Tables
 
 pub State is saved_state.Stored {
-  fn rules(_before: State, _after: State, edit _tx: saved_state.Tx) {}
+  // This is proved for every change that the program can make, and costs nothing when it runs.
+  fn rules(before: State, after: State, edit tx: saved_state.Tx) {
+    proved require changes.keep_rules(before.order, after.order, tx.now.seconds())
+  }
 }
 
 pub const database = saved_state.Database<State>.new()

@@ -1,0 +1,64 @@
+// What any one saved change may do to the order, whoever makes it. These are worded from NOTES.md,
+// and name no command. `State.rules` has them proved for every change in the program.
+import ./order { Order, follows, gives_notice, is_same_start }
+import ./starts { Start }
+
+pub spec fn keep_rules(before: Order, after: Order, now: Int) -> Bool {
+  loses_no_start(before, after, now)
+    and keeps_cancellations(before, after)
+    and brings_none_earlier(before, after)
+    and gives_notice(before.waiting, after.waiting, now)
+    and fires_only_due_guns(before, after, now)
+    and (not before.has_each_fleet_once() or after.has_each_fleet_once())
+}
+
+// A start that was waiting still is, unless it was cancelled or had its gun. One that has its gun
+// can be closed in the same change.
+pub spec fn loses_no_start(before: Order, after: Order, now: Int) -> Bool {
+  every was in before.waiting {
+    any start in after.waiting { is_same_start(start, was) }
+      or any start in after.past { is_same_start(start, was) and start.stage is :cancelled }
+      or (is_due(was, now) and after.last_gun is some(gun) and gun >= was.time)
+  }
+}
+
+// A cancelled start can only stay so, or be closed.
+pub spec fn keeps_cancellations(before: Order, after: Order) -> Bool {
+  every was in before.past {
+    if was.stage is :cancelled {
+      every start in after.waiting { start.name != was.name }
+        and every start in after.past { start.name != was.name or start.stage is :cancelled }
+    }
+  }
+}
+
+// No start comes earlier than it was, and one that has gone only waits again after a general
+// recall.
+pub spec fn brings_none_earlier(before: Order, after: Order) -> Bool {
+  every start in after.waiting {
+    every was in before.waiting { was.name != start.name or follows(start, was) }
+      and every was in before.past {
+        was.name != start.name or (start.has_general_recall and start.time > was.time)
+      }
+  }
+}
+
+// A gun is only for a start that was counting down to it, and whose time has come. The last one is
+// never forgotten, so the order's own claims keep the next one the gap away.
+pub spec fn fires_only_due_guns(before: Order, after: Order, now: Int) -> Bool {
+  every start in after.past {
+    start.stage is :cancelled
+      or any was in before.past { is_same_gun(start, was) and was.stage is :started }
+      or any was in before.waiting { is_same_gun(start, was) and is_due(was, now) }
+  }
+    and (after.last_gun == before.last_gun
+      or any was in before.waiting { after.last_gun == was.time and is_due(was, now) })
+}
+
+spec fn is_same_gun(start: Start, was: Start) -> Bool {
+  start.name == was.name and start.time == was.time
+}
+
+pub spec fn is_due(start: Start, now: Int) -> Bool {
+  start.stage is not :postponed and start.time <= now
+}
