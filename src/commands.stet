@@ -11,9 +11,25 @@ import ./times { Time, When }
 
 const max_fleets_in_start = 32
 
+// **Settings.** Only GAP changes the gap, only SEQUENCE the sequence, and only ENTER and WITHDRAW a
+// boat's fleet. Each sets just what it names.
+spec fn changes_only_its_settings(command: Command, before: State, after: State) -> Bool {
+  after.order.gap == (if command is :set_gap(gap) { gap } else { before.order.gap })
+    and after.sequence
+      == (if command is :set_sequence(sequence) { sequence } else { before.sequence })
+    and every sail: Sail {
+      after.entry(sail) == match command {
+        :enter(fleet, sails) if sails.has(sail) => some(fleet)
+        :withdraw(withdrawn) if withdrawn == sail => none
+        else => before.entry(sail)
+      }
+    }
+}
+
 // Returns the reply.
 pub fn run(edit state: State, command: Command, now: Time) -> Text {
   claim changes.keep_rules(old state.order, state.order, now)
+  claim if succeeds { changes_only_its_settings(command, old state, state) }
 
   // A command that comes just after a gun's time mustn't get in ahead of the timekeeper.
   state.order.advance(now)
@@ -23,9 +39,10 @@ pub fn run(edit state: State, command: Command, now: Time) -> Text {
 fn apply(edit state: State, command: Command, now: Time) -> Text {
   claim changes.keep_rules(old state.order, state.order, now)
   claim state.order.last_gun == old state.order.last_gun
+  claim if succeeds { changes_only_its_settings(command, old state, state) }
 
   match command {
-    :enter(fleet, sails) => for sail in sails { state.enter(sail, fleet) }
+    :enter(fleet, sails) => enter(edit state, fleet, sails)
     :withdraw(sail) => state.withdraw(sail)
     :set_gap(gap) => state.order.set_gap(gap, now)
     :set_sequence(sequence) => state.sequence = sequence
@@ -50,6 +67,24 @@ fn apply(edit state: State, command: Command, now: Time) -> Text {
   }
 
   "OK"
+}
+
+fn enter(edit state: State, fleet: Fleet, sails: [Sail]) {
+  claim identical(state.order, old state.order) and state.sequence == old state.sequence
+  claim if succeeds {
+    every sail: Sail {
+      state.entry(sail) == if sails.has(sail) { some(fleet) } else { (old state).entry(sail) }
+    }
+  }
+
+  for done, sail in sails {
+    invariant every other: Sail {
+      state.entry(other)
+        == if sails[..done].has(other) { some(fleet) } else { (old state).entry(other) }
+    }
+
+    state.enter(sail, fleet)
+  }
 }
 
 fn schedule(edit state: State, name: Name, when: When?, fleets: [Fleet], now: Time) {

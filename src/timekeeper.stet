@@ -3,6 +3,7 @@
 // timer for each countdown that could be left running.
 import tasks
 import server/rules
+import ./names { Sail }
 import ./state { database }
 import ./times
 
@@ -27,6 +28,10 @@ pub fn give_due_signals() {
   due = database.state().order.next_due() else return
   if times.of(Clock.now()) < due { return }
   database.change(rules.no_caller(), (state, tx) => {
+    // The clock changes nothing but the countdowns.
+    claim state.order.gap == old state.order.gap and state.sequence == old state.sequence
+    claim every sail: Sail { state.entry(sail) == (old state).entry(sail) }
+
     tx.allow_when_full()
     state.order.advance(times.of(tx.now))
   })
