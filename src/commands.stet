@@ -2,7 +2,7 @@
 // command is refused.
 import ./changes
 import ./names { Fleet, Name, Sail }
-import ./order { Order }
+import ./order { Order, keeps_others }
 import ./protocol { Command }
 import ./refusal { Refusal }
 import ./starts { Start }
@@ -10,21 +10,6 @@ import ./state { State }
 import ./times { Time, When }
 
 const max_fleets_in_start = 32
-
-// **Settings.** Only GAP changes the gap, only SEQUENCE the sequence, and only ENTER and WITHDRAW a
-// boat's fleet. Each sets just what it names.
-spec fn changes_only_its_settings(command: Command, before: State, after: State) -> Bool {
-  after.order.gap == (if command is :set_gap(gap) { gap } else { before.order.gap })
-    and after.sequence
-      == (if command is :set_sequence(sequence) { sequence } else { before.sequence })
-    and every sail: Sail {
-      after.entry(sail) == match command {
-        :enter(fleet, sails) if sails.has(sail) => some(fleet)
-        :withdraw(withdrawn) if withdrawn == sail => none
-        else => before.entry(sail)
-      }
-    }
-}
 
 // Returns the reply.
 pub fn run(edit state: State, command: Command, now: Time) -> Text {
@@ -40,6 +25,8 @@ fn apply(edit state: State, command: Command, now: Time) -> Text {
   claim changes.keep_rules(old state.order, state.order, now)
   claim state.order.last_gun == old state.order.last_gun
   claim if succeeds { changes_only_its_settings(command, old state, state) }
+  claim if succeeds { is_carried_out(command, old state, state.order) }
+  claim if is_allowed(command, old state) is some(answer) { succeeds == answer }
 
   match command {
     :enter(fleet, sails) => enter(edit state, fleet, sails)
@@ -56,8 +43,8 @@ fn apply(edit state: State, command: Command, now: Time) -> Text {
       state.order.delay(name, when.resolve(now), now)
       return "OK {describe(state.order.start(name))}"
     }
-    :recall(name, sails) => for sail in sails { recall(edit state, name, sail) }
-    :clear(name, sails) => for sail in sails { state.order.clear(name, sail) }
+    :recall(name, sails) => recall(edit state, name, sails)
+    :clear(name, sails) => clear(edit state.order, name, sails)
     :general_recall(name) => {
       state.order.general_recall(name, now)
       return "OK {describe(state.order.start(name))}"
@@ -98,10 +85,33 @@ fn schedule(edit state: State, name: Name, when: When?, fleets: [Fleet], now: Ti
   state.order.schedule(start, now)
 }
 
-fn recall(edit state: State, name: Name, sail: Sail) {
-  fleet = state.fleet_of(sail) else fail Refusal.unknown_boat(sail)
-  if not state.order.start(name).fleets.has(fleet) { fail Refusal.not_in_start(sail) }
-  state.order.recall(name, sail)
+fn recall(edit state: State, name: Name, sails: [Sail]) {
+  spec before = old state
+  claim state.order.differs_only_in_recalls(before.order)
+  claim succeeds == every sail in sails { may_recall(before, name, sail) }
+  claim if succeeds { sets_recalls(before.order, state.order, name, sails, true) }
+
+  for done, sail in sails {
+    invariant state.order.differs_only_in_recalls(before.order)
+    invariant every i in 0..done { may_recall(before, name, sails[i]) }
+    invariant sets_recalls(before.order, state.order, name, sails[..done], true)
+
+    fleet = state.fleet_of(sail) else fail Refusal.unknown_boat(sail)
+    if not state.order.start(name).fleets.has(fleet) { fail Refusal.not_in_start(sail) }
+    state.order.recall(name, sail)
+  }
+}
+
+fn clear(edit order: Order, name: Name, sails: [Sail]) {
+  claim order.differs_only_in_recalls(old order)
+  claim if succeeds { sets_recalls(old order, order, name, sails, false) }
+
+  for done, sail in sails {
+    invariant order.differs_only_in_recalls(old order)
+    invariant sets_recalls(old order, order, name, sails[..done], false)
+
+    order.clear(name, sail)
+  }
 }
 
 // The reply to ORDER.
@@ -115,4 +125,85 @@ pub fn list(order: Order) -> Text {
 fn describe(start: Start) -> Text {
   time = start.announced_time().map(at => times.format(at)) else "-"
   "{start.stage.word()} {start.name} {time} {start.fleets.join(" ")}"
+}
+
+// ## What's claimed of the commands
+
+// **Settings.** Only GAP changes the gap, only SEQUENCE the sequence, and only ENTER and WITHDRAW a
+// boat's fleet. Each sets just what it names.
+spec fn changes_only_its_settings(command: Command, before: State, after: State) -> Bool {
+  after.order.gap == (if command is :set_gap(gap) { gap } else { before.order.gap })
+    and after.sequence
+      == (if command is :set_sequence(sequence) { sequence } else { before.sequence })
+    and every sail: Sail {
+      after.entry(sail) == match command {
+        :enter(fleet, sails) if sails.has(sail) => some(fleet)
+        :withdraw(withdrawn) if withdrawn == sail => none
+        else => before.entry(sail)
+      }
+    }
+}
+
+// **Effects.** What a command that's accepted has done to the order.
+spec fn is_carried_out(command: Command, state: State, after: Order) -> Bool {
+  before = state.order
+  match command {
+    :enter(_, _) | :withdraw(_) | :set_sequence(_) => identical(after, before)
+    :set_gap(gap) => after.gap == gap
+    :schedule(name, _, fleets) => any start in after.waiting {
+      start.name == name
+        and start.sequence == state.sequence
+        and every fleet: Fleet { start.fleets.has(fleet) == fleets.has(fleet) }
+    }
+    :postpone(name) => any start in after.waiting {
+      start.name == name and start.stage is :postponed
+    }
+    :resume => every start in after.waiting { start.stage is not :postponed }
+    :delay(name, _) => any start in after.waiting {
+      start.name == name
+        and any was in before.waiting { was.name == name and was.time < start.time }
+    }
+    :recall(name, sails) => sets_recalls(before, after, name, sails, true)
+    :clear(name, sails) => sets_recalls(before, after, name, sails, false)
+    :general_recall(name) => after.waiting.size == before.waiting.size + 1
+      and every i in 0..before.waiting.size { identical(after.waiting[i], before.waiting[i]) }
+      and after.waiting[before.waiting.size].name == name
+      and keeps_others(before.past, after.past, name)
+    :cancel(name) => any start in after.past { start.name == name and start.stage is :cancelled }
+    :close(name) => not after.is_past(name) and keeps_others(before.past, after.past, name)
+  }
+}
+
+// Whether a command has to be accepted or refused. It's none for those that also depend on a limit
+// or a time that's asked for.
+spec fn is_allowed(command: Command, state: State) -> Bool? {
+  order = state.order
+  match command {
+    :set_gap(_) | :set_sequence(_) => true
+    :withdraw(sail) => state.entry(sail) is not none
+    :postpone(name) => order.is_waiting(name)
+    :resume => any start in order.waiting { start.stage is :postponed }
+    :recall(name, sails) => every sail in sails { may_recall(state, name, sail) }
+    :general_recall(name) => order.has_gone(name)
+    :cancel(name) => order.is_waiting(name) or order.is_past(name)
+    :close(name) => order.is_past(name)
+    :enter(_, _) | :schedule(_, _, _) | :delay(_, _) | :clear(_, _) => none
+  }
+}
+
+// A boat can only be recalled to a start that has gone, and that her fleet was in.
+spec fn may_recall(state: State, name: Name, sail: Sail) -> Bool {
+  state.entry(sail) is some(fleet) and any start in state.order.past {
+    start.name == name and start.stage is :started and start.fleets.has(fleet)
+  }
+}
+
+// These boats' recalls to this start have been given or ended, and no others.
+spec fn sets_recalls(before: Order, after: Order, name: Name, sails: [Sail], to: Bool) -> Bool {
+  every start: Name {
+    every sail: Sail {
+      after.is_recalled(start, sail)
+        == if start == name and sails.has(sail) { to } else { before.is_recalled(start, sail) }
+    }
+  }
 }

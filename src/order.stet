@@ -193,6 +193,14 @@ pub spec fn follows(after: Start, before: Start) -> Bool {
   after.time == before.time or (after.time > before.time and after.stage is :scheduled | :postponed)
 }
 
+pub spec fn Order.is_waiting(self, name: Name) -> Bool {
+  any start in @waiting { start.name == name }
+}
+
+pub spec fn Order.is_past(self, name: Name) -> Bool {
+  any start in @past { start.name == name }
+}
+
 // The start has had its gun, and hasn't been sent back, cancelled or closed since.
 pub spec fn Order.has_gone(self, name: Name) -> Bool {
   any start in @past { start.name == name and start.stage is :started }
@@ -272,7 +280,7 @@ pub fn Order.advance(edit self, now: Time) {
 
 // Stops this start's countdown, and those of all the starts behind it, until `resume`.
 pub fn Order.postpone(edit self, name: Name) {
-  claim succeeds == any start in old @waiting { start.name == name }
+  claim succeeds == (old self).is_waiting(name)
   claim every start in @waiting { start.name != name or start.stage is :postponed }
 
   place = @find_waiting(name)
@@ -374,11 +382,8 @@ pub fn Order.clear(edit self, name: Name, sail: Sail) {
 pub fn Order.cancel(edit self, name: Name) {
   claim every start in @waiting { start.name != name }
   claim every start in @past { start.name != name or start.stage is :cancelled }
-  claim succeeds == any start in old @waiting + old @past { start.name == name }
-  claim if succeeds {
-    any start in @past { start.name == name }
-  }
-
+  claim succeeds == ((old self).is_waiting(name) or (old self).is_past(name))
+  claim if succeeds { @is_past(name) }
   claim identical(@waiting, (old @waiting).filter(start => start.name != name))
   claim keeps_others(old @past, @past, name)
 
@@ -390,8 +395,8 @@ pub fn Order.cancel(edit self, name: Name) {
 
 // Ends a start's signals, and frees its name and its fleets for another race.
 pub fn Order.close(edit self, name: Name) {
-  claim succeeds == any start in old @past { start.name == name }
-  claim every start in @past { start.name != name }
+  claim succeeds == (old self).is_past(name)
+  claim not @is_past(name)
   claim identical(@waiting, old @waiting)
   claim keeps_others(old @past, @past, name)
 
