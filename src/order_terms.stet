@@ -1,0 +1,107 @@
+// The terms that claims about the order use. None of this is built into the program.
+part of order
+
+pub spec fn Order.has_each_fleet_once(self) -> Bool {
+  share_no_fleet(@waiting, @waiting)
+    and share_no_fleet(@waiting, @past)
+    and share_no_fleet(@past, @past)
+}
+
+spec fn share_no_fleet(starts: [Start], others: [Start]) -> Bool {
+  every start in starts {
+    every other in others {
+      start.name == other.name or are_apart(start.fleets, other.fleets)
+    }
+  }
+}
+
+spec fn are_apart(fleets: [Fleet], others: [Fleet]) -> Bool {
+  every fleet in fleets { not others.has(fleet) }
+}
+
+pub spec fn is_same_start(after: Start, before: Start) -> Bool {
+  after.name == before.name and after.fleets == before.fleets and after.sequence == before.sequence
+}
+
+// Its countdown hasn't begun, and won't until a pause as long as its final part has passed.
+spec fn has_room(start: Start, now: Int) -> Bool {
+  start.stage is :scheduled | :postponed
+    and start.time - start.sequence.warning >= now + start.sequence.final
+}
+
+// **Notice.** A start that's added, moved or resumed has room for its whole countdown.
+pub spec fn gives_notice(before: [Start], after: [Start], now: Int) -> Bool {
+  every start in after {
+    has_room(start, now) or any was in before { keeps_time(start, was) }
+  }
+}
+
+spec fn keeps_time(after: Start, before: Start) -> Bool {
+  after.name == before.name
+    and after.time == before.time
+    and (before.stage is not :postponed or after.stage is :postponed)
+}
+
+// The starts that have any other name are the same in both lists.
+pub spec fn keeps_others(before: [Start], after: [Start], name: Name) -> Bool {
+  every was in before {
+    was.name == name or any start in after { identical(start, was) }
+  }
+    and every start in after {
+      start.name == name or any was in before { identical(start, was) }
+    }
+}
+
+spec fn counts_down(after: Start, before: Start, now: Int) -> Bool {
+  is_same_start(after, before)
+    and after.time == before.time
+    and after.stage == if before.is_owed_signal(now) { before.stage_at(now) } else { before.stage }
+    and after.has_general_recall == (before.has_general_recall and after.stage == before.stage)
+}
+
+pub spec fn follows(after: Start, before: Start) -> Bool {
+  after.time == before.time or (after.time > before.time and after.stage is :scheduled | :postponed)
+}
+
+pub spec fn Order.is_waiting(self, name: Name) -> Bool {
+  any start in @waiting { start.name == name }
+}
+
+pub spec fn Order.is_past(self, name: Name) -> Bool {
+  any start in @past { start.name == name }
+}
+
+// The start has had its gun, and hasn't been sent back, cancelled or closed since.
+pub spec fn Order.has_gone(self, name: Name) -> Bool {
+  any start in @past { start.name == name and start.stage is :started }
+}
+
+pub spec fn Order.is_recalled(self, name: Name, sail: Sail) -> Bool {
+  any start in @past { start.name == name and start.recalled.has(sail) }
+}
+
+pub spec fn Order.differs_only_in_recalls(self, other: Order) -> Bool {
+  @gap == other.gap
+    and @last_gun == other.last_gun
+    and identical(@waiting, other.waiting)
+    and @past.size == other.past.size
+    and every i in 0..@past.size {
+      identical(@past[i], Start { ..other.past[i], recalled: @past[i].recalled })
+    }
+}
+
+spec fn Order.can_add(self, start: Start) -> Bool {
+  @waiting.size + @past.size < max_starts
+    and every other in @waiting {
+      other.name != start.name and are_apart(start.fleets, other.fleets)
+    }
+    and every other in @past {
+      other.name != start.name and are_apart(start.fleets, other.fleets)
+    }
+}
+
+spec fn is_out_of_place(starts: [Start], at: Int, last_gun: Time?, gap: Int) -> Bool {
+  start = starts.get(at) else return false
+  ahead = starts.get(at - 1) else return last_gun is some(gun) and start.time - gun < gap
+  start.time - ahead.time < gap or (ahead.stage is :postponed and start.stage is not :postponed)
+}
