@@ -122,6 +122,19 @@ pub type Order {
     }
   }
 
+  // A general recall ends only with its new countdown, and a countdown that isn't stopped or moved
+  // has no signal given or taken back by anything but the clock.
+  claim every method except [advance] {
+    every before in old @waiting {
+      every after in @waiting { after.name != before.name or keeps_signals(after, before) }
+    }
+  }
+
+  // Only these touch a start that went or was cancelled, and each claims what it leaves alone.
+  claim every method except [advance, general_recall, recall, clear, cancel, close] {
+    identical(@past, old @past)
+  }
+
   // Only `set_gap` changes the gap.
   claim every method except [set_gap] { @gap == old @gap }
 
@@ -196,6 +209,11 @@ pub fn Order.postpone(edit self, name: Name) {
   claim succeeds == (old self).is_waiting(name)
   claim every start in @waiting { start.name != name or start.stage is :postponed }
 
+  // Those that are ahead of it run on.
+  spec ahead = (old @waiting).find_where(start => start.name == name) else (old @waiting).size
+  claim @waiting.size == (old @waiting).size
+  claim every i in 0..ahead { identical(@waiting[i], (old @waiting)[i]) }
+
   place = @find_waiting(name)
   for edit start in @waiting[place..] { start.stage = :postponed }
 }
@@ -233,6 +251,14 @@ pub fn Order.delay(edit self, name: Name, time: Time, now: Time) {
   if @waiting[place].stage is :postponed { fail Refusal.wrong_stage(:postponed) }
   if time <= @waiting[place].time { fail Refusal.not_later }
   @waiting[place].move_to(time, now)
+
+  // This shortens the proofs that compare a start with what it was.
+  prove every before in old @waiting {
+    every after in @waiting {
+      after.name != before.name or (follows(after, before) and keeps_signals(after, before))
+    }
+  }
+
   space_out(edit @waiting, @last_gun, @gap, now)
 }
 
@@ -303,6 +329,12 @@ pub fn Order.cancel(edit self, name: Name) {
   cancelled = @start(name).afresh(:cancelled)
   @waiting.retain(start => start.name != name)
   @past.retain(start => start.name != name)
+
+  // This shortens the proof that the other starts keep their recalls.
+  prove every start in @past {
+    any was in old @past { identical(start, was) }
+  }
+
   @past.push(cancelled)
 }
 
@@ -357,6 +389,12 @@ pub fn Order.schedule(edit self, take start: Start, now: Time) {
   start.move_to(start.time, now)
   place = @waiting.find_where(other => other.time > start.time) else @waiting.size
   @waiting.insert(place, start)
+
+  // This shortens the proofs that compare a start with what it was.
+  prove every before in old @waiting {
+    every after in @waiting { after.name != before.name or identical(after, before) }
+  }
+
   space_out(edit @waiting, @last_gun, @gap, now)
 }
 
@@ -382,6 +420,7 @@ fn space_out(edit starts: List<Start>, last_gun: Time?, gap: Seconds, now: Time)
   claim every i in 0..starts.size {
     identical(starts[i], Start { ..old starts[i], time: starts[i].time, stage: starts[i].stage })
       and follows(starts[i], old starts[i])
+      and keeps_signals(starts[i], old starts[i])
       and (old starts[i].stage is not :postponed or starts[i].stage is :postponed)
   }
 
@@ -391,6 +430,10 @@ fn space_out(edit starts: List<Start>, last_gun: Time?, gap: Seconds, now: Time)
 
   claim every i in 0..starts.size {
     starts[i].time == old starts[i].time or has_room(starts[i], now)
+  }
+
+  claim if every start in old starts { start.stage is not :postponed } {
+    every start in starts { start.stage is not :postponed }
   }
 
   // It leaves alone the starts that are ahead of the first one that it has to change.

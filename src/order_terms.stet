@@ -42,6 +42,13 @@ spec fn keeps_time(after: Start, before: Start) -> Bool {
     and (before.stage is not :postponed or after.stage is :postponed)
 }
 
+spec fn keeps_signals(after: Start, before: Start) -> Bool {
+  is_interrupted =
+    after.time != before.time or before.stage is :postponed or after.stage is :postponed
+  after.has_general_recall == before.has_general_recall
+    and (is_interrupted or after.stage == before.stage)
+}
+
 // The starts that have any other name are the same in both lists.
 pub spec fn keeps_others(before: [Start], after: [Start], name: Name) -> Bool {
   every was in before {
