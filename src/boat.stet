@@ -5,9 +5,12 @@ import ./names { Sail }
 import ./protocol
 import ./refusal { Refusal }
 import ./signals { Signal }
-import ./state { database }
+import ./state { State, database }
 
 pub fn serve(edit connection: listener.Connection, sail: Sail) {
+  // A connection only follows the boat that it subscribed for.
+  claim before State.signals_for(_, followed) { followed == sail }
+
   var known = database.state().signals_for(sail) else return send_unknown(edit connection, sail)
   connection.send("OK {known.size}\n{lines([], known)}")
 

@@ -4,6 +4,7 @@ import server/auth_throttle
 import server/config
 import server/listener
 import server/rules
+import server/saved_state
 import ./commands
 import ./protocol
 import ./refusal { Refusal }
@@ -12,6 +13,13 @@ import ./times
 
 // This is the only way in to the committee's commands.
 pub fn serve(edit connection: listener.Connection, token: Str, tokens: config.Tokens) {
+  // **Signing in.** No command runs until this connection's token has been found valid.
+  claim before respond(_) {
+    auth_throttle.verify_token_text(_, token, tokens) returned :valid(_)
+  }
+
+  claim never uses saved_state.Store except [respond]
+
   match auth_throttle.verify_token_text(connection.socket, token, tokens) {
     :valid(_) => connection.send("OK\n")
     :invalid => return connection.send("ERR wrong_token\n")
@@ -39,6 +47,9 @@ fn respond(line: [u8]) -> Text {
 }
 
 fn carry_out(request: protocol.Request) -> Text {
+  // **Confirming.** A command only gets its reply once the store has said that it's saved.
+  claim if succeeds and request is :change(_) { saved_state.Database.change returned _ }
+
   match request {
     :list_order => commands.list(database.state().order)
     :change(command) => database.change(rules.no_caller(), (state, tx) => {

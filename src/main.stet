@@ -8,6 +8,7 @@ import tasks
 import server/config
 import server/listener
 import server/saved_state
+import ./committee
 import ./state { database }
 import ./talk
 import ./timekeeper
@@ -18,6 +19,14 @@ data Options is cli.Cli {
 }
 
 fn run_listener(address: net.Address, tokens: config.Tokens) {
+  // Only the committee and the clock change the race day. Any other code can only read it.
+  claim never uses saved_state.Store except [
+    committee.serve,
+    timekeeper.give_due_signals,
+    saved_state.Database.state,
+    saved_state.Database.watch,
+  ]
+
   // Catch up first, or an early boat would get the signals from before the broker went down.
   timekeeper.give_due_signals() catch e { Log.line("can't catch up with the clock: {e}") }
 
