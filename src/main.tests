@@ -401,6 +401,53 @@ test "without the token, a client is disconnected and none of its commands run" 
   })
 }
 
+// All that a client without the token is sent, when it makes this guess and then tries each way in.
+fn outsider_hears(guess: Str) -> List<Text> {
+  var heard = List<Text>()
+  for line in ["COMMITTEE {guess}", "COMMITTEE {guess} {guess}", guess, "ORDER", "SUBSCRIBE l1"] {
+    heard.append(send("outsider", "{line}\nCANCEL a"))
+    scenarios.close("outsider")
+  }
+
+  heard
+}
+
+test "a guess that's nearly right gets nowhere, and tells nothing about the token" {
+  guess = each(token[..token.size - 1], "{token}s", token.upper_ascii(), "a", "")
+  with_race_day(() => {
+    heard = outsider_hears(guess)
+
+    kill()
+    start(["COMMITTEE_TOKEN=something-else-altogether"])
+    expect outsider_hears(guess) == heard
+    expect subscribe("l1") == ["OK 1", "SIGNAL SCHEDULED A 09:10"]
+    expect send("former", "COMMITTEE {token}") == ["ERR wrong_token"]
+  })
+}
+
+test "the token is never logged, saved or sent back, even if it's typed in the wrong place" {
+  with_race_day(() => {
+    since = checkpoint()
+    sign_in("officer")
+    expect send("officer", "COMMITTEE {token}") == ["ERR unknown_command"]
+    expect send("typo", "COMITTEE {token}") == ["ERR unknown_command"]
+    expect send("slip", "COMMITTEE {token}s") == ["ERR wrong_token"]
+    expect since.places_reached(token) == []
+    expect scenarios.count_files_containing(token) == 0
+  })
+}
+
+// A scene's clients are local, and only public addresses have their guesses slowed.
+test "a client that keeps guessing doesn't lock the committee out" {
+  with_broker(() => {
+    for i in 0..40 {
+      expect send("guess-{i}", "COMMITTEE {i}") == ["ERR wrong_token"]
+    }
+
+    sign_in_again()
+  })
+}
+
 test "the committee stays connected after a typo or a long silence" {
   with_broker(() => {
     expect command("ENTRE laser 1") == "ERR unknown_command"
