@@ -95,6 +95,28 @@ test "the committee schedules starts, and lists their order" {
   })
 }
 
+test "a refusal gives its reason, and changes nothing" {
+  with_race_day(() => {
+    expect command("ENTER moth m1") == "OK"
+    listing = send("committee", "ORDER")
+    for (line, reason) in [
+      ("GAP 0", "bad_arguments"),
+      ("CANCEL c", "unknown_start C"),
+      ("SCHEDULE a next moth", "start_exists A"),
+      ("SCHEDULE c next moth finn", "fleet_busy FINN"),
+      ("SCHEDULE c +31622401 moth", "too_far_ahead"),
+      ("DELAY a {at("09:10")}", "not_later"),
+      ("RESUME", "nothing_postponed"),
+      ("CLOSE a", "wrong_stage SCHEDULED"),
+    ] {
+      expect command(line) == "ERR {reason}"
+      expect send("committee", "ORDER") == listing
+    }
+
+    expect command("SCHEDULE c +31622400 moth").starts_with("OK SCHEDULED C 2041-06-03T09:00:")
+  })
+}
+
 test "officers who ask for the same time at once get times that are the gap apart" {
   with_broker(() => {
     for i in 0..3 {
@@ -316,6 +338,25 @@ test "when two officers signal the same general recall at once, the start moves 
   })
 }
 
+test "when one officer cancels a start as others recall it, the cancellation stands" {
+  with_race_day(() => {
+    move_clock(10m)
+    wait(1s)
+    _ = subscribe("l1")
+    lines: List<Text> = ["CANCEL a", "GENERAL_RECALL a", "RECALL a l1", "SCHEDULE c next laser"]
+    for line in lines { sign_in(line) }
+    replies = simulate(only: [], () => tasks.map(lines, line => send(line, line)))
+    expect replies[0] == ["OK"] and replies[3] == ["ERR fleet_busy LASER"]
+
+    move_clock(1h)
+    wait(1s)
+    heard = signals("l1")
+    expect heard.last() == "CANCELLED A" and not heard.any(signal => signal.starts_with("STARTED"))
+    expect subscribe("f1") == ["OK 1", "SIGNAL CANCELLED A"]
+    expect subscribe("o1") == ["OK 1", "SIGNAL STARTED B 09:15"]
+  })
+}
+
 test "each start keeps the sequence that it was scheduled with" {
   with_race_day(() => {
     for line in ["ENTER moth m1", "SEQUENCE 180 120 60"] { expect command(line) == "OK" }
@@ -343,6 +384,23 @@ test "whatever fails, a confirmed cancellation is kept, and its gun never fires"
     was_saved = heard == ["OK 1", "SIGNAL CANCELLED A"]
     was_dropped = heard == ["OK 1", "SIGNAL STARTED A 09:10"]
     expect (was_saved and reply != "ERR not_saved") or (was_dropped and reply != "OK")
+  })
+}
+
+test "whatever fails, a general recall is saved whole or not at all" {
+  with_race_day(() => {
+    move_clock(10m)
+    expect command("RECALL a l1") == "OK"
+    expect command("DELAY b {at("10:00")}") == "OK SCHEDULED B 10:00 OPTI"
+    reply = simulate(() => command("GENERAL_RECALL a"))
+
+    power_loss()
+    start([])
+    heard = subscribe("l1")
+    was_saved = heard == ["OK 2", "SIGNAL GENERAL_RECALL A", "SIGNAL SCHEDULED A 10:05"]
+    was_dropped = heard == ["OK 2", "SIGNAL STARTED A 09:10", "SIGNAL RECALL A"]
+    expect (was_saved and reply != "ERR not_saved") or (was_dropped and not reply.starts_with("OK"))
+    expect subscribe("o1") == ["OK 1", "SIGNAL SCHEDULED B 10:00"]
   })
 }
 
@@ -375,6 +433,20 @@ test "no boat hears of a command that couldn't be saved" {
   })
 }
 
+test "a countdown stands still while the disk is full, and catches up when it recovers" {
+  with_race_day(() => {
+    _ = subscribe("l1")
+    set_disk_fault(:full)
+    move_clock(7m)
+    wait(2s)
+    expect receive("l1") == []
+
+    set_disk_fault(:ok)
+    wait(2s)
+    expect receive("l1") == ["ENDED SCHEDULED A 09:10", "SIGNAL PREPARATORY A 09:10"]
+  })
+}
+
 test "a boat that stops reading holds up nobody, and skips what ended meanwhile" {
   with_race_day(() => {
     for sail in ["l1", "l2"] { _ = subscribe(sail) }
@@ -386,6 +458,16 @@ test "a boat that stops reading holds up nobody, and skips what ended meanwhile"
     expect command("CANCEL a") == "OK"
     expect signals("l2") == ["SCHEDULED A 09:30", "CANCELLED A"]
     expect signals("l1") == ["CANCELLED A"]
+  })
+}
+
+test "a boat that leaves her output unread for a minute is disconnected" {
+  (pause, is_dropped) = each((55s, false), (65s, true))
+  with_race_day(() => {
+    _ = subscribe("l1")
+    _ = write_bytes("l1", "PING\n".repeat(8_000), 0s)
+    wait(pause)
+    expect write_bytes("l1", "", 1s).is_closed() == is_dropped
   })
 }
 
@@ -459,6 +541,13 @@ test "the committee stays connected after a typo or a long silence" {
 test "a line that's too long ends the connection" {
   with_broker(() => {
     expect command("ENTER laser{" 1".repeat(2_100)}") == "ERR too_long"
+  })
+}
+
+test "a line can have 4,096 bytes, and no more" {
+  with_broker(() => {
+    expect command("ENTER laser 1".pad_end(4_096)) == "OK"
+    expect command("ENTER laser 1".pad_end(4_097)) == "ERR too_long"
   })
 }
 

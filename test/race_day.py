@@ -1,6 +1,6 @@
 #!/usr/bin/env python3
-"""Runs the built broker on real sockets and the real clock: a short race day with a crash in it,
-and then a regatta of the largest size. The test runner sets PROGRAM and PORT."""
+"""Runs the built broker on real sockets and the real clock: a short race day, and then a regatta
+of the largest size, each with a crash in it. The test runner sets PROGRAM and PORT."""
 import contextlib
 import os
 import resource
@@ -45,6 +45,9 @@ class Client:
         reply = self.ask(line)
         assert reply[0] == "OK", (line, reply)
         return reply[1:]
+
+    def order(self):
+        return [self.read() for _ in range(int(self.command("ORDER")[0]))]
 
     def next_signal(self):
         while (words := self.read())[0] == "ENDED":
@@ -103,6 +106,10 @@ def largest_regatta(connected):
             shared_by = fleets[start * MAX_FLEETS_IN_START:][:MAX_FLEETS_IN_START]
             committee.command(f"SCHEDULE S{start} NEXT {' '.join(shared_by)}")
 
+        # The first boat of these would move, but the second is one too many, so neither does.
+        assert committee.ask(f"ENTER {fleets[-1]} {sails[0]} extra") == ["ERR", "too_many_boats"]
+        assert committee.ask(f"SCHEDULE extra NEXT {fleets[0]}") == ["ERR", "too_many_starts"]
+
         boats = [Client(f"SUBSCRIBE {sail}") for sail in sails[:connected]]
         assert all(boat.next_signal()[0] == "SCHEDULED" for boat in boats)
         for line, stage in [("POSTPONE S0", "POSTPONED"), ("RESUME", "SCHEDULED")]:
@@ -112,6 +119,10 @@ def largest_regatta(connected):
                 start = number % len(fleets) // MAX_FLEETS_IN_START
                 assert boat.next_signal()[:2] == [stage, f"S{start}"]
             print(f"{line} reached {len(boats)} boats in {time.monotonic() - began:.2f} s")
+        order = committee.order()
+
+    with broker("large"):
+        assert Client(f"COMMITTEE {TOKEN}").order() == order, "the crash changed the order"
 
 
 # The broker gives three quarters of its files to connections, so connect as many as that allows.
