@@ -16,11 +16,23 @@ pub fn run(edit state: State, command: Command, now: Time) -> Text {
   claim changes.keep_rules(old state.order, state.order, now)
   claim if succeeds { changes_only_its_settings(command, old state, state) }
 
+  // **Stopping.** A start can always be cancelled, and can be postponed until its gun's time comes.
+  claim if command is :cancel(name) and (old state.order).is_waiting(name) {
+    succeeds and any start in state.order.past { start.name == name and start.stage is :cancelled }
+  }
+
+  claim if command is :postpone(name) {
+    succeeds == any start in old state.order.waiting {
+      start.name == name and not changes.is_due(start, now)
+    } and every start in state.order.waiting { start.name != name or start.stage is :postponed }
+  }
+
   // A command that comes just after a gun's time mustn't get in ahead of the timekeeper.
   state.order.advance(now)
   apply(edit state, command, now)
 }
 
+// Carries out a command, on an order whose due signals have been given.
 fn apply(edit state: State, command: Command, now: Time) -> Text {
   claim changes.keep_rules(old state.order, state.order, now)
   claim state.order.last_gun == old state.order.last_gun
