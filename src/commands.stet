@@ -76,14 +76,7 @@ fn enter(edit state: State, fleet: Fleet, sails: [Sail]) {
     }
   }
 
-  for done, sail in sails {
-    invariant every other: Sail {
-      state.entry(other)
-        == if sails[..done].has(other) { some(fleet) } else { (old state).entry(other) }
-    }
-
-    state.enter(sail, fleet)
-  }
+  for sail in sails { state.enter(sail, fleet) }
 }
 
 fn schedule(edit state: State, name: Name, when: When?, fleets: [Fleet], now: Time) {
@@ -119,7 +112,6 @@ fn clear(edit order: Order, name: Name, sails: [Sail]) {
   claim if succeeds { sets_recalls(old order, order, name, sails, false) }
 
   for done, sail in sails {
-    invariant order.differs_only_in_recalls(old order)
     invariant sets_recalls(old order, order, name, sails[..done], false)
 
     order.clear(name, sail)
