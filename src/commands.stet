@@ -135,7 +135,7 @@ fn describe(start: Start) -> Text {
 
 // **Settings.** Only GAP changes the gap, only SEQUENCE the sequence, and only ENTER and WITHDRAW a
 // boat's fleet. Each sets just what it names.
-spec fn changes_only_its_settings(command: Command, before: State, after: State) -> Bool {
+pub spec fn changes_only_its_settings(command: Command, before: State, after: State) -> Bool {
   after.order.gap == (if command is :set_gap(gap) { gap } else { before.order.gap })
     and after.sequence
       == (if command is :set_sequence(sequence) { sequence } else { before.sequence })

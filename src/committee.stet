@@ -53,6 +53,10 @@ fn carry_out(request: protocol.Request) -> Text {
   match request {
     :list_order => commands.list(database.state().order)
     :change(command) => database.change(rules.no_caller(), (state, tx) => {
+      claim if succeeds {
+        commands.changes_only_its_settings(command, old state, state)
+      }
+
       // A countdown has to be stoppable even when the disk is nearly full.
       if command is :postpone(_) | :cancel(_) { tx.allow_when_full() }
       commands.run(edit state, command, times.of(tx.now))
