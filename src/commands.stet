@@ -2,7 +2,7 @@
 // command is refused.
 import ./changes
 import ./names { Fleet, Name, Sail }
-import ./order { Order, keeps_others }
+import ./order { Order, is_same_start, keeps_others }
 import ./protocol { Command }
 import ./refusal { Refusal }
 import ./starts { Start }
@@ -26,6 +26,10 @@ pub fn run(edit state: State, command: Command, now: Time) -> Text {
       start.name == name and not changes.is_due(start, now)
     } and every start in state.order.waiting { start.name != name or start.stage is :postponed }
   }
+
+  // Every command is handed to `apply`, whose claims say the rest.
+  claim before apply(_, given, at) { given == command and at == now }
+  claim apply called and succeeds == (apply returned _)
 
   // A command that comes just after a gun's time mustn't get in ahead of the timekeeper.
   state.order.advance(now)
@@ -171,7 +175,9 @@ spec fn is_carried_out(command: Command, state: State, after: Order) -> Bool {
     :clear(name, sails) => sets_recalls(before, after, name, sails, false)
     :general_recall(name) => after.waiting.size == before.waiting.size + 1
       and every i in 0..before.waiting.size { identical(after.waiting[i], before.waiting[i]) }
-      and after.waiting[before.waiting.size].name == name
+      and any was in before.past {
+        was.name == name and is_same_start(after.waiting[before.waiting.size], was)
+      }
       and keeps_others(before.past, after.past, name)
     :cancel(name) => any start in after.past { start.name == name and start.stage is :cancelled }
     :close(name) => not after.is_past(name) and keeps_others(before.past, after.past, name)

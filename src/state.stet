@@ -35,7 +35,11 @@ pub State is saved_state.Stored {
 
 pub const database = saved_state.Database<State>.new()
 
-pub fn State.new() -> State { State {} }
+pub fn State.new() -> State {
+  claim result.order.has_each_fleet_once()
+
+  State {}
+}
 
 // Returns none if the boat isn't entered.
 pub fn State.signals_for(self, sail: Sail) -> List<Signal>? {
