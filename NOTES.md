@@ -12,9 +12,12 @@
 4. Two starts never come closer than the committee's gap.
 5. A general recall sends my whole start to the back of the order, and my start never comes earlier than I was told.
 6. Only the committee gives signals, and one that the broker has confirmed isn't lost in a crash.
+7. My start waits until it has its gun or is cancelled, and once it's cancelled it stays so until it's closed.
+8. I never hold two start times, and a time that's set or moved leaves room for its whole countdown.
 
 ## Other rules
 - A fleet is in one start at a time, so its next race can't be scheduled until the last is closed. Nothing closes by itself, even overnight.
+- A boat that's moved to another fleet follows that fleet's start at once, even if it's earlier than her old one, or is counting down or has gone.
 - A fleet needs a boat in it before it can be scheduled, which catches a misspelled name.
 - A start that's scheduled for a time goes ahead of those with later times, and behind any with the same one. A postponed start keeps its last time for this purpose, and never goes before it.
 - A start that's scheduled or recalled to a place behind a postponed one is postponed too.

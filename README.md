@@ -25,7 +25,7 @@ A boat that sends `SUBSCRIBE GBR1` just after the start is scheduled gets:
     SIGNAL GENERAL_RECALL FIRST
     SIGNAL SCHEDULED FIRST 2027-06-05T10:05:40Z
 
-Boats need no password, and nothing is encrypted, so the committee should connect over a network that it trusts.
+Boats need no password, and nothing is encrypted, so the committee should connect over a network that it trusts. Wrong tokens are only slowed down if they come from a public address, so choose one that can't be guessed.
 
 ## The protocol
 Each message is a line of words, and only the token is case-sensitive. A sail number, a fleet or a start is named by up to 32 letters, digits, `-` or `_`. The broker writes times in RFC 3339, in UTC. The committee can write them in RFC 3339 with any offset, or as `+600` for that many seconds from now.
@@ -69,12 +69,43 @@ A time that the committee asks for is the earliest that the start can go. The br
 `OK` means that the command is saved. `ERR` is followed by a reason, such as `unknown_boat GBR9` or `wrong_stage STARTED` (src/refusal.stet lists them), and means that the command changed nothing. If the disk fails, the reason is `not_saved`, or `maybe_saved` if the command may have taken effect after all. After that or no reply, check `ORDER` before you try again.
 
 ## What's proved
-These are about the order of starts (src/order.stet) and the signals that are worked out from it (src/signals.stet).
-- No waiting start is closer than the gap to another, or to the last gun.
-- A waiting start never comes earlier, and if its time moves, its countdown is dropped.
-- A gun fires only for a waiting start that isn't postponed, and only once its time has come. Cancelling a start takes it out of those that are waiting, and only resuming restarts one that's postponed.
-- A general recall is accepted exactly when the start has gone and hasn't been cancelled or closed, and puts it last in the order with the same fleets.
-- The signals that are worked out for a boat are exactly those that her fleet's start has in force, with an individual recall only if it's hers.
+**Of every change that can be saved,** whether a command or the clock makes it (src/changes.stet and src/order.stet):
+- No waiting start is closer than the gap to another, or to a gun that has fired.
+- A waiting start never comes earlier. One that's added, moved or resumed begins its countdown afresh, and has room for all of it.
+- A start waits until it has its gun or is cancelled. A cancelled one stays so until it's closed.
+- A gun fires only for a waiting start that isn't postponed, and only once its time has come.
+- A fleet is in one start at a time, and only a start that has gone has individual recalls.
+
+**Of the commands,** once they've been parsed (src/commands.stet):
+- Only `GAP` changes the gap, only `SEQUENCE` the sequence, and only `ENTER` and `WITHDRAW` a boat's fleet. Each sets just what it names.
+- A waiting start can always be cancelled, and can be postponed until its gun's time comes.
+- A general recall is accepted exactly when the start has gone and hasn't been cancelled or closed. It puts that start last with the same fleets, and leaves the others as they were.
+- `RECALL` is accepted exactly when the start has gone and each boat is in one of its fleets. It and `CLEAR` give or end the recalls that they name, and no others.
+- A start that's scheduled has the fleets that were named, and the sequence that was in force.
+
+**Of the order's own steps** (src/order.stet):
+- When it's brought up to the clock, each running countdown gets the latest signal that's due, and none early. The time that the timekeeper is given to wait for is that of the next signal.
+- A postponement spares the starts ahead of it, and only resuming restarts one that's postponed.
+
+**Of a boat's signals** (src/state.stet and src/signals.stet):
+- Those that are worked out for her are exactly those that her own fleet's start has in force, with an individual recall only if it's hers. They never include two times.
 - Her update holds exactly the signals that began or ended since the last one, so a waiting start's new time is always in it.
 
-The rest is only tested. That includes which time a start gets, when each recall begins and ends, finding a boat's fleet, the wording of lines, that updates are sent and guns fire promptly, sign-in, and that confirmed commands survive a crash. The tests compare generated race days with a plain model, and run the whole server through races, power cuts and disk faults. With 10,000 boats connected and 200 starts, a postponement reached them all in under a second.
+**Of the connections** (src/main.stet, src/committee.stet and src/boat.stet):
+- Nothing that the listener runs changes the race day but the timekeeper, and a connection whose token was found valid.
+- A command succeeds only once the store has said that it's saved.
+- A boat's connection works out signals for no other boat.
+
+The proofs take the word of Stet's libraries for storing data and checking a token, and "now" in them is the machine's clock when a change is made. They say nothing of a call that panics, as one would for a time past the year 9999.
+
+### Checked at run time
+An order that's read from disk is tested for the gap, for unique names and for which starts have recalls. That a fleet is in one start is proved from an empty race day onward, but isn't tested then, since that would be slow.
+
+### Only tested
+- Parsing, and the wording of replies and signals, including that endings are sent first.
+- The exact time and place in the order that a start gets, and when `ENTER`, `SCHEDULE`, `DELAY` and `CLEAR` are refused.
+- That updates are really sent, that the timekeeper wakes on time, and that a slow boat holds up nobody.
+- That a refused command changes nothing, and that a confirmed one survives a crash.
+- That only COMMITTEE_TOKEN signs in, and that it stays out of replies, the log and the disk.
+
+The tests compare generated race days with a plain model (src/model.tests). Those days use every command that changes something and set the clock back, and some run through the whole server, with restarts. Other tests put the server through races, power cuts and disk faults. With 10,000 boats connected and 200 starts, a postponement reached them all in under a second.
