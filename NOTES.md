@@ -2,8 +2,9 @@
 
 ## Open questions
 - **Should the other starts move up after a general recall?** Here they keep their times, since a boat could miss a start that came earlier than she was told. So the fleets affected are those that share the recalled start.
-- **What becomes of a start whose time passes while the broker is down?** Here the time stands, since the boats were told it and nobody changed it. When the broker is back, they're sent `STARTED` with that time and none of the countdown that they missed. Two such signals can arrive together, though their times are the gap apart. The committee can recall or cancel the start.
+- **What becomes of a start whose time passes while the broker is down or stalled?** Here the time stands, since the boats were told it and nobody changed it. When the broker is back, they're sent `STARTED` with that time and none of the countdown that they missed. Two such signals can arrive together, though their times are the gap apart. The committee can recall or cancel the start. The alternative is to postpone a start whose gun is overdue.
 - **How long does an individual recall last?** The racing rules lower its flag after four minutes. Here it lasts until the committee ends it, so that a boat that was out of range still learns of it.
+- **Should withdrawing a boat end her individual recall?** Here it's back in force if she's entered in that start's fleet again. The alternative is to end it for good.
 
 ## Rules that must always hold
 1. If my start time changes while I'm connected, I'm told.

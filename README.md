@@ -25,7 +25,9 @@ A boat that sends `SUBSCRIBE GBR1` just after the start is scheduled gets:
     SIGNAL GENERAL_RECALL FIRST
     SIGNAL SCHEDULED FIRST 2027-06-05T10:05:40Z
 
-Boats need no password, and nothing is encrypted, so the committee should connect over a network that it trusts. Wrong tokens are only slowed down if they come from a public address, so choose one that can't be guessed.
+Boats need no password, and nothing is encrypted, so the committee should connect over a network that it trusts. Wrong tokens are only slowed down if they come from a public address, so choose one that can't be guessed. It mustn't contain a space, or the broker will start but nobody can sign in.
+
+No connection is reserved for the committee, and one sail number can be subscribed any number of times. So subscribers can fill the broker, and an officer who then connects gets `ERR full`. How many fit depends on the limit on open files, and is about 700 if that's 1,024.
 
 ## The protocol
 Each message is a line of words, and only the token is case-sensitive. A sail number, a fleet or a start is named by up to 32 letters, digits, `-` or `_`. The broker writes times in RFC 3339, in UTC. The committee can write them in RFC 3339 with any offset, or as `+600` for that many seconds from now.
@@ -70,7 +72,7 @@ A time that the committee asks for is the earliest that the start can go. The br
 
 ## What's proved
 **Of every change that can be saved,** whether a command or the clock makes it (src/changes.stet and src/order.stet):
-- No waiting start is closer than the gap to another, or to a gun that has fired.
+- No waiting start's time is closer than the gap to another's, or to that of a gun that has fired. This says nothing of when `STARTED` is sent, and two can go out together after the broker has been down or stalled.
 - A waiting start never comes earlier. One that's added, moved or resumed begins its countdown afresh, and has room for all of it.
 - A start waits until it has its gun or is cancelled. A cancelled one stays so until it's closed.
 - A gun fires only for a waiting start that isn't postponed, and only once its time has come.
