@@ -95,6 +95,17 @@ test "the committee schedules starts, and lists their order" {
   })
 }
 
+test "a start has room for 32 fleets, however often each is named" {
+  with_broker(() => {
+    fleets = List.filled_by(33, i => "F{i}")
+    for fleet in fleets { expect command("ENTER {fleet} {fleet}") == "OK" }
+    expect command("SCHEDULE a next {fleets.join(" ")}") == "ERR too_many_fleets"
+
+    most = fleets[..32].join(" ")
+    expect command("SCHEDULE a {at("10:00")} {most} f0") == "OK SCHEDULED A 10:00 {most}"
+  })
+}
+
 test "a refusal gives its reason, and changes nothing" {
   with_race_day(() => {
     expect command("ENTER moth m1") == "OK"
@@ -306,6 +317,16 @@ test "only an early starter gets a recall, and it stands until she's cleared" {
     expect command("CLEAR a l1") == "ERR not_recalled L1"
     expect receive("l1") == ["ENDED RECALL A"]
     expect subscribe("f1") == ["OK 2", "SIGNAL STARTED A 09:10", "SIGNAL RECALL A"]
+  })
+}
+
+test "a boat that's named twice in a command is recalled, and cleared, as if she were named once" {
+  with_race_day(() => {
+    move_clock(10m)
+    expect command("RECALL a l1 f1 L1") == "OK"
+    expect subscribe("l1") == ["OK 2", "SIGNAL STARTED A 09:10", "SIGNAL RECALL A"]
+    expect command("CLEAR a l1 f1 L1") == "OK"
+    expect receive("l1") == ["ENDED RECALL A"]
   })
 }
 
