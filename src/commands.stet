@@ -42,7 +42,7 @@ fn apply(edit state: State, command: Command, now: Time) -> Text {
   claim state.order.last_gun == old state.order.last_gun
   claim if succeeds { changes_only_its_settings(command, old state, state) }
   claim if succeeds { is_carried_out(command, old state, state.order) }
-  claim if is_allowed(command, old state) is some(answer) { succeeds == answer }
+  claim if is_allowed(command, old state, now) is some(answer) { succeeds == answer }
 
   match command {
     :enter(fleet, sails) => enter(edit state, fleet, sails)
@@ -74,16 +74,23 @@ fn apply(edit state: State, command: Command, now: Time) -> Text {
 
 fn enter(edit state: State, fleet: Fleet, sails: [Sail]) {
   claim identical(state.order, old state.order) and state.sequence == old state.sequence
+  claim if (old state).free_entries() >= sails.size { succeeds }
   claim if succeeds {
     every sail: Sail {
       state.entry(sail) == if sails.has(sail) { some(fleet) } else { (old state).entry(sail) }
     }
   }
 
-  for sail in sails { state.enter(sail, fleet) }
+  for done, sail in sails {
+    invariant state.free_entries() >= (old state).free_entries() - done
+
+    state.enter(sail, fleet)
+  }
 }
 
 fn schedule(edit state: State, name: Name, when: When?, fleets: [Fleet], now: Time) {
+  claim succeeds == may_schedule(old state, name, when, fleets, now)
+
   if fleets.size > max_fleets_in_start { fail Refusal.too_many_fleets }
   for fleet in fleets {
     if not state.has_fleet(fleet) { fail Refusal.unknown_fleet(fleet) }
@@ -113,6 +120,7 @@ fn recall(edit state: State, name: Name, sails: [Sail]) {
 
 fn clear(edit order: Order, name: Name, sails: [Sail]) {
   claim order.differs_only_in_recalls(old order)
+  claim succeeds == every sail in sails { (old order).is_recalled(name, sail) }
   claim if succeeds { sets_recalls(old order, order, name, sails, false) }
 
   for done, sail in sails {
@@ -184,21 +192,32 @@ spec fn is_carried_out(command: Command, state: State, after: Order) -> Bool {
   }
 }
 
-// Whether a command has to be accepted or refused. It's none for those that also depend on a limit
-// or a time that's asked for.
-spec fn is_allowed(command: Command, state: State) -> Bool? {
+// Whether a command has to be accepted or refused. It's none for an ENTER that might not fit.
+spec fn is_allowed(command: Command, state: State, now: Time) -> Bool? {
   order = state.order
   match command {
     :set_gap(_) | :set_sequence(_) => true
+    :enter(_, sails) => if state.free_entries() >= sails.size { true } else { none }
     :withdraw(sail) => state.entry(sail) is not none
+    :schedule(name, when, fleets) => may_schedule(state, name, when, fleets, now)
     :postpone(name) => order.is_waiting(name)
+    :delay(name, when) => when.is_in_reach(now) and any start in order.waiting {
+      start.name == name and start.stage is not :postponed and start.time < when.seconds(now)
+    }
     :resume => any start in order.waiting { start.stage is :postponed }
     :recall(name, sails) => every sail in sails { may_recall(state, name, sail) }
+    :clear(name, sails) => every sail in sails { order.is_recalled(name, sail) }
     :general_recall(name) => order.has_gone(name)
     :cancel(name) => order.is_waiting(name) or order.is_past(name)
     :close(name) => order.is_past(name)
-    :enter(_, _) | :schedule(_, _, _) | :delay(_, _) | :clear(_, _) => none
   }
+}
+
+spec fn may_schedule(state: State, name: Name, when: When?, fleets: [Fleet], now: Time) -> Bool {
+  Set.of(fleets).size <= max_fleets_in_start
+    and every fleet in fleets { state.has_fleet(fleet) }
+    and (if when is some(wanted) { wanted.is_in_reach(now) })
+    and state.order.can_add(name, fleets)
 }
 
 // A boat can only be recalled to a start that has gone, and that her fleet was in.

@@ -376,7 +376,7 @@ pub fn Order.set_gap(edit self, gap: Seconds, now: Time) {
 // behind it are delayed if they have to be.
 pub fn Order.schedule(edit self, take start: Start, now: Time) {
   proved require start.recalled.is_empty() and not start.has_general_recall
-  claim succeeds == (old self).can_add(old start)
+  claim succeeds == (old self).can_add((old start).name, (old start).fleets)
   claim if succeeds {
     any added in @waiting {
       is_same_start(added, old start) and added.time >= (old start).time
@@ -402,7 +402,7 @@ pub fn Order.schedule(edit self, take start: Start, now: Time) {
 pub fn Order.back(self, now: Time) -> Time { max(@waiting.last()?.time else now, now) }
 
 fn Order.check_can_add(self, start: Start) {
-  claim succeeds == @can_add(start)
+  claim succeeds == @can_add(start.name, start.fleets)
 
   if @waiting.size + @past.size >= max_starts { fail Refusal.too_many_starts }
   for other in @waiting + @past {

@@ -97,14 +97,10 @@ pub spec fn Order.differs_only_in_recalls(self, other: Order) -> Bool {
     }
 }
 
-spec fn Order.can_add(self, start: Start) -> Bool {
+pub spec fn Order.can_add(self, name: Name, fleets: [Fleet]) -> Bool {
   @waiting.size + @past.size < max_starts
-    and every other in @waiting {
-      other.name != start.name and are_apart(start.fleets, other.fleets)
-    }
-    and every other in @past {
-      other.name != start.name and are_apart(start.fleets, other.fleets)
-    }
+    and every other in @waiting { other.name != name and are_apart(fleets, other.fleets) }
+    and every other in @past { other.name != name and are_apart(fleets, other.fleets) }
 }
 
 spec fn is_out_of_place(starts: [Start], at: Int, last_gun: Time?, gap: Int) -> Bool {

@@ -64,11 +64,14 @@ pub fn State.fleet_of(self, sail: Sail) -> Fleet? {
 // The fleet that a boat is entered in.
 pub spec fn State.entry(self, sail: Sail) -> Fleet? { @boats.row(sail)?.fleet }
 
+pub spec fn State.free_entries(self) -> Int { max_boats - @boats.size() }
+
 pub fn State.has_fleet(self, fleet: Fleet) -> Bool { @boats.count_by(it => it.fleet, fleet) > 0 }
 
 // Enters a boat in a fleet, or moves her there from another.
 pub fn State.enter(edit self, sail: Sail, fleet: Fleet) {
-  claim succeeds == ((old self).entry(sail) is not none or (old @boats).size() < max_boats)
+  claim succeeds == ((old self).entry(sail) is not none or (old self).free_entries() > 0)
+  claim @free_entries() >= (old self).free_entries() - 1
   claim every other: Sail {
     @entry(other) == if succeeds and other == sail { some(fleet) } else { (old self).entry(other) }
   }

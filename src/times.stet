@@ -25,12 +25,22 @@ pub fn parse(word: Str) -> When? {
   :seconds_from_now(try u32.of(try digits.parse_digits(10)))
 }
 
-pub fn When.resolve(self, now: Time) -> Time {
-  seconds = match self {
+pub fn When.seconds(self, now: Time) -> Int {
+  match self {
     :at(moment) => moment.round_up(1s).seconds()
     :seconds_from_now(count) => now + count
   }
+}
 
+pub spec fn When.is_in_reach(self, now: Time) -> Bool {
+  0 <= @seconds(now) - now <= max_seconds_ahead
+}
+
+pub fn When.resolve(self, now: Time) -> Time {
+  claim succeeds == @is_in_reach(now)
+  claim if succeeds { result == @seconds(now) }
+
+  seconds = @seconds(now)
   if seconds < now { fail Refusal.in_the_past }
   if seconds > now + max_seconds_ahead { fail Refusal.too_far_ahead }
   Time(seconds)
