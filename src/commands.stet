@@ -5,7 +5,7 @@ import ./names { Fleet, Name, Sail }
 import ./order { Order, is_same_start, keeps_others }
 import ./protocol { Command }
 import ./refusal { Refusal }
-import ./starts { Start }
+import ./starts { Sequence, Start }
 import ./state { State }
 import ./times { Time, When }
 
@@ -90,14 +90,16 @@ fn enter(edit state: State, fleet: Fleet, sails: [Sail]) {
 
 fn schedule(edit state: State, name: Name, when: When?, fleets: [Fleet], now: Time) {
   claim succeeds == may_schedule(old state, name, when, fleets, now)
+  claim if succeeds { is_scheduled(state.order, name, fleets, old state.sequence) }
 
-  if fleets.size > max_fleets_in_start { fail Refusal.too_many_fleets }
+  distinct = Set.of(fleets)
+  if distinct.size > max_fleets_in_start { fail Refusal.too_many_fleets }
   for fleet in fleets {
     if not state.has_fleet(fleet) { fail Refusal.unknown_fleet(fleet) }
   }
 
   time = if when is some(wanted) { wanted.resolve(now) } else { state.order.back(now) }
-  start = Start { name, fleets: Set.of(fleets).keys(), time, sequence: state.sequence }
+  start = Start { name, fleets: distinct.keys(), time, sequence: state.sequence }
   state.order.schedule(start, now)
 }
 
@@ -126,7 +128,7 @@ fn clear(edit order: Order, name: Name, sails: [Sail]) {
   for done, sail in sails {
     invariant sets_recalls(old order, order, name, sails[..done], false)
 
-    order.clear(name, sail)
+    if not sails[..done].has(sail) { order.clear(name, sail) }
   }
 }
 
@@ -166,11 +168,7 @@ spec fn is_carried_out(command: Command, state: State, after: Order) -> Bool {
   match command {
     :enter(_, _) | :withdraw(_) | :set_sequence(_) => identical(after, before)
     :set_gap(gap) => after.gap == gap
-    :schedule(name, _, fleets) => any start in after.waiting {
-      start.name == name
-        and start.sequence == state.sequence
-        and every fleet: Fleet { start.fleets.has(fleet) == fleets.has(fleet) }
-    }
+    :schedule(name, _, fleets) => is_scheduled(after, name, fleets, state.sequence)
     :postpone(name) => any start in after.waiting {
       start.name == name and start.stage is :postponed
     }
@@ -189,6 +187,14 @@ spec fn is_carried_out(command: Command, state: State, after: Order) -> Bool {
       and keeps_others(before.past, after.past, name)
     :cancel(name) => any start in after.past { start.name == name and start.stage is :cancelled }
     :close(name) => not after.is_past(name) and keeps_others(before.past, after.past, name)
+  }
+}
+
+spec fn is_scheduled(order: Order, name: Name, fleets: [Fleet], sequence: Sequence) -> Bool {
+  any start in order.waiting {
+    start.name == name
+      and start.sequence == sequence
+      and every fleet: Fleet { start.fleets.has(fleet) == fleets.has(fleet) }
   }
 }
 

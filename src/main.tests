@@ -88,7 +88,6 @@ test "the committee schedules starts, and lists their order" {
   with_race_day(() => {
     expect command("GAP 600") == "OK"
     expect command("SCHEDULE c next moth") == "ERR unknown_fleet MOTH"
-    expect command("SCHEDULE c next{" opti".repeat(33)}") == "ERR too_many_fleets"
     expect command("SCHEDULE c {at("08:00")} opti") == "ERR in_the_past"
     expect send("committee", "ORDER")
       == ["OK 2 GAP 600", "SCHEDULED A 09:10 LASER FINN", "SCHEDULED B 09:20 OPTI"]
