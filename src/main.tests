@@ -539,6 +539,17 @@ test "the token is never logged, saved or sent back, even if it's typed in the w
   })
 }
 
+test "the broker doesn't start with a token that no line could carry, and says why" {
+  unusable = each("a long pass phrase here", "x".repeat(4_087))
+  with_broker(() => {
+    kill()
+    since = checkpoint()
+    start(["COMMITTEE_TOKEN={unusable}"])
+    expect since.exit_codes() == [2]
+    expect since.was_logged("COMMITTEE_TOKEN") and since.places_reached(unusable) == []
+  })
+}
+
 // A scene's clients are local, and only public addresses have their guesses slowed.
 test "a client that keeps guessing doesn't lock the committee out" {
   with_broker(() => {
