@@ -550,6 +550,23 @@ test "the broker doesn't start with a token that no line could carry, and says w
   })
 }
 
+type Variable = Text where not it.has('\0')
+type TokenSize = Int where 4_080 <= it <= 4_090
+
+test "whatever token the broker starts with signs in" (text: Variable, size: TokenSize?) {
+  chosen = "t{text}t".pad_end(size else 0, 't')
+  with_broker(() => {
+    kill()
+    since = checkpoint()
+    start(["COMMITTEE_TOKEN={chosen}"])
+    if since.exit_codes() == [2] {
+      expect chosen.size > 4_086 or not chosen.bytes.all(byte => '!' <= byte <= '~')
+    } else {
+      expect send("officer", "COMMITTEE {chosen}") == ["OK"]
+    }
+  })
+}
+
 // A scene's clients are local, and only public addresses have their guesses slowed.
 test "a client that keeps guessing doesn't lock the committee out" {
   with_broker(() => {
