@@ -25,7 +25,7 @@ A boat that sends `SUBSCRIBE GBR1` just after the start is scheduled gets:
     SIGNAL GENERAL_RECALL FIRST
     SIGNAL SCHEDULED FIRST 2027-06-05T10:05:40Z
 
-Boats need no password, and nothing is encrypted, so the committee should connect over a network that it trusts. Wrong tokens are only slowed down if they come from a public address, so choose one that can't be guessed. It mustn't contain a space, or the broker will start but nobody can sign in.
+Boats need no password, and nothing is encrypted, so the committee should connect over a network that it trusts. Wrong tokens are only slowed down if they come from a public address, so choose one that can't be guessed. It has to be one word of up to 4,086 bytes, or the broker won't start.
 
 No connection is reserved for the committee, and one sail number can be subscribed any number of times. So subscribers can fill the broker, and an officer who then connects gets `ERR full`. How many fit depends on the limit on open files, and is about 700 if that's 1,024.
 

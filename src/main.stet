@@ -3,12 +3,14 @@
 // Sends a race committee's signals to the boats that they concern. README.md has the protocol.
 import cli
 import net
+import settings
 import system
 import tasks
 import server/config
 import server/listener
 import server/saved_state
 import ./committee
+import ./protocol
 import ./state { database }
 import ./talk
 import ./timekeeper
@@ -42,12 +44,24 @@ fn run_listener(address: net.Address, tokens: config.Tokens) {
   if not has_listened { tasks.quit(1) }
 }
 
+fn read_token() -> config.Tokens {
+  if settings.secret("COMMITTEE_TOKEN") is some(token)
+      and not protocol.can_send_token(token.expose()) {
+    fail settings.invalid(
+      "COMMITTEE_TOKEN",
+      "it has to be one word that fits in the line that signs in",
+    )
+  }
+
+  config.token_from_env("COMMITTEE_TOKEN", "committee")
+}
+
 // The exit code is 2 for a bad setting, 3 if the data is in use, 4 if it's damaged, and 1 for any
 // other failure.
 fn main() {
   system.private_file_modes()  // so that this machine's other users can't read what it saves
   options = cli.read<Options>("broker")
-  tokens = config.token_from_env("COMMITTEE_TOKEN", "committee")
+  tokens = read_token()
   data: Path = options.data?.path() else "data"
   with saved_state.Store = database.open_in(data) {
     database.upkeep().run(() => run_listener(options.listen, tokens))

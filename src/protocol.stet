@@ -36,6 +36,13 @@ pub fn parse_greeting(line: [u8]) -> Greeting {
   }
 }
 
+// Whether a greeting can carry this token.
+pub fn can_send_token(token: Str) -> Bool {
+  line = "COMMITTEE {token}"
+  greeting = parse_greeting(line) catch _ { return false }
+  line.size <= max_line_size and greeting == :committee(token)
+}
+
 // This is all that a boat can send once she has subscribed.
 pub fn is_ping(line: [u8]) -> Bool { line.trim().equals_no_case_ascii("PING") }
 
