@@ -1,11 +1,13 @@
 #!/usr/bin/env python3
-"""Runs the built broker on real sockets and the real clock: a short race day, and then a regatta
-of the largest size, each with a crash in it. The test runner sets PROGRAM and PORT."""
+"""Runs the built broker on real sockets and the real clock: a short race day and a regatta of the
+largest size, each with a crash in it, and clients that misbehave. The test runner sets PROGRAM and
+PORT."""
 import contextlib
 import os
 import resource
 import socket
 import subprocess
+import threading
 import time
 from datetime import datetime
 
@@ -62,6 +64,12 @@ class Client:
 
 def seconds(text):
     return datetime.strptime(text, "%Y-%m-%dT%H:%M:%S%z").timestamp()
+
+
+def enter(sails):
+    committee = Client(f"COMMITTEE {TOKEN}")
+    for first in range(0, len(sails), 100):
+        committee.command(f"ENTER laser {' '.join(sails[first:][:100])}")
 
 
 def short_day():
@@ -125,9 +133,50 @@ def largest_regatta(connected):
         assert Client(f"COMMITTEE {TOKEN}").order() == order, "the crash changed the order"
 
 
+def flood(sails, have_arrived, is_over):
+    """These boats arrive a hundred at a time, and send PING as fast as they can."""
+    pings = b"PING\n" * 5_000
+    unsent = {}
+    while not is_over.wait(0.01):
+        for sail in sails[len(unsent):][:100]:
+            boat = socket.create_connection(("127.0.0.1", PORT))
+            boat.setblocking(False)
+            unsent[boat] = f"SUBSCRIBE {sail}\n".encode() + pings
+        for boat in unsent:
+            lines = unsent[boat] or pings
+            with contextlib.suppress(BlockingIOError):
+                unsent[boat] = lines[boat.send(lines):]
+            with contextlib.suppress(BlockingIOError):
+                boat.recv(1 << 20)
+        if len(unsent) == len(sails):
+            have_arrived.set()
+    for boat in unsent:
+        boat.close()
+
+
+def ping_flood(connected):
+    sails = [f"L{number}" for number in range(connected)]
+    have_arrived, is_over = threading.Event(), threading.Event()
+    flooder = threading.Thread(target=flood, args=(sails, have_arrived, is_over), daemon=True)
+    with broker("flood"):
+        enter(["quiet"] + sails)
+        flooder.start()
+        assert have_arrived.wait(60), "the flood didn't begin"
+
+        began = time.monotonic()
+        gun = Client(f"COMMITTEE {TOKEN}").command("SCHEDULE a NEXT laser")[2]
+        Client("SUBSCRIBE quiet").expect("SCHEDULED", "A", gun)
+        waited = time.monotonic() - began
+        print(f"a flood of PINGs kept an officer and a boat waiting for {waited:.2f} s")
+        assert waited < 15, "that's too long"
+        is_over.set()
+        flooder.join()
+
+
 # The broker gives three quarters of its files to connections, so connect as many as that allows.
 _, max_files = resource.getrlimit(resource.RLIMIT_NOFILE)
 files = 2 * MAX_BOATS if max_files == resource.RLIM_INFINITY else min(max_files, 2 * MAX_BOATS)
 resource.setrlimit(resource.RLIMIT_NOFILE, (files, max_files))
 short_day()
 largest_regatta(connected=files // 2)
+ping_flood(connected=min(files // 2, 2_000))
