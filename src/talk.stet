@@ -10,6 +10,7 @@ pub const options: listener.Options = listener.Options {
   files_per_connection: 0,
   read_timeout: 60s,
   shutdown_timeout: 4s,
+  queues_new_callers: false,  // or an officer would wait in line behind a flood of busy boats
 }
 
 pub fn handle_connection(edit connection: listener.Connection, tokens: config.Tokens) {
