@@ -14,11 +14,14 @@ from datetime import datetime
 TOKEN = "a-token-for-the-tests"
 PORT = int(os.environ["PORT"])
 MAX_BOATS, MAX_STARTS, MAX_FLEETS_IN_START = 10_000, 200, 32
+FEW_FILES = 512  # A broker with this limit is soon full.
 
 
 @contextlib.contextmanager
-def broker(data):
+def broker(data, files=None):
     command = [os.environ["PROGRAM"], "--listen", f"127.0.0.1:{PORT}", "--data", data]
+    if files:
+        command = ["sh", "-c", f'ulimit -n {files} && exec "$@"', "sh", *command]
     environment = {**os.environ, "COMMITTEE_TOKEN": TOKEN}
     with subprocess.Popen(command, env=environment, stdout=subprocess.PIPE) as process:
         try:
@@ -173,6 +176,28 @@ def ping_flood(connected):
         flooder.join()
 
 
+@contextlib.contextmanager
+def crowd(texts):
+    """Opens a connection for each text, and sends it. They stay open until the block ends."""
+    with contextlib.ExitStack() as connections:
+        for text in texts:
+            caller = connections.enter_context(socket.create_connection(("127.0.0.1", PORT)))
+            caller.sendall(text.encode())
+            time.sleep(0.001)
+        time.sleep(0.5)
+        yield
+
+
+def one_sail_crowds_in():
+    with broker("one-sail", files=FEW_FILES):
+        enter(["L1", "L2"])
+        with crowd(["SUBSCRIBE L1\n"] * FEW_FILES):
+            officer = Client(f"COMMITTEE {TOKEN}")
+            assert officer.welcome == ["OK"], officer.welcome
+            boat = Client("SUBSCRIBE L2")
+            assert boat.welcome == ["OK", "0"], boat.welcome
+
+
 # The broker gives three quarters of its files to connections, so connect as many as that allows.
 _, max_files = resource.getrlimit(resource.RLIMIT_NOFILE)
 files = 2 * MAX_BOATS if max_files == resource.RLIM_INFINITY else min(max_files, 2 * MAX_BOATS)
@@ -180,3 +205,4 @@ resource.setrlimit(resource.RLIMIT_NOFILE, (files, max_files))
 short_day()
 largest_regatta(connected=files // 2)
 ping_flood(connected=min(files // 2, 2_000))
+one_sail_crowds_in()
