@@ -198,6 +198,36 @@ def one_sail_crowds_in():
             assert boat.welcome == ["OK", "0"], boat.welcome
 
 
+CROWDS = {
+    "many-boats": lambda number: f"SUBSCRIBE {number}\n",
+    "few-boats": lambda number: f"SUBSCRIBE {number % 20}\n",
+    "unknown-boats": lambda number: f"SUBSCRIBE X{number}\n",
+    "wrong-tokens": lambda number: f"COMMITTEE {number}\n",
+    "half-lines": lambda _: "SUBSCR",
+    "long-lines": lambda _: "x" * 5_000,
+    "silent": lambda _: "",
+}
+
+
+def anyone_crowds_in(kind):
+    """Officers can still stop a start, a boat who was there is told, and the room comes back."""
+    with broker(kind, files=FEW_FILES):
+        enter([f"{number}" for number in range(FEW_FILES)])
+        gun = Client(f"COMMITTEE {TOKEN}").command("SCHEDULE a NEXT laser")[2]
+        boat = Client("SUBSCRIBE 0")
+        boat.expect("SCHEDULED", "A", gun)
+        with crowd(CROWDS[kind](number) for number in range(FEW_FILES)):
+            officers = [Client(f"COMMITTEE {TOKEN}") for _ in range(8)]
+            for officer in officers:
+                assert officer.welcome == ["OK"], (kind, officer.welcome)
+            officers[0].command("POSTPONE a")
+            boat.expect("POSTPONED", "A")
+
+        time.sleep(0.5)
+        for latecomer in [Client(f"SUBSCRIBE {number}") for number in range(FEW_FILES // 3)]:
+            assert latecomer.welcome == ["OK", "1"], (kind, latecomer.welcome)
+
+
 # The broker gives three quarters of its files to connections, so connect as many as that allows.
 _, max_files = resource.getrlimit(resource.RLIMIT_NOFILE)
 files = 2 * MAX_BOATS if max_files == resource.RLIM_INFINITY else min(max_files, 2 * MAX_BOATS)
@@ -206,3 +236,5 @@ short_day()
 largest_regatta(connected=files // 2)
 ping_flood(connected=min(files // 2, 2_000))
 one_sail_crowds_in()
+for kind in CROWDS:
+    anyone_crowds_in(kind)
