@@ -15,6 +15,7 @@
 6. Only the committee gives signals, and one that the broker has confirmed isn't lost in a crash.
 7. My start waits until it has its gun or is cancelled, and once it's cancelled it stays so until it's closed.
 8. I never hold two start times, and a time that's set or moved leaves room for its whole countdown.
+9. However many boats are connected, the committee can still sign in.
 
 ## Other rules
 - A fleet is in one start at a time, so its next race can't be scheduled until the last is closed. Nothing closes by itself, even overnight.

@@ -27,7 +27,7 @@ A boat that sends `SUBSCRIBE GBR1` just after the start is scheduled gets:
 
 Boats need no password, and nothing is encrypted, so the committee should connect over a network that it trusts. Wrong tokens are only slowed down if they come from a public address, so choose one that can't be guessed. It has to be one word of up to 4,086 bytes, or the broker won't start.
 
-No connection is reserved for the committee, and one sail number can be subscribed any number of times. So subscribers can fill the broker, and an officer who then connects gets `ERR full`. How many fit depends on the limit on open files, and is about 700 if that's 1,024.
+Boats can't take the room that's kept for the committee. How many of their connections fit depends on the hard limit on open files: 520 if that's 1,024, and 10,000 if it's 18,000. A sail number can be subscribed more than once, until it holds as many connections as are still free. A boat that doesn't fit gets `ERR full`.
 
 ## The protocol
 Each message is a line of words, and only the token is case-sensitive. A sail number, a fleet or a start is named by up to 32 letters, digits, `-` or `_`. The broker writes times in RFC 3339, in UTC. The committee can write them in RFC 3339 with any offset, or as `+600` for that many seconds from now.
@@ -93,10 +93,11 @@ A time that the committee asks for is the earliest that the start can go. The br
 - Those that are worked out for her are exactly those that her own fleet's start has in force, with an individual recall only if it's hers. They never include two times.
 - Her update holds exactly the signals that began or ended since the last one, so a waiting start's new time is always in it.
 
-**Of the connections** (src/main.stet, src/committee.stet and src/boat.stet):
+**Of the connections** (src/main.stet, src/committee.stet, src/boat.stet and src/berths.stet):
 - Nothing that the listener runs changes the race day but the timekeeper, and a connection whose token was found valid.
 - A command succeeds only once the store has said that it's saved.
 - A boat's connection works out signals for no other boat.
+- She's only followed once she has been given one of the boats' places, which stop short of the listener's limit. A sail number that holds none is refused one only when they're all taken.
 
 The proofs take the word of Stet's libraries for storing data and checking a token, and "now" in them is the machine's clock when a change is made. They say nothing of a call that panics, as one would for a time past the year 9999.
 
@@ -108,6 +109,7 @@ An order that's read from disk is tested for the gap, for unique names and for w
 - The exact time and place in the order that a start gets, and when `ENTER`, `SCHEDULE`, `DELAY` and `CLEAR` are refused.
 - That updates are really sent, that the timekeeper wakes on time, and that a slow boat holds up nobody.
 - That a refused command changes nothing, and that a confirmed one survives a crash.
-- That only COMMITTEE_TOKEN signs in, and that it stays out of replies, the log and the disk.
+- That COMMITTEE_TOKEN signs in and nothing else does, and that it stays out of replies, the log and the disk.
+- That a boat holds her place for just as long as she's connected, and that the committee gets in through a crowd or a flood of `PING`s. Those tests only use local addresses.
 
 The tests compare generated race days with a plain model (src/model.tests). Those days use every command that changes something and set the clock back, and some run through the whole server, with restarts. Other tests put the server through races, power cuts and disk faults. With 10,000 boats connected and 200 starts, a postponement reached them all in under a second.

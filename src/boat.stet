@@ -1,6 +1,7 @@
 // A boat's connection. Nothing is queued for her, so one that reads slowly holds up nobody, and
 // skips the signals that ended while she was behind.
 import server/listener
+import ./berths { Harbor }
 import ./names { Sail }
 import ./protocol
 import ./refusal { Refusal }
@@ -11,7 +12,11 @@ pub fn serve(edit connection: listener.Connection, sail: Sail) {
   // A connection only follows the boat that it subscribed for.
   claim before State.signals_for(_, followed) { followed == sail }
 
+  // **Room.** She's only served while she holds a berth.
+  claim before next_line_or_news(_, _, _) { Harbor.claim_berth(sail) returned some(_) }
+
   var known = database.state().signals_for(sail) else return send_unknown(edit connection, sail)
+  _berth = Harbor.claim_berth(sail) else fail listener.EndReason.full
   connection.send("OK {known.size}\n{lines([], known)}")
 
   connection.idle_timeout = forever  // A boat may only listen. TCP keepalive drops a dead one.

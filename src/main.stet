@@ -9,6 +9,7 @@ import tasks
 import server/config
 import server/listener
 import server/saved_state
+import ./berths { Berths, Harbor }
 import ./committee
 import ./protocol
 import ./state { database }
@@ -63,7 +64,8 @@ fn main() {
   options = cli.read<Options>("broker")
   tokens = read_token()
   data: Path = options.data?.path() else "data"
-  with saved_state.Store = database.open_in(data) {
+  berths = Berths(talk.options.effective_max_connections())
+  with saved_state.Store = database.open_in(data), Harbor = take berths {
     database.upkeep().run(() => run_listener(options.listen, tokens))
   }
 }

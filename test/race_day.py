@@ -228,7 +228,7 @@ def anyone_crowds_in(kind):
             assert latecomer.welcome == ["OK", "1"], (kind, latecomer.welcome)
 
 
-# The broker gives three quarters of its files to connections, so connect as many as that allows.
+# Boats can have a little over half of the broker's files, so connect as many as that allows.
 _, max_files = resource.getrlimit(resource.RLIMIT_NOFILE)
 files = 2 * MAX_BOATS if max_files == resource.RLIM_INFINITY else min(max_files, 2 * MAX_BOATS)
 resource.setrlimit(resource.RLIMIT_NOFILE, (files, max_files))
