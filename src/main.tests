@@ -481,6 +481,55 @@ test "a boat that stops reading holds up nobody, and skips what ended meanwhile"
   })
 }
 
+test "a boat whose connection fills with signals alone gets the latest once she reads again" {
+  with_race_day(() => {
+    _ = subscribe("o1")
+    for seconds in 1..=1_000 {
+      expect command("DELAY b +{3_600 + seconds * 10}").starts_with("OK ")
+    }
+
+    expect command("CANCEL b") == "OK"
+    heard = signals("o1")
+    expect heard.size < 1_000 and heard.last() == "CANCELLED B"
+  })
+}
+
+test "a client that stops partway through a line is disconnected after a minute" {
+  (pause, is_dropped) = each((55s, false), (65s, true))
+  with_race_day(() => {
+    _ = exchange("l1", "SUBSCRIBE l1\nPI")
+    wait(pause)
+    expect write_bytes("l1", "", 1s).is_closed() == is_dropped
+  })
+}
+
+test "the gap is kept from a gun that fired while the clock was a day fast" {
+  with_broker(() => {
+    expect command("ENTER laser l1") == "OK"
+    move_clock(24h)
+    expect command("SCHEDULE a 2040-06-03T09:10:00Z laser").starts_with("OK ")
+    move_clock(10m)
+    expect command("CLOSE a") == "OK"
+
+    move_clock(-24h)
+    expect command("SCHEDULE b {at("10:00")} laser") == "OK SCHEDULED B 2040-06-03T09:15 LASER"
+  })
+}
+
+test "starts that came due while the disk was full go together, each with its own time" {
+  with_race_day(() => {
+    for sail in ["l1", "o1"] { _ = subscribe(sail) }
+    set_disk_fault(:full)
+    expect command("POSTPONE a") == "ERR not_saved"
+    move_clock(16m)
+    wait(2s)
+
+    set_disk_fault(:ok)
+    wait(2s)
+    expect signals("l1") == ["STARTED A 09:10"] and signals("o1") == ["STARTED B 09:15"]
+  })
+}
+
 test "a boat that leaves her output unread for a minute is disconnected" {
   (pause, is_dropped) = each((55s, false), (65s, true))
   with_race_day(() => {
