@@ -2,9 +2,13 @@
 
 ## Open questions
 - **Should the other starts move up after a general recall?** Here they keep their times, since a boat could miss a start that came earlier than she was told. So the fleets affected are those that share the recalled start.
-- **What becomes of a start whose time passes while the broker is down or stalled?** Here the time stands, since the boats were told it and nobody changed it. When the broker is back, they're sent `STARTED` with that time and none of the countdown that they missed. Two such signals can arrive together, though their times are the gap apart. The committee can recall or cancel the start. The alternative is to postpone a start whose gun is overdue.
+- **What becomes of a start whose time passes while the broker is down or stalled, or its disk is failing?** Here the time stands, since the boats were told it and nobody changed it. When the broker is back, they're sent `STARTED` with that time and none of the countdown that they missed. Two such signals can arrive together, though their times are the gap apart. While the disk is failing, the committee can't postpone it either. Afterward it can recall or cancel the start. The alternative is to postpone a start whose gun is overdue.
 - **How long does an individual recall last?** The racing rules lower its flag after four minutes. Here it lasts until the committee ends it, so that a boat that was out of range still learns of it.
 - **Should withdrawing a boat end her individual recall?** Here it's back in force if she's entered in that start's fleet again. The alternative is to end it for good.
+- **Should the committee be able to forget a gun that fired while the clock was wrong?** Here the gap is kept from the last gun whatever happens. If that fired while the clock was a day fast, nothing can start until tomorrow once the clock is put right, unless the broker is given an empty data folder. The alternative is a command that forgets it, which could also be used to break the gap.
+- **May a boat be moved to a fleet whose start is earlier than hers?** Here she follows that start at once and is told, even if it's counting down or has gone. The alternative is to refuse the move once its countdown has begun.
+- **Should boats need a password?** Here they don't, so someone who knows a dozen sail numbers can take all of the boats' room, and keep out those who aren't connected yet. The committee still gets in.
+- **Should a short token be refused?** Here one under 16 bytes only gets a warning in the log, and guesses from a private network aren't slowed, so a four-digit one falls in about a second. Refusing it would stop a broker that's already run with one.
 
 ## Rules that must always hold
 1. If my start time changes while I'm connected, I'm told.
@@ -19,16 +23,16 @@
 
 ## Other rules
 - A fleet is in one start at a time, so its next race can't be scheduled until the last is closed. Nothing closes by itself, even overnight.
-- A boat that's moved to another fleet follows that fleet's start at once, even if it's earlier than her old one, or is counting down or has gone.
 - A fleet needs a boat in it before it can be scheduled, which catches a misspelled name.
 - A start that's scheduled for a time goes ahead of those with later times, and behind any with the same one. A postponed start keeps its last time for this purpose, and never goes before it.
 - A start that's scheduled or recalled to a place behind a postponed one is postponed too.
 - To make a start earlier, cancel it, close it and schedule it again. A narrower gap or a cancellation doesn't move the others up.
 - The gap is also kept from a gun whose start was later recalled, cancelled or closed.
 - A postponement or a delay that arrives once the gun's time has come is refused.
+- A sail number or a fleet that's named twice in a command counts once.
 - A boat's individual recall is in force only while she's in one of that start's fleets.
 - A boat that can't keep up skips the signals that began and ended meanwhile, and one that reads nothing for a minute while she has output waiting is disconnected.
 - A signal is sent only once it's saved, so while the disk is failing, countdowns stand still. They catch up when it recovers.
 - Times follow the machine's clock. If that's set forward, the signals that are then due are given. If it's set back, none is taken back.
-- A wrong token, a bad first line, or anything but `PING` from a boat ends the connection. The committee's connection survives a typo.
+- A wrong token, a bad first line, or anything but `PING` from a boat ends the connection, and so does a minute's silence before the first line or partway through any. The committee's connection survives a typo.
 - There's room for 10,000 boats, 200 starts that haven't been closed, and 32 fleets in a start. A line can have 4,096 bytes, a time that's asked for can be 366 days ahead, and a gap or a countdown can be up to a day.

@@ -82,7 +82,8 @@ A time that the committee asks for is the earliest that the start can go. The br
 - Only `GAP` changes the gap, only `SEQUENCE` the sequence, and only `ENTER` and `WITHDRAW` a boat's fleet. Each sets just what it names.
 - A waiting start can always be cancelled, and can be postponed until its gun's time comes.
 - A general recall is accepted exactly when the start has gone and hasn't been cancelled or closed. It puts that start last with the same fleets, and leaves the others as they were.
-- `RECALL` is accepted exactly when the start has gone and each boat is in one of its fleets. It and `CLEAR` give or end the recalls that they name, and no others.
+- `RECALL` is accepted exactly when the start has gone and each boat is in one of its fleets. `CLEAR` is accepted exactly when each boat is recalled to that start. They give or end the recalls that they name, and no others.
+- `SCHEDULE` is accepted exactly when its name and fleets are free, each fleet has a boat, and it's within the limits. `DELAY` is accepted exactly when the start is waiting and isn't postponed, and the time is later and within the limits. `ENTER` is accepted if there's a free entry for each boat that it names.
 - A start that's scheduled has the fleets that were named, and the sequence that was in force.
 
 **Of the order's own steps** (src/order.stet):
@@ -106,7 +107,7 @@ An order that's read from disk is tested for the gap, for unique names and for w
 
 ### Only tested
 - Parsing, and the wording of replies and signals, including that endings are sent first.
-- The exact time and place in the order that a start gets, and when `ENTER`, `SCHEDULE`, `DELAY` and `CLEAR` are refused.
+- The exact time and place in the order that a start gets, which second a written time means, finding whether a fleet has a boat, and when `ENTER` is refused.
 - That updates are really sent, that the timekeeper wakes on time, and that a slow boat holds up nobody.
 - That a refused command changes nothing, and that a confirmed one survives a crash.
 - That COMMITTEE_TOKEN signs in and nothing else does, and that it stays out of replies, the log and the disk.
