@@ -177,15 +177,32 @@ def ping_flood(connected):
 
 
 @contextlib.contextmanager
-def crowd(texts):
-    """Opens a connection for each text, and sends it. They stay open until the block ends."""
-    with contextlib.ExitStack() as connections:
+def crowd(texts, chatter=b""):
+    """Opens a connection for each text, and sends it. Until the block ends, they stay open and keep
+    sending `chatter`, whatever they're told."""
+    callers, is_over = [], threading.Event()
+
+    def keep_sending():
+        while chatter and not is_over.wait(0.005):
+            for caller in callers:
+                with contextlib.suppress(OSError):
+                    caller.send(chatter)
+
+    sender = threading.Thread(target=keep_sending)
+    sender.start()
+    try:
         for text in texts:
-            caller = connections.enter_context(socket.create_connection(("127.0.0.1", PORT)))
+            caller = socket.create_connection(("127.0.0.1", PORT))
             caller.sendall(text.encode())
+            callers.append(caller)
             time.sleep(0.001)
-        time.sleep(0.5)
+        time.sleep(1 if chatter else 0.5)
         yield
+    finally:
+        is_over.set()
+        sender.join()
+        for caller in callers:
+            caller.close()
 
 
 def one_sail_crowds_in():
@@ -209,14 +226,14 @@ CROWDS = {
 }
 
 
-def anyone_crowds_in(kind):
+def anyone_crowds_in(kind, chatter=b""):
     """Officers can still stop a start, a boat who was there is told, and the room comes back."""
-    with broker(kind, files=FEW_FILES):
+    with broker(f"{kind}-{len(chatter)}", files=FEW_FILES):
         enter([f"{number}" for number in range(FEW_FILES)])
         gun = Client(f"COMMITTEE {TOKEN}").command("SCHEDULE a NEXT laser")[2]
         boat = Client("SUBSCRIBE 0")
         boat.expect("SCHEDULED", "A", gun)
-        with crowd(CROWDS[kind](number) for number in range(FEW_FILES)):
+        with crowd(map(CROWDS[kind], range(FEW_FILES)), chatter):
             officers = [Client(f"COMMITTEE {TOKEN}") for _ in range(8)]
             for officer in officers:
                 assert officer.welcome == ["OK"], (kind, officer.welcome)
@@ -238,3 +255,5 @@ ping_flood(connected=min(files // 2, 2_000))
 one_sail_crowds_in()
 for kind in CROWDS:
     anyone_crowds_in(kind)
+for kind in ["many-boats", "wrong-tokens", "long-lines"]:
+    anyone_crowds_in(kind, chatter=b"PING\n")
