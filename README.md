@@ -27,7 +27,7 @@ A boat that sends `SUBSCRIBE GBR1` just after the start is scheduled gets:
 
 Boats need no password, and nothing is encrypted, so the committee should connect over a network that it trusts. Wrong tokens are only slowed down if they come from a public address, so choose one that can't be guessed. It has to be one word of up to 4,086 bytes, or the broker won't start.
 
-Boats can't take the room that's kept for the committee. How many of their connections fit depends on the hard limit on open files: 520 if that's 1,024, and 10,000 if it's 18,000. A sail number can be subscribed more than once, until it holds as many connections as are still free. A boat that doesn't fit gets `ERR full`.
+Boats can't take the room that's kept for the committee. How many of their connections fit depends on the hard limit on open files: 520 if that's 1,024, and 10,000 if it's 18,000. A sail number can be subscribed more than once, until it holds as many connections as are still free. A boat that doesn't fit gets `ERR full`. So may an officer, during a flood of hundreds of new connections a second, so keep one connection signed in.
 
 ## The protocol
 Each message is a line of words, and only the token is case-sensitive. A sail number, a fleet or a start is named by up to 32 letters, digits, `-` or `_`. The broker writes times in RFC 3339, in UTC. The committee can write them in RFC 3339 with any offset, or as `+600` for that many seconds from now.

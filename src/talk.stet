@@ -10,6 +10,7 @@ pub const options: listener.Options = listener.Options {
   files_per_connection: 0,
   read_timeout: 60s,
   shutdown_timeout: 4s,
+  close_wait: 100ms,  // A refused client that keeps sending holds its slot for four times this.
   queues_new_callers: false,  // or an officer would wait in line behind a flood of busy boats
 }
 
