@@ -98,7 +98,7 @@ A time that the committee asks for is the earliest that the start can go. The br
 - Nothing that the listener runs changes the race day but the timekeeper, and a connection whose token was found valid.
 - A command succeeds only once the store has said that it's saved.
 - A boat's connection works out signals for no other boat.
-- She's only followed once she has been given one of the boats' places, which stop short of the listener's limit. A sail number that holds none is refused one only when they're all taken.
+- She's only followed once she has been given one of the boats' places, and no more of those are held than there are. A sail number that holds none is refused one only when they're all taken.
 
 The proofs take the word of Stet's libraries for storing data and checking a token, and "now" in them is the machine's clock when a change is made. They say nothing of a call that panics, as one would for a time past the year 9999.
 
@@ -107,10 +107,11 @@ An order that's read from disk is tested for the gap, for unique names and for w
 
 ### Only tested
 - Parsing, and the wording of replies and signals, including that endings are sent first.
-- The exact time and place in the order that a start gets, which second a written time means, finding whether a fleet has a boat, and when `ENTER` is refused.
+- The exact time and place in the order that a start gets, and when `ENTER` is refused.
+- Which second a written time means, and whether a fleet has a boat. The claims on `SCHEDULE` and `DELAY` take those from the code.
 - That updates are really sent, that the timekeeper wakes on time, and that a slow boat holds up nobody.
 - That a refused command changes nothing, and that a confirmed one survives a crash.
 - That COMMITTEE_TOKEN signs in and nothing else does, and that it stays out of replies, the log and the disk.
-- That a boat holds her place for just as long as she's connected, and that the committee gets in through a crowd or a flood of `PING`s. Those tests only use local addresses.
+- That a boat holds her place for just as long as she's connected, that one sail number can't take them all, and that the committee gets in through a crowd or a flood of `PING`s. Those tests only use local addresses.
 
 The tests compare generated race days with a plain model (src/model.tests). Those days use every command that changes something and set the clock back, and some run through the whole server, with restarts. Other tests put the server through races, power cuts and disk faults. With 10,000 boats connected and 200 starts, a postponement reached them all in under a second.
