@@ -2,7 +2,8 @@
 import tasks
 import time
 import server/scenarios {
-  checkpoint, kill, move_clock, power_loss, send_sigterm, set_disk_fault, start, wait, write_bytes,
+  checkpoint, kill, main_host, move_clock, power_loss, send_sigterm, set_disk_fault, start, wait,
+  write_bytes,
 }
 import ./model { Boat, Model, Span, Step, all_boats, busy_first_start, follow }
 
@@ -655,6 +656,169 @@ test "a shutdown doesn't wait for idle clients or for countdowns" {
     send_sigterm()
     expect since.exit_codes() == [0]
     expect checkpoint().at - since.at < 1000
+  })
+}
+
+// ## Outages
+
+// Start A is at 09:01:04, and B is the gap behind it. It's now within the second 09:01:00.
+fn with_quick_starts(gap: Int, scenario: fn()) {
+  with_broker(() => {
+    for line in ["ENTER laser GBR1", "ENTER finn NZL7", "GAP {gap}", "SEQUENCE 3 2 1"] {
+      expect command(line) == "OK"
+    }
+
+    wait_until("09:01")
+    expect command("SCHEDULE a NEXT laser") == "OK SCHEDULED A 09:01:04Z LASER"
+    expect command("SCHEDULE b NEXT finn").starts_with("OK SCHEDULED B ")
+    for sail in ["GBR1", "NZL7"] { _ = subscribe(sail) }
+    scenario()
+  })
+}
+
+// How long it is until this far past 09:01.
+fn time_to(past: Duration) -> Duration { nine_o_clock + 1m + past - clock() }
+
+fn start_again() {
+  for connection in ["GBR1", "NZL7"] { scenarios.close(connection) }
+  start([])
+  sign_in_again()
+}
+
+const both_postponed: List<Text> = ["OK 2 GAP 5", "POSTPONED A - LASER", "POSTPONED B - FINN"]
+
+fn expect_only_postponements(time_of_b: Str) {
+  expect receive("GBR1") == ["ENDED SCHEDULED A 09:01:04Z", "SIGNAL POSTPONED A"]
+  expect receive("NZL7") == ["ENDED SCHEDULED B {time_of_b}", "SIGNAL POSTPONED B"]
+}
+
+test "starts whose guns were missed while the broker was down wait for RESUME" {
+  with_quick_starts(5, () => {
+    kill()
+    wait(time_to(13s))
+    since = checkpoint()
+    start_again()
+    expect send("committee", "ORDER") == both_postponed
+    expect subscribe("GBR1") == ["OK 1", "SIGNAL POSTPONED A"]
+    expect subscribe("NZL7") == ["OK 1", "SIGNAL POSTPONED B"]
+    expect command("RECALL a GBR1") == "ERR wrong_stage POSTPONED"
+    expect since.log_lines().count(line => line.contains("start A missed its gun")) == 1
+
+    wait(time_to(20s))
+    expect command("RESUME") == "OK"
+    wait(time_to(30s))
+    stages = ["SCHEDULED", "WARNING", "PREPARATORY", "FINAL", "STARTED"]
+    expect signals("GBR1") == stages.map(stage => "{stage} A 09:01:24Z")
+    expect signals("NZL7") == stages.map(stage => "{stage} B 09:01:29Z")
+  })
+}
+
+test "a gun that a stall makes 3 seconds late never fires, and nor does the one behind it" {
+  back_at = each(7s, 13s)
+  with_quick_starts(5, () => {
+    main_host().pause(time_to(back_at))
+    wait(time_to(20s))
+    expect_only_postponements("09:01:09Z")
+  })
+}
+
+test "nor do guns that came due while the disk was failing" {
+  with_quick_starts(5, () => {
+    set_disk_fault(each(:full, :error))
+    wait(time_to(13s))
+    set_disk_fault(:ok)
+    wait(time_to(20s))
+    expect_only_postponements("09:01:09Z")
+  })
+}
+
+test "nor do guns that the clock was set forward past" {
+  with_quick_starts(5, () => {
+    move_clock(each(7s, 24h))
+    wait(20s)
+    expect_only_postponements("09:01:09Z")
+  })
+}
+
+test "a gun that's 2 seconds late fires with its own time, and the next is on time" {
+  back_at = each(6s, 6_900ms)
+  with_quick_starts(5, () => {
+    main_host().pause(time_to(back_at))
+    wait(time_to(8_500ms))
+    expect signals("GBR1") == ["STARTED A 09:01:04Z"]
+    expect signals("NZL7").last() == "FINAL B 09:01:09Z"
+    wait(time_to(9_100ms))
+    expect signals("NZL7") == ["STARTED B 09:01:09Z"]
+  })
+}
+
+test "a gun that's late by the gap is missed, even if that's under 3 seconds" {
+  with_quick_starts(1, () => {
+    main_host().pause(time_to(5s))
+    wait(time_to(20s))
+    expect_only_postponements("09:01:05Z")
+  })
+}
+
+test "a gun that fired before an outage stands, and the next is postponed if it's missed" {
+  with_quick_starts(5, () => {
+    wait(time_to(5s))
+    kill()
+    wait(time_to(13s))
+    start_again()
+    expect send("committee", "ORDER")
+      == ["OK 2 GAP 5", "STARTED A 09:01:04Z LASER", "POSTPONED B - FINN"]
+  })
+}
+
+test "if only its countdown is missed, a start keeps its time" {
+  with_quick_starts(5, () => {
+    wait(time_to(5s))
+    kill()
+    wait(time_to(8s))
+    start_again()
+    expect subscribe("NZL7") == ["OK 1", "SIGNAL FINAL B 09:01:09Z"]
+    wait(time_to(9_100ms))
+    expect signals("NZL7") == ["STARTED B 09:01:09Z"]
+  })
+}
+
+// The timekeeper is asleep when the clock moves, so the command gets there first.
+test "a command that comes before the timekeeper finds the starts postponed, and boats are told" {
+  (line, reply) = each(
+    ("ORDER", both_postponed.join("\n")),
+    ("RECALL a GBR1", "ERR wrong_stage POSTPONED"),
+    ("DELAY b +60", "ERR wrong_stage POSTPONED"),
+    ("POSTPONE a", "OK"),
+    ("RESUME", "OK"),
+  )
+  with_quick_starts(5, () => {
+    since = checkpoint()
+    move_clock(13s)
+    expect command(line) == reply
+    expect since.log_lines().count(logged => logged.contains("start A missed its gun")) == 1
+    expect signals("GBR1").first() == "POSTPONED A"
+  })
+}
+
+test "a general recall stays in force when the new gun is missed" {
+  with_race_day(() => {
+    move_clock(10m)
+    expect command("GENERAL_RECALL a") == "OK SCHEDULED A 09:20 LASER FINN"
+    expect command("CANCEL b") == "OK"
+    move_clock(11m)
+    wait(2s)
+    expect subscribe("l1") == ["OK 2", "SIGNAL GENERAL_RECALL A", "SIGNAL POSTPONED A"]
+  })
+}
+
+test "the gap isn't kept from a gun that was missed" {
+  with_broker(() => {
+    for line in ["ENTER laser l1", "GAP 3600"] { expect command(line) == "OK" }
+    expect command("SCHEDULE a {at("09:10")} laser") == "OK SCHEDULED A 09:10 LASER"
+    move_clock(11m)
+    for line in ["CANCEL a", "CLOSE a"] { expect command(line) == "OK" }
+    expect command("SCHEDULE b {at("09:20")} laser") == "OK SCHEDULED B 09:20 LASER"
   })
 }
 
