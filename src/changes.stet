@@ -9,6 +9,7 @@ pub spec fn keep_rules(before: Order, after: Order, now: Int) -> Bool {
     and brings_none_earlier(before, after)
     and gives_notice(before.waiting, after.waiting, now)
     and fires_only_due_guns(before, after, now)
+    and fires_one_gun_at_most(before, after)
     and (not before.has_each_fleet_once() or after.has_each_fleet_once())
 }
 
@@ -18,7 +19,7 @@ pub spec fn loses_no_start(before: Order, after: Order, now: Int) -> Bool {
   every was in before.waiting {
     any start in after.waiting { is_same_start(start, was) }
       or any start in after.past { is_same_start(start, was) and start.stage is :cancelled }
-      or (is_due(was, now) and after.last_gun is some(gun) and gun >= was.time)
+      or (is_on_time(was, before.gap, now) and after.last_gun is some(gun) and gun >= was.time)
   }
 }
 
@@ -43,22 +44,37 @@ pub spec fn brings_none_earlier(before: Order, after: Order) -> Bool {
   }
 }
 
-// A gun is only for a start that was counting down to it, and whose time has come. The last one is
-// never forgotten, so the order's own claims keep the next one the gap away.
+// A gun is only for a start that was counting down to it, and is neither early nor missed. The last
+// one is never forgotten, so the order's own claims keep the next one the gap away.
 pub spec fn fires_only_due_guns(before: Order, after: Order, now: Int) -> Bool {
   every start in after.past {
     start.stage is :cancelled
       or any was in before.past { is_same_gun(start, was) and was.stage is :started }
-      or any was in before.waiting { is_same_gun(start, was) and is_due(was, now) }
+      or any was in before.waiting { is_same_gun(start, was) and is_on_time(was, before.gap, now) }
   }
-    and (after.last_gun == before.last_gun
-      or any was in before.waiting { after.last_gun == was.time and is_due(was, now) })
+    and (after.last_gun == before.last_gun or any was in before.waiting {
+      after.last_gun == was.time and is_on_time(was, before.gap, now)
+    })
+}
+
+// Two fleets are never sent to the line together.
+pub spec fn fires_one_gun_at_most(before: Order, after: Order) -> Bool {
+  every one in after.past {
+    every other in after.past {
+      if is_new_gun(one, before) and is_new_gun(other, before) { one.name == other.name }
+    }
+  }
+}
+
+spec fn is_new_gun(start: Start, before: Order) -> Bool {
+  start.stage is :started and before.is_waiting(start.name)
 }
 
 spec fn is_same_gun(start: Start, was: Start) -> Bool {
   start.name == was.name and start.time == was.time
 }
 
-pub spec fn is_due(start: Start, now: Int) -> Bool {
-  start.stage is not :postponed and start.time <= now
+// The start's time has come, and less than 3 seconds and less than the gap have passed since.
+pub spec fn is_on_time(start: Start, gap: Int, now: Int) -> Bool {
+  start.stage is not :postponed and 0 <= now - start.time < min(3, gap)
 }

@@ -16,14 +16,14 @@ pub fn run(edit state: State, command: Command, now: Time) -> Text {
   claim changes.keep_rules(old state.order, state.order, now)
   claim if succeeds { changes_only_its_settings(command, old state, state) }
 
-  // **Stopping.** A start can always be cancelled, and can be postponed until its gun's time comes.
+  // **Stopping.** A start can always be cancelled, and can be postponed unless its gun fires first.
   claim if command is :cancel(name) and (old state.order).is_waiting(name) {
     succeeds and any start in state.order.past { start.name == name and start.stage is :cancelled }
   }
 
   claim if command is :postpone(name) {
     succeeds == any start in old state.order.waiting {
-      start.name == name and not changes.is_due(start, now)
+      start.name == name and not fires_now(start, old state.order, now)
     } and every start in state.order.waiting { start.name != name or start.stage is :postponed }
   }
 
@@ -146,6 +146,11 @@ fn describe(start: Start) -> Text {
 }
 
 // ## What's claimed of the commands
+
+// Only the first start can have its gun, since a missed one postpones those behind it.
+spec fn fires_now(start: Start, order: Order, now: Time) -> Bool {
+  order.waiting.first()?.name == start.name and changes.is_on_time(start, order.gap, now)
+}
 
 // **Settings.** Only GAP changes the gap, only SEQUENCE the sequence, and only ENTER and WITHDRAW a
 // boat's fleet. Each sets just what it names.

@@ -843,7 +843,7 @@ fn ask(connection: Str, line: Str) -> List<Text> {
 fn Day.check_boats(edit self) {
   second = clock().seconds() + 1
   wait(Moment.from_seconds(second) + 50ms - clock())
-  @model.pass_time(second - @model.now)
+  while @model.now < second { @model.pass_time(1) }
 
   boats = all_boats()
   heard = tasks.map(boats, boat => {
@@ -877,14 +877,16 @@ fn Day.disconnect(edit self, boat: Boat) {
 }
 
 fn Day.take_step(edit self, step: Step) {
-  began = @model.now
+  (began, last_gun) = (@model.now, @model.last_gun)
   expected = @model.reply(step)
   if step.line() is some(line) {
     reply = ask("committee", line).join("\n")
     expect if expected == "ERR" { reply.starts_with("ERR ") } else { reply == expected }
   } else {
-    // The timekeeper has a second to notice that the clock has moved.
+    // The timekeeper has a second to notice that the clock has moved. That could be too long for a
+    // gun, so ORDER has the broker look at once.
     move_clock(1s * (@model.now - began))
+    if @model.last_gun != last_gun { _ = ask("committee", "ORDER") }
     wait(1s)
   }
 
@@ -900,6 +902,7 @@ fn Day.restart(edit self, stop: Stop, down_for: Span?) {
 
   if down_for is some(span) { move_clock(1s * model.length(span)) }
   for boat in all_boats() { @disconnect(boat) }
+  @model.pass_time(clock().seconds() - @model.now)
   start([])
   sign_in_again()
   @check_boats()

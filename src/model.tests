@@ -5,6 +5,7 @@ pub const dawn = 1_800_000_000
 // Fleets are named for these, and so are starts.
 pub type Color = red | green | blue
 pub type Span = second | minute | four_minutes | five_minutes | ten_minutes
+pub type Lateness = Int where 1 <= it <= 4
 pub type Number = Int where 1 <= it <= 2
 
 // Her sail number is the fleet that she begins the day in, and 1 or 2.
@@ -19,6 +20,7 @@ pub table Countdown | warning: Int | preparatory: Int | final: Int {
 pub type Step =
   | wait(Span)
   | wait_for_gun
+  | wait_past_gun(Lateness)
   | set_clock_back
   | gap(Span)
   | sequence(Countdown)
@@ -52,7 +54,7 @@ pub fn all_boats() -> List<Boat> {
 
 pub fn Step.line(self) -> Text? {
   match self {
-    :wait(_) | :wait_for_gun | :set_clock_back => none
+    :wait(_) | :wait_for_gun | :wait_past_gun(_) | :set_clock_back => none
     :gap(span) => "GAP {length(span)}"
     :sequence(each) => "SEQUENCE {each.warning} {each.preparatory} {each.final}"
     :enter(fleet, one, another) => "ENTER {fleet} {one.sail()} {another.sail()}"
@@ -117,10 +119,22 @@ fn Model.find(self, name: Color, statuses: [Status]) -> Size {
   @races.find_where(race => race.name == name and statuses.has(race.status)) else fail Refused {}
 }
 
+fn Model.time_to_gun(self) -> Int {
+  (@races.first_where(race => race.status is :counting)?.time else @now) - @now
+}
+
+// The clock moves in one jump, so a gun can be missed.
 pub fn Model.pass_time(edit self, seconds: Int) {
   @now += seconds
+  var is_missed = false
   for edit race in @races {
     if race.status is not :counting { continue }
+    if @now >= race.time + 3 or @now >= race.time + @gap { is_missed = true }
+    if is_missed {
+      race.status = :held
+      continue
+    }
+
     race.left = min(race.left, race.time - @now)
     if race.left <= race.countdown.warning { race.general_recall = false }
     if race.left <= 0 {
@@ -144,10 +158,8 @@ fn Model.keep_gap(edit self) {
 fn Model.apply(edit self, step: Step) {
   match step {
     :wait(span) => @pass_time(length(span))
-    :wait_for_gun => {
-      next = @races.first_where(race => race.status is :counting)?.time else @now
-      @pass_time(next - @now)
-    }
+    :wait_for_gun => @pass_time(@time_to_gun())
+    :wait_past_gun(seconds) => @pass_time(@time_to_gun() + seconds)
     :set_clock_back => @pass_time(-length(:ten_minutes))
     :gap(span) => @gap = length(span)
     :sequence(countdown) => @countdown = countdown
