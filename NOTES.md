@@ -2,7 +2,6 @@
 
 ## Open questions
 - **Should the other starts move up after a general recall?** Here they keep their times, since a boat could miss a start that came earlier than she was told. So the fleets affected are those that share the recalled start.
-- **What becomes of a start whose time passes while the broker is down or stalled, or its disk is failing?** Here the time stands, since the boats were told it and nobody changed it. When the broker is back, they're sent `STARTED` with that time and none of the countdown that they missed. Two such signals can arrive together, though their times are the gap apart. While the disk is failing, the committee can't postpone it either. Afterward it can recall or cancel the start. The alternative is to postpone a start whose gun is overdue.
 - **How long does an individual recall last?** The racing rules lower its flag after four minutes. Here it lasts until the committee ends it, so that a boat that was out of range still learns of it.
 - **Should withdrawing a boat end her individual recall?** Here it's back in force if she's entered in that start's fleet again. The alternative is to end it for good.
 - **Should the committee be able to forget a gun that fired while the clock was wrong?** Here the gap is kept from the last gun whatever happens. If that fired while the clock was a day fast, nothing can start until tomorrow once the clock is put right, unless the broker is given an empty data folder. The alternative is a command that forgets it, which could also be used to break the gap.
@@ -20,6 +19,7 @@
 7. My start waits until it has its gun or is cancelled, and once it's cancelled it stays so until it's closed.
 8. I never hold two start times, and a time that's set or moved leaves room for its whole countdown.
 9. However many boats are connected, the committee can still sign in.
+10. My gun fires less than 3 seconds late, and less than the gap late, or my start is postponed and I'm told. Two guns never go out together.
 
 ## Other rules
 - A fleet is in one start at a time, so its next race can't be scheduled until the last is closed. Nothing closes by itself, even overnight.
@@ -28,11 +28,11 @@
 - A start that's scheduled or recalled to a place behind a postponed one is postponed too.
 - To make a start earlier, cancel it, close it and schedule it again. A narrower gap or a cancellation doesn't move the others up.
 - The gap is also kept from a gun whose start was later recalled, cancelled or closed.
-- A postponement or a delay that arrives once the gun's time has come is refused.
+- A command that arrives once a gun's time has come finds that gun fired or missed already, even if the command is then refused.
 - A sail number or a fleet that's named twice in a command counts once.
 - A boat's individual recall is in force only while she's in one of that start's fleets.
 - A boat that can't keep up skips the signals that began and ended meanwhile, and one that reads nothing for a minute while she has output waiting is disconnected.
-- A signal is sent only once it's saved, so while the disk is failing, countdowns stand still. They catch up when it recovers.
-- Times follow the machine's clock. If that's set forward, the signals that are then due are given. If it's set back, none is taken back.
+- A signal is sent only once it's saved, so while the disk is failing, countdowns stand still. They catch up when it recovers. Until then, `ORDER` lists what was last saved.
+- Times follow the machine's clock. If that's set forward, the broker takes up to a second to notice. If it's set back, no signal is taken back.
 - A wrong token, a bad first line, or anything but `PING` from a boat ends the connection, and so does a minute's silence before the first line or partway through any. The committee's connection survives a typo.
 - There's room for 10,000 boats, 200 starts that haven't been closed, and 32 fleets in a start. A line can have 4,096 bytes, a time that's asked for can be 366 days ahead, and a gap or a countdown can be up to a day.

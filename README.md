@@ -70,24 +70,29 @@ A time that the committee asks for is the earliest that the start can go. The br
 
 `OK` means that the command is saved. `ERR` is followed by a reason, such as `unknown_boat GBR9` or `wrong_stage STARTED` (src/refusal.stet lists them), and means that the command changed nothing. If the disk fails, the reason is `not_saved`, or `maybe_saved` if the command may have taken effect after all. After that or no reply, check `ORDER` before you try again.
 
+### A missed gun
+A gun is *missed* if the broker can first give it 3 seconds or more after its time, or the gap or more if that's less. It may have been down or stalled, its disk may have been failing, or its clock may have been set forward.
+
+A missed gun never fires, and the gap isn't kept from it. Its start is postponed with every start behind it, just as by `POSTPONE`, so a general recall stays in force. Boats are told, the log names the start, and the starts wait for `RESUME`. A gun that's less late fires with its own time. If only countdown signals were missed, the time stands and boats get the latest of them.
+
 ## What's proved
 **Of every change that can be saved,** whether a command or the clock makes it (src/changes.stet and src/order.stet):
-- No waiting start's time is closer than the gap to another's, or to that of a gun that has fired. This says nothing of when `STARTED` is sent, and two can go out together after the broker has been down or stalled.
+- No waiting start's time is closer than the gap to another's, or to that of a gun that has fired.
 - A waiting start never comes earlier. One that's added, moved or resumed begins its countdown afresh, and has room for all of it.
 - A start waits until it has its gun or is cancelled. A cancelled one stays so until it's closed.
-- A gun fires only for a waiting start that isn't postponed, and only once its time has come.
+- A gun fires only for a waiting start that isn't postponed, and only if its time has come and it isn't missed. No change fires two.
 - A fleet is in one start at a time, and only a start that has gone has individual recalls.
 
 **Of the commands,** once they've been parsed (src/commands.stet):
 - Only `GAP` changes the gap, only `SEQUENCE` the sequence, and only `ENTER` and `WITHDRAW` a boat's fleet. Each sets just what it names.
-- A waiting start can always be cancelled, and can be postponed until its gun's time comes.
+- A waiting start can always be cancelled, and can be postponed unless its gun fires first.
 - A general recall is accepted exactly when the start has gone and hasn't been cancelled or closed. It puts that start last with the same fleets, and leaves the others as they were.
 - `RECALL` is accepted exactly when the start has gone and each boat is in one of its fleets. `CLEAR` is accepted exactly when each boat is recalled to that start. They give or end the recalls that they name, and no others.
 - `SCHEDULE` is accepted exactly when its name and fleets are free, each fleet has a boat, and it's within the limits. `DELAY` is accepted exactly when the start is waiting and isn't postponed, and the time is later and within the limits. `ENTER` is accepted if there's a free entry for each boat that it names.
 - A start that's scheduled has the fleets that were named, and the sequence that was in force.
 
 **Of the order's own steps** (src/order.stet):
-- When it's brought up to the clock, each running countdown gets the latest signal that's due, and none early. The time that the timekeeper is given to wait for is that of the next signal.
+- When it's brought up to the clock, the next start has its gun if that's on time. If it's missed, every waiting start is postponed and nothing else changes. Otherwise each running countdown gets the latest signal that's due, and none early. The time that the timekeeper is given to wait for is that of the next signal.
 - A postponement spares the starts ahead of it, and only resuming restarts one that's postponed.
 
 **Of a boat's signals** (src/state.stet and src/signals.stet):
@@ -109,7 +114,7 @@ An order that's read from disk is tested for the gap, for unique names and for w
 - Parsing, and the wording of replies and signals, including that endings are sent first.
 - The exact time and place in the order that a start gets, and when `ENTER` is refused.
 - Which second a written time means, and whether a fleet has a boat. The claims on `SCHEDULE` and `DELAY` take those from the code.
-- That updates are really sent, that the timekeeper wakes on time, and that a slow boat holds up nobody.
+- That updates are really sent, that the timekeeper wakes on time, that a missed gun is logged, and that a slow boat holds up nobody.
 - That a refused command changes nothing, and that a confirmed one survives a crash.
 - That COMMITTEE_TOKEN signs in and nothing else does, and that it stays out of replies, the log and the disk.
 - That a boat holds her place for just as long as she's connected, that one sail number can't take them all, and that the committee gets in through a crowd or a flood of `PING`s. Those tests only use local addresses.

@@ -31,7 +31,7 @@ pub fn run(edit state: State, command: Command, now: Time) -> Text {
   claim before apply(_, given, at) { given == command and at == now }
   claim apply called and succeeds == (apply returned _)
 
-  // A command that comes just after a gun's time mustn't get in ahead of the timekeeper.
+  // A command that comes just after a signal's time mustn't get in ahead of the timekeeper.
   state.order.advance(now)
   apply(edit state, command, now)
 }

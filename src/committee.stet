@@ -9,6 +9,7 @@ import ./commands
 import ./protocol
 import ./refusal { Refusal }
 import ./state { database }
+import ./timekeeper
 import ./times
 
 // This is the only way in to the committee's commands.
@@ -48,18 +49,38 @@ fn respond(line: [u8]) -> Text {
 
 fn carry_out(request: protocol.Request) -> Text {
   // **Confirming.** A command only gets its reply once the store has said that it's saved.
-  claim if succeeds and request is :change(_) { saved_state.Database.change returned _ }
+  claim if succeeds and request is :change(command) { try_to_save(command) returned some(_) }
 
-  match request {
-    :list_order => commands.list(database.state().order)
-    :change(command) => database.change(rules.no_caller(), (state, tx) => {
-      claim if succeeds {
-        commands.changes_only_its_settings(command, old state, state)
-      }
-
-      // A countdown has to be stoppable even when the disk is nearly full.
-      if command is :postpone(_) | :cancel(_) { tx.allow_when_full() }
-      commands.run(edit state, command, times.of(tx.now))
-    })
+  :change(command) = request else return list_order()
+  loop {
+    if try_to_save(command) is some(reply) { return reply }
+    timekeeper.advance()
   }
+}
+
+// Returns none if a gun is due. That's fired or found missed in a change of its own, which stands
+// even if the command is refused.
+fn try_to_save(command: protocol.Command) -> Text? {
+  claim if succeeds { saved_state.Database.change returned _ }
+
+  database.change(rules.no_caller(), (state, tx) => {
+    claim if succeeds and result is not none {
+      commands.changes_only_its_settings(command, old state, state)
+    }
+
+    // A countdown has to be stoppable even when the disk is nearly full.
+    if command is :postpone(_) | :cancel(_) { tx.allow_when_full() }
+    now = times.of(tx.now)
+    if state.order.has_due_gun(now) { return none }
+    some(commands.run(edit state, command, now))
+  })
+}
+
+fn list_order() -> Text {
+  if database.state().order.has_due_gun(times.of(Clock.now())) {
+    // If the disk is failing, the committee can still see what was last saved.
+    timekeeper.advance() catch e { Log.line("can't catch up with the clock: {e}") }
+  }
+
+  commands.list(database.state().order)
 }

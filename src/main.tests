@@ -226,13 +226,20 @@ test "the gun comes on the second, and is in force until the start is closed" {
 
 test "countdowns catch up after a restart, and after the clock is set forward" {
   with_race_day(() => {
+    wait_until("09:10", 1s)
     power_loss()
     wait_until("09:10", 30s)
     start([])
     expect subscribe("l1") == ["OK 1", "SIGNAL STARTED A 09:10"]
     expect subscribe("o1") == ["OK 1", "SIGNAL WARNING B 09:15"]
 
-    move_clock(4m)
+    power_loss()
+    scenarios.close("o1")
+    wait_until("09:11", 30s)
+    start([])
+    expect subscribe("o1") == ["OK 1", "SIGNAL PREPARATORY B 09:15"]
+
+    move_clock(3m)
     wait(1s)
     expect signals("o1") == ["FINAL B 09:15"]
   })
@@ -369,8 +376,8 @@ test "when one officer cancels a start as others recall it, the cancellation sta
     replies = simulate(only: [], () => tasks.map(lines, line => send(line, line)))
     expect replies[0] == ["OK"] and replies[3] == ["ERR fleet_busy LASER"]
 
-    move_clock(1h)
-    wait(1s)
+    wait_until("09:15", 1s)
+    wait(1h)
     heard = signals("l1")
     expect heard.last() == "CANCELLED A" and not heard.any(signal => signal.starts_with("STARTED"))
     expect subscribe("f1") == ["OK 1", "SIGNAL CANCELLED A"]
@@ -403,7 +410,7 @@ test "whatever fails, a confirmed cancellation is kept, and its gun never fires"
     start([])
     heard = subscribe("l1")
     was_saved = heard == ["OK 1", "SIGNAL CANCELLED A"]
-    was_dropped = heard == ["OK 1", "SIGNAL STARTED A 09:10"]
+    was_dropped = heard == ["OK 1", "SIGNAL POSTPONED A"]  // The clock has jumped past its gun.
     expect (was_saved and reply != "ERR not_saved") or (was_dropped and reply != "OK")
   })
 }
@@ -425,19 +432,23 @@ test "whatever fails, a general recall is saved whole or not at all" {
   })
 }
 
-test "whatever fails around a gun, the start goes and the next countdown runs" {
+test "whatever fails around a gun, it fires and the next countdown runs, or both are postponed" {
   with_race_day(() => {
-    simulate(() => {
-      move_clock(10m)
-      wait(2s)
-    })
+    move_clock(nine_o_clock + 10m - 1s - clock())
+    simulate(() => wait(2s))
+    was_back_in_time = clock() < nine_o_clock + 10m + 2s
 
     wait(2s)
-    expect subscribe("l1") == ["OK 1", "SIGNAL STARTED A 09:10"]
+    heard = subscribe("l1")
 
     // A simulation lets a minute pass after some faults, so look at a time that's past that.
     wait_until("09:13")
-    expect subscribe("o1") == ["OK 1", "SIGNAL PREPARATORY B 09:15"]
+    if was_back_in_time or heard != ["OK 1", "SIGNAL POSTPONED A"] {
+      expect heard == ["OK 1", "SIGNAL STARTED A 09:10"]
+      expect subscribe("o1") == ["OK 1", "SIGNAL PREPARATORY B 09:15"]
+    } else {
+      expect subscribe("o1") == ["OK 1", "SIGNAL POSTPONED B"]
+    }
   })
 }
 
@@ -517,7 +528,7 @@ test "the gap is kept from a gun that fired while the clock was a day fast" {
   })
 }
 
-test "starts that came due while the disk was full go together, each with its own time" {
+test "starts that came due while the disk was full are postponed" {
   with_race_day(() => {
     for sail in ["l1", "o1"] { _ = subscribe(sail) }
     set_disk_fault(:full)
@@ -527,7 +538,7 @@ test "starts that came due while the disk was full go together, each with its ow
 
     set_disk_fault(:ok)
     wait(2s)
-    expect signals("l1") == ["STARTED A 09:10"] and signals("o1") == ["STARTED B 09:15"]
+    expect signals("l1") == ["POSTPONED A"] and signals("o1") == ["POSTPONED B"]
   })
 }
 

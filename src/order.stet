@@ -3,12 +3,14 @@
 part order_terms
 
 import server/store
+import ./changes { is_on_time }
 import ./names { Fleet, Name, Sail }
 import ./refusal { Refusal }
 import ./starts { Start }
 import ./times { Seconds, Time }
 
 const max_starts = 200
+const missed_after_seconds = 3
 
 pub type Order {
   pub readonly gap: Seconds = 300,
@@ -168,39 +170,62 @@ pub fn Order.next_due(self) -> Int? {
   @waiting.filter_map(start => start.next_due()).min()
 }
 
-// Gives the signals that are due.
+// Whether the next start has to have its gun now, or has missed it.
+pub fn Order.has_due_gun(self, now: Time) -> Bool {
+  claim result == any start in @waiting { start.stage is not :postponed and start.time <= now }
+
+  @waiting.first() is some(next) and next.is_gun_due(now)
+}
+
+// The next start, if it's too late for its gun. One that's late by the gap would meet the next.
+pub fn Order.missed_start(self, now: Time) -> Name? {
+  next = try @waiting.first()
+  is_missed = next.is_gun_due(now) and now - next.time >= min(missed_after_seconds, @gap)
+  if is_missed { next.name } else { none }
+}
+
+// Gives the signals that are due. If a gun was missed, it postpones every start instead.
 pub fn Order.advance(edit self, now: Time) {
   spec earlier = (old @past).size
   spec waited = old @waiting
   claim @past.size >= earlier and @past.size + @waiting.size == earlier + waited.size
   claim every i in 0..earlier { identical(@past[i], (old @past)[i]) }
 
-  // **Guns.** A gun fires only for a waiting start that isn't postponed, and whose time has come.
+  // **Guns.** The next start has its gun exactly when it's on time.
+  spec fires = waited.first() is some(next) and is_on_time(next, old @gap, now)
+  claim @past.size - earlier == if fires { 1 } else { 0 }
   claim every i in 0..@past.size - earlier {
     is_same_start(@past[earlier + i], waited[i])
       and @past[earlier + i].stage is :started
       and @past[earlier + i].time == waited[i].time
-      and waited[i].stage is not :postponed
-      and waited[i].time <= now
   }
 
-  // The others go on waiting, in the same order and for the same times. Each gets the signal that
-  // it's owed, if there is one.
+  // The others go on waiting, in the same order and for the same times. After a missed gun, each is
+  // postponed and nothing else about it changes. Otherwise each gets any signal that it's owed.
+  spec is_missed = (old self).has_due_gun(now) and not fires
   claim every i in 0..@waiting.size {
-    counts_down(@waiting[i], waited[@past.size - earlier + i], now)
+    if is_missed {
+      identical(@waiting[i], Start { ..waited[i], stage: :postponed })
+    } else {
+      counts_down(@waiting[i], waited[@past.size - earlier + i], now)
+    }
   }
 
-  // It fires for every such start, and the gap is then kept from the latest.
+  // No gun is left overdue, and the gap is kept only from one that fired.
   claim every start in @waiting { start.stage is :postponed or start.time > now }
   claim @last_gun == if @past.size == earlier { old @last_gun } else { @past.last()?.time }
 
-  guns = @waiting.find_where(start => not start.is_gun_due(now)) else @waiting.size
-  for start in @waiting[..guns] {
+  if @missed_start(now) is not none {
+    for edit start in @waiting { start.stage = :postponed }
+    return
+  }
+
+  if @has_due_gun(now) {
+    start = @waiting.remove(0)
     @past.push(start.afresh(:started))
     @last_gun = start.time
   }
 
-  @waiting.remove_range(0, guns)
   for edit start in @waiting { start.count_down(now) }
 }
 

@@ -51,6 +51,11 @@ fn Order.stages(self) -> Text {
   (@past + @waiting).map(start => "{start.name} {start.stage.name}").join(", ")
 }
 
+// Gives each signal on time.
+fn Order.run_until(edit self, end: Time) {
+  while @next_due() is some(due) and due <= end { @advance(Time(due)) }
+}
+
 test "each signal comes at its second, and stays if the clock goes back" {
   var order = Order(), stage = "scheduled"
   order.add("A", 1000)
@@ -69,7 +74,7 @@ test "each signal comes at its second, and stays if the clock goes back" {
 
 test "a countdown that a wider gap delays begins again, with full notice" {
   var order = three_starts()
-  order.advance(1250)
+  order.run_until(1250)
   expect order.stages() == "A started, B final, C scheduled"
   order.set_gap(301, 1250)
   expect order.stages() == "A started, B scheduled, C scheduled"
@@ -107,7 +112,7 @@ test "a postponement holds the starts behind it, and none comes earlier when it 
 test "a postponement leaves the starts ahead of it to run" {
   var order = three_starts()
   order.postpone("B")
-  order.advance(9000)
+  order.run_until(9000)
   expect order.stages() == "A started, B postponed, C postponed"
   expect order.postpone("A") fails :wrong_stage(:started)
 }
@@ -121,10 +126,10 @@ test "a delayed start keeps its place" {
 
 test "a start can be cancelled before or after its gun" {
   var order = three_starts()
-  order.advance(1299)
+  order.run_until(1299)
   order.cancel("A")
   order.cancel("B")
-  order.advance(9000)
+  order.run_until(9000)
   expect order.stages() == "A cancelled, B cancelled, C started"
   expect order.cancel("D") fails :unknown_start("D")
 }
@@ -132,7 +137,7 @@ test "a start can be cancelled before or after its gun" {
 test "a general recall goes behind even a distant start, and moves no other" {
   var order = three_starts()
   expect order.general_recall("A", 0) fails :wrong_stage(:scheduled)
-  order.advance(1010)
+  order.run_until(1010)
   order.general_recall("A", 1010)
   expect order.times() == "B 1300, C 5000, A 5300"
   expect order.stages() == "B warning, C scheduled, A scheduled"
@@ -143,14 +148,14 @@ test "a recalled start with none to wait for needs only its notice, and the gap 
   var order = Order()
   order.set_gap(Seconds(gap), 0)
   order.add("A", 1000)
-  order.advance(1010)
+  order.run_until(1010)
   order.general_recall("A", 1010)
   expect order.times() == "A {time}"
 }
 
 test "a start that's recalled behind a postponed one is postponed too" {
   var order = three_starts()
-  order.advance(1010)
+  order.run_until(1010)
   order.postpone("C")
   order.general_recall("A", 1010)
   expect order.stages() == "B warning, C postponed, A postponed"

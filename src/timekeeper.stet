@@ -26,14 +26,23 @@ pub fn run() {
 
 pub fn give_due_signals() {
   due = database.state().order.next_due() else return
-  if times.of(Clock.now()) < due { return }
+  if times.of(Clock.now()) >= due { advance() }
+}
+
+// Brings the order up to the clock.
+pub fn advance() {
   database.change(rules.no_caller(), (state, tx) => {
     // The clock changes nothing but the countdowns.
     claim state.order.gap == old state.order.gap and state.sequence == old state.sequence
     claim every sail: Sail { state.entry(sail) == (old state).entry(sail) }
 
     tx.allow_when_full()
-    state.order.advance(times.of(tx.now))
+    now = times.of(tx.now)
+    if state.order.missed_start(now) is some(name) {
+      tx.log_after_commit("start {name} missed its gun, so it and all behind it are postponed")
+    }
+
+    state.order.advance(now)
   })
 }
 
