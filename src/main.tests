@@ -751,6 +751,21 @@ test "nor do guns that the clock was set forward past" {
   })
 }
 
+test "nor does a gun that's due in time, but that the disk is too slow to save" {
+  with_quick_starts(5, () => {
+    wait(time_to(3_500ms))
+    expect signals("GBR1").last() == "FINAL A 09:01:04Z"
+    set_disk_fault(:slow(5s))
+    wait(time_to(8s))
+    set_disk_fault(:ok)
+    expect send("GBR1", "PING")[0].starts_with("PONG ")
+
+    wait(time_to(20s))
+    expect receive("GBR1") == ["ENDED FINAL A 09:01:04Z", "SIGNAL POSTPONED A"]
+    expect signals("NZL7") == ["POSTPONED B"]
+  })
+}
+
 test "a gun that's 2 seconds late fires with its own time, and the next is on time" {
   back_at = each(6s, 6_900ms)
   with_quick_starts(5, () => {
