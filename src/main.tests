@@ -848,6 +848,70 @@ test "the gap isn't kept from a gun that was missed" {
   })
 }
 
+type Outage = stall | full_disk | failing_disk | slow_disk | clock_jump
+type Tenths = Int where 1 <= it <= 90
+type ShortGap = Int where 1 <= it <= 5
+
+fn suffer(outage: Outage, length: Duration) {
+  match outage {
+    :stall => main_host().pause(length)
+    :full_disk => set_disk_fault(:full, optional: true)
+    :failing_disk => set_disk_fault(:error, optional: true)
+    :slow_disk => set_disk_fault(:slow(length), optional: true)
+    :clock_jump => move_clock(length)
+  }
+
+  wait(length)
+  set_disk_fault(:ok)
+}
+
+// Listens until a boat has her gun or is postponed. Returns when she heard the gun, if she did.
+fn hear_gun(sail: Str) -> Moment? {
+  heard = scenarios.write_bytes_until(sail, "", 1m, reply => {
+    reply.contains("SIGNAL STARTED") or reply.contains("SIGNAL POSTPONED")
+  })
+
+  expect heard.contains("SIGNAL STARTED") != heard.contains("SIGNAL POSTPONED")
+  if heard.contains("SIGNAL STARTED") { clock() } else { none }
+}
+
+// An officer keeps the broker busy meanwhile, so that a command is often there before the gun.
+test "whatever the outage, a boat hears her gun in time or is told that she's postponed" (
+  outage: Outage,
+  gap: ShortGap,
+  begins: Tenths,
+  lasts: Tenths,
+  is_busy: Bool,
+) {
+  set_time_limit(120s)
+  (from, length) = (950ms + 100ms * begins, 100ms * lasts)
+  with_quick_starts(gap, () => {
+    sign_in("officer")
+    (guns, _, _) = tasks.all(
+      () => tasks.map(["GBR1", "NZL7"], sail => hear_gun(sail)),
+      () => {
+        wait(max(time_to(from), 0s))
+        suffer(outage, length)
+      },
+      () => while is_busy and time_to(10s) > 0s { _ = send("officer", "GAP {gap}") },
+    )
+
+    wait(20s)
+    order = send("committee", "ORDER")[1..]
+    for i, sail in ["GBR1", "NZL7"] {
+      expect signals(sail) == []
+      expect order[i].starts_with(if guns[i] is none { "POSTPONED" } else { "STARTED" })
+      if guns[i] is some(heard_at) {
+        late_by = heard_at - (nine_o_clock + 1m + 4s + 1s * (i * gap))
+        expect 0s <= late_by < 1s * min(3, gap) + 20ms  // That's for the network.
+      }
+    }
+
+    // An outage that's clear of A's gun doesn't cost it. A slow save may outlast the outage.
+    if from > 4_200ms or from + length * 2 < 4s { expect guns[0] is not none }
+  })
+}
+
 // ## Generated race days
 
 type Stop = killed | power_cut | shut_down
