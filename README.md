@@ -71,12 +71,14 @@ A time that the committee asks for is the earliest that the start can go. The br
 `OK` means that the command is saved. `ERR` is followed by a reason, such as `unknown_boat GBR9` or `wrong_stage STARTED` (src/refusal.stet lists them), and means that the command changed nothing. If the disk fails, the reason is `not_saved`, or `maybe_saved` if the command may have taken effect after all. After that or no reply, check `ORDER` before you try again.
 
 ### A missed gun
-A gun is *missed* if the broker can first give it 3 seconds or more after its time, or the gap or more if that's less. It may have been down or stalled, its disk may have been failing, or its clock may have been set forward.
+A gun is *missed* if the broker can first give it 3 seconds or more after its time, or the gap or more if that's less. It may have been down or stalled, its disk may have been failing or too slow to save the gun in time, or its clock may have been set forward.
 
 A missed gun never fires, and the gap isn't kept from it. Its start is postponed with every start behind it, just as by `POSTPONE`, so a general recall stays in force. Boats are told, the log names the start, and the starts wait for `RESUME`. A gun that's less late fires with its own time. If only countdown signals were missed, the time stands and boats get the latest of them.
 
+A gun counts as fired once it's saved and released to the boats. If the broker dies between the two, it can't tell afterward whether they heard it, so the gun stands.
+
 ## What's proved
-**Of every change that can be saved,** whether a command or the clock makes it (src/changes.stet and src/order.stet):
+**Of every change that can be saved,** whether a command or the clock makes it (src/changes.stet and src/order.stet). When the timekeeper does a slow save over, these compare the result with the order from before that save:
 - No waiting start's time is closer than the gap to another's, or to that of a gun that has fired.
 - A waiting start never comes earlier. One that's added, moved or resumed begins its countdown afresh, and has room for all of it.
 - A start waits until it has its gun or is cancelled. A cancelled one stays so until it's closed.
@@ -105,7 +107,7 @@ A missed gun never fires, and the gap isn't kept from it. Its start is postponed
 - A boat's connection works out signals for no other boat.
 - She's only followed once she has been given one of the boats' places, and no more of those are held than there are. A sail number that holds none is refused one only when they're all taken.
 
-The proofs take the word of Stet's libraries for storing data and checking a token, and "now" in them is the machine's clock when a change is made. They say nothing of a call that panics, as one would for a time past the year 9999.
+The proofs take the word of Stet's libraries for storing data and checking a token, and "now" in them is the machine's clock when a change begins. They say nothing of a call that panics, as one would for a time past the year 9999.
 
 ### Checked at run time
 An order that's read from disk is tested for the gap, for unique names and for which starts have recalls. That a fleet is in one start is proved from an empty race day onward, but isn't tested then, since that would be slow.
@@ -115,8 +117,9 @@ An order that's read from disk is tested for the gap, for unique names and for w
 - The exact time and place in the order that a start gets, and when `ENTER` is refused.
 - Which second a written time means, and whether a fleet has a boat. The claims on `SCHEDULE` and `DELAY` take those from the code.
 - That updates are really sent, that the timekeeper wakes on time, that a missed gun is logged, and that a slow boat holds up nobody.
+- That a gun which is missed while it's being saved is taken back, and that no boat or command sees it meanwhile.
 - That a refused command changes nothing, and that a confirmed one survives a crash.
 - That COMMITTEE_TOKEN signs in and nothing else does, and that it stays out of replies, the log and the disk.
 - That a boat holds her place for just as long as she's connected, that one sail number can't take them all, and that the committee gets in through a crowd or a flood of `PING`s. Those tests only use local addresses.
 
-The tests compare generated race days with a plain model (src/model.tests). Those days use every command that changes something and set the clock back, and some run through the whole server, with restarts. Other tests put the server through races, power cuts and disk faults. With 10,000 boats connected and 200 starts, a postponement reached them all in under a second.
+The tests compare generated race days with a plain model (src/model.tests). Those days use every command that changes something and set the clock back, and some run through the whole server, with restarts. Other tests put the server through races, power cuts and disk faults, and time when boats hear their guns through generated outages. With 10,000 boats connected and 200 starts, a postponement reached them all in under a second.

@@ -5,3 +5,5 @@ limits src/main.stet
   may listen on $--listen
   may read $BACKUP_SENT
   may edit $--data, data
+  only src/timekeeper may use saved_state.Tx.skip_proof
+  only src/timekeeper may use src/board.Board.hold

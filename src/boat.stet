@@ -2,6 +2,7 @@
 // skips the signals that ended while she was behind.
 import server/listener
 import ./berths { Harbor }
+import ./board { Board }
 import ./names { Sail }
 import ./protocol
 import ./refusal { Refusal }
@@ -15,7 +16,7 @@ pub fn serve(edit connection: listener.Connection, sail: Sail) {
   // **Room.** She's only served while she holds a berth.
   claim before next_line_or_news(_, _, _) { Harbor.claim_berth(sail) returned some(_) }
 
-  var known = database.state().signals_for(sail) else return send_unknown(edit connection, sail)
+  var known = board.shown().signals_for(sail) else return send_unknown(edit connection, sail)
   _berth = Harbor.claim_berth(sail) else fail listener.EndReason.full
   connection.send("OK {known.size}\n{lines([], known)}")
 
@@ -29,7 +30,7 @@ pub fn serve(edit connection: listener.Connection, sail: Sail) {
       connection.send("PONG {Clock.now()}\n")
     }
 
-    current = database.state().signals_for(sail) else {
+    current = board.shown().signals_for(sail) else {
       connection.send(lines(known, []))
       return send_unknown(edit connection, sail)
     }
@@ -45,12 +46,19 @@ fn next_line_or_news(
   sail: Sail,
   known: List<Signal>,
 ) -> List<u8>? {
+  connection.mark_idle()
+  if Board.held() is not none {
+    return connection.read_line_or(protocol.max_line_size, board.released, () => {
+      held = Board.held() else return true
+      held.signals_for(sail) != known
+    })
+  }
+
   news = database.watch(state => state.signals_for(sail) != known) catch e {
     Log.line("can't follow a boat's signals: {e}")
     fail listener.EndReason.aborted
   }
 
-  connection.mark_idle()
   connection.read_line_or(protocol.max_line_size, news.key, () => news.is_due())
 }
 

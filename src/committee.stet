@@ -1,10 +1,12 @@
 // The race committee's connection. A command is confirmed only once it's on disk.
 import error
+import tasks
 import server/auth_throttle
 import server/config
 import server/listener
 import server/rules
 import server/saved_state
+import ./board
 import ./commands
 import ./protocol
 import ./refusal { Refusal }
@@ -43,6 +45,7 @@ fn respond(line: [u8]) -> Text {
         Log.line("can't save a command: {failure}")
         if failure.had_no_effect() { "ERR not_saved" } else { "ERR maybe_saved" }
       }
+      tasks.CancelReason(_) => "ERR not_saved"  // It never got its turn.
     }
   }
 }
@@ -52,10 +55,12 @@ fn carry_out(request: protocol.Request) -> Text {
   claim if succeeds and request is :change(command) { try_to_save(command) returned some(_) }
 
   :change(command) = request else return list_order()
-  loop {
-    if try_to_save(command) is some(reply) { return reply }
-    timekeeper.advance()
-  }
+  timekeeper.take_turn(() => {
+    loop {
+      if try_to_save(command) is some(reply) { return reply }
+      timekeeper.advance()
+    }
+  })
 }
 
 // Returns none if a gun is due. That's fired or found missed in a change of its own, which stands
@@ -77,10 +82,10 @@ fn try_to_save(command: protocol.Command) -> Text? {
 }
 
 fn list_order() -> Text {
-  if database.state().order.has_due_gun(times.of(Clock.now())) {
+  if board.shown().order.has_due_gun(times.of(Clock.now())) {
     // If the disk is failing, the committee can still see what was last saved.
-    timekeeper.advance() catch e { Log.line("can't catch up with the clock: {e}") }
+    timekeeper.give_due_signals() catch e { Log.line("can't catch up with the clock: {e}") }
   }
 
-  commands.list(database.state().order)
+  commands.list(board.shown().order)
 }

@@ -3,6 +3,7 @@
 // Sends a race committee's signals to the boats that they concern. README.md has the protocol.
 import cli
 import net
+import semaphore
 import settings
 import system
 import tasks
@@ -10,11 +11,12 @@ import server/config
 import server/listener
 import server/saved_state
 import ./berths { Berths, Harbor }
+import ./board { Board, Hold }
 import ./committee
 import ./protocol
 import ./state { database }
 import ./talk
-import ./timekeeper
+import ./timekeeper { Turn }
 
 data Options is cli.Cli {
   listen: net.Address,  // where the committee and the boats connect
@@ -65,7 +67,10 @@ fn main() {
   tokens = read_token()
   data: Path = options.data?.path() else "data"
   berths = Berths(talk.options.effective_max_connections())
-  with saved_state.Store = database.open_in(data), Harbor = take berths {
+  with saved_state.Store = database.open_in(data),
+      Harbor = take berths,
+      Board = Hold(),
+      Turn = semaphore.Semaphore(1) {
     database.upkeep().run(() => run_listener(options.listen, tokens))
   }
 }

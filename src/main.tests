@@ -852,6 +852,8 @@ type Outage = stall | full_disk | failing_disk | slow_disk | clock_jump
 type Tenths = Int where 1 <= it <= 90
 type ShortGap = Int where 1 <= it <= 5
 
+const read_delay = 150ms  // A scene's read returns this long after the last line arrived.
+
 fn suffer(outage: Outage, length: Duration) {
   match outage {
     :stall => main_host().pause(length)
@@ -872,7 +874,7 @@ fn hear_gun(sail: Str) -> Moment? {
   })
 
   expect heard.contains("SIGNAL STARTED") != heard.contains("SIGNAL POSTPONED")
-  if heard.contains("SIGNAL STARTED") { clock() } else { none }
+  if heard.contains("SIGNAL STARTED") { clock() - read_delay } else { none }
 }
 
 // An officer keeps the broker busy meanwhile, so that a command is often there before the gun.
@@ -909,6 +911,47 @@ test "whatever the outage, a boat hears her gun in time or is told that she's po
 
     // An outage that's clear of A's gun doesn't cost it. A slow save may outlast the outage.
     if from > 4_200ms or from + length * 2 < 4s { expect guns[0] is not none }
+  })
+}
+
+test "commands that come while a late gun is being saved find its start postponed" {
+  with_quick_starts(5, () => {
+    lines: List<Text> = ["RECALL a GBR1", "CLOSE a", "ORDER", "ENTER moth M1"]
+    for line in lines { sign_in(line) }
+    wait(time_to(3_500ms))
+    _ = receive("GBR1")
+    set_disk_fault(:slow(4s))
+    wait(time_to(5s))
+    set_disk_fault(:ok)
+    _ = tasks.map(lines, line => send(line, line))
+
+    wait(time_to(10s))
+    refused: List<Text> = ["ERR wrong_stage POSTPONED"]
+    expect lines.map(line => receive(line)) == [refused, refused, both_postponed, ["OK"]]
+    expect signals("GBR1") == ["POSTPONED A"]
+    expect subscribe("M1") == ["OK 0"]
+  })
+}
+
+test "a gun that was saved too late stays unseen while the disk is too full to take it back" {
+  with_quick_starts(5, () => {
+    wait(time_to(3_500ms))
+    _ = receive("GBR1")
+    set_disk_fault(:slow(4s))
+    wait(time_to(5s))
+    set_disk_fault(:full)
+
+    wait(time_to(12s))
+    expect send("latecomer", "SUBSCRIBE GBR1") == ["OK 1", "SIGNAL FINAL A 09:01:04Z"]
+    expect send("committee", "ORDER")[1] == "FINAL A 09:01:04Z LASER"
+    expect command("RECALL a GBR1") == "ERR not_saved"
+
+    set_disk_fault(:ok)
+    wait(2s)
+    expect signals("GBR1") == ["POSTPONED A"] and signals("latecomer") == ["POSTPONED A"]
+    power_loss()
+    start_again()
+    expect send("committee", "ORDER") == both_postponed
   })
 }
 

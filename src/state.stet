@@ -27,9 +27,10 @@ pub type State {
 pub State is store.Tables
 
 pub State is saved_state.Stored {
-  // This is proved for every change that the program can make, and costs nothing when it runs.
+  // This is proved for every change that the program can make, and costs nothing when it runs. Only
+  // the timekeeper may skip it, to take back a save that nobody has seen.
   fn rules(before: State, after: State, edit tx: saved_state.Tx) {
-    proved require changes.keep_rules(before.order, after.order, tx.now.seconds())
+    proved require tx.skips_proof or changes.keep_rules(before.order, after.order, tx.now.seconds())
   }
 }
 

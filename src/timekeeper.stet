@@ -1,15 +1,21 @@
 // Gives each countdown's signals when they're due. A signal is a change to the store, just as a
 // command is, so it comes wholly before a command that would stop it, or not at all. There's no
 // timer for each countdown that could be left running.
+import semaphore
 import tasks
 import server/rules
+import ./board { Board }
+import ./changes
 import ./names { Sail }
+import ./order { Order }
 import ./state { database }
 import ./times
 
 // The wall clock can be set during a wait, so look at it at least this often.
 const max_wait = 1s
 const retry_delay = 250ms
+
+pub shared port Turn = semaphore.Semaphore
 
 pub fn run() {
   while not tasks.is_canceled() {
@@ -25,24 +31,56 @@ pub fn run() {
 }
 
 pub fn give_due_signals() {
-  due = database.state().order.next_due() else return
-  if times.of(Clock.now()) >= due { advance() }
+  take_turn(() => {
+    due = database.state().order.next_due() else return
+    if times.of(Clock.now()) >= due { advance() }
+  })
 }
 
-// Brings the order up to the clock.
+// Every change to the race day is made in a turn, so none is built on a gun that may be taken back.
+pub fn take_turn<T, E>(work: fn() -> T fails E) -> T {
+  semaphore.with_permit(Turn, () => {
+    if Board.held() is not none { advance() }
+    work()
+  })
+}
+
+// Brings the order up to the clock, in the caller's turn. If a gun is missed during the save, it's
+// done over. If this fails, the board stays held, and the next turn begins by trying again.
 pub fn advance() {
+  shown = board.shown()
+  Board.hold(shown)
+  loop {
+    was_postponed = save_advance(shown.order)
+    if was_postponed or shown.order.missed_start(times.of(Clock.now())) is none { break }
+  }
+
+  Board.release()
+}
+
+// Returns whether it found a gun missed.
+fn save_advance(shown: Order) -> Bool {
   database.change(rules.no_caller(), (state, tx) => {
-    // The clock changes nothing but the countdowns.
-    claim state.order.gap == old state.order.gap and state.sequence == old state.sequence
+    // The clock changes nothing but the countdowns, and keeps the rules from what was last shown.
+    claim state.order.gap == shown.gap and state.sequence == old state.sequence
     claim every sail: Sail { state.entry(sail) == (old state).entry(sail) }
+    claim changes.keep_rules(shown, state.order, tx.now.seconds())
 
     tx.allow_when_full()
+    if state.order != shown {
+      // Nobody has seen the last save, so the claim above stands in for the store's rule.
+      tx.skip_proof()
+      state.order = shown
+    }
+
     now = times.of(tx.now)
-    if state.order.missed_start(now) is some(name) {
+    missed = state.order.missed_start(now)
+    if missed is some(name) {
       tx.log_after_commit("start {name} missed its gun, so it and all behind it are postponed")
     }
 
     state.order.advance(now)
+    missed is not none
   })
 }
 

@@ -5,6 +5,7 @@ PORT."""
 import contextlib
 import os
 import resource
+import signal
 import socket
 import subprocess
 import threading
@@ -60,9 +61,9 @@ class Client:
         assert words[0] == "SIGNAL", words
         return words[1:]
 
-    def expect(self, *signal):
+    def expect(self, *words):
         heard = self.next_signal()
-        assert heard == list(signal), (heard, signal)
+        assert heard == list(words), (heard, words)
 
 
 def seconds(text):
@@ -105,7 +106,7 @@ def short_day():
 def largest_regatta(connected):
     fleets = [f"FLEET-{number:026}" for number in range(MAX_STARTS * MAX_FLEETS_IN_START)]
     sails = [f"SAIL-{number:027}" for number in range(MAX_BOATS)]
-    with broker("large"):
+    with broker("large") as process:
         committee = Client(f"COMMITTEE {TOKEN}")
         entries = [
             f"ENTER {fleet} {' '.join(sails[number::len(fleets)])}\n"
@@ -130,6 +131,19 @@ def largest_regatta(connected):
                 start = number % len(fleets) // MAX_FLEETS_IN_START
                 assert boat.next_signal()[:2] == [stage, f"S{start}"]
             print(f"{line} reached {len(boats)} boats in {time.monotonic() - began:.2f} s")
+
+        # The first start is given a short countdown, and the broker is frozen until it's missed.
+        for line in ["CANCEL S0", "CLOSE S0", "SEQUENCE 5 2 1"]:
+            committee.command(line)
+        gun = committee.command(f"SCHEDULE S0 +0 {' '.join(fleets[:MAX_FLEETS_IN_START])}")[2]
+        process.send_signal(signal.SIGSTOP)
+        time.sleep(seconds(gun) + 3.1 - time.time())
+        process.send_signal(signal.SIGCONT)
+        began = time.monotonic()
+        for boat in boats:
+            while (stage := boat.next_signal()[0]) != "POSTPONED":
+                assert stage != "STARTED", "a missed gun fired"
+        print(f"a missed gun postponed {len(boats)} boats in {time.monotonic() - began:.2f} s")
         order = committee.order()
 
     with broker("large"):
