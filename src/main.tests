@@ -515,16 +515,63 @@ test "a client that stops partway through a line is disconnected after a minute"
   })
 }
 
-test "the gap is kept from a gun that fired while the clock was a day fast" {
+// With a gap of ten minutes, A has had its gun at 10:00 on the race day or the next, and the clock
+// now says 10:01 on the race day.
+fn with_gun_on(day: Str, scenario: fn()) {
   with_broker(() => {
-    expect command("ENTER laser l1") == "OK"
-    move_clock(24h)
-    expect command("SCHEDULE a 2040-06-03T09:10:00Z laser").starts_with("OK ")
-    move_clock(10m)
-    expect command("CLOSE a") == "OK"
+    for line in ["ENTER laser GBR1", "ENTER finn NZL7", "GAP 600"] { expect command(line) == "OK" }
+    gun = time.parse("{day}T10:00:00Z") else panic("it's a time")
+    expect command("SCHEDULE a {gun} laser").starts_with("OK ")
+    move_clock(gun - clock())
+    expect send("committee", "ORDER")[1].starts_with("STARTED A ")
+    move_clock(nine_o_clock + 61m - clock())
+    scenario()
+  })
+}
 
-    move_clock(-24h)
-    expect command("SCHEDULE b {at("10:00")} laser") == "OK SCHEDULED B 2040-06-03T09:15 LASER"
+const next_day = "2040-06-03"
+
+test "once every start is closed, a gun from a clock that was a day fast counts as fired now" {
+  with_gun_on(next_day, () => {
+    expect command("CLOSE a") == "OK"
+    expect command("SCHEDULE b NEXT finn") == "OK SCHEDULED B 10:11 FINN"
+    if each(false, true) {
+      power_loss()
+      start([])
+    }
+
+    wait_until("10:10", 58s)
+    expect subscribe("NZL7") == ["OK 1", "SIGNAL FINAL B 10:11"]
+    wait_until("10:11", 500ms)
+    expect signals("NZL7") == ["STARTED B 10:11"]
+  })
+}
+
+test "a SCHEDULE that's refused doesn't move that gun, and nor does one after the first" {
+  with_gun_on(next_day, () => {
+    expect command("CLOSE a") == "OK"
+    expect command("SCHEDULE b NEXT moth") == "ERR unknown_fleet MOTH"
+    wait_until("10:02")
+    expect command("SCHEDULE b NEXT finn") == "OK SCHEDULED B 10:12 FINN"
+    for line in ["CANCEL b", "CLOSE b"] { expect command(line) == "OK" }
+    wait_until("10:03")
+    expect command("SCHEDULE b NEXT finn") == "OK SCHEDULED B 10:12 FINN"
+  })
+}
+
+test "while any start is listed, the gap is kept from that gun's own time" {
+  with_gun_on(next_day, () => {
+    if each(false, true) { expect command("CANCEL a") == "OK" }
+    expect command("SCHEDULE b NEXT finn") == "OK SCHEDULED B {next_day}T10:10 FINN"
+    expect command("CLOSE a") == "OK"
+    expect command("SCHEDULE c NEXT laser") == "OK SCHEDULED C {next_day}T10:20 LASER"
+  })
+}
+
+test "on a right clock, closing every start doesn't change the gap from the last gun" {
+  with_gun_on(date, () => {
+    expect command("CLOSE a") == "OK"
+    expect command("SCHEDULE b NEXT finn") == "OK SCHEDULED B 10:10 FINN"
   })
 }
 
