@@ -10,6 +10,7 @@ pub spec fn keep_rules(before: Order, after: Order, now: Int) -> Bool {
     and gives_notice(before.waiting, after.waiting, now)
     and fires_only_due_guns(before, after, now)
     and fires_one_gun_at_most(before, after)
+    and remembers_last_gun(before, after, now)
     and (not before.has_each_fleet_once() or after.has_each_fleet_once())
 }
 
@@ -44,17 +45,24 @@ pub spec fn brings_none_earlier(before: Order, after: Order) -> Bool {
   }
 }
 
-// A gun is only for a start that was counting down to it, and is neither early nor missed. The last
-// one is never forgotten, so the order's own claims keep the next one the gap away.
+// A gun is only for a start that was counting down to it, and is neither early nor missed.
 pub spec fn fires_only_due_guns(before: Order, after: Order, now: Int) -> Bool {
   every start in after.past {
     start.stage is :cancelled
       or any was in before.past { is_same_gun(start, was) and was.stage is :started }
       or any was in before.waiting { is_same_gun(start, was) and is_on_time(was, before.gap, now) }
   }
-    and (after.last_gun == before.last_gun or any was in before.waiting {
-      after.last_gun == was.time and is_on_time(was, before.gap, now)
-    })
+}
+
+// The last gun is never forgotten, so the order's own claims keep the next one the gap away. When a
+// start is added to an empty order, a gun that's ahead of the clock counts as fired now.
+pub spec fn remembers_last_gun(before: Order, after: Order, now: Int) -> Bool {
+  if before.is_empty() and not after.is_empty() and before.last_gun is some(gun) and gun > now {
+    return after.last_gun is some(counted) and counted == now
+  }
+
+  after.last_gun == before.last_gun
+    or any was in before.waiting { after.last_gun == was.time and is_on_time(was, before.gap, now) }
 }
 
 // Two fleets are never sent to the line together.

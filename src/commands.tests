@@ -54,6 +54,11 @@ test "they do after a busy first start too" (steps: List<Step>) {
   compare(busy_first_start + steps)
 }
 
+test "and after a trial start on a clock that's then set back" (gap: Span, steps: List<Step>) {
+  trial: List<Step> = [:gap(gap), :schedule(:red, none, :red), :wait_for_gun, :close(:red)]
+  compare(trial + [:set_clock_back] + steps)
+}
+
 test "and when each start has a countdown of its own" (
   countdowns: [Countdown; 3],
   gap: Span,

@@ -173,6 +173,7 @@ fn Model.apply(edit self, step: Step) {
         if @races.any(race => race.fleets.has(fleet)) { fail Refused {} }
       }
 
+      if @races.is_empty() and @last_gun > @now { @last_gun = @now }
       new.set_time(@now + (after.map(span => length(span)) else 0), @now)
       behind =
         @races.find_where(race => after is not none and race.is_to_go() and race.time > new.time)

@@ -154,6 +154,8 @@ pub fn Order.new() -> Order {
   Order {}
 }
 
+pub fn Order.is_empty(self) -> Bool { @waiting.is_empty() and @past.is_empty() }
+
 pub fn Order.start(self, name: Name) -> read Start {
   @waiting.first_where(start => start.name == name)
     else @past.first_where(start => start.name == name)
@@ -409,6 +411,14 @@ pub fn Order.schedule(edit self, take start: Start, now: Time) {
   }
 
   claim gives_notice(old @waiting, @waiting, now)
+
+  // **Racing can go on.** Whatever happened before, a start in an empty order is held back by no
+  // more than the gap or its own notice.
+  claim if (old self).is_empty() {
+    every added in @waiting {
+      added.time <= max((old start).time, now + max(@gap, added.sequence.notice()))
+    }
+  }
 
   @check_can_add(start)
   start.move_to(start.time, now)
