@@ -4,7 +4,6 @@
 - **Should the other starts move up after a general recall?** Here they keep their times, since a boat could miss a start that came earlier than she was told. So the fleets affected are those that share the recalled start.
 - **How long does an individual recall last?** The racing rules lower its flag after four minutes. Here it lasts until the committee ends it, so that a boat that was out of range still learns of it.
 - **Should withdrawing a boat end her individual recall?** Here it's back in force if she's entered in that start's fleet again. The alternative is to end it for good.
-- **Should the committee be able to forget a gun that fired while the clock was wrong?** Here the gap is kept from the last gun whatever happens. If that fired while the clock was a day fast, nothing can start until tomorrow once the clock is put right, unless the broker is given an empty data folder. The alternative is a command that forgets it, which could also be used to break the gap.
 - **May a boat be moved to a fleet whose start is earlier than hers?** Here she follows that start at once and is told, even if it's counting down or has gone. The alternative is to refuse the move once its countdown has begun.
 - **Should boats need a password?** Here they don't, so someone who knows a dozen sail numbers can take all of the boats' room, and keep out those who aren't connected yet. The committee still gets in.
 - **Should a short token be refused?** Here one under 16 bytes only gets a warning in the log, and guesses from a private network aren't slowed, so a four-digit one falls in about a second. Refusing it would stop a broker that's already run with one.
@@ -13,7 +12,7 @@
 1. If my start time changes while I'm connected, I'm told.
 2. A countdown that was cancelled, postponed or moved never fires.
 3. However late I join, I get exactly the signals that are still in force for my boat, and none that are meant for another.
-4. Two starts never come closer than the committee's gap.
+4. Two starts never come closer than the committee's gap, and no command lets a start come closer than that to a gun that really fired.
 5. A general recall sends my whole start to the back of the order, and my start never comes earlier than I was told.
 6. Only the committee gives signals, and one that the broker has confirmed isn't lost in a crash.
 7. My start waits until it has its gun or is cancelled, and once it's cancelled it stays so until it's closed.
@@ -33,6 +32,6 @@
 - A boat's individual recall is in force only while she's in one of that start's fleets.
 - A boat that can't keep up skips the signals that began and ended meanwhile, and one that reads nothing for a minute while she has output waiting is disconnected.
 - A signal is sent only once it's saved, so while the disk is failing, countdowns stand still. They catch up when it recovers. Until then, `ORDER` lists what was last saved.
-- Times follow the machine's clock. If that's set forward, the broker takes up to a second to notice. If it's set back, no signal is taken back.
+- Times follow the machine's clock. If that's set forward, the broker takes up to a second to notice. If it's set back, no signal is taken back. A step back of up to a minute makes the broker's time stand still until the clock catches up.
 - A wrong token, a bad first line, or anything but `PING` from a boat ends the connection, and so does a minute's silence before the first line or partway through any. The committee's connection survives a typo.
 - There's room for 10,000 boats, 200 starts that haven't been closed, and 32 fleets in a start. A line can have 4,096 bytes, a time that's asked for can be 366 days ahead, and a gap or a countdown can be up to a day.

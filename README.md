@@ -77,9 +77,14 @@ A missed gun never fires, and the gap isn't kept from it. Its start is postponed
 
 A gun counts as fired once it's saved and released to the boats. If the broker dies between the two, it can't tell afterward whether they heard it, so the gun stands.
 
+### A gun on a wrong clock
+If a gun fired while the clock was fast, the gap from it holds back every start once the clock is put right. To cure that, `CANCEL` any start that's waiting, `CLOSE` them all, and then `SCHEDULE`. When that's accepted while `ORDER` lists no start, a last gun that's ahead of the clock counts from then on as having fired at that moment.
+
+The remedy doesn't work while any start is listed, even a cancelled one, and the new start still waits a whole gap from that moment. It also trusts the clock, so put that right first: if it's slow and is set forward afterward, that step comes off the gap.
+
 ## What's proved
 **Of every change that can be saved,** whether a command or the clock makes it (src/changes.stet and src/order.stet). When the timekeeper does a slow save over, these compare the result with the order from before that save:
-- No waiting start's time is closer than the gap to another's, or to that of a gun that has fired.
+- No waiting start's time is closer than the gap to another's, or to that of the last gun. That gun's time only ever moves when a start is added to an empty order, and then only back to now.
 - A waiting start never comes earlier. One that's added, moved or resumed begins its countdown afresh, and has room for all of it.
 - A start waits until it has its gun or is cancelled. A cancelled one stays so until it's closed.
 - A gun fires only for a waiting start that isn't postponed, and only if its time has come and it isn't missed. No change fires two.
@@ -95,6 +100,7 @@ A gun counts as fired once it's saved and released to the boats. If the broker d
 
 **Of the order's own steps** (src/order.stet):
 - When it's brought up to the clock, the next start has its gun if that's on time. If it's missed, every waiting start is postponed and nothing else changes. Otherwise each running countdown gets the latest signal that's due, and none early. The time that the timekeeper is given to wait for is that of the next signal.
+- A start that's added to an empty order is held back by no more than the gap or the room for its countdown, whenever the last gun was.
 - A postponement spares the starts ahead of it, and only resuming restarts one that's postponed.
 
 **Of a boat's signals** (src/state.stet and src/signals.stet):

@@ -61,8 +61,9 @@ pub spec fn remembers_last_gun(before: Order, after: Order, now: Int) -> Bool {
     return after.last_gun is some(counted) and counted == now
   }
 
-  after.last_gun == before.last_gun
-    or any was in before.waiting { after.last_gun == was.time and is_on_time(was, before.gap, now) }
+  after.last_gun == before.last_gun or any was in before.waiting {
+    after.last_gun == was.time and is_on_time(was, before.gap, now)
+  }
 }
 
 // Two fleets are never sent to the line together.

@@ -40,6 +40,7 @@ pub fn run(edit state: State, command: Command, now: Time) -> Text {
 fn apply(edit state: State, command: Command, now: Time) -> Text {
   claim changes.keep_rules(old state.order, state.order, now)
   claim state.order.last_gun == old state.order.last_gun
+    or (command is :schedule(_, _, _) and (old state.order).is_empty())
   claim if succeeds { changes_only_its_settings(command, old state, state) }
   claim if succeeds { is_carried_out(command, old state, state.order) }
   claim if is_allowed(command, old state, now) is some(answer) { succeeds == answer }

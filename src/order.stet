@@ -16,7 +16,7 @@ pub type Order {
   pub readonly gap: Seconds = 300,
   pub readonly waiting: List<Start> = [],  // the starts that are still to go, earliest first
   pub readonly past: List<Start> = [],  // those that went or were cancelled, until they're closed
-  pub readonly last_gun: Time? = none,  // the time of the latest start that went
+  pub readonly last_gun: Time? = none,  // when the latest start that went counts as having gone
 }
   claim every start in @waiting { start.stage is not (:started | :cancelled) }
   claim every start in @past { start.stage is :started | :cancelled }
@@ -76,8 +76,9 @@ pub type Order {
   }
 
   // **Firing.** Only `advance` fires a gun.
+  claim every method except [advance, schedule] { @last_gun == old @last_gun }
   claim every method except [advance] {
-    @last_gun == old @last_gun and every start in @past {
+    every start in @past {
       start.stage is :cancelled or any before in old @past {
         before.name == start.name and before.time == start.time and before.stage is :started
       }
@@ -412,6 +413,14 @@ pub fn Order.schedule(edit self, take start: Start, now: Time) {
 
   claim gives_notice(old @waiting, @waiting, now)
 
+  // The last gun only moves if the order was empty, and then only back to now.
+  claim @last_gun
+    == if succeeds and (old self).is_empty() {
+      (old @last_gun).map(gun => min(gun, now))
+    } else {
+      old @last_gun
+    }
+
   // **Racing can go on.** Whatever happened before, a start in an empty order is held back by no
   // more than the gap or its own notice.
   claim if (old self).is_empty() {
@@ -421,6 +430,9 @@ pub fn Order.schedule(edit self, take start: Start, now: Time) {
   }
 
   @check_can_add(start)
+
+  // A gun that's ahead of the clock has fired all the same, so it can't have been later than now.
+  if @is_empty() and @last_gun is some(gun) and gun > now { @last_gun = now }
   start.move_to(start.time, now)
   place = @waiting.find_where(other => other.time > start.time) else @waiting.size
   @waiting.insert(place, start)
