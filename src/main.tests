@@ -658,6 +658,25 @@ test "the broker doesn't start with a token that no line could carry, and says w
   })
 }
 
+test "the broker doesn't start with a token under 16 bytes, and says why without printing it" {
+  short = each("4821", "fifteen-bytes-x")
+  with_broker(() => {
+    kill()
+    since = checkpoint()
+    start(["COMMITTEE_TOKEN={short}"])
+    expect since.exit_codes() == [2] and not since.output().contains("listening")
+    expect since.was_logged("at least 16 bytes") and since.places_reached(short) == []
+  })
+}
+
+test "a token of 16 bytes signs in, however few characters that is" {
+  enough = each("sixteen-bytes-xy", "é".repeat(8))
+  with_broker(() => {
+    start(["COMMITTEE_TOKEN={enough}"])
+    expect send("officer", "COMMITTEE {enough}") == ["OK"]
+  })
+}
+
 type Variable = Text where not it.has('\0')
 type TokenSize = Int where 4_080 <= it <= 4_090
 
