@@ -678,17 +678,21 @@ test "a token of 16 bytes signs in, however few characters that is" {
 }
 
 type Variable = Text where not it.has('\0')
-type TokenSize = Int where 4_080 <= it <= 4_090
+type TokenSize = Int where 12 <= it <= 20 or 4_080 <= it <= 4_090
 
-test "whatever token the broker starts with signs in" (text: Variable, size: TokenSize?) {
+test "any token that the broker starts with is long, and signs in" (
+  text: Variable,
+  size: TokenSize?,
+) {
   chosen = "t{text}t".pad_end(size else 0, 't')
   with_broker(() => {
     kill()
     since = checkpoint()
     start(["COMMITTEE_TOKEN={chosen}"])
     if since.exit_codes() == [2] {
-      expect chosen.size > 4_086 or not chosen.bytes.all(byte => '!' <= byte <= '~')
+      expect not (16 <= chosen.size <= 4_086) or not chosen.bytes.all(byte => '!' <= byte <= '~')
     } else {
+      expect chosen.size >= 16
       expect send("officer", "COMMITTEE {chosen}") == ["OK"]
     }
   })
