@@ -6,7 +6,6 @@
 - **Should withdrawing a boat end her individual recall?** Here it's back in force if she's entered in that start's fleet again. The alternative is to end it for good.
 - **May a boat be moved to a fleet whose start is earlier than hers?** Here she follows that start at once and is told, even if it's counting down or has gone. The alternative is to refuse the move once its countdown has begun.
 - **Should boats need a password?** Here they don't, so someone who knows a dozen sail numbers can take all of the boats' room, and keep out those who aren't connected yet. The committee still gets in.
-- **Should a short token be refused?** Here one under 16 bytes only gets a warning in the log, and guesses from a private network aren't slowed, so a four-digit one falls in about a second. Refusing it would stop a broker that's already run with one.
 
 ## Rules that must always hold
 1. If my start time changes while I'm connected, I'm told.

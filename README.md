@@ -25,7 +25,7 @@ A boat that sends `SUBSCRIBE GBR1` just after the start is scheduled gets:
     SIGNAL GENERAL_RECALL FIRST
     SIGNAL SCHEDULED FIRST 2027-06-05T10:05:40Z
 
-Boats need no password, and nothing is encrypted, so the committee should connect over a network that it trusts. Wrong tokens are only slowed down if they come from a public address, so choose one that can't be guessed. It has to be one word of up to 4,086 bytes, or the broker won't start.
+Boats need no password, and nothing is encrypted, so the committee should connect over a network that it trusts. Wrong tokens are only slowed down if they come from a public address, so choose one that can't be guessed. It has to be one word of 16 to 4,086 bytes, or the broker exits with 2.
 
 Boats can't take the room that's kept for the committee. How many of their connections fit depends on the hard limit on open files: 520 if that's 1,024, and 10,000 if it's 18,000. A sail number can be subscribed more than once, until it holds as many connections as are still free. A boat that doesn't fit gets `ERR full`. So may an officer, during a flood of hundreds of new connections a second, so keep one connection signed in.
 
@@ -125,7 +125,7 @@ An order that's read from disk is tested for the gap, for unique names and for w
 - That updates are really sent, that the timekeeper wakes on time, that a missed gun is logged, and that a slow boat holds up nobody.
 - That a gun which is missed while it's being saved is taken back, and that no boat or command sees it meanwhile.
 - That a refused command changes nothing, and that a confirmed one survives a crash.
-- That COMMITTEE_TOKEN signs in and nothing else does, and that it stays out of replies, the log and the disk.
+- That COMMITTEE_TOKEN signs in and nothing else does, that a short one is refused, and that it stays out of replies, the log and the disk.
 - That a boat holds her place for just as long as she's connected, that one sail number can't take them all, and that the committee gets in through a crowd or a flood of `PING`s. Those tests only use local addresses.
 
 The tests compare generated race days with a plain model (src/model.tests). Those days use every command that changes something and set the clock back, and some run through the whole server, with restarts. Other tests put the server through races, power cuts and disk faults, and time when boats hear their guns through generated outages. With 10,000 boats connected and 200 starts, a postponement reached them all in under a second.

@@ -18,6 +18,8 @@ import ./state { database }
 import ./talk
 import ./timekeeper { Turn }
 
+const min_token_size = 16
+
 data Options is cli.Cli {
   listen: net.Address,  // where the committee and the boats connect
   data: cli.File?,      // the folder where the race day is saved (data by default)
@@ -48,12 +50,20 @@ fn run_listener(address: net.Address, tokens: config.Tokens) {
 }
 
 fn read_token() -> config.Tokens {
-  if settings.secret("COMMITTEE_TOKEN") is some(token)
-      and not protocol.can_send_token(token.expose()) {
-    fail settings.invalid(
-      "COMMITTEE_TOKEN",
-      "it has to be one word that fits in the line that signs in",
-    )
+  if settings.secret("COMMITTEE_TOKEN") is some(token) {
+    if token.expose().size < min_token_size {
+      fail settings.invalid(
+        "COMMITTEE_TOKEN",
+        "it has to have at least {min_token_size} bytes, or it could be guessed",
+      )
+    }
+
+    if not protocol.can_send_token(token.expose()) {
+      fail settings.invalid(
+        "COMMITTEE_TOKEN",
+        "it has to be one word that fits in the line that signs in",
+      )
+    }
   }
 
   config.token_from_env("COMMITTEE_TOKEN", "committee")
