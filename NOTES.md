@@ -1,18 +1,15 @@
 # Notes
 
 ## Open questions
-- **Should the other starts move up after a general recall?** Here they keep their times, since a boat could miss a start that came earlier than she was told. So the fleets affected are those that share the recalled start.
-- **How long does an individual recall last?** The racing rules lower its flag after four minutes. Here it lasts until the committee ends it, so that a boat that was out of range still learns of it.
-- **Should withdrawing a boat end her individual recall?** Here it's back in force if she's entered in that start's fleet again. The alternative is to end it for good.
-- **May a boat be moved to a fleet whose start is earlier than hers?** Here she follows that start at once and is told, even if it's counting down or has gone. The alternative is to refuse the move once its countdown has begun.
-- **Should boats need a password?** Here they don't, so someone who knows a dozen sail numbers can take all of the boats' room, and keep out those who aren't connected yet. The committee still gets in.
+- **Should a late gun hold back the next one?** Here it doesn't, since the gap is kept between their times. So two guns can be sent up to 3 seconds closer than the gap, which is only a moment apart if the gap is 3 seconds or less. The alternative is to count a gun as missed sooner when the gap is that small.
+- **What if the broker dies after saving a gun, but before sending it?** Here the gun stands, since the broker can't tell afterward whether boats heard it. That's usually a moment, but lasts as long as a disk hangs on that save. The committee can give a general recall. The alternative is to postpone such a start, and sometimes take back a gun that a fleet did hear.
 
 ## Rules that must always hold
 1. If my start time changes while I'm connected, I'm told.
 2. A countdown that was cancelled, postponed or moved never fires.
 3. However late I join, I get exactly the signals that are still in force for my boat, and none that are meant for another.
 4. Two starts never come closer than the committee's gap, and no command lets a start come closer than that to a gun that really fired.
-5. A general recall sends my whole start to the back of the order, and my start never comes earlier than I was told.
+5. A general recall sends my whole start to the back of the order, and a start never comes earlier than its boats were told. That's about the start, and not a boat who's moved to another.
 6. Only the committee gives signals, and one that the broker has confirmed isn't lost in a crash.
 7. My start waits until it has its gun or is cancelled, and once it's cancelled it stays so until it's closed.
 8. I never hold two start times, and a time that's set or moved leaves room for its whole countdown.
@@ -21,6 +18,9 @@
 
 ## Other rules
 - A fleet is in one start at a time, so its next race can't be scheduled until the last is closed. Nothing closes by itself, even overnight.
+- After a general recall, the other starts keep their times.
+- A boat that's moved to another fleet follows its start at once, even an earlier one, since that corrects her entry.
+- Boats need no password.
 - A fleet needs a boat in it before it can be scheduled, which catches a misspelled name.
 - A start that's scheduled for a time goes ahead of those with later times, and behind any with the same one. A postponed start keeps its last time for this purpose, and never goes before it.
 - A start that's scheduled or recalled to a place behind a postponed one is postponed too.
@@ -28,7 +28,7 @@
 - The gap is also kept from a gun whose start was later recalled, cancelled or closed.
 - A command that arrives once a gun's time has come finds that gun fired or missed already, even if the command is then refused.
 - A sail number or a fleet that's named twice in a command counts once.
-- A boat's individual recall is in force only while she's in one of that start's fleets.
+- An individual recall lasts until the committee ends it, but is in force only while the boat is in one of that start's fleets. Withdrawing her doesn't end it for good, so it's back if she's entered there again.
 - A boat that can't keep up skips the signals that began and ended meanwhile, and one that reads nothing for a minute while she has output waiting is disconnected.
 - A signal is sent only once it's saved, so while the disk is failing, countdowns stand still. They catch up when it recovers. Until then, `ORDER` lists what was last saved.
 - Times follow the machine's clock. If that's set forward, the broker takes up to a second to notice. If it's set back, no signal is taken back. A step back of up to a minute makes the broker's time stand still until the clock catches up.

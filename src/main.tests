@@ -327,6 +327,25 @@ test "only an early starter gets a recall, and it stands until she's cleared" {
   })
 }
 
+test "a recall outlasts four minutes, and is back if a boat who was withdrawn is entered again" {
+  with_race_day(() => {
+    move_clock(10m)
+    for line in ["RECALL a l1", "WITHDRAW l1"] { expect command(line) == "OK" }
+    wait(9m)
+    expect command("ENTER laser l1") == "OK"
+    expect subscribe("l1") == ["OK 2", "SIGNAL STARTED A 09:10", "SIGNAL RECALL A"]
+  })
+}
+
+test "a boat that's moved to an earlier start follows it at once" {
+  with_race_day(() => {
+    wait_until("09:09", 30s)
+    _ = subscribe("o1")
+    expect command("ENTER laser o1") == "OK"
+    expect receive("o1") == ["ENDED SCHEDULED B 09:15", "SIGNAL FINAL A 09:10"]
+  })
+}
+
 test "a boat that's named twice in a command is recalled, and cleared, as if she were named once" {
   with_race_day(() => {
     move_clock(10m)
