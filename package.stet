@@ -7,3 +7,4 @@ limits src/main.stet
   may edit $--data, data
   only src/timekeeper may use saved_state.Tx.skip_proof
   only src/timekeeper may use src/board.Board.hold
+  only src/timekeeper may use src/board.Board.release
