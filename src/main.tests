@@ -943,6 +943,9 @@ type ShortGap = Int where 1 <= it <= 5
 
 const read_delay = 150ms  // A scene's read returns this long after the last line arrived.
 
+// How long the scene has run, which moving the clock doesn't change.
+fn steady() -> Duration { Duration.from_ms(checkpoint().since) }
+
 fn suffer(outage: Outage, length: Duration) {
   match outage {
     :stall => main_host().pause(length)
@@ -956,33 +959,29 @@ fn suffer(outage: Outage, length: Duration) {
   set_disk_fault(:ok)
 }
 
-// Listens until a boat has her gun or is postponed. Returns when she heard the gun, if she did.
-fn hear_gun(sail: Str) -> Moment? {
+// Listens until a boat has her gun or is postponed. Returns the steady time of any gun.
+fn hear_gun(sail: Str) -> Duration? {
   heard = scenarios.write_bytes_until(sail, "", 1m, reply => {
     reply.contains("SIGNAL STARTED") or reply.contains("SIGNAL POSTPONED")
   })
 
   expect heard.contains("SIGNAL STARTED") != heard.contains("SIGNAL POSTPONED")
-  if heard.contains("SIGNAL STARTED") { clock() - read_delay } else { none }
+  if heard.contains("SIGNAL STARTED") { steady() - read_delay } else { none }
 }
 
-// An officer keeps the broker busy meanwhile, so that a command is often there before the gun.
-test "whatever the outage, a boat hears her gun in time or is told that she's postponed" (
-  outage: Outage,
-  gap: ShortGap,
-  begins: Tenths,
-  lasts: Tenths,
-  is_busy: Bool,
-) {
-  set_time_limit(120s)
+// If `is_busy`, an officer keeps sending commands, so that one is often there before the gun.
+fn check_outage(outage: Outage, gap: ShortGap, begins: Tenths, lasts: Tenths, is_busy: Bool) {
   (from, length) = (950ms + 100ms * begins, 100ms * lasts)
   with_quick_starts(gap, () => {
     sign_in("officer")
-    (guns, _, _) = tasks.all(
+    first_gun = steady() + time_to(4s)
+    (guns, began, _) = tasks.all(
       () => tasks.map(["GBR1", "NZL7"], sail => hear_gun(sail)),
       () => {
         wait(max(time_to(from), 0s))
+        now = steady()
         suffer(outage, length)
+        now
       },
       () => while is_busy and time_to(10s) > 0s { _ = send("officer", "GAP {gap}") },
     )
@@ -993,7 +992,8 @@ test "whatever the outage, a boat hears her gun in time or is told that she's po
       expect signals(sail) == []
       expect order[i].starts_with(if guns[i] is none { "POSTPONED" } else { "STARTED" })
       if guns[i] is some(heard_at) {
-        late_by = heard_at - (nine_o_clock + 1m + 4s + 1s * (i * gap))
+        jump = if outage is :clock_jump and heard_at >= began { length } else { 0s }
+        late_by = heard_at + jump - (first_gun + 1s * (i * gap))
         expect 0s <= late_by < 1s * min(3, gap) + 20ms  // That's for the network.
       }
     }
@@ -1002,6 +1002,19 @@ test "whatever the outage, a boat hears her gun in time or is told that she's po
     if from > 4_200ms or from + length * 2 < 4s { expect guns[0] is not none }
   })
 }
+
+test "whatever the outage, a boat hears her gun in time or is told that she's postponed" (
+  outage: Outage,
+  gap: ShortGap,
+  begins: Tenths,
+  lasts: Tenths,
+  is_busy: Bool,
+) {
+  set_time_limit(120s)
+  check_outage(outage, gap, begins, lasts, is_busy)
+}
+
+test "a gun stands if the clock jumps just after it" { check_outage(:clock_jump, 2, 51, 21, false) }
 
 test "commands that come while a late gun is being saved find its start postponed" {
   with_quick_starts(5, () => {
