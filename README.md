@@ -83,12 +83,14 @@ If a gun fired while the clock was fast, the gap from it holds back every start 
 The remedy doesn't work while any start is listed, even a cancelled one, and the new start still waits a whole gap from that moment. It also trusts the clock, so put that right first: if it's slow and is set forward afterward, that step comes off the gap.
 
 ## What's proved
-**Of every change that can be saved,** whether a command or the clock makes it (src/changes.stet and src/order.stet). When the timekeeper does a slow save over, these compare the result with the order from before that save:
+**Of every change that can be saved,** whether a command or the clock makes it (src/changes.stet and src/order.stet):
 - No waiting start's time is closer than the gap to another's, or to that of the last gun. That gun's time only ever moves when a start is added to an empty order, and then only back to now.
 - A waiting start never comes earlier. One that's added, moved or resumed begins its countdown afresh, and has room for all of it.
 - A start waits until it has its gun or is cancelled. A cancelled one stays so until it's closed.
 - A gun fires only for a waiting start that isn't postponed, and only if its time has come and it isn't missed. No change fires two.
 - A fleet is in one start at a time, and only a start that has gone has individual recalls.
+
+There's one exception. The change that takes back a gun which was missed during its save calls `skip_proof`, so these aren't proved against the save that it undoes. They're proved against the order on the board (src/board.stet), and it's only tested that this is the one from just before that save.
 
 **Of the commands,** once they've been parsed (src/commands.stet):
 - Only `GAP` changes the gap, only `SEQUENCE` the sequence, and only `ENTER` and `WITHDRAW` a boat's fleet. Each sets just what it names.
