@@ -1,8 +1,7 @@
 # Notes
 
 ## Open questions
-- **Should a late gun hold back the next one?** Here it doesn't, since the gap is kept between their times. So two guns can be sent up to 3 seconds closer than the gap, which is only a moment apart if the gap is 3 seconds or less. The alternative is to count a gun as missed sooner when the gap is that small.
-- **What if the broker dies after saving a gun, but before sending it?** Here the gun stands, since the broker can't tell afterward whether boats heard it. That's usually a moment, but lasts as long as a disk hangs on that save. The committee can give a general recall. The alternative is to postpone such a start, and sometimes take back a gun that a fleet did hear.
+- **Should a boat need a password, now that she's sent her penalty?** Here she doesn't, so whoever subscribes with her sail number counts as her, and can read it. The alternative is a password for each boat, which the committee would have to hand out.
 
 ## Rules that must always hold
 1. If my start time changes while I'm connected, I'm told.
@@ -10,11 +9,14 @@
 3. However late I join, I get exactly the signals that are still in force for my boat, and none that are meant for another.
 4. Two starts never come closer than the committee's gap, and no command lets a start come closer than that to a gun that really fired.
 5. A general recall sends my whole start to the back of the order, and a start never comes earlier than its boats were told. That's about the start, and not a boat who's moved to another.
-6. Only the committee gives signals, and one that the broker has confirmed isn't lost in a crash.
+6. Only the committee gives signals. One that the broker has confirmed, including a flag, a penalty or a pardon, isn't lost in a crash, or undone when an unseen gun is taken back.
 7. My start waits until it has its gun or is cancelled, and once it's cancelled it stays so until it's closed.
 8. I never hold two start times, and a time that's set or moved leaves room for its whole countdown.
 9. However many boats are connected, the committee can still sign in.
 10. My gun fires less than 3 seconds late, and less than the gap late, or my start is postponed and I'm told. Two guns never go out together.
+11. Once I'm black-flagged, I get no time, countdown or gun for that start, however often it's restarted or I reconnect, unless I'm pardoned. It's no longer my start, so rules 1 and 10 don't have me told of it.
+12. My flag never changes between the preparatory signal and that countdown's gun, and my penalty is the one for the flag that I started under.
+13. Nobody else is sent my penalty but the committee.
 
 ## Other rules
 - A fleet is in one start at a time, so its next race can't be scheduled until the last is closed. Nothing closes by itself, even overnight.
@@ -26,9 +28,16 @@
 - A start that's scheduled or recalled to a place behind a postponed one is postponed too.
 - To make a start earlier, cancel it, close it and schedule it again. A narrower gap or a cancellation doesn't move the others up.
 - The gap is also kept from a gun whose start was later recalled, cancelled or closed.
+- A late gun doesn't hold back the next, since the gap is kept between their times. So two guns can be sent up to 3 seconds closer than the gap.
+- A gun that was saved before a crash stands, even if no boat heard it. The committee can give a general recall.
 - A command that arrives once a gun's time has come finds that gun fired or missed already, even if the command is then refused.
 - A sail number or a fleet that's named twice in a command counts once.
 - An individual recall lasts until the committee ends it, but is in force only while the boat is in one of that start's fleets. Withdrawing her doesn't end it for good, so it's back if she's entered there again.
+- A penalty is in force on the same terms as an individual recall, so a black-flagged boat that's moved to another start follows that one. She can be pardoned wherever she is, even if she's withdrawn.
+- A boat that's been pardoned can be named again for the same gun. A pardon doesn't end an individual recall.
+- A black-flagged boat keeps her Z penalties. `PENALTIES` lists them, and their signal is back if she's pardoned.
+- `RECALL` and `PENALIZE` check each boat in turn, and give the first of these reasons that applies: `unknown_boat`, `unknown_start`, `not_in_start`, `wrong_stage`, `wrong_flag`, `barred`.
+- A countdown that's postponed or moved is over, so the flag can be changed until the new one's preparatory signal. Setting the clock back doesn't reopen it.
 - A boat that can't keep up skips the signals that began and ended meanwhile, and one that reads nothing for a minute while she has output waiting is disconnected.
 - A signal is sent only once it's saved, so while the disk is failing, countdowns stand still. They catch up when it recovers. Until then, `ORDER` lists what was last saved.
 - Times follow the machine's clock. If that's set forward, the broker takes up to a second to notice. If it's set back, no signal is taken back. A step back of up to a minute makes the broker's time stand still until the clock catches up.
