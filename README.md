@@ -44,8 +44,9 @@ A boat begins with `SUBSCRIBE sail`, once the committee has entered her. She get
 | `CANCELLED start` | The start, or its race, is off. |
 | `RECALL start` | She started early, and has to come back. |
 | `GENERAL_RECALL start` | Her start will be run again. This lasts until its new countdown begins. |
+| `FLAG start flag` | Her start is run under `I`, `Z`, `U` or `BLACK`. There's no such signal for `P`. |
 
-While her fleet is in a start, one signal from the first five rows is in force, and a recall may be too.
+While her fleet is in a start, one signal from the first five rows is in force, and others may be too.
 
 ### The committee
 The committee begins with `COMMITTEE token`, on as many connections as it likes.
@@ -60,6 +61,7 @@ The committee begins with `COMMITTEE token`, on as many connections as it likes.
 | `DELAY start time` | Postpones a start to a set time. It keeps its place in the order. |
 | `POSTPONE start` | Postpones it indefinitely, with every start behind it. |
 | `RESUME` | Gives the postponed starts times again. |
+| `FLAG start flag` | Sets a start's flag to `P`, `I`, `Z`, `U` or `BLACK`. |
 | `RECALL start sail…`, `CLEAR start sail…` | Gives or ends individual recalls, after the gun. |
 | `GENERAL_RECALL start` | Sends a start that has gone to the back of the order, and ends its individual recalls. |
 | `CANCEL start` | Calls a start off, before or after its gun. |
@@ -69,6 +71,9 @@ The committee begins with `COMMITTEE token`, on as many connections as it likes.
 A time that the committee asks for is the earliest that the start can go. The broker makes it later if it has to, to keep the gap and to leave room for the whole countdown after a pause as long as its final part (six minutes in all, by default). It then delays any starts behind that are too close. `SCHEDULE`, `DELAY` and `GENERAL_RECALL` reply with the start's line, which has its real time.
 
 `OK` means that the command is saved. `ERR` is followed by a reason, such as `unknown_boat GBR9` or `wrong_stage STARTED` (src/refusal.stet lists them), and means that the command changed nothing. If the disk fails, the reason is `not_saved`, or `maybe_saved` if the command may have taken effect after all. After that or no reply, check `ORDER` before you try again.
+
+### Flags and penalties
+Every start begins under P. `FLAG` is accepted while the start is postponed, or is waiting and its preparatory signal isn't yet due. The flag lasts through delays, postponements, the gun and general recalls. `CANCEL` puts it back to P.
 
 ### A missed gun
 A gun is *missed* if the broker can first give it 3 seconds or more after its time, or the gap or more if that's less. It may have been down or stalled, its disk may have been failing or too slow to save the gun in time, or its clock may have been set forward.

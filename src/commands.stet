@@ -60,6 +60,7 @@ fn apply(edit state: State, command: Command, now: Time) -> Text {
       state.order.delay(name, when.resolve(now), now)
       return "OK {describe(state.order.start(name))}"
     }
+    :set_flag(name, flag) => state.order.set_flag(name, flag)
     :recall(name, sails) => recall(edit state, name, sails)
     :clear(name, sails) => clear(edit state.order, name, sails)
     :general_recall(name) => {
@@ -183,6 +184,9 @@ spec fn is_carried_out(command: Command, state: State, after: Order) -> Bool {
       start.name == name
         and any was in before.waiting { was.name == name and was.time < start.time }
     }
+    :set_flag(name, flag) => any start in after.waiting {
+      start.name == name and start.flag == flag
+    }
     :recall(name, sails) => sets_recalls(before, after, name, sails, true)
     :clear(name, sails) => sets_recalls(before, after, name, sails, false)
     :general_recall(name) => after.waiting.size == before.waiting.size + 1
@@ -217,6 +221,7 @@ spec fn is_allowed(command: Command, state: State, now: Time) -> Bool? {
       start.name == name and start.stage is not :postponed and start.time < when.seconds(now)
     }
     :resume => any start in order.waiting { start.stage is :postponed }
+    :set_flag(name, _) => order.may_set_flag(name)
     :recall(name, sails) => every sail in sails { may_recall(state, name, sail) }
     :clear(name, sails) => every sail in sails { order.is_recalled(name, sail) }
     :general_recall(name) => order.has_gone(name)

@@ -1057,6 +1057,94 @@ test "a gun that was saved too late stays unseen while the disk is too full to t
   })
 }
 
+// ## Flags and penalties
+
+// It's now within the second 09:01:00. A has its warning 2 seconds past that, its preparatory
+// signal at 3 and its gun at 6. Its boats have been told all that's in force.
+fn with_start_under(flag: Str, scenario: fn()) {
+  with_broker(() => {
+    accept(["ENTER laser GBR1 GBR2", "ENTER finn NZL7", "GAP 5", "SEQUENCE 4 3 2"])
+    wait_until("09:01")
+    expect command("SCHEDULE a NEXT laser") == "OK SCHEDULED A 09:01:06Z LASER"
+    if flag != "P" { accept(["FLAG a {flag}"]) }
+    _ = tasks.map(["GBR1", "GBR2", "NZL7"], sail => subscribe(sail))
+    scenario()
+  })
+}
+
+fn accept(lines: [Str]) {
+  for line in lines { expect command(line) == "OK" }
+}
+
+fn wait_for_second(second: Int) { wait(time_to(1s * second + 10ms)) }
+
+// What a boat gets if she subscribes now.
+fn welcome(sail: Str) -> List<Text> {
+  lines = send("newcomer", "SUBSCRIBE {sail}")
+  scenarios.close("newcomer")
+  lines
+}
+
+test "a start's boats are told its flag, which is fixed from the preparatory signal" {
+  with_start_under("P", () => {
+    accept(["FLAG a black"])
+    for sail in ["GBR1", "GBR2"] { expect receive(sail) == ["SIGNAL FLAG A BLACK"] }
+
+    wait_for_second(2)
+    expect signals("GBR1") == ["WARNING A 09:01:06Z"]
+    accept(["FLAG a u"])
+    expect receive("GBR1") == ["ENDED FLAG A BLACK", "SIGNAL FLAG A U"]
+
+    wait_for_second(3)
+    expect command("FLAG a p") == "ERR wrong_stage PREPARATORY"
+    accept(["POSTPONE a"])
+    expect signals("GBR1") == ["PREPARATORY A 09:01:06Z", "POSTPONED A"]
+    accept(["FLAG a p"])
+    expect receive("GBR1") == ["ENDED FLAG A U"]
+    expect command("FLAG a red") == "ERR bad_arguments"
+    expect receive("NZL7") == []
+  })
+}
+
+test "a flag that comes before the timekeeper is refused once the preparatory signal is due" {
+  (jump, stage) = each((6m, "PREPARATORY"), (9m, "FINAL"), (10m, "STARTED"))
+  with_race_day(() => {
+    move_clock(jump)
+    expect command("FLAG a z") == "ERR wrong_stage {stage}"
+  })
+}
+
+test "a flag that races the preparatory signal is told before it, or is refused" {
+  with_start_under("P", () => {
+    set_disk_fault(:slow(400ms))
+    offset = each(-300ms, -2ms, 0s, 200ms)
+    wait(time_to(3s + offset))
+    reply = simulate(only: [], () => command("FLAG a z"))
+    wait_for_second(8)
+
+    if offset <= -300ms { expect reply == "OK" }
+    if offset >= 0s { expect reply == "ERR wrong_stage PREPARATORY" }
+    heard = signals("GBR1")
+    expect heard.find("FLAG A Z") == if reply == "OK" { some(1) } else { none }
+  })
+}
+
+test "a flag lasts through a delay, a postponement, the gun and a general recall, until CANCEL" {
+  with_start_under("I", () => {
+    expect command("DELAY a +7") == "OK SCHEDULED A 09:01:07Z LASER"
+    accept(["POSTPONE a", "RESUME"])
+    wait_for_second(9)
+    expect welcome("GBR1") == ["OK 2", "SIGNAL STARTED A 09:01:07Z", "SIGNAL FLAG A I"]
+    expect command("GENERAL_RECALL a") == "OK SCHEDULED A 09:01:15Z LASER"
+    expect not receive("GBR1").any(line => line.contains("FLAG"))
+
+    accept(["CANCEL a"])
+    expect receive("GBR1").has("ENDED FLAG A I")
+    expect command("FLAG a z") == "ERR wrong_stage CANCELLED"
+    expect command("FLAG b z") == "ERR unknown_start B"
+  })
+}
+
 // ## Generated race days
 
 type Stop = killed | power_cut | shut_down

@@ -5,6 +5,7 @@ pub const dawn = 1_800_000_000
 // Fleets are named for these, and so are starts.
 pub type Color = red | green | blue
 pub type Span = second | minute | four_minutes | five_minutes | ten_minutes
+pub type Hoist = p | i | z | u | black
 pub type Lateness = Int where 1 <= it <= 4
 pub type Number = Int where 1 <= it <= 2
 
@@ -30,6 +31,7 @@ pub type Step =
   | postpone(Color)
   | resume
   | delay(Color, Span)
+  | flag(Color, Hoist)
   | general_recall(Color)
   | recall(Color, Boat)
   | clear(Color, Boat)
@@ -45,6 +47,8 @@ pub table length(span: Span) -> Int {
 }
 
 fn Color.word(self) -> Text { @name.upper_ascii() }
+
+fn Hoist.word(self) -> Text { @name.upper_ascii() }
 
 pub fn Boat.sail(self) -> Text { "{@home.word()}{@number}" }
 
@@ -66,6 +70,7 @@ pub fn Step.line(self) -> Text? {
     :postpone(name) => "POSTPONE {name}"
     :resume => "RESUME"
     :delay(name, span) => "DELAY {name} +{length(span)}"
+    :flag(name, hoist) => "FLAG {name} {hoist}"
     :general_recall(name) => "GENERAL_RECALL {name}"
     :recall(name, boat) => "RECALL {name} {boat.sail()}"
     :clear(name, boat) => "CLEAR {name} {boat.sail()}"
@@ -95,6 +100,7 @@ pub data Race {
   status: Status = :counting,
   general_recall: Bool = false,
   early: List<Boat> = [],
+  flag: Hoist = :p,
 }
 
 pub data Model {
@@ -194,6 +200,11 @@ fn Model.apply(edit self, step: Step) {
       if @now + length(span) <= race.time { fail Refused {} }
       race.set_time(@now + length(span), @now)
     }
+    :flag(name, hoist) => {
+      edit race = @races[@find(name, [:counting, :held])]
+      if race.status is :counting and race.left <= race.countdown.preparatory { fail Refused {} }
+      race.flag = hoist
+    }
     :general_recall(name) => {
       race = @races.remove(@find(name, [:gone]))
       var again = Race { ..race, status: :counting, general_recall: true, early: [] }
@@ -211,7 +222,7 @@ fn Model.apply(edit self, step: Step) {
     }
     :cancel(name) => {
       edit race = @races[@find(name, Status.all)]
-      race = Race { ..race, status: :off, general_recall: false, early: [] }
+      race = Race { ..race, status: :off, general_recall: false, early: [], flag: :p }
     }
     :close(name) => _ = @races.remove(@find(name, [:gone, :off]))
   }
@@ -250,6 +261,7 @@ pub fn Model.signals(self, boat: Boat) -> List<Text>? {
     if not race.fleets.has(fleet) { continue }
     signals.push(race.signal())
     if race.general_recall { signals.push("GENERAL_RECALL {race.name.word()}") }
+    if race.flag is not :p { signals.push("FLAG {race.name.word()} {race.flag.word()}") }
     if race.early.has(boat) { signals.push("RECALL {race.name.word()}") }
   }
 
@@ -265,5 +277,6 @@ pub fn follow(edit board: List<Text>, line: Str) {
   }
 
   // She never holds two times, even partway through an update.
-  expect board.count(signal => not signal.contains("RECALL")) <= 1
+  extras = ["RECALL", "GENERAL_RECALL", "FLAG"]
+  expect board.count(signal => not extras.has(signal.cut(' ').0)) <= 1
 }

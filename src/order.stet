@@ -4,6 +4,7 @@ part order_terms
 
 import server/store
 import ./changes { is_on_time }
+import ./flags { Flag }
 import ./names { Fleet, Name, Sail }
 import ./refusal { Refusal }
 import ./starts { Start }
@@ -290,6 +291,15 @@ pub fn Order.delay(edit self, name: Name, time: Time, now: Time) {
   space_out(edit @waiting, @last_gun, @gap, now)
 }
 
+// Boats commit themselves at the preparatory signal, so a running countdown's flag is then fixed.
+pub fn Order.set_flag(edit self, name: Name, flag: Flag) {
+  claim succeeds == (old self).may_set_flag(name)
+
+  edit start = @waiting[@find_waiting(name)]
+  if start.stage is :preparatory | :final { fail Refusal.wrong_stage(start.stage) }
+  start.flag = flag
+}
+
 // Sends a start that has gone to the back of the order. The other starts keep their times.
 pub fn Order.general_recall(edit self, name: Name, now: Time) {
   claim succeeds == (old self).has_gone(name)
@@ -354,7 +364,7 @@ pub fn Order.cancel(edit self, name: Name) {
   claim identical(@waiting, (old @waiting).filter(start => start.name != name))
   claim keeps_others(old @past, @past, name)
 
-  cancelled = @start(name).afresh(:cancelled)
+  cancelled = Start { ..@start(name).afresh(:cancelled), flag: :p }
   @waiting.retain(start => start.name != name)
   @past.retain(start => start.name != name)
 

@@ -78,6 +78,12 @@ pub spec fn Order.is_past(self, name: Name) -> Bool {
   any start in @past { start.name == name }
 }
 
+pub spec fn Order.may_set_flag(self, name: Name) -> Bool {
+  any start in @waiting {
+    start.name == name and start.stage is :scheduled | :warning | :postponed
+  }
+}
+
 // The start has had its gun, and hasn't been sent back, cancelled or closed since.
 pub spec fn Order.has_gone(self, name: Name) -> Bool {
   any start in @past { start.name == name and start.stage is :started }

@@ -1,4 +1,5 @@
 // Parses the lines that clients send. README.md describes them.
+import ./flags { Flag }
 import ./names { Fleet, Name, Sail }
 import ./refusal { Refusal }
 import ./starts { Sequence }
@@ -21,6 +22,7 @@ pub type Command =
   | postpone(start: Name)
   | resume
   | delay(start: Name, when: When)
+  | set_flag(start: Name, flag: Flag)
   | recall(start: Name, sails: List<Sail>)
   | clear(start: Name, sails: List<Sail>)
   | general_recall(start: Name)
@@ -72,6 +74,10 @@ fn parse_command(verb: Str, arguments: [Str]) -> Command {
     "DELAY" => {
       check_count(arguments, 2)
       :delay(name(arguments[0]), when(arguments[1]))
+    }
+    "FLAG" => {
+      check_count(arguments, 2)
+      :set_flag(name(arguments[0]), flags.parse(arguments[1]) else fail Refusal.bad_arguments)
     }
     "RECALL" => :recall(name(word_at(arguments, 0)), names_from(arguments, 1))
     "CLEAR" => :clear(name(word_at(arguments, 0)), names_from(arguments, 1))

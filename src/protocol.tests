@@ -18,6 +18,9 @@ test "a command with missing, extra or malformed arguments is refused" {
     "RESUME A",
     "DELAY A",
     "DELAY A NEXT",
+    "FLAG A",
+    "FLAG A RED",
+    "FLAG A Z U",
     "RECALL A",
     "CLEAR",
     "GENERAL_RECALL A 1",

@@ -1,6 +1,7 @@
 // What a boat is told. Her signals are worked out from the order as it stands, and she's sent the
 // difference from what she knows. So joining late is the same as catching up, and no command has to
 // remember whom to tell.
+import ./flags { Flag }
 import ./names { Fleet, Name, Sail }
 import ./order { Order }
 import ./starts { Stage, Start }
@@ -10,6 +11,7 @@ pub type Signal =
   | stage(start: Name, stage: Stage, time: Time?)
   | general_recall(start: Name)
   | individual_recall(start: Name)
+  | flag(start: Name, flag: Flag)
 
 pub data Update { ended: List<Signal>, given: List<Signal> }
 
@@ -21,6 +23,7 @@ spec fn applies(signal: Signal, start: Start, sail: Sail, fleet: Fleet) -> Bool 
       and time == if stage is :postponed | :cancelled { none } else { some(start.time) }
     :general_recall(name) => name == start.name and start.has_general_recall
     :individual_recall(name) => name == start.name and start.recalled.has(sail)
+    :flag(name, flag) => name == start.name and flag == start.flag and flag is not :p
   }
 }
 
@@ -46,6 +49,7 @@ fn from_start(start: Start, sail: Sail, fleet: Fleet) -> List<Signal> {
   if not start.fleets.has(fleet) { return signals }
   if start.has_general_recall { signals.push(:general_recall(start.name)) }
   signals.push(:stage(start.name, start.stage, start.announced_time()))
+  if start.flag is not :p { signals.push(:flag(start.name, start.flag)) }
   if start.recalled.has(sail) { signals.push(:individual_recall(start.name)) }
   signals
 }
@@ -92,7 +96,7 @@ pub proof fn signals_agree(order: Order, sail: Sail, fleet: Fleet, one: Signal, 
   // She's only told to come back after her gun, and only told of a new start before its countdown.
   claim if one is :stage(_, stage, _) {
     match other {
-      :stage(_, _, _) => true
+      :stage(_, _, _) | :flag(_, _) => true
       :individual_recall(_) => stage is :started
       :general_recall(_) => stage is :scheduled | :postponed
     }
@@ -101,7 +105,7 @@ pub proof fn signals_agree(order: Order, sail: Sail, fleet: Fleet, one: Signal, 
 
 spec fn Signal.start(self) -> Name {
   match self {
-    :stage(name, _, _) | :general_recall(name) | :individual_recall(name) => name
+    :stage(name, _, _) | :general_recall(name) | :individual_recall(name) | :flag(name, _) => name
   }
 }
 
@@ -111,6 +115,7 @@ pub fn Signal.words(self) -> Text {
     :stage(start, stage, none) => "{stage.word()} {start}"
     :general_recall(start) => "GENERAL_RECALL {start}"
     :individual_recall(start) => "RECALL {start}"
+    :flag(start, flag) => "FLAG {start} {flag.word()}"
   }
 }
 

@@ -1,4 +1,5 @@
 // One start, which is shared by one fleet or several, and its countdown.
+import ./flags { Flag }
 import ./names { Fleet, Name, Sail }
 import ./times { Seconds, Time }
 
@@ -27,6 +28,7 @@ pub data Start {
   stage: Stage = :scheduled,
   has_general_recall: Bool = false,  // from the recall until the new countdown's first signal
   recalled: Set<Sail> = Set(),       // the boats that started early and haven't come back
+  flag: Flag = :p,
 }
 
 // The same start at another stage, with no recall of either kind in force.

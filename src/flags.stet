@@ -1,0 +1,7 @@
+// The flags that a start can be run under (rule 30 of the racing rules).
+
+pub type Flag = p | i | z | u | black
+
+pub fn Flag.word(self) -> Text { @name.upper_ascii() }
+
+pub fn parse(word: Str) -> Flag? { Flag.from_name(word.lower_ascii()) }
