@@ -45,8 +45,10 @@ A boat begins with `SUBSCRIBE sail`, once the committee has entered her. She get
 | `RECALL start` | She started early, and has to come back. |
 | `GENERAL_RECALL start` | Her start will be run again. This lasts until its new countdown begins. |
 | `FLAG start flag` | Her start is run under `I`, `Z`, `U` or `BLACK`. There's no such signal for `P`. |
+| `ZFP start n` | She has n penalties under Z in this start. |
+| `UFD start`, `BFD start` | She's disqualified under U, or under BLACK. |
 
-While her fleet is in a start, one signal from the first five rows is in force, and others may be too.
+While her fleet is in a start, one signal from the first five rows is in force, and others may be too. But while she has `BFD`, that's her only signal from the start.
 
 ### The committee
 The committee begins with `COMMITTEE token`, on as many connections as it likes.
@@ -63,6 +65,7 @@ The committee begins with `COMMITTEE token`, on as many connections as it likes.
 | `RESUME` | Gives the postponed starts times again. |
 | `FLAG start flag` | Sets a start's flag to `P`, `I`, `Z`, `U` or `BLACK`. |
 | `RECALL start sail…`, `CLEAR start sail…` | Gives or ends individual recalls, after the gun. |
+| `PENALIZE start sail…` | Names boats that were over the line at the start's latest gun. |
 | `GENERAL_RECALL start` | Sends a start that has gone to the back of the order, and ends its individual recalls. |
 | `CANCEL start` | Calls a start off, before or after its gun. |
 | `CLOSE start` | Ends the signals of a start that went or was cancelled. Its name and fleets can then be scheduled again. |
@@ -73,7 +76,16 @@ A time that the committee asks for is the earliest that the start can go. The br
 `OK` means that the command is saved. `ERR` is followed by a reason, such as `unknown_boat GBR9` or `wrong_stage STARTED` (src/refusal.stet lists them), and means that the command changed nothing. If the disk fails, the reason is `not_saved`, or `maybe_saved` if the command may have taken effect after all. After that or no reply, check `ORDER` before you try again.
 
 ### Flags and penalties
-Every start begins under P. `FLAG` is accepted while the start is postponed, or is waiting and its preparatory signal isn't yet due. The flag lasts through delays, postponements, the gun and general recalls. `CANCEL` puts it back to P.
+Every start begins under P. `FLAG` is accepted while the start is postponed, or is waiting and its preparatory signal isn't yet due. The flag lasts through delays, postponements, the gun and general recalls. `CANCEL` puts it back to P, and ends all the start's penalties. None of this moves a start.
+
+`PENALIZE` is accepted while the start is `STARTED`, and while its general recall is in force. The penalty goes by the flag that the latest gun fired under, even if `FLAG` has changed it since. Naming a boat again for the same gun changes nothing.
+
+| That gun's flag | `RECALL` | `PENALIZE` | After a general recall |
+|-|-|-|-|
+| P or I | Works | `ERR wrong_flag …` | |
+| Z | Works | Gives `ZFP` | It stays, and she restarts. |
+| U | `ERR wrong_flag U` | Gives `UFD` | It ends, and she restarts. `PENALIZE` gets `ERR wrong_flag U`. |
+| BLACK | `ERR wrong_flag BLACK` | Gives `BFD` | It stays, and she's out. Naming her for a later gun gets `ERR barred sail`. |
 
 ### A missed gun
 A gun is *missed* if the broker can first give it 3 seconds or more after its time, or the gap or more if that's less. It may have been down or stalled, its disk may have been failing or too slow to save the gun in time, or its clock may have been set forward.

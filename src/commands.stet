@@ -63,6 +63,7 @@ fn apply(edit state: State, command: Command, now: Time) -> Text {
     :set_flag(name, flag) => state.order.set_flag(name, flag)
     :recall(name, sails) => recall(edit state, name, sails)
     :clear(name, sails) => clear(edit state.order, name, sails)
+    :penalize(name, sails) => penalize(edit state, name, sails)
     :general_recall(name) => {
       state.order.general_recall(name, now)
       return "OK {describe(state.order.start(name))}"
@@ -116,10 +117,21 @@ fn recall(edit state: State, name: Name, sails: [Sail]) {
     invariant every i in 0..done { may_recall(before, name, sails[i]) }
     invariant sets_recalls(before.order, state.order, name, sails[..done], true)
 
-    fleet = state.fleet_of(sail) else fail Refusal.unknown_boat(sail)
-    if not state.order.start(name).fleets.has(fleet) { fail Refusal.not_in_start(sail) }
+    check_in_start(state, name, sail)
     state.order.recall(name, sail)
   }
+}
+
+fn penalize(edit state: State, name: Name, sails: [Sail]) {
+  for sail in sails {
+    check_in_start(state, name, sail)
+    state.order.penalize(name, sail)
+  }
+}
+
+fn check_in_start(state: State, name: Name, sail: Sail) {
+  fleet = state.fleet_of(sail) else fail Refusal.unknown_boat(sail)
+  if not state.order.start(name).fleets.has(fleet) { fail Refusal.not_in_start(sail) }
 }
 
 fn clear(edit order: Order, name: Name, sails: [Sail]) {
@@ -189,6 +201,7 @@ spec fn is_carried_out(command: Command, state: State, after: Order) -> Bool {
     }
     :recall(name, sails) => sets_recalls(before, after, name, sails, true)
     :clear(name, sails) => sets_recalls(before, after, name, sails, false)
+    :penalize(_, _) => after.differs_only_in_penalties(before)
     :general_recall(name) => after.waiting.size == before.waiting.size + 1
       and every i in 0..before.waiting.size { identical(after.waiting[i], before.waiting[i]) }
       and any was in before.past {
@@ -224,6 +237,7 @@ spec fn is_allowed(command: Command, state: State, now: Time) -> Bool? {
     :set_flag(name, _) => order.may_set_flag(name)
     :recall(name, sails) => every sail in sails { may_recall(state, name, sail) }
     :clear(name, sails) => every sail in sails { order.is_recalled(name, sail) }
+    :penalize(name, sails) => every sail in sails { may_penalize(state, name, sail) }
     :general_recall(name) => order.has_gone(name)
     :cancel(name) => order.is_waiting(name) or order.is_past(name)
     :close(name) => order.is_past(name)
@@ -240,8 +254,14 @@ spec fn may_schedule(state: State, name: Name, when: When?, fleets: [Fleet], now
 // A boat can only be recalled to a start that has gone, and that her fleet was in.
 spec fn may_recall(state: State, name: Name, sail: Sail) -> Bool {
   state.entry(sail) is some(fleet) and any start in state.order.past {
-    start.name == name and start.stage is :started and start.fleets.has(fleet)
+    start.name == name and start.may_recall(sail) and start.fleets.has(fleet)
   }
+}
+
+spec fn may_penalize(state: State, name: Name, sail: Sail) -> Bool {
+  state.entry(sail) is some(fleet) and state.order.any_start(start => {
+    start.name == name and start.may_penalize(sail) and start.fleets.has(fleet)
+  })
 }
 
 // These boats' recalls to this start have been given or ended, and no others.

@@ -1,6 +1,7 @@
 // Runs generated race days through the real commands and through the model.
 import ./model {
-  Boat, Color, Countdown, Model, Span, Step, all_boats, busy_first_start, dawn, follow,
+  Boat, Color, Countdown, Hoist, Model, Span, Step, all_boats, busy_first_start, dawn, follow,
+  restarts,
 }
 import ./signals { Signal }
 
@@ -52,6 +53,13 @@ test "connected boats and latecomers have the model's signals" (steps: List<Step
 
 test "they do after a busy first start too" (steps: List<Step>) {
   compare(busy_first_start + steps)
+}
+
+test "and after a start that's been run under several flags" (
+  flags: [Hoist; 3],
+  steps: List<Step>,
+) {
+  compare(restarts(flags) + steps)
 }
 
 test "and after a trial start on a clock that's then set back" (gap: Span, steps: List<Step>) {

@@ -5,3 +5,6 @@ pub type Flag = p | i | z | u | black
 pub fn Flag.word(self) -> Text { @name.upper_ascii() }
 
 pub fn parse(word: Str) -> Flag? { Flag.from_name(word.lower_ascii()) }
+
+// One of a start's guns, and the flag that it fired under.
+pub data Gun { number: Int, flag: Flag }

@@ -1145,6 +1145,131 @@ test "a flag lasts through a delay, a postponement, the gun and a general recall
   })
 }
 
+// GBR1 is black-flagged after a general recall, and the restart at 13 seconds is under P.
+fn with_black_flagged_boat(scenario: fn()) {
+  with_start_under("BLACK", () => {
+    wait_for_second(7)
+    expect command("GENERAL_RECALL a") == "OK SCHEDULED A 09:01:13Z LASER"
+    wait_for_second(8)
+    accept(["FLAG a p"])
+    for sail in ["GBR1", "GBR2"] { _ = receive(sail) }
+    scenario()
+  })
+}
+
+test "a black-flagged boat hears nothing of the restart, even after a crash" {
+  with_black_flagged_boat(() => {
+    accept(["PENALIZE a GBR1"])
+    expect receive("GBR1")
+      == ["ENDED GENERAL_RECALL A", "ENDED SCHEDULED A 09:01:13Z", "SIGNAL BFD A"]
+    wait_for_second(9)
+    expect command("PENALIZE a GBR2") == "ERR wrong_stage WARNING"
+
+    wait_for_second(14)
+    expect signals("GBR2")
+      == ["WARNING", "PREPARATORY", "FINAL", "STARTED"].map(stage => "{stage} A 09:01:13Z")
+    expect command("RECALL a GBR1") == "ERR barred GBR1"
+    expect receive("GBR1") == []
+
+    kill()
+    start_again()
+    expect subscribe("GBR1") == ["OK 1", "SIGNAL BFD A"]
+  })
+}
+
+test "a black-flagged boat can be named again for that gun, but not for a later one" {
+  (flag, reason) = each(("Z", "barred GBR1"), ("BLACK", "barred GBR1"), ("I", "wrong_flag I"))
+  with_black_flagged_boat(() => {
+    accept(["PENALIZE a GBR1", "FLAG a {flag}", "PENALIZE a GBR1"])
+    wait_for_second(14)
+    expect command("PENALIZE a GBR2 GBR1") == "ERR {reason}"
+    expect welcome("GBR2") == ["OK 2", "SIGNAL STARTED A 09:01:13Z", "SIGNAL FLAG A {flag}"]
+  })
+}
+
+test "Z penalties add up over a start's guns, one for each" {
+  with_start_under("Z", () => {
+    wait_for_second(7)
+    _ = receive("GBR1")
+    accept(["PENALIZE a GBR1", "PENALIZE a GBR1", "RECALL a GBR1"])
+    expect receive("GBR1") == ["SIGNAL ZFP A 1", "SIGNAL RECALL A"]
+    expect command("GENERAL_RECALL a") == "OK SCHEDULED A 09:01:13Z LASER"
+    accept(["PENALIZE a GBR1"])
+
+    wait_for_second(13)
+    heard = receive("GBR1")
+    expect heard.last() == "SIGNAL STARTED A 09:01:13Z"
+    expect not heard.any(line => line.contains("ZFP"))
+    accept(["PENALIZE a GBR2 GBR1"])
+    expect receive("GBR1") == ["ENDED ZFP A 1", "SIGNAL ZFP A 2"]
+  })
+}
+
+test "a U penalty ends with a general recall, and can't be given after one" {
+  with_start_under("U", () => {
+    wait_for_second(7)
+    expect command("RECALL a GBR1") == "ERR wrong_flag U"
+    accept(["PENALIZE a GBR1"])
+    expect welcome("GBR1")
+      == ["OK 3", "SIGNAL STARTED A 09:01:06Z", "SIGNAL FLAG A U", "SIGNAL UFD A"]
+
+    expect command("GENERAL_RECALL a") == "OK SCHEDULED A 09:01:13Z LASER"
+    heard = receive("GBR1")
+    expect heard.has("ENDED UFD A") and heard.last() == "SIGNAL SCHEDULED A 09:01:13Z"
+    expect command("PENALIZE a GBR1") == "ERR wrong_flag U"
+    accept(["FLAG a black"])
+    expect command("PENALIZE a GBR1") == "ERR wrong_flag U"
+  })
+}
+
+test "there's no penalty under P or I, where a recall works as ever" {
+  flag = each("P", "I")
+  with_start_under(flag, () => {
+    wait_for_second(7)
+    expect command("PENALIZE a GBR1") == "ERR wrong_flag {flag}"
+    accept(["RECALL a GBR1"])
+    stages = ["WARNING", "PREPARATORY", "FINAL", "STARTED"].map(stage => "{stage} A 09:01:06Z")
+    expect signals("GBR1") == stages + ["RECALL A"]
+  })
+}
+
+test "a penalty that's refused changes nothing" {
+  with_start_under("BLACK", () => {
+    wait_for_second(5)
+    expect command("PENALIZE a GBR1") == "ERR wrong_stage FINAL"
+    wait_for_second(7)
+    expect command("PENALIZE a GBR1 NZL7") == "ERR not_in_start NZL7"
+    expect command("PENALIZE a GBR1 X9") == "ERR unknown_boat X9"
+    expect command("PENALIZE b GBR1") == "ERR unknown_start B"
+    expect command("RECALL a GBR1") == "ERR wrong_flag BLACK"
+    expect signals("GBR1").last() == "STARTED A 09:01:06Z"
+  })
+}
+
+test "a penalty outlasts a withdrawal, and ends with its start" {
+  with_start_under("BLACK", () => {
+    wait_for_second(7)
+    _ = receive("GBR1")
+    accept(["PENALIZE a GBR1"])
+    expect receive("GBR1") == ["ENDED STARTED A 09:01:06Z", "ENDED FLAG A BLACK", "SIGNAL BFD A"]
+    accept(["WITHDRAW GBR1", "ENTER finn GBR1"])
+    expect welcome("GBR1") == ["OK 0"]
+    accept(["WITHDRAW GBR1", "ENTER laser GBR1"])
+    scenarios.close("GBR1")
+    expect subscribe("GBR1") == ["OK 1", "SIGNAL BFD A"]
+
+    accept(["CANCEL a"])
+    expect receive("GBR1") == ["ENDED BFD A", "SIGNAL CANCELLED A"]
+    expect welcome("GBR2") == ["OK 1", "SIGNAL CANCELLED A"]
+    accept(["CLOSE a"])
+    wait_for_second(10)
+    expect command("SCHEDULE a NEXT laser") == "OK SCHEDULED A 09:01:16Z LASER"
+    for sail in ["GBR1", "GBR2"] {
+      expect welcome(sail) == ["OK 1", "SIGNAL SCHEDULED A 09:01:16Z"]
+    }
+  })
+}
+
 // ## Generated race days
 
 type Stop = killed | power_cut | shut_down

@@ -35,6 +35,7 @@ pub type Step =
   | general_recall(Color)
   | recall(Color, Boat)
   | clear(Color, Boat)
+  | penalize(Color, Boat, Boat)
   | cancel(Color)
   | close(Color)
 
@@ -74,6 +75,7 @@ pub fn Step.line(self) -> Text? {
     :general_recall(name) => "GENERAL_RECALL {name}"
     :recall(name, boat) => "RECALL {name} {boat.sail()}"
     :clear(name, boat) => "CLEAR {name} {boat.sail()}"
+    :penalize(name, one, another) => "PENALIZE {name} {one.sail()} {another.sail()}"
     :cancel(name) => "CANCEL {name}"
     :close(name) => "CLOSE {name}"
   }
@@ -87,9 +89,26 @@ pub const busy_first_start: List<Step> = [
   :recall(:red, Boat { home: :green, number: 1 }),
 ]
 
+// Fewer still get to a penalty. In these steps one start is run under each flag
+// in turn, with a general recall between.
+pub fn restarts(flags: [Hoist]) -> List<Step> {
+  (early, other) = (Boat { home: :red, number: 1 }, Boat { home: :green, number: 1 })
+  var steps: List<Step> = [:schedule(:red, none, :green)]
+  for i, flag in flags {
+    if i > 0 { steps.push(:general_recall(:red)) }
+    steps.append([:flag(:red, flag), :wait_for_gun, :penalize(:red, early, early)])
+    steps.push(:recall(:red, other))
+  }
+
+  steps
+}
+
 // ## The model
 
 pub type Status = counting | held | gone | off
+
+// A boat that was over the line at a gun.
+pub data Over { boat: Boat, gun: Int, flag: Hoist }
 
 pub data Race {
   name: Color,
@@ -101,6 +120,8 @@ pub data Race {
   general_recall: Bool = false,
   early: List<Boat> = [],
   flag: Hoist = :p,
+  guns: List<Hoist> = [],  // the flag that each of its guns fired under
+  over: List<Over> = [],
 }
 
 pub data Model {
@@ -119,6 +140,18 @@ fn Race.is_to_go(self) -> Bool { @status is :counting | :held }
 fn Race.set_time(edit self, wanted: Int, now: Int) {
   @time = max(wanted, now + @countdown.final + @countdown.warning)
   @left = @time - now
+}
+
+fn Race.count(self, boat: Boat, flag: Hoist) -> Int {
+  @over.count(over => over.boat == boat and over.flag == flag)
+}
+
+fn Race.penalize(edit self, boat: Boat) {
+  if @status is not :gone and not @general_recall { fail Refused {} }
+  over = Over { boat, gun: @guns.size, flag: @guns[@guns.size - 1] }
+  if over.flag is :p | :i or (over.flag is :u and @status is not :gone) { fail Refused {} }
+  if @count(boat, :black) > 0 and not @over.has(over) { fail Refused {} }
+  @over.push_unique(over)
 }
 
 fn Model.find(self, name: Color, statuses: [Status]) -> Size {
@@ -145,6 +178,7 @@ pub fn Model.pass_time(edit self, seconds: Int) {
     if race.left <= race.countdown.warning { race.general_recall = false }
     if race.left <= 0 {
       race.status = :gone
+      race.guns.push(race.flag)
       @last_gun = race.time
     }
   }
@@ -209,20 +243,32 @@ fn Model.apply(edit self, step: Step) {
       race = @races.remove(@find(name, [:gone]))
       var again = Race { ..race, status: :counting, general_recall: true, early: [] }
       again.set_time(@now, @now)
+      again.over.retain(over => over.flag is not :u)
       @races.push(again)
     }
     :recall(name, boat) => {
       edit race = @races[@find(name, [:gone])]
       if not race.fleets.has(@fleets.get(boat) else fail Refused {}) { fail Refused {} }
+      if race.guns.last() is some(:u | :black) or race.count(boat, :black) > 0 { fail Refused {} }
       race.early.push_unique(boat)
     }
     :clear(name, boat) => {
       edit race = @races[@find(name, [:gone])]
       _ = race.early.remove(race.early.find(boat) else fail Refused {})
     }
+    :penalize(name, one, another) => {
+      place = @find(name, Status.all)
+      var race = copy @races[place]
+      for boat in [one, another] {
+        if not race.fleets.has(@fleets.get(boat) else fail Refused {}) { fail Refused {} }
+        race.penalize(boat)
+      }
+
+      @races[place] = race
+    }
     :cancel(name) => {
       edit race = @races[@find(name, Status.all)]
-      race = Race { ..race, status: :off, general_recall: false, early: [], flag: :p }
+      race = Race { ..race, status: :off, general_recall: false, early: [], flag: :p, over: [] }
     }
     :close(name) => _ = @races.remove(@find(name, [:gone, :off]))
   }
@@ -259,9 +305,19 @@ pub fn Model.signals(self, boat: Boat) -> List<Text>? {
   var signals = List<Text>()
   for race in @races {
     if not race.fleets.has(fleet) { continue }
+    if race.count(boat, :black) > 0 {
+      signals.push("BFD {race.name.word()}")
+      continue
+    }
+
     signals.push(race.signal())
     if race.general_recall { signals.push("GENERAL_RECALL {race.name.word()}") }
     if race.flag is not :p { signals.push("FLAG {race.name.word()} {race.flag.word()}") }
+    if race.count(boat, :z) > 0 {
+      signals.push("ZFP {race.name.word()} {race.count(boat, :z)}")
+    }
+
+    if race.count(boat, :u) > 0 { signals.push("UFD {race.name.word()}") }
     if race.early.has(boat) { signals.push("RECALL {race.name.word()}") }
   }
 
@@ -277,6 +333,6 @@ pub fn follow(edit board: List<Text>, line: Str) {
   }
 
   // She never holds two times, even partway through an update.
-  extras = ["RECALL", "GENERAL_RECALL", "FLAG"]
+  extras = ["RECALL", "GENERAL_RECALL", "FLAG", "ZFP", "UFD"]
   expect board.count(signal => not extras.has(signal.cut(' ').0)) <= 1
 }

@@ -135,7 +135,7 @@ pub type Order {
   }
 
   // Only these touch a start that went or was cancelled, and each claims what it leaves alone.
-  claim every method except [advance, general_recall, recall, clear, cancel, close] {
+  claim every method except [advance, general_recall, recall, clear, penalize, cancel, close] {
     identical(@past, old @past)
   }
 
@@ -319,15 +319,14 @@ pub fn Order.general_recall(edit self, name: Name, now: Time) {
   claim keeps_others(old @past, @past, name)
 
   place = @find_started(name)
-  var start = @past.remove(place).afresh(:scheduled)
-  start.has_general_recall = true
+  var start = @past.remove(place).sent_back()
   start.move_to(start.time, now)
   @waiting.push(start)
   space_out(edit @waiting, @last_gun, @gap, now)
 }
 
 pub fn Order.recall(edit self, name: Name, sail: Sail) {
-  claim succeeds == (old self).has_gone(name)
+  claim succeeds == any start in old @past { start.name == name and start.may_recall(sail) }
   claim @differs_only_in_recalls(old self)
   claim every start: Name {
     every boat: Sail {
@@ -336,8 +335,10 @@ pub fn Order.recall(edit self, name: Name, sail: Sail) {
     }
   }
 
-  place = @find_started(name)
-  @past[place].recalled.add(sail)
+  edit start = @past[@find_started(name)]
+  if start.flag is :u | :black { fail Refusal.wrong_flag(start.flag) }
+  if start.bars(sail) { fail Refusal.barred(sail) }
+  start.recalled.add(sail)
 }
 
 // Ends the recall of a boat that has come back and started properly.
@@ -355,6 +356,15 @@ pub fn Order.clear(edit self, name: Name, sail: Sail) {
   if not @past[place].recalled.swap_remove(sail) { fail Refusal.not_recalled(sail) }
 }
 
+// Gives a boat the penalty for being over the line at the start's latest gun.
+pub fn Order.penalize(edit self, name: Name, sail: Sail) {
+  if @waiting.find_where(start => start.name == name) is some(place) {
+    @waiting[place].penalize(sail)
+  } else {
+    @past[@find_past(name)].penalize(sail)
+  }
+}
+
 // Calls a start off, before or after its gun. The other starts keep their times.
 pub fn Order.cancel(edit self, name: Name) {
   claim every start in @waiting { start.name != name }
@@ -364,7 +374,7 @@ pub fn Order.cancel(edit self, name: Name) {
   claim identical(@waiting, (old @waiting).filter(start => start.name != name))
   claim keeps_others(old @past, @past, name)
 
-  cancelled = Start { ..@start(name).afresh(:cancelled), flag: :p }
+  cancelled = @start(name).cancelled()
   @waiting.retain(start => start.name != name)
   @past.retain(start => start.name != name)
 

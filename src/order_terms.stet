@@ -70,6 +70,10 @@ pub spec fn follows(after: Start, before: Start) -> Bool {
   after.time == before.time or (after.time > before.time and after.stage is :scheduled | :postponed)
 }
 
+pub spec fn Order.any_start(self, test: fn(Start) -> Bool) -> Bool {
+  any start in @waiting { test(start) } or any start in @past { test(start) }
+}
+
 pub spec fn Order.is_waiting(self, name: Name) -> Bool {
   any start in @waiting { start.name == name }
 }
@@ -101,6 +105,19 @@ pub spec fn Order.differs_only_in_recalls(self, other: Order) -> Bool {
     and every i in 0..@past.size {
       identical(@past[i], Start { ..other.past[i], recalled: @past[i].recalled })
     }
+}
+
+pub spec fn Order.differs_only_in_penalties(self, other: Order) -> Bool {
+  @gap == other.gap
+    and @last_gun == other.last_gun
+    and differ_only_in_penalties(@waiting, other.waiting)
+    and differ_only_in_penalties(@past, other.past)
+}
+
+spec fn differ_only_in_penalties(starts: [Start], others: [Start]) -> Bool {
+  starts.size == others.size and every i in 0..starts.size {
+    identical(starts[i], Start { ..others[i], penalties: starts[i].penalties })
+  }
 }
 
 pub spec fn Order.can_add(self, name: Name, fleets: [Fleet]) -> Bool {

@@ -25,6 +25,7 @@ pub type Command =
   | set_flag(start: Name, flag: Flag)
   | recall(start: Name, sails: List<Sail>)
   | clear(start: Name, sails: List<Sail>)
+  | penalize(start: Name, sails: List<Sail>)
   | general_recall(start: Name)
   | cancel(start: Name)
   | close(start: Name)
@@ -81,6 +82,7 @@ fn parse_command(verb: Str, arguments: [Str]) -> Command {
     }
     "RECALL" => :recall(name(word_at(arguments, 0)), names_from(arguments, 1))
     "CLEAR" => :clear(name(word_at(arguments, 0)), names_from(arguments, 1))
+    "PENALIZE" => :penalize(name(word_at(arguments, 0)), names_from(arguments, 1))
     "GENERAL_RECALL" => :general_recall(name(only(arguments)))
     "CANCEL" => :cancel(name(only(arguments)))
     "CLOSE" => :close(name(only(arguments)))

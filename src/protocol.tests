@@ -23,6 +23,7 @@ test "a command with missing, extra or malformed arguments is refused" {
     "FLAG A Z U",
     "RECALL A",
     "CLEAR",
+    "PENALIZE A",
     "GENERAL_RECALL A 1",
     "SEQUENCE 3 2",
     "SEQUENCE 3 3 1",

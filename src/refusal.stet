@@ -1,4 +1,5 @@
 // Why a request was refused. A refused request changes nothing.
+import ./flags { Flag }
 import ./names { Fleet, Name, Sail }
 import ./starts { Stage }
 
@@ -11,8 +12,10 @@ pub type Refusal =
   | start_exists(Name)
   | fleet_busy(Fleet)   // It's in another start.
   | wrong_stage(Stage)  // The command doesn't apply to a start that's at this stage.
+  | wrong_flag(Flag)    // Nor does it apply to a gun under this flag.
   | not_in_start(Sail)
   | not_recalled(Sail)
+  | barred(Sail)  // She was black-flagged at an earlier gun.
   | nothing_postponed
   | not_later  // A delay has to be to a later time.
   | in_the_past
@@ -32,8 +35,10 @@ pub fn Refusal.words(self) -> Text {
     :start_exists(name) => "start_exists {name}"
     :fleet_busy(fleet) => "fleet_busy {fleet}"
     :wrong_stage(stage) => "wrong_stage {stage.word()}"
+    :wrong_flag(flag) => "wrong_flag {flag.word()}"
     :not_in_start(sail) => "not_in_start {sail}"
     :not_recalled(sail) => "not_recalled {sail}"
+    :barred(sail) => "barred {sail}"
     :nothing_postponed => "nothing_postponed"
     :not_later => "not_later"
     :in_the_past => "in_the_past"

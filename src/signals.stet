@@ -12,18 +12,27 @@ pub type Signal =
   | general_recall(start: Name)
   | individual_recall(start: Name)
   | flag(start: Name, flag: Flag)
+  | z_penalty(start: Name, count: Size)
+  | u_penalty(start: Name)
+  | black_penalty(start: Name)
 
 pub data Update { ended: List<Signal>, given: List<Signal> }
 
 // When a start has a signal in force for a boat.
 spec fn applies(signal: Signal, start: Start, sail: Sail, fleet: Fleet) -> Bool {
-  start.fleets.has(fleet) and match signal {
+  if not start.fleets.has(fleet) { return false }
+  if start.bars(sail) { return signal == :black_penalty(start.name) }
+  match signal {
     :stage(name, stage, time) => name == start.name
       and stage == start.stage
       and time == if stage is :postponed | :cancelled { none } else { some(start.time) }
     :general_recall(name) => name == start.name and start.has_general_recall
     :individual_recall(name) => name == start.name and start.recalled.has(sail)
     :flag(name, flag) => name == start.name and flag == start.flag and flag is not :p
+    :z_penalty(name, count) =>
+      name == start.name and count > 0 and count == start.count_penalties(sail, :z)
+    :u_penalty(name) => name == start.name and start.has_penalty(sail, :u)
+    :black_penalty(_) => false
   }
 }
 
@@ -47,9 +56,13 @@ fn from_start(start: Start, sail: Sail, fleet: Fleet) -> List<Signal> {
 
   var signals = List<Signal>()
   if not start.fleets.has(fleet) { return signals }
+  if start.bars(sail) { return [:black_penalty(start.name)] }
   if start.has_general_recall { signals.push(:general_recall(start.name)) }
   signals.push(:stage(start.name, start.stage, start.announced_time()))
   if start.flag is not :p { signals.push(:flag(start.name, start.flag)) }
+  z_count = start.count_penalties(sail, :z)
+  if z_count > 0 { signals.push(:z_penalty(start.name, z_count)) }
+  if start.has_penalty(sail, :u) { signals.push(:u_penalty(start.name)) }
   if start.recalled.has(sail) { signals.push(:individual_recall(start.name)) }
   signals
 }
@@ -72,13 +85,13 @@ pub fn update(known: [Signal], current: [Signal]) -> Update {
 }
 
 // **A new time is told.** Whatever the committee did between two looks at the order, a boat whose
-// start has a time that it didn't have before is sent that time.
+// start has a time that it didn't have before is sent that time, unless she's barred.
 pub proof fn new_time_is_told(before: Order, after: Order, place: Size, sail: Sail, fleet: Fleet) {
   require place < after.waiting.size
 
   spec start = after.waiting[place]
 
-  require start.fleets.has(fleet) and start.stage is not :postponed
+  require start.fleets.has(fleet) and start.stage is not :postponed and not start.bars(sail)
   require every other in before.waiting { other.name != start.name or other.time != start.time }
 
   claim update(in_force(before, sail, fleet), in_force(after, sail, fleet)).given
@@ -96,7 +109,8 @@ pub proof fn signals_agree(order: Order, sail: Sail, fleet: Fleet, one: Signal, 
   // She's only told to come back after her gun, and only told of a new start before its countdown.
   claim if one is :stage(_, stage, _) {
     match other {
-      :stage(_, _, _) | :flag(_, _) => true
+      :stage(_, _, _) | :flag(_, _) | :z_penalty(_, _) | :u_penalty(_) => true
+      :black_penalty(_) => false
       :individual_recall(_) => stage is :started
       :general_recall(_) => stage is :scheduled | :postponed
     }
@@ -106,6 +120,7 @@ pub proof fn signals_agree(order: Order, sail: Sail, fleet: Fleet, one: Signal, 
 spec fn Signal.start(self) -> Name {
   match self {
     :stage(name, _, _) | :general_recall(name) | :individual_recall(name) | :flag(name, _) => name
+    :z_penalty(name, _) | :u_penalty(name) | :black_penalty(name) => name
   }
 }
 
@@ -116,6 +131,9 @@ pub fn Signal.words(self) -> Text {
     :general_recall(start) => "GENERAL_RECALL {start}"
     :individual_recall(start) => "RECALL {start}"
     :flag(start, flag) => "FLAG {start} {flag.word()}"
+    :z_penalty(start, count) => "ZFP {start} {count}"
+    :u_penalty(start) => "UFD {start}"
+    :black_penalty(start) => "BFD {start}"
   }
 }
 

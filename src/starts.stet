@@ -1,6 +1,7 @@
 // One start, which is shared by one fleet or several, and its countdown.
-import ./flags { Flag }
+import ./flags { Flag, Gun }
 import ./names { Fleet, Name, Sail }
+import ./refusal { Refusal }
 import ./times { Seconds, Time }
 
 // The latest signal that a start has had.
@@ -29,11 +30,27 @@ pub data Start {
   has_general_recall: Bool = false,  // from the recall until the new countdown's first signal
   recalled: Set<Sail> = Set(),       // the boats that started early and haven't come back
   flag: Flag = :p,
+  recalled_gun: Gun = Gun { number: 0, flag: :p },  // the latest that had a general recall
+  penalties: Map<Sail, List<Gun>> = Map(),  // the guns that each boat was over at, earliest first
 }
 
 // The same start at another stage, with no recall of either kind in force.
 pub fn Start.afresh(self, stage: Stage) -> Start {
   Start { ..self, stage, has_general_recall: false, recalled: Set() }
+}
+
+// The same start called off, which ends its flag and its penalties too.
+pub fn Start.cancelled(self) -> Start {
+  Start { ..@afresh(:cancelled), flag: :p, penalties: Map() }
+}
+
+// A start that has gone, after its general recall. That ends the penalties under U.
+pub fn Start.sent_back(self) -> Start {
+  var start = @afresh(:scheduled)
+  start.has_general_recall = true
+  start.recalled_gun = @fired_gun()
+  for _, edit guns in start.penalties { guns.retain(gun => gun.flag is not :u) }
+  start
 }
 
 // A start that's postponed or cancelled has no time to tell anyone.
@@ -110,4 +127,51 @@ pub fn Start.count_down(edit self, now: Time) {
   } else {
     :warning
   }
+}
+
+// ## Penalties
+
+// The gun of a start that has gone. Its flag can't change until a general recall.
+fn Start.fired_gun(self) -> Gun { Gun { number: @recalled_gun.number + 1, flag: @flag } }
+
+// The gun that boats can be named for, if there is one.
+pub fn Start.latest_gun(self) -> Gun? {
+  if @stage is :started { return @fired_gun() }
+  if @has_general_recall { @recalled_gun } else { none }
+}
+
+pub fn Start.penalties_of(self, sail: Sail) -> [Gun] {
+  if @penalties.get(sail) is some(guns) { guns } else { [] }
+}
+
+pub fn Start.count_penalties(self, sail: Sail, flag: Flag) -> Size {
+  @penalties_of(sail).count(gun => gun.flag == flag)
+}
+
+pub fn Start.has_penalty(self, sail: Sail, flag: Flag) -> Bool {
+  @penalties_of(sail).any(gun => gun.flag == flag)
+}
+
+pub fn Start.bars(self, sail: Sail) -> Bool { @has_penalty(sail, :black) }
+
+pub fn Start.penalize(edit self, sail: Sail) {
+  gun = @latest_gun() else fail Refusal.wrong_stage(@stage)
+  if gun.flag is :p | :i or (gun.flag is :u and @has_general_recall) {
+    fail Refusal.wrong_flag(gun.flag)
+  }
+
+  if @penalties_of(sail).has(gun) { return }
+  if @bars(sail) { fail Refusal.barred(sail) }
+  @penalties.get_or_insert(sail, []).push(gun)
+}
+
+// Nobody can come back under U or BLACK, and a boat that's barred isn't in the race.
+pub spec fn Start.may_recall(self, sail: Sail) -> Bool {
+  @stage is :started and @flag is :p | :i | :z and not @bars(sail)
+}
+
+pub spec fn Start.may_penalize(self, sail: Sail) -> Bool {
+  gun = @latest_gun() else return false
+  (gun.flag is :z | :black or (gun.flag is :u and @stage is :started))
+    and (not @bars(sail) or @penalties_of(sail).has(gun))
 }
