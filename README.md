@@ -66,6 +66,7 @@ The committee begins with `COMMITTEE token`, on as many connections as it likes.
 | `FLAG start flag` | Sets a start's flag to `P`, `I`, `Z`, `U` or `BLACK`. |
 | `RECALL start sail…`, `CLEAR start sail…` | Gives or ends individual recalls, after the gun. |
 | `PENALIZE start sail…` | Names boats that were over the line at the start's latest gun. |
+| `PARDON start sail…` | Takes back each boat's latest penalty in that start. |
 | `GENERAL_RECALL start` | Sends a start that has gone to the back of the order, and ends its individual recalls. |
 | `CANCEL start` | Calls a start off, before or after its gun. |
 | `CLOSE start` | Ends the signals of a start that went or was cancelled. Its name and fleets can then be scheduled again. |
@@ -86,6 +87,8 @@ Every start begins under P. `FLAG` is accepted while the start is postponed, or 
 | Z | Works | Gives `ZFP` | It stays, and she restarts. |
 | U | `ERR wrong_flag U` | Gives `UFD` | It ends, and she restarts. `PENALIZE` gets `ERR wrong_flag U`. |
 | BLACK | `ERR wrong_flag BLACK` | Gives `BFD` | It stays, and she's out. Naming her for a later gun gets `ERR barred sail`. |
+
+`PARDON` is for a misread number, and works at any stage. A boat with no penalty gets `ERR not_penalized sail`. One that's no longer barred gets the signals in force at once.
 
 ### A missed gun
 A gun is *missed* if the broker can first give it 3 seconds or more after its time, or the gap or more if that's less. It may have been down or stalled, its disk may have been failing or too slow to save the gun in time, or its clock may have been set forward.

@@ -64,6 +64,7 @@ fn apply(edit state: State, command: Command, now: Time) -> Text {
     :recall(name, sails) => recall(edit state, name, sails)
     :clear(name, sails) => clear(edit state.order, name, sails)
     :penalize(name, sails) => penalize(edit state, name, sails)
+    :pardon(name, sails) => pardon(edit state.order, name, sails)
     :general_recall(name) => {
       state.order.general_recall(name, now)
       return "OK {describe(state.order.start(name))}"
@@ -126,6 +127,12 @@ fn penalize(edit state: State, name: Name, sails: [Sail]) {
   for sail in sails {
     check_in_start(state, name, sail)
     state.order.penalize(name, sail)
+  }
+}
+
+fn pardon(edit order: Order, name: Name, sails: [Sail]) {
+  for done, sail in sails {
+    if not sails[..done].has(sail) { order.pardon(name, sail) }
   }
 }
 
@@ -201,7 +208,7 @@ spec fn is_carried_out(command: Command, state: State, after: Order) -> Bool {
     }
     :recall(name, sails) => sets_recalls(before, after, name, sails, true)
     :clear(name, sails) => sets_recalls(before, after, name, sails, false)
-    :penalize(_, _) => after.differs_only_in_penalties(before)
+    :penalize(_, _) | :pardon(_, _) => after.differs_only_in_penalties(before)
     :general_recall(name) => after.waiting.size == before.waiting.size + 1
       and every i in 0..before.waiting.size { identical(after.waiting[i], before.waiting[i]) }
       and any was in before.past {
@@ -238,6 +245,9 @@ spec fn is_allowed(command: Command, state: State, now: Time) -> Bool? {
     :recall(name, sails) => every sail in sails { may_recall(state, name, sail) }
     :clear(name, sails) => every sail in sails { order.is_recalled(name, sail) }
     :penalize(name, sails) => every sail in sails { may_penalize(state, name, sail) }
+    :pardon(name, sails) => every sail in sails {
+      order.any_start(start => start.name == name and not start.penalties_of(sail).is_empty())
+    }
     :general_recall(name) => order.has_gone(name)
     :cancel(name) => order.is_waiting(name) or order.is_past(name)
     :close(name) => order.is_past(name)

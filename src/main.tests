@@ -1270,6 +1270,104 @@ test "a penalty outlasts a withdrawal, and ends with its start" {
   })
 }
 
+test "a pardon that's refused changes nothing" {
+  with_black_flagged_boat(() => {
+    accept(["PENALIZE a GBR1"])
+    _ = receive("GBR1")
+    expect command("PARDON a GBR1 GBR2") == "ERR not_penalized GBR2"
+    expect command("PARDON b GBR1") == "ERR unknown_start B"
+    expect receive("GBR1") == []
+  })
+}
+
+test "a boat that's pardoned gets the signals in force at once, and then her gun" {
+  with_black_flagged_boat(() => {
+    accept(["PENALIZE a GBR1"])
+    _ = receive("GBR1")
+    wait_for_second(10)
+    accept(["PARDON a GBR1"])
+    expect receive("GBR1") == ["ENDED BFD A", "SIGNAL PREPARATORY A 09:01:13Z"]
+    wait_for_second(14)
+    expect signals("GBR1") == ["FINAL A 09:01:13Z", "STARTED A 09:01:13Z"]
+    expect command("PARDON a GBR1") == "ERR not_penalized GBR1"
+  })
+}
+
+test "a pardon takes back only her latest penalty, even if she's named twice or withdrawn" {
+  flag = each("Z", "U", "BLACK")
+  with_start_under("Z", () => {
+    wait_for_second(7)
+    accept(["PENALIZE a GBR1"])
+    expect command("GENERAL_RECALL a") == "OK SCHEDULED A 09:01:13Z LASER"
+    accept(["FLAG a {flag}"])
+    wait_for_second(13)
+    accept(["PENALIZE a GBR1"])
+    penalized = welcome("GBR1")
+
+    accept(["WITHDRAW GBR1", "PARDON a GBR1 GBR1", "ENTER laser GBR1"])
+    expect welcome("GBR1")
+      == ["OK 3", "SIGNAL STARTED A 09:01:13Z", "SIGNAL FLAG A {flag}", "SIGNAL ZFP A 1"]
+    accept(["PENALIZE a GBR1"])
+    expect welcome("GBR1") == penalized
+  })
+}
+
+test "officers who name a boat at once give her one penalty, and only one of them can pardon it" {
+  with_start_under("Z", () => {
+    for i in 0..3 { sign_in("officer-{i}") }
+    wait_for_second(7)
+    for (verb, expected) in [("PENALIZE", 3), ("PARDON", 1)] {
+      replies =
+        simulate(only: [], () => tasks.map_index(3, i => send("officer-{i}", "{verb} a GBR1")))
+      expect replies.count(reply => reply == ["OK"]) == expected
+    }
+
+    expect receive("GBR1").last_items(2) == ["SIGNAL ZFP A 1", "ENDED ZFP A 1"]
+    expect signals("GBR2").last() == "STARTED A 09:01:06Z"
+  })
+}
+
+test "a penalty that races a general recall stays under BLACK, and doesn't under U" {
+  flag = each("BLACK", "U")
+  with_start_under(flag, () => {
+    lines: List<Text> = ["PENALIZE a GBR1", "GENERAL_RECALL a", "FLAG a z"]
+    for line in lines { sign_in(line) }
+    wait_for_second(7)
+    replies = simulate(only: [], () => tasks.map(lines, line => send(line, line)))
+
+    heard = welcome("GBR1")
+    if flag == "BLACK" {
+      expect replies[0] == ["OK"] and heard == ["OK 1", "SIGNAL BFD A"]
+    } else {
+      expect heard == welcome("GBR2") and heard.has("SIGNAL SCHEDULED A 09:01:13Z")
+    }
+  })
+}
+
+test "whatever fails, a confirmed flag, penalty or pardon is kept" {
+  (line, sail) = each(("FLAG a z", "f1"), ("PENALIZE a l2", "l2"), ("PARDON a l1", "l1"))
+  with_race_day(() => {
+    accept(["FLAG a black", "POSTPONE b"])
+    move_clock(10m)
+    accept(["PENALIZE a l1"])
+    expect command("GENERAL_RECALL a") == "OK POSTPONED A - LASER FINN"
+    was = welcome(sail)
+    reply = simulate(() => command(line))
+
+    power_loss()
+    start([])
+    restart: List<Text> = ["OK 3", "SIGNAL GENERAL_RECALL A", "SIGNAL POSTPONED A"]
+    expected: List<Text> = match sail {
+      "f1" => restart + ["SIGNAL FLAG A Z"]
+      "l1" => restart + ["SIGNAL FLAG A BLACK"]
+      else => ["OK 1", "SIGNAL BFD A"]
+    }
+
+    heard = welcome(sail)
+    expect (heard == expected and reply != "ERR not_saved") or (heard == was and reply != "OK")
+  })
+}
+
 // ## Generated race days
 
 type Stop = killed | power_cut | shut_down

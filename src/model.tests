@@ -36,6 +36,7 @@ pub type Step =
   | recall(Color, Boat)
   | clear(Color, Boat)
   | penalize(Color, Boat, Boat)
+  | pardon(Color, Boat, Boat)
   | cancel(Color)
   | close(Color)
 
@@ -76,6 +77,7 @@ pub fn Step.line(self) -> Text? {
     :recall(name, boat) => "RECALL {name} {boat.sail()}"
     :clear(name, boat) => "CLEAR {name} {boat.sail()}"
     :penalize(name, one, another) => "PENALIZE {name} {one.sail()} {another.sail()}"
+    :pardon(name, one, another) => "PARDON {name} {one.sail()} {another.sail()}"
     :cancel(name) => "CANCEL {name}"
     :close(name) => "CLOSE {name}"
   }
@@ -265,6 +267,15 @@ fn Model.apply(edit self, step: Step) {
       }
 
       @races[place] = race
+    }
+    :pardon(name, one, another) => {
+      edit race = @races[@find(name, Status.all)]
+      var left = copy race.over
+      for boat in Set.of([one, another]) {
+        _ = left.remove(left.find_last_where(over => over.boat == boat) else fail Refused {})
+      }
+
+      race.over = left
     }
     :cancel(name) => {
       edit race = @races[@find(name, Status.all)]

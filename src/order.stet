@@ -135,9 +135,16 @@ pub type Order {
   }
 
   // Only these touch a start that went or was cancelled, and each claims what it leaves alone.
-  claim every method except [advance, general_recall, recall, clear, penalize, cancel, close] {
-    identical(@past, old @past)
-  }
+  claim every method except [
+    advance,
+    general_recall,
+    recall,
+    clear,
+    penalize,
+    pardon,
+    cancel,
+    close,
+  ] { identical(@past, old @past) }
 
   // Only `set_gap` changes the gap.
   claim every method except [set_gap] { @gap == old @gap }
@@ -362,6 +369,15 @@ pub fn Order.penalize(edit self, name: Name, sail: Sail) {
     @waiting[place].penalize(sail)
   } else {
     @past[@find_past(name)].penalize(sail)
+  }
+}
+
+// Takes back a boat's latest penalty in this start.
+pub fn Order.pardon(edit self, name: Name, sail: Sail) {
+  if @waiting.find_where(start => start.name == name) is some(place) {
+    @waiting[place].pardon(sail)
+  } else {
+    @past[@find_past(name)].pardon(sail)
   }
 }
 

@@ -26,6 +26,7 @@ pub type Command =
   | recall(start: Name, sails: List<Sail>)
   | clear(start: Name, sails: List<Sail>)
   | penalize(start: Name, sails: List<Sail>)
+  | pardon(start: Name, sails: List<Sail>)
   | general_recall(start: Name)
   | cancel(start: Name)
   | close(start: Name)
@@ -83,6 +84,7 @@ fn parse_command(verb: Str, arguments: [Str]) -> Command {
     "RECALL" => :recall(name(word_at(arguments, 0)), names_from(arguments, 1))
     "CLEAR" => :clear(name(word_at(arguments, 0)), names_from(arguments, 1))
     "PENALIZE" => :penalize(name(word_at(arguments, 0)), names_from(arguments, 1))
+    "PARDON" => :pardon(name(word_at(arguments, 0)), names_from(arguments, 1))
     "GENERAL_RECALL" => :general_recall(name(only(arguments)))
     "CANCEL" => :cancel(name(only(arguments)))
     "CLOSE" => :close(name(only(arguments)))

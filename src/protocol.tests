@@ -24,6 +24,7 @@ test "a command with missing, extra or malformed arguments is refused" {
     "RECALL A",
     "CLEAR",
     "PENALIZE A",
+    "PARDON A",
     "GENERAL_RECALL A 1",
     "SEQUENCE 3 2",
     "SEQUENCE 3 3 1",

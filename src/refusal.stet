@@ -15,6 +15,7 @@ pub type Refusal =
   | wrong_flag(Flag)    // Nor does it apply to a gun under this flag.
   | not_in_start(Sail)
   | not_recalled(Sail)
+  | not_penalized(Sail)
   | barred(Sail)  // She was black-flagged at an earlier gun.
   | nothing_postponed
   | not_later  // A delay has to be to a later time.
@@ -38,6 +39,7 @@ pub fn Refusal.words(self) -> Text {
     :wrong_flag(flag) => "wrong_flag {flag.word()}"
     :not_in_start(sail) => "not_in_start {sail}"
     :not_recalled(sail) => "not_recalled {sail}"
+    :not_penalized(sail) => "not_penalized {sail}"
     :barred(sail) => "barred {sail}"
     :nothing_postponed => "nothing_postponed"
     :not_later => "not_later"

@@ -165,6 +165,12 @@ pub fn Start.penalize(edit self, sail: Sail) {
   @penalties.get_or_insert(sail, []).push(gun)
 }
 
+pub fn Start.pardon(edit self, sail: Sail) {
+  edit guns = @penalties.get(sail) else fail Refusal.not_penalized(sail)
+  _ = guns.pop() else fail Refusal.not_penalized(sail)
+  if guns.is_empty() { @penalties.swap_remove(sail) }
+}
+
 // Nobody can come back under U or BLACK, and a boat that's barred isn't in the race.
 pub spec fn Start.may_recall(self, sail: Sail) -> Bool {
   @stage is :started and @flag is :p | :i | :z and not @bars(sail)
