@@ -71,10 +71,11 @@ The committee begins with `COMMITTEE token`, on as many connections as it likes.
 | `CANCEL start` | Calls a start off, before or after its gun. |
 | `CLOSE start` | Ends the signals of a start that went or was cancelled. Its name and fleets can then be scheduled again. |
 | `ORDER` | Replies `OK n GAP seconds`, and a line for each of the n starts: its stage, name, time (or `-`) and fleets. |
+| `PENALTIES start` | Replies `OK n FLAG flag`, with the start's flag now, and n lines for the scorer. |
 
 A time that the committee asks for is the earliest that the start can go. The broker makes it later if it has to, to keep the gap and to leave room for the whole countdown after a pause as long as its final part (six minutes in all, by default). It then delays any starts behind that are too close. `SCHEDULE`, `DELAY` and `GENERAL_RECALL` reply with the start's line, which has its real time.
 
-`OK` means that the command is saved. `ERR` is followed by a reason, such as `unknown_boat GBR9` or `wrong_stage STARTED` (src/refusal.stet lists them), and means that the command changed nothing. If the disk fails, the reason is `not_saved`, or `maybe_saved` if the command may have taken effect after all. After that or no reply, check `ORDER` before you try again.
+`OK` means that the command is saved. `ERR` is followed by a reason, such as `unknown_boat GBR9` or `wrong_stage STARTED` (src/refusal.stet lists them), and means that the command changed nothing. If the disk fails, the reason is `not_saved`, or `maybe_saved` if the command may have taken effect after all. After that or no reply, check `ORDER` or `PENALTIES` before you try again, since a second `PARDON` would take back another penalty.
 
 ### Flags and penalties
 Every start begins under P. `FLAG` is accepted while the start is postponed, or is waiting and its preparatory signal isn't yet due. The flag lasts through delays, postponements, the gun and general recalls. `CANCEL` puts it back to P, and ends all the start's penalties. None of this moves a start.
@@ -89,6 +90,8 @@ Every start begins under P. `FLAG` is accepted while the start is postponed, or 
 | BLACK | `ERR wrong_flag BLACK` | Gives `BFD` | It stays, and she's out. Naming her for a later gun gets `ERR barred sail`. |
 
 `PARDON` is for a misread number, and works at any stage. A boat with no penalty gets `ERR not_penalized sail`. One that's no longer barred gets the signals in force at once.
+
+Each line of `PENALTIES` is `sail ZFP count`, `sail UFD`, `sail BFD` or `sail RECALL`. They're sorted by the sail number's bytes, and then in that order. A penalty is only in force while she's in one of the start's fleets, but withdrawing or moving her doesn't wipe it, and she's still listed.
 
 ### A missed gun
 A gun is *missed* if the broker can first give it 3 seconds or more after its time, or the gap or more if that's less. It may have been down or stalled, its disk may have been failing or too slow to save the gun in time, or its clock may have been set forward.

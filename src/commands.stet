@@ -166,6 +166,20 @@ fn describe(start: Start) -> Text {
   "{start.stage.word()} {start.name} {time} {start.fleets.join(" ")}"
 }
 
+// The reply to PENALTIES.
+pub fn list_penalties(start: Start) -> Text {
+  var lines = List<Text>()
+  for sail in Set.of(start.penalties.keys()).union(start.recalled).keys().sorted() {
+    z_count = start.count_penalties(sail, :z)
+    if z_count > 0 { lines.push("\n{sail} ZFP {z_count}") }
+    if start.has_penalty(sail, :u) { lines.push("\n{sail} UFD") }
+    if start.bars(sail) { lines.push("\n{sail} BFD") }
+    if start.recalled.has(sail) { lines.push("\n{sail} RECALL") }
+  }
+
+  "OK {lines.size} FLAG {start.flag.word()}{lines.join("")}"
+}
+
 // ## What's claimed of the commands
 
 // Only the first start can have its gun, since a missed one postpones those behind it.

@@ -39,6 +39,11 @@ fn compare(steps: [Step]) {
       state.order.advance(Time(model.now))
     }
 
+    for color in Color.all {
+      name = names.parse(color.name) else panic("it's a name")
+      expect (list_penalties(state.order.start(name)) catch _ { "ERR" }) == model.penalties(color)
+    }
+
     for edit listener in listeners {
       var latecomer = Listener { boat: listener.boat }
       expect listener.listen(state) == model.signals(listener.boat)

@@ -54,13 +54,16 @@ fn carry_out(request: protocol.Request) -> Text {
   // **Confirming.** A command only gets its reply once the store has said that it's saved.
   claim if succeeds and request is :change(command) { try_to_save(command) returned some(_) }
 
-  :change(command) = request else return list_order()
-  timekeeper.take_turn(() => {
-    loop {
-      if try_to_save(command) is some(reply) { return reply }
-      timekeeper.advance()
-    }
-  })
+  match request {
+    :list_order => list_order()
+    :list_penalties(name) => commands.list_penalties(board.shown().order.start(name))
+    :change(command) => timekeeper.take_turn(() => {
+      loop {
+        if try_to_save(command) is some(reply) { return reply }
+        timekeeper.advance()
+      }
+    })
+  }
 }
 
 // Returns none if a gun is due. That's fired or found missed in a change of its own, which stands

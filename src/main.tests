@@ -633,7 +633,14 @@ test "without the token, a client is disconnected and none of its commands run" 
 // All that a client without the token is sent, when it makes this guess and then tries each way in.
 fn outsider_hears(guess: Str) -> List<Text> {
   var heard = List<Text>()
-  for line in ["COMMITTEE {guess}", "COMMITTEE {guess} {guess}", guess, "ORDER", "SUBSCRIBE l1"] {
+  for line in [
+    "COMMITTEE {guess}",
+    "COMMITTEE {guess} {guess}",
+    guess,
+    "ORDER",
+    "PENALTIES a",
+    "SUBSCRIBE l1",
+  ] {
     heard.append(send("outsider", "{line}\nCANCEL a"))
     scenarios.close("outsider")
   }
@@ -1174,6 +1181,7 @@ test "a black-flagged boat hears nothing of the restart, even after a crash" {
     kill()
     start_again()
     expect subscribe("GBR1") == ["OK 1", "SIGNAL BFD A"]
+    expect command("PENALTIES a") == "OK 1 FLAG P\nGBR1 BFD"
   })
 }
 
@@ -1193,6 +1201,7 @@ test "Z penalties add up over a start's guns, one for each" {
     _ = receive("GBR1")
     accept(["PENALIZE a GBR1", "PENALIZE a GBR1", "RECALL a GBR1"])
     expect receive("GBR1") == ["SIGNAL ZFP A 1", "SIGNAL RECALL A"]
+    expect command("PENALTIES a") == "OK 2 FLAG Z\nGBR1 ZFP 1\nGBR1 RECALL"
     expect command("GENERAL_RECALL a") == "OK SCHEDULED A 09:01:13Z LASER"
     accept(["PENALIZE a GBR1"])
 
@@ -1202,6 +1211,9 @@ test "Z penalties add up over a start's guns, one for each" {
     expect not heard.any(line => line.contains("ZFP"))
     accept(["PENALIZE a GBR2 GBR1"])
     expect receive("GBR1") == ["ENDED ZFP A 1", "SIGNAL ZFP A 2"]
+    expect command("PENALTIES a") == "OK 2 FLAG Z\nGBR1 ZFP 2\nGBR2 ZFP 1"
+    accept(["PARDON a GBR1 GBR1"])
+    expect receive("GBR1") == ["ENDED ZFP A 2", "SIGNAL ZFP A 1"]
   })
 }
 
@@ -1217,6 +1229,7 @@ test "a U penalty ends with a general recall, and can't be given after one" {
     heard = receive("GBR1")
     expect heard.has("ENDED UFD A") and heard.last() == "SIGNAL SCHEDULED A 09:01:13Z"
     expect command("PENALIZE a GBR1") == "ERR wrong_flag U"
+    expect command("PENALTIES a") == "OK 0 FLAG U"
     accept(["FLAG a black"])
     expect command("PENALIZE a GBR1") == "ERR wrong_flag U"
   })
@@ -1242,6 +1255,8 @@ test "a penalty that's refused changes nothing" {
     expect command("PENALIZE a GBR1 X9") == "ERR unknown_boat X9"
     expect command("PENALIZE b GBR1") == "ERR unknown_start B"
     expect command("RECALL a GBR1") == "ERR wrong_flag BLACK"
+    expect command("PENALTIES a") == "OK 0 FLAG BLACK"
+    expect command("PENALTIES b") == "ERR unknown_start B"
     expect signals("GBR1").last() == "STARTED A 09:01:06Z"
   })
 }
@@ -1252,7 +1267,11 @@ test "a penalty outlasts a withdrawal, and ends with its start" {
     _ = receive("GBR1")
     accept(["PENALIZE a GBR1"])
     expect receive("GBR1") == ["ENDED STARTED A 09:01:06Z", "ENDED FLAG A BLACK", "SIGNAL BFD A"]
-    accept(["WITHDRAW GBR1", "ENTER finn GBR1"])
+    for line in ["WITHDRAW GBR1", "ENTER finn GBR1"] {
+      accept([line])
+      expect command("PENALTIES a") == "OK 1 FLAG BLACK\nGBR1 BFD"
+    }
+
     expect welcome("GBR1") == ["OK 0"]
     accept(["WITHDRAW GBR1", "ENTER laser GBR1"])
     scenarios.close("GBR1")
@@ -1261,12 +1280,28 @@ test "a penalty outlasts a withdrawal, and ends with its start" {
     accept(["CANCEL a"])
     expect receive("GBR1") == ["ENDED BFD A", "SIGNAL CANCELLED A"]
     expect welcome("GBR2") == ["OK 1", "SIGNAL CANCELLED A"]
+    expect command("PENALTIES a") == "OK 0 FLAG P"
     accept(["CLOSE a"])
     wait_for_second(10)
     expect command("SCHEDULE a NEXT laser") == "OK SCHEDULED A 09:01:16Z LASER"
     for sail in ["GBR1", "GBR2"] {
       expect welcome(sail) == ["OK 1", "SIGNAL SCHEDULED A 09:01:16Z"]
     }
+  })
+}
+
+test "the scorer's list is in the order of the bytes, with a barred boat's Z penalties" {
+  with_start_under("Z", () => {
+    accept(["ENTER laser 9 10 A_1 A-1 AB"])
+    wait_for_second(7)
+    accept(["PENALIZE a ab 9"])
+    expect command("GENERAL_RECALL a") == "OK SCHEDULED A 09:01:13Z LASER"
+    accept(["FLAG a black"])
+    wait_for_second(13)
+    accept(["PENALIZE a A_1 A-1 9 10"])
+    expect send("committee", "penalties A")
+      == ["OK 6 FLAG BLACK", "10 BFD", "9 ZFP 1", "9 BFD", "A-1 BFD", "AB ZFP 1", "A_1 BFD"]
+    expect welcome("9") == ["OK 1", "SIGNAL BFD A"]
   })
 }
 

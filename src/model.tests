@@ -335,6 +335,21 @@ pub fn Model.signals(self, boat: Boat) -> List<Text>? {
   signals.sorted()
 }
 
+// The reply to PENALTIES, without a refusal's reason.
+pub fn Model.penalties(self, name: Color) -> Text {
+  race = @races.first_where(each => each.name == name) else return "ERR"
+  var lines = List<Text>()
+  for boat in all_boats().sorted_by(each => each.sail()) {
+    if race.count(boat, :z) > 0 { lines.push("{boat.sail()} ZFP {race.count(boat, :z)}") }
+    if race.count(boat, :u) > 0 { lines.push("{boat.sail()} UFD") }
+    if race.count(boat, :black) > 0 { lines.push("{boat.sail()} BFD") }
+    if race.early.has(boat) { lines.push("{boat.sail()} RECALL") }
+  }
+
+  lines.insert(0, "OK {lines.size} FLAG {race.flag.word()}")
+  lines.join("\n")
+}
+
 // Updates the signals that a boat holds, from a line that she was sent.
 pub fn follow(edit board: List<Text>, line: Str) {
   if line.strip_prefix("SIGNAL ") is some(signal) {

@@ -11,7 +11,7 @@ pub const max_line_size = 4_096
 pub type Greeting = committee(token: Text) | subscribe(Sail)
 
 // What the committee sends once it has signed in.
-pub type Request = list_order | change(Command)
+pub type Request = list_order | list_penalties(start: Name) | change(Command)
 
 pub type Command =
   | enter(fleet: Fleet, sails: List<Sail>)
@@ -52,9 +52,14 @@ pub fn is_ping(line: [u8]) -> Bool { line.trim().equals_no_case_ascii("PING") }
 
 pub fn parse_request(line: [u8]) -> Request {
   (verb, arguments) = split(line)
-  if verb != "ORDER" { return :change(parse_command(verb, arguments)) }
-  check_count(arguments, 0)
-  :list_order
+  match verb {
+    "ORDER" => {
+      check_count(arguments, 0)
+      :list_order
+    }
+    "PENALTIES" => :list_penalties(name(only(arguments)))
+    else => :change(parse_command(verb, arguments))
+  }
 }
 
 fn parse_command(verb: Str, arguments: [Str]) -> Command {

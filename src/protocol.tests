@@ -25,6 +25,8 @@ test "a command with missing, extra or malformed arguments is refused" {
     "CLEAR",
     "PENALIZE A",
     "PARDON A",
+    "PENALTIES",
+    "PENALTIES A 1",
     "GENERAL_RECALL A 1",
     "SEQUENCE 3 2",
     "SEQUENCE 3 3 1",
