@@ -87,3 +87,37 @@ spec fn is_same_gun(start: Start, was: Start) -> Bool {
 pub spec fn is_on_time(start: Start, gap: Int, now: Int) -> Bool {
   start.stage is not :postponed and 0 <= now - start.time < min(3, gap)
 }
+
+// **Taking back a gun** can't keep the rules above against the save that it undoes. It keeps this
+// one instead: every start is still in its place, as the committee left it, but for its countdown.
+pub spec fn undoes_no_command(before: Order, after: Order, now: Int) -> Bool {
+  count = before.past.size + before.waiting.size
+  is_missed = after.waiting.first() is some(next) and now - next.time >= min(3, after.gap)
+  after.gap == before.gap
+    and after.past.size + after.waiting.size == count
+    and -1 <= after.past.size - before.past.size <= 1
+    and (after.last_gun == before.last_gun
+      or not before.past.is_empty()
+      or not after.past.is_empty())
+    and every i in 0..count {
+      listed(before, i) is some(was)
+        and listed(after, i) is some(start)
+        and is_as_commanded(start, was, is_missed)
+    }
+}
+
+// The start that ORDER lists in this place.
+spec fn listed(order: Order, place: Int) -> Start? {
+  order.past.get(place) else order.waiting.get(place - order.past.size)
+}
+
+// Only a missed gun postpones it, and only its new countdown ends a general recall.
+spec fn is_as_commanded(start: Start, was: Start, is_missed: Bool) -> Bool {
+  start == Start { ..was, stage: start.stage, has_general_recall: start.has_general_recall }
+    and (start.stage is :cancelled) == (was.stage is :cancelled)
+    and (if was.stage is :postponed { start.stage is :postponed })
+    and (if start.stage is :postponed { was.stage is :postponed or is_missed })
+    and (if was.has_general_recall and start.stage is :scheduled | :postponed {
+      start.has_general_recall
+    })
+}

@@ -33,10 +33,14 @@ fn compare(steps: [Step]) {
 
   for step in steps {
     expected = model.reply(step)
+    earlier = copy state.order
     if step.line() is some(line) {
       expect reply_to(edit state, line, model.now) == expected
+      expect state.order.is_counted_down_from(earlier) == (state.order == earlier)
     } else {
       state.order.advance(Time(model.now))
+      expect state.order.is_counted_down_from(earlier)
+        == (earlier.missed_start(Time(model.now)) is none)
     }
 
     for color in Color.all {

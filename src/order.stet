@@ -195,6 +195,20 @@ pub fn Order.missed_start(self, now: Time) -> Name? {
   if is_missed { next.name } else { none }
 }
 
+// Whether this is the earlier order with nothing but more of its countdowns' signals, or its next
+// gun. No command that changes an order passes for that.
+pub fn Order.is_counted_down_from(self, earlier: Order) -> Bool {
+  guns = @past.size - earlier.past.size
+  @gap == earlier.gap
+    and (guns == 1 or (guns == 0 and @last_gun == earlier.last_gun))
+    and @waiting.size + guns == earlier.waiting.size
+    and every i in 0..earlier.past.size { @past[i] == earlier.past[i] }
+    and every i in 0..guns {
+      @past[earlier.past.size + i].is_counted_down_from(earlier.waiting[i])
+    }
+    and every i in 0..@waiting.size { @waiting[i].is_counted_down_from(earlier.waiting[guns + i]) }
+}
+
 // Gives the signals that are due. If a gun was missed, it postpones every start instead.
 pub fn Order.advance(edit self, now: Time) {
   spec earlier = (old @past).size

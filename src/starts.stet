@@ -129,6 +129,13 @@ pub fn Start.count_down(edit self, now: Time) {
   }
 }
 
+// Whether this is the earlier start, or that with a later signal of its countdown.
+pub fn Start.is_counted_down_from(self, earlier: Start) -> Bool {
+  if @stage == earlier.stage { return self == earlier }
+  Int(earlier.stage) < Int(@stage) <= Int(Stage.started)
+    and self == Start { ..earlier, stage: @stage, has_general_recall: false }
+}
+
 // ## Penalties
 
 // The gun of a start that has gone. Its flag can't change until a general recall.

@@ -17,6 +17,9 @@ const retry_delay = 250ms
 
 pub shared port Turn = semaphore.Semaphore
 
+// What's saved has more than signals that the board hasn't shown, so it can't be taken back.
+type Overtaken {}
+
 pub fn run() {
   while not tasks.is_canceled() {
     {
@@ -51,7 +54,11 @@ pub fn advance() {
   shown = board.shown()
   Board.hold(shown)
   loop {
-    was_postponed = save_advance(shown.order)
+    was_postponed = save_advance(shown.order) catch Overtaken {} {
+      Log.line("the order changed while the board was held, so it stands as it was saved")
+      break
+    }
+
     if was_postponed or shown.order.missed_start(times.of(Clock.now())) is none { break }
   }
 
@@ -62,13 +69,15 @@ pub fn advance() {
 fn save_advance(shown: Order) -> Bool {
   database.change(rules.no_caller(), (state, tx) => {
     // The clock changes nothing but the countdowns, and keeps the rules from what was last shown.
-    claim state.order.gap == shown.gap and state.sequence == old state.sequence
+    claim state.order.gap == old state.order.gap and state.sequence == old state.sequence
     claim every sail: Sail { state.entry(sail) == (old state).entry(sail) }
-    claim changes.keep_rules(shown, state.order, tx.now.seconds())
+    claim if succeeds { changes.keep_rules(shown, state.order, tx.now.seconds()) }
 
     tx.allow_when_full()
     if state.order != shown {
-      // Nobody has seen the last save, so the claim above stands in for the store's rule.
+      if not state.order.is_counted_down_from(shown) { fail Overtaken {} }
+
+      // Nobody has seen the last save, so the claim above stands in for the store's usual rule.
       tx.skip_proof()
       state.order = shown
     }
