@@ -1,4 +1,5 @@
 // The flags that a start can be run under (rule 30 of the racing rules).
+import ./times { Time }
 
 pub type Flag = p | i | z | u | black
 
@@ -6,5 +7,5 @@ pub fn Flag.word(self) -> Text { @name.upper_ascii() }
 
 pub fn parse(word: Str) -> Flag? { Flag.from_name(word.lower_ascii()) }
 
-// One of a start's guns, and the flag that it fired under.
-pub data Gun { number: Int, flag: Flag }
+// One of a start's guns, and the flag that it fired under. A restart is always later.
+pub data Gun { time: Time, flag: Flag }

@@ -30,7 +30,7 @@ pub data Start {
   has_general_recall: Bool = false,  // from the recall until the new countdown's first signal
   recalled: Set<Sail> = Set(),       // the boats that started early and haven't come back
   flag: Flag = :p,
-  recalled_gun: Gun = Gun { number: 0, flag: :p },  // the latest that had a general recall
+  recalled_gun: Gun = Gun { time: 0, flag: :p },  // the latest that had a general recall
   penalties: Map<Sail, List<Gun>> = Map(),  // the guns that each boat was over at, earliest first
 }
 
@@ -139,7 +139,7 @@ pub fn Start.is_counted_down_from(self, earlier: Start) -> Bool {
 // ## Penalties
 
 // The gun of a start that has gone. Its flag can't change until a general recall.
-fn Start.fired_gun(self) -> Gun { Gun { number: @recalled_gun.number + 1, flag: @flag } }
+fn Start.fired_gun(self) -> Gun { Gun { time: @time, flag: @flag } }
 
 // The gun that boats can be named for, if there is one.
 pub fn Start.latest_gun(self) -> Gun? {
