@@ -121,3 +121,24 @@ spec fn is_as_commanded(start: Start, was: Start, is_missed: Bool) -> Bool {
       start.has_general_recall
     })
 }
+
+// What the clock does to the order on the board undoes no command in one that's only run further.
+pub proof fn can_take_back(shown: Order, saved: Order, after: Order, now: Int) {
+  require saved.is_counted_down_from(shown)
+  require undoes_no_command(shown, after, now) and after.past.size >= shown.past.size
+
+  claim undoes_no_command(saved, after, now)
+
+  spec is_missed = after.waiting.first() is some(next) and now - next.time >= min(3, after.gap)
+  prove every i in 0..shown.past.size + shown.waiting.size {
+    listed(shown, i) is some(first)
+      and listed(saved, i) is some(was)
+      and is_as_commanded(was, first, false)
+      and (if was.has_general_recall { first.has_general_recall })
+  }
+}
+
+// The rules don't depend on the order of a start's recalls or penalties, which `==` ignores.
+pub proof fn equal_orders_agree(one: Order, other: Order, after: Order, now: Int) {
+  claim if one == other and keep_rules(one, after, now) { keep_rules(other, after, now) }
+}

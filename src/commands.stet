@@ -124,19 +124,42 @@ fn recall(edit state: State, name: Name, sails: [Sail]) {
 }
 
 fn penalize(edit state: State, name: Name, sails: [Sail]) {
-  for sail in sails {
+  spec before = old state
+  claim state.order.differs_only_in_penalties(before.order)
+  claim succeeds == every sail in sails { may_penalize(before, name, sail) }
+  claim if succeeds { state.order.has_penalized(before.order, name, sails) }
+
+  for done, sail in sails {
+    invariant state.order.differs_only_in_penalties(before.order)
+    invariant every i in 0..done { may_penalize(before, name, sails[i]) }
+    invariant every boat: Sail {
+      may_penalize(state, name, boat) == may_penalize(before, name, boat)
+    }
+
+    invariant state.order.has_penalized(before.order, name, sails[..done])
+
     check_in_start(state, name, sail)
     state.order.penalize(name, sail)
   }
 }
 
 fn pardon(edit order: Order, name: Name, sails: [Sail]) {
+  claim order.differs_only_in_penalties(old order)
+  claim succeeds == every sail in sails { (old order).is_penalized(name, sail) }
+  claim if succeeds { order.has_pardoned(old order, name, sails) }
+
   for done, sail in sails {
+    invariant order.differs_only_in_penalties(old order)
+    invariant every i in 0..done { (old order).is_penalized(name, sails[i]) }
+    invariant order.has_pardoned(old order, name, sails[..done])
+
     if not sails[..done].has(sail) { order.pardon(name, sail) }
   }
 }
 
 fn check_in_start(state: State, name: Name, sail: Sail) {
+  claim succeeds == is_in_start(state, name, sail)
+
   fleet = state.fleet_of(sail) else fail Refusal.unknown_boat(sail)
   if not state.order.start(name).fleets.has(fleet) { fail Refusal.not_in_start(sail) }
 }
@@ -259,9 +282,7 @@ spec fn is_allowed(command: Command, state: State, now: Time) -> Bool? {
     :recall(name, sails) => every sail in sails { may_recall(state, name, sail) }
     :clear(name, sails) => every sail in sails { order.is_recalled(name, sail) }
     :penalize(name, sails) => every sail in sails { may_penalize(state, name, sail) }
-    :pardon(name, sails) => every sail in sails {
-      order.any_start(start => start.name == name and not start.penalties_of(sail).is_empty())
-    }
+    :pardon(name, sails) => every sail in sails { order.is_penalized(name, sail) }
     :general_recall(name) => order.has_gone(name)
     :cancel(name) => order.is_waiting(name) or order.is_past(name)
     :close(name) => order.is_past(name)
@@ -283,9 +304,12 @@ spec fn may_recall(state: State, name: Name, sail: Sail) -> Bool {
 }
 
 spec fn may_penalize(state: State, name: Name, sail: Sail) -> Bool {
-  state.entry(sail) is some(fleet) and state.order.any_start(start => {
-    start.name == name and start.may_penalize(sail) and start.fleets.has(fleet)
-  })
+  is_in_start(state, name, sail) and state.order.may_penalize(name, sail)
+}
+
+spec fn is_in_start(state: State, name: Name, sail: Sail) -> Bool {
+  state.entry(sail) is some(fleet)
+    and state.order.any_start(start => start.name == name and start.fleets.has(fleet))
 }
 
 // These boats' recalls to this start have been given or ended, and no others.

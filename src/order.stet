@@ -3,7 +3,7 @@
 part order_terms
 
 import server/store
-import ./changes { is_on_time }
+import ./changes { is_on_time, keep_rules, undoes_no_command }
 import ./flags { Flag }
 import ./names { Fleet, Name, Sail }
 import ./refusal { Refusal }
@@ -236,6 +236,8 @@ pub fn Order.advance(edit self, now: Time) {
     }
   }
 
+  claim keep_rules(old self, self, now) and undoes_no_command(old self, self, now)
+
   // No gun is left overdue, and the gap is kept only from one that fired.
   claim every start in @waiting { start.stage is :postponed or start.time > now }
   claim @last_gun == if @past.size == earlier { old @last_gun } else { @past.last()?.time }
@@ -315,6 +317,11 @@ pub fn Order.delay(edit self, name: Name, time: Time, now: Time) {
 // Boats commit themselves at the preparatory signal, so a running countdown's flag is then fixed.
 pub fn Order.set_flag(edit self, name: Name, flag: Flag) {
   claim succeeds == (old self).may_set_flag(name)
+  claim @waiting.size == (old @waiting).size
+  claim every i in 0..@waiting.size {
+    was = (old @waiting)[i]
+    identical(@waiting[i], if succeeds and was.name == name { Start { ..was, flag } } else { was })
+  }
 
   edit start = @waiting[@find_waiting(name)]
   if start.stage is :preparatory | :final { fail Refusal.wrong_stage(start.stage) }
@@ -328,7 +335,7 @@ pub fn Order.general_recall(edit self, name: Name, now: Time) {
     @waiting.last() is some(last)
       and last.name == name
       and last.has_general_recall
-      and any before in old @past { before.name == name and before.fleets == last.fleets }
+      and any before in old @past { before.name == name and is_same_start(last, before) }
   }
 
   claim gives_notice(old @waiting, @waiting, now)
@@ -379,6 +386,14 @@ pub fn Order.clear(edit self, name: Name, sail: Sail) {
 
 // Gives a boat the penalty for being over the line at the start's latest gun.
 pub fn Order.penalize(edit self, name: Name, sail: Sail) {
+  claim succeeds == (old self).may_penalize(name, sail)
+  claim every boat: Sail {
+    @may_penalize(name, boat) == (old self).may_penalize(name, boat)
+  }
+
+  claim @differs_only_in_penalties(old self)
+  claim if succeeds { @has_penalized(old self, name, [sail]) }
+
   if @waiting.find_where(start => start.name == name) is some(place) {
     @waiting[place].penalize(sail)
   } else {
@@ -388,6 +403,10 @@ pub fn Order.penalize(edit self, name: Name, sail: Sail) {
 
 // Takes back a boat's latest penalty in this start.
 pub fn Order.pardon(edit self, name: Name, sail: Sail) {
+  claim succeeds == (old self).is_penalized(name, sail)
+  claim @differs_only_in_penalties(old self)
+  claim if succeeds { @has_pardoned(old self, name, [sail]) }
+
   if @waiting.find_where(start => start.name == name) is some(place) {
     @waiting[place].pardon(sail)
   } else {

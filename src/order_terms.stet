@@ -60,8 +60,11 @@ pub spec fn keeps_others(before: [Start], after: [Start], name: Name) -> Bool {
 }
 
 spec fn counts_down(after: Start, before: Start, now: Int) -> Bool {
-  is_same_start(after, before)
-    and after.time == before.time
+  identical(after, Start {
+    ..before,
+    stage: after.stage,
+    has_general_recall: after.has_general_recall,
+  })
     and after.stage == if before.is_owed_signal(now) { before.stage_at(now) } else { before.stage }
     and after.has_general_recall == (before.has_general_recall and after.stage == before.stage)
 }
@@ -108,16 +111,45 @@ pub spec fn Order.differs_only_in_recalls(self, other: Order) -> Bool {
 }
 
 pub spec fn Order.differs_only_in_penalties(self, other: Order) -> Bool {
-  @gap == other.gap
-    and @last_gun == other.last_gun
-    and differ_only_in_penalties(@waiting, other.waiting)
-    and differ_only_in_penalties(@past, other.past)
+  @gap == other.gap and @last_gun == other.last_gun and @every_place(other, (was, start) => {
+    identical(start, Start { ..was, penalties: start.penalties })
+  })
 }
 
-spec fn differ_only_in_penalties(starts: [Start], others: [Start]) -> Bool {
-  starts.size == others.size and every i in 0..starts.size {
-    identical(starts[i], Start { ..others[i], penalties: starts[i].penalties })
-  }
+pub spec fn Order.may_penalize(self, name: Name, sail: Sail) -> Bool {
+  @any_start(start => start.name == name and start.may_penalize(sail))
+}
+
+pub spec fn Order.is_penalized(self, name: Name, sail: Sail) -> Bool {
+  @any_start(start => start.name == name and not start.penalties_of(sail).is_empty())
+}
+
+pub spec fn Order.has_penalized(self, before: Order, name: Name, sails: [Sail]) -> Bool {
+  @every_place(before, (was, start) => {
+    every sail: Sail {
+      is_named = was.name == name and sails.has(sail)
+      start.penalties_of(sail)
+        == if is_named { was.penalties_if_named(sail) } else { was.penalties_of(sail) }
+    }
+  })
+}
+
+pub spec fn Order.has_pardoned(self, before: Order, name: Name, sails: [Sail]) -> Bool {
+  @every_place(before, (was, start) => {
+    every sail: Sail {
+      is_named = was.name == name and sails.has(sail)
+      start.penalties_of(sail)
+        == if is_named { was.penalties_if_pardoned(sail) } else { was.penalties_of(sail) }
+    }
+  })
+}
+
+// Compares each start with the one that was in its place.
+spec fn Order.every_place(self, before: Order, test: fn(Start, Start) -> Bool) -> Bool {
+  @waiting.size == before.waiting.size
+    and @past.size == before.past.size
+    and every i in 0..@waiting.size { test(before.waiting[i], @waiting[i]) }
+    and every i in 0..@past.size { test(before.past[i], @past[i]) }
 }
 
 pub spec fn Order.can_add(self, name: Name, fleets: [Fleet]) -> Bool {

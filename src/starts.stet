@@ -162,8 +162,20 @@ pub fn Start.has_penalty(self, sail: Sail, flag: Flag) -> Bool {
 pub fn Start.bars(self, sail: Sail) -> Bool { @has_penalty(sail, :black) }
 
 pub fn Start.penalize(edit self, sail: Sail) {
+  claim succeeds == (old self).may_penalize(sail)
+  claim identical(self, Start { ..old self, penalties: @penalties })
+  claim every boat: Sail { @may_penalize(boat) == (old self).may_penalize(boat) }
+  claim every boat: Sail {
+    @penalties_of(boat)
+      == if succeeds and boat == sail {
+        (old self).penalties_if_named(boat)
+      } else {
+        (old self).penalties_of(boat)
+      }
+  }
+
   gun = @latest_gun() else fail Refusal.wrong_stage(@stage)
-  if gun.flag is :p | :i or (gun.flag is :u and @has_general_recall) {
+  if gun.flag is :p | :i or (gun.flag is :u and @stage is not :started) {
     fail Refusal.wrong_flag(gun.flag)
   }
 
@@ -173,6 +185,17 @@ pub fn Start.penalize(edit self, sail: Sail) {
 }
 
 pub fn Start.pardon(edit self, sail: Sail) {
+  claim fails == (old self).penalties_of(sail).is_empty()
+  claim identical(self, Start { ..old self, penalties: @penalties })
+  claim every boat: Sail {
+    @penalties_of(boat)
+      == if boat == sail {
+        (old self).penalties_if_pardoned(boat)
+      } else {
+        (old self).penalties_of(boat)
+      }
+  }
+
   edit guns = @penalties.get(sail) else fail Refusal.not_penalized(sail)
   _ = guns.pop() else fail Refusal.not_penalized(sail)
   if guns.is_empty() { @penalties.swap_remove(sail) }
@@ -187,4 +210,15 @@ pub spec fn Start.may_penalize(self, sail: Sail) -> Bool {
   gun = @latest_gun() else return false
   (gun.flag is :z | :black or (gun.flag is :u and @stage is :started))
     and (not @bars(sail) or @penalties_of(sail).has(gun))
+}
+
+// A boat's penalties once she's been named, which gives her one for the latest gun.
+pub spec fn Start.penalties_if_named(self, sail: Sail) -> [Gun] {
+  had = @penalties_of(sail)
+  if @latest_gun() is some(gun) and not had.has(gun) { had + [gun] } else { had }
+}
+
+pub spec fn Start.penalties_if_pardoned(self, sail: Sail) -> [Gun] {
+  had = @penalties_of(sail)
+  if had.size > 0 { had[..had.size - 1] } else { had }
 }

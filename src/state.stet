@@ -30,11 +30,8 @@ pub State is saved_state.Stored {
   // This is proved for every change that the program can make, and costs nothing when it runs. Only
   // the timekeeper may set `skips_proof`, to take back a save that nobody has seen.
   fn rules(before: State, after: State, edit tx: saved_state.Tx) {
-    proved require if tx.skips_proof {
-      changes.undoes_no_command(before.order, after.order, tx.now.seconds())
-    } else {
-      changes.keep_rules(before.order, after.order, tx.now.seconds())
-    }
+    proved require changes.keep_rules(before.order, after.order, tx.now.seconds())
+      or (tx.skips_proof and changes.undoes_no_command(before.order, after.order, tx.now.seconds()))
   }
 }
 

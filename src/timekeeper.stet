@@ -9,7 +9,7 @@ import ./changes
 import ./names { Sail }
 import ./order { Order }
 import ./state { database }
-import ./times
+import ./times { Time }
 
 // The wall clock can be set during a wait, so look at it at least this often.
 const max_wait = 1s
@@ -74,23 +74,35 @@ fn save_advance(shown: Order) -> Bool {
     claim if succeeds { changes.keep_rules(shown, state.order, tx.now.seconds()) }
 
     tx.allow_when_full()
-    if state.order != shown {
-      if not state.order.is_counted_down_from(shown) { fail Overtaken {} }
-
+    now = times.of(tx.now)
+    if state.order == shown {
+      state.order.advance(now)
+      proof changes.equal_orders_agree(old state.order, shown, state.order, now)
+    } else {
       // Nobody has seen the last save, so the claim above stands in for the store's usual rule.
       tx.skip_proof()
-      state.order = shown
+      do_over(edit state.order, shown, now)
     }
 
-    now = times.of(tx.now)
-    missed = state.order.missed_start(now)
+    missed = shown.missed_start(now)
     if missed is some(name) {
       tx.log_after_commit("start {name} missed its gun, so it and all behind it are postponed")
     }
 
-    state.order.advance(now)
     missed is not none
   })
+}
+
+// Takes back the signals that were saved but never shown, and gives those that are due now.
+fn do_over(edit order: Order, shown: Order, now: Time) {
+  claim order.gap == old order.gap
+  claim if succeeds { changes.keep_rules(shown, order, now) }
+  claim if succeeds { changes.undoes_no_command(old order, order, now) }
+
+  if not order.is_counted_down_from(shown) { fail Overtaken {} }
+  order = shown
+  order.advance(now)
+  proof changes.can_take_back(shown, old order, order, now)
 }
 
 // Returns early if the order changes.
