@@ -11,6 +11,8 @@ pub spec fn keep_rules(before: Order, after: Order, now: Int) -> Bool {
     and fires_only_due_guns(before, after, now)
     and fires_one_gun_at_most(before, after)
     and remembers_last_gun(before, after, now)
+    and keeps_flag_flying(before, after)
+    and remembers_gun_flag(before, after)
     and (not before.has_each_fleet_once() or after.has_each_fleet_once())
 }
 
@@ -73,6 +75,24 @@ pub spec fn fires_one_gun_at_most(before: Order, after: Order) -> Bool {
       if is_new_gun(one, before) and is_new_gun(other, before) { one.name == other.name }
     }
   }
+}
+
+// From its preparatory signal on, a start's flag only changes if that countdown is stopped.
+pub spec fn keeps_flag_flying(before: Order, after: Order) -> Bool {
+  after.every_namesake(before, (was, start) => {
+    start.flag == was.flag
+      or start.stage is :postponed | :cancelled
+      or (was.stage is :scheduled | :warning and start.stage is :scheduled | :warning)
+  })
+}
+
+// The gun that boats can be named for has the flag that flew when it fired.
+pub spec fn remembers_gun_flag(before: Order, after: Order) -> Bool {
+  after.every_namesake(before, (was, start) => {
+    if start.latest_gun() is some(gun) {
+      was.latest_gun() == gun or (gun.time == was.time and gun.flag == was.flag)
+    }
+  })
 }
 
 spec fn is_new_gun(start: Start, before: Order) -> Bool {
@@ -141,4 +161,12 @@ pub proof fn can_take_back(shown: Order, saved: Order, after: Order, now: Int) {
 // The rules don't depend on the order of a start's recalls or penalties, which `==` ignores.
 pub proof fn equal_orders_agree(one: Order, other: Order, after: Order, now: Int) {
   claim if one == other and keep_rules(one, after, now) { keep_rules(other, after, now) }
+}
+
+// A command that keeps the rules on flags also keeps them from before the clock's signals.
+pub proof fn flags_outlast_signals(before: Order, advanced: Order, after: Order) {
+  require advanced.carries_flags_from(before)
+
+  claim if keeps_flag_flying(advanced, after) { keeps_flag_flying(before, after) }
+  claim if remembers_gun_flag(advanced, after) { remembers_gun_flag(before, after) }
 }

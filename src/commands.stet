@@ -1,8 +1,9 @@
 // Carries out the committee's commands. Each edits a draft of the State, which is discarded if the
 // command is refused.
 import ./changes
+import ./flags { Flag, Gun }
 import ./names { Fleet, Name, Sail }
-import ./order { Order, is_same_start, keeps_others }
+import ./order { Order, is_same_start, keeps_flags, keeps_others }
 import ./protocol { Command }
 import ./refusal { Refusal }
 import ./starts { Sequence, Start }
@@ -27,13 +28,36 @@ pub fn run(edit state: State, command: Command, now: Time) -> Text {
     } and every start in state.order.waiting { start.name != name or start.stage is :postponed }
   }
 
+  claim if succeeds { keeps_black_flags(command, old state.order, state.order) }
+
+  // No running countdown gets another flag once its preparatory signal is due.
+  claim if succeeds and command is :set_flag(name, _) {
+    every start in state.order.waiting {
+      start.name != name
+        or start.stage is :postponed
+        or now < start.time - start.sequence.preparatory
+    }
+  }
+
   // Every command is handed to `apply`, whose claims say the rest.
   claim before apply(_, given, at) { given == command and at == now }
   claim apply called and succeeds == (apply returned _)
 
   // A command that comes just after a signal's time mustn't get in ahead of the timekeeper.
   state.order.advance(now)
-  apply(edit state, command, now)
+  spec advanced = state.order
+  prove every after: Order {
+    if changes.keeps_flag_flying(advanced, after) and changes.remembers_gun_flag(advanced, after) {
+      changes.keeps_flag_flying(old state.order, after)
+        and changes.remembers_gun_flag(old state.order, after)
+    }
+  } by {
+    changes.flags_outlast_signals(old state.order, advanced, after)
+  }
+
+  reply = apply(edit state, command, now)
+  proof black_flags_last(command, old state.order, advanced, state.order)
+  reply
 }
 
 // Carries out a command, on an order whose due signals have been given.
@@ -43,6 +67,14 @@ fn apply(edit state: State, command: Command, now: Time) -> Text {
     or (command is :schedule(_, _, _) and (old state.order).is_empty())
   claim if succeeds { changes_only_its_settings(command, old state, state) }
   claim if succeeds { is_carried_out(command, old state, state.order) }
+  claim if succeeds {
+    changes_only_its_flags(command, old state.order, state.order)
+  }
+
+  claim if command is :postpone(name) {
+    every start in state.order.waiting { start.name != name or start.stage is :postponed }
+  }
+
   claim if is_allowed(command, old state, now) is some(answer) { succeeds == answer }
 
   match command {
@@ -95,6 +127,9 @@ fn enter(edit state: State, fleet: Fleet, sails: [Sail]) {
 fn schedule(edit state: State, name: Name, when: When?, fleets: [Fleet], now: Time) {
   claim succeeds == may_schedule(old state, name, when, fleets, now)
   claim if succeeds { is_scheduled(state.order, name, fleets, old state.sequence) }
+  claim changes.keep_rules(old state.order, state.order, now)
+  claim state.order.last_gun == old state.order.last_gun or (old state.order).is_empty()
+  claim state.order.every_namesake(old state.order, (was, start) => keeps_flags(start, was))
 
   distinct = Set.of(fleets)
   if distinct.size > max_fleets_in_start { fail Refusal.too_many_fleets }
@@ -225,6 +260,54 @@ pub spec fn changes_only_its_settings(command: Command, before: State, after: St
     }
 }
 
+// **Flags and penalties.** What each start has after a command that's accepted.
+spec fn changes_only_its_flags(command: Command, before: Order, after: Order) -> Bool {
+  after.every_namesake(before, (was, start) => {
+    start.flag == flag_after(command, was) and every sail: Sail {
+      start.penalties_of(sail) == penalties_after(command, was, sail)
+    }
+  })
+}
+
+spec fn flag_after(command: Command, was: Start) -> Flag {
+  match command {
+    :set_flag(name, flag) if name == was.name => flag
+    :cancel(name) if name == was.name => :p
+    else => was.flag
+  }
+}
+
+spec fn penalties_after(command: Command, was: Start, sail: Sail) -> [Gun] {
+  match command {
+    :penalize(name, sails) if name == was.name and sails.has(sail) => was.penalties_if_named(sail)
+    :pardon(name, sails) if name == was.name and sails.has(sail) => was.penalties_if_pardoned(sail)
+    :general_recall(name) if name == was.name => was.penalties_if_restarted(sail)
+    :cancel(name) if name == was.name => []
+    else => was.penalties_of(sail)
+  }
+}
+
+// **A black flag lasts** until that boat is pardoned, or the start is called off.
+pub spec fn keeps_black_flags(command: Command, before: Order, after: Order) -> Bool {
+  after.every_namesake(before, (was, start) => every sail: Sail {
+    is_pardoned = command is :pardon(name, sails) and name == was.name and sails.has(sail)
+    if was.is_black_flagged(sail) and not is_pardoned and start.stage is not :cancelled {
+      start.is_black_flagged(sail)
+    }
+  })
+}
+
+proof fn black_flags_last(command: Command, before: Order, advanced: Order, after: Order) {
+  require advanced.carries_flags_from(before) and changes_only_its_flags(command, advanced, after)
+  require if command is :cancel(name) {
+    not after.any_start(start => start.name == name and start.stage is not :cancelled)
+  }
+
+  claim keeps_black_flags(command, before, after)
+
+  prove keeps_black_flags(command, advanced, after)
+}
+
 // **Effects.** What a command that's accepted has done to the order.
 spec fn is_carried_out(command: Command, state: State, after: Order) -> Bool {
   before = state.order
@@ -241,7 +324,9 @@ spec fn is_carried_out(command: Command, state: State, after: Order) -> Bool {
         and any was in before.waiting { was.name == name and was.time < start.time }
     }
     :set_flag(name, flag) => any start in after.waiting {
-      start.name == name and start.flag == flag
+      start.name == name and any was in before.waiting {
+        was.stage is :scheduled | :warning | :postponed and identical(start, Start { ..was, flag })
+      }
     }
     :recall(name, sails) => sets_recalls(before, after, name, sails, true)
     :clear(name, sails) => sets_recalls(before, after, name, sails, false)
@@ -261,6 +346,7 @@ spec fn is_scheduled(order: Order, name: Name, fleets: [Fleet], sequence: Sequen
   any start in order.waiting {
     start.name == name
       and start.sequence == sequence
+      and start.is_plain()
       and every fleet: Fleet { start.fleets.has(fleet) == fleets.has(fleet) }
   }
 }

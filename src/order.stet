@@ -3,7 +3,9 @@
 part order_terms
 
 import server/store
-import ./changes { is_on_time, keep_rules, undoes_no_command }
+import ./changes {
+  is_on_time, keep_rules, keeps_flag_flying, remembers_gun_flag, undoes_no_command,
+}
 import ./flags { Flag }
 import ./names { Fleet, Name, Sail }
 import ./refusal { Refusal }
@@ -146,6 +148,14 @@ pub type Order {
     close,
   ] { identical(@past, old @past) }
 
+  // **Flags and penalties.** Only these change any, and each claims how.
+  claim every method except [set_flag, penalize, pardon, general_recall, cancel] {
+    @every_namesake(old self, (was, start) => keeps_flags(start, was))
+  }
+  claim every method {
+    keeps_flag_flying(old self, self) and remembers_gun_flag(old self, self)
+  }
+
   // Only `set_gap` changes the gap.
   claim every method except [set_gap] { @gap == old @gap }
 
@@ -237,6 +247,7 @@ pub fn Order.advance(edit self, now: Time) {
   }
 
   claim keep_rules(old self, self, now) and undoes_no_command(old self, self, now)
+  claim @carries_flags_from(old self)
 
   // No gun is left overdue, and the gap is kept only from one that fired.
   claim every start in @waiting { start.stage is :postponed or start.time > now }
@@ -335,7 +346,7 @@ pub fn Order.general_recall(edit self, name: Name, now: Time) {
     @waiting.last() is some(last)
       and last.name == name
       and last.has_general_recall
-      and any before in old @past { before.name == name and is_same_start(last, before) }
+      and any before in old @past { is_same_start(last, before) and last.is_restart_of(before) }
   }
 
   claim gives_notice(old @waiting, @waiting, now)
@@ -420,6 +431,7 @@ pub fn Order.cancel(edit self, name: Name) {
   claim every start in @past { start.name != name or start.stage is :cancelled }
   claim succeeds == ((old self).is_waiting(name) or (old self).is_past(name))
   claim if succeeds { @is_past(name) }
+  claim every start in @past { start.name != name or start.is_plain() }
   claim identical(@waiting, (old @waiting).filter(start => start.name != name))
   claim keeps_others(old @past, @past, name)
 
@@ -472,11 +484,11 @@ pub fn Order.set_gap(edit self, gap: Seconds, now: Time) {
 // Adds a start at its own time, or as soon after it as its countdown and the gap allow. The starts
 // behind it are delayed if they have to be.
 pub fn Order.schedule(edit self, take start: Start, now: Time) {
-  proved require start.recalled.is_empty() and not start.has_general_recall
+  proved require start.recalled.is_empty() and not start.has_general_recall and start.is_plain()
   claim succeeds == (old self).can_add((old start).name, (old start).fleets)
   claim if succeeds {
     any added in @waiting {
-      is_same_start(added, old start) and added.time >= (old start).time
+      is_same_start(added, old start) and added.is_plain() and added.time >= (old start).time
     }
   }
 

@@ -144,6 +144,32 @@ pub spec fn Order.has_pardoned(self, before: Order, name: Name, sails: [Sail]) -
   })
 }
 
+// Compares each start with the one that had its name.
+pub spec fn Order.every_namesake(self, before: Order, test: fn(Start, Start) -> Bool) -> Bool {
+  @every_start(start => before.every_start(was => was.name != start.name or test(was, start)))
+}
+
+spec fn Order.every_start(self, test: fn(Start) -> Bool) -> Bool {
+  every start in @waiting { test(start) } and every start in @past { test(start) }
+}
+
+// Every start is still there, with its flag and its penalties, and no countdown has gone back.
+pub spec fn Order.carries_flags_from(self, before: Order) -> Bool {
+  before.every_start(was => @any_start(start => {
+    start.name == was.name
+      and start.time == was.time
+      and keeps_flags(start, was)
+      and (if start.stage is :scheduled | :warning { was.stage is :scheduled | :warning })
+      and (if start.has_general_recall { was.has_general_recall and was.stage is not :started })
+  }))
+}
+
+pub spec fn keeps_flags(after: Start, before: Start) -> Bool {
+  after.flag == before.flag
+    and after.recalled_gun == before.recalled_gun
+    and identical(after.penalties, before.penalties)
+}
+
 // Compares each start with the one that was in its place.
 spec fn Order.every_place(self, before: Order, test: fn(Start, Start) -> Bool) -> Bool {
   @waiting.size == before.waiting.size

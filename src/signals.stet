@@ -117,6 +117,31 @@ pub proof fn signals_agree(order: Order, sail: Sail, fleet: Fleet, one: Signal, 
   }
 }
 
+// **A boat that's out** has her BFD from that start, and no time, countdown or gun.
+pub proof fn black_flag_is_alone(
+  order: Order,
+  name: Name,
+  sail: Sail,
+  fleet: Fleet,
+  signal: Signal,
+) {
+  require order.any_start(start => {
+    start.name == name and start.fleets.has(fleet) and start.is_black_flagged(sail)
+  })
+
+  claim if signal.start() == name {
+    in_force(order, sail, fleet).has(signal) == (signal is :black_penalty(_))
+  }
+}
+
+// **Nobody else's penalty.** A boat that has none is sent none, whatever the others have.
+pub proof fn penalties_are_her_own(order: Order, sail: Sail, fleet: Fleet, signal: Signal) {
+  require not order.any_start(start => start.penalties.has(sail))
+  require signal is :z_penalty(_, _) | :u_penalty(_) | :black_penalty(_)
+
+  claim not in_force(order, sail, fleet).has(signal)
+}
+
 spec fn Signal.start(self) -> Name {
   match self {
     :stage(name, _, _) | :general_recall(name) | :individual_recall(name) | :flag(name, _) => name

@@ -46,6 +46,16 @@ pub fn Start.cancelled(self) -> Start {
 
 // A start that has gone, after its general recall. That ends the penalties under U.
 pub fn Start.sent_back(self) -> Start {
+  claim result.is_restart_of(self) and result.recalled.is_empty()
+  claim identical(result, Start {
+    ..self,
+    stage: :scheduled,
+    has_general_recall: true,
+    recalled: result.recalled,
+    recalled_gun: result.recalled_gun,
+    penalties: result.penalties,
+  })
+
   var start = @afresh(:scheduled)
   start.has_general_recall = true
   start.recalled_gun = @fired_gun()
@@ -221,4 +231,21 @@ pub spec fn Start.penalties_if_named(self, sail: Sail) -> [Gun] {
 pub spec fn Start.penalties_if_pardoned(self, sail: Sail) -> [Gun] {
   had = @penalties_of(sail)
   if had.size > 0 { had[..had.size - 1] } else { had }
+}
+
+pub spec fn Start.penalties_if_restarted(self, sail: Sail) -> [Gun] {
+  @penalties_of(sail).filter(gun => gun.flag is not :u)
+}
+
+pub spec fn Start.is_plain(self) -> Bool { @flag is :p and @penalties.is_empty() }
+
+pub spec fn Start.is_black_flagged(self, sail: Sail) -> Bool {
+  @penalties.get(sail) is some(guns) and any gun in guns { gun.flag is :black }
+}
+
+// A general recall keeps the flag, remembers the gun, and ends only the penalties under U.
+pub spec fn Start.is_restart_of(self, before: Start) -> Bool {
+  @flag == before.flag
+    and @recalled_gun == before.fired_gun()
+    and every sail: Sail { @penalties_of(sail) == before.penalties_if_restarted(sail) }
 }
