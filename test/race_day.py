@@ -1,79 +1,18 @@
 #!/usr/bin/env python3
 """Runs the built broker on real sockets and the real clock: a short race day and a regatta of the
-largest size, each with a crash in it, and clients that misbehave. The test runner sets PROGRAM and
-PORT."""
+largest size, each with a crash in it, and clients that misbehave."""
 import contextlib
-import os
-import resource
 import signal
 import socket
-import subprocess
 import threading
 import time
-from datetime import datetime
 
-TOKEN = "a-token-for-the-tests"
-PORT = int(os.environ["PORT"])
-MAX_BOATS, MAX_STARTS, MAX_FLEETS_IN_START = 10_000, 200, 32
+from harness import (
+    MAX_BOATS, MAX_FLEETS_IN_START, MAX_STARTS, PORT, TOKEN, Client, broker, enter, room_for_boats,
+    seconds,
+)
+
 FEW_FILES = 512  # A broker with this limit is soon full.
-
-
-@contextlib.contextmanager
-def broker(data, files=None):
-    command = [os.environ["PROGRAM"], "--listen", f"127.0.0.1:{PORT}", "--data", data]
-    if files:
-        command = ["sh", "-c", f'ulimit -n {files} && exec "$@"', "sh", *command]
-    environment = {**os.environ, "COMMITTEE_TOKEN": TOKEN}
-    with subprocess.Popen(command, env=environment, stdout=subprocess.PIPE) as process:
-        try:
-            assert process.stdout.readline().startswith(b"listening"), "the broker didn't start"
-            yield process
-        finally:
-            process.kill()
-
-
-class Client:
-    def __init__(self, greeting):
-        self.socket = socket.create_connection(("127.0.0.1", PORT), timeout=30)
-        self.input = self.socket.makefile()
-        self.welcome = self.ask(greeting)
-
-    def ask(self, line):
-        self.socket.sendall(f"{line}\n".encode())
-        return self.read()
-
-    def read(self):
-        line = self.input.readline()
-        assert line, "the broker closed the connection"
-        return line.split()
-
-    def command(self, line):
-        reply = self.ask(line)
-        assert reply[0] == "OK", (line, reply)
-        return reply[1:]
-
-    def order(self):
-        return [self.read() for _ in range(int(self.command("ORDER")[0]))]
-
-    def next_signal(self):
-        while (words := self.read())[0] == "ENDED":
-            pass
-        assert words[0] == "SIGNAL", words
-        return words[1:]
-
-    def expect(self, *words):
-        heard = self.next_signal()
-        assert heard == list(words), (heard, words)
-
-
-def seconds(text):
-    return datetime.strptime(text, "%Y-%m-%dT%H:%M:%S%z").timestamp()
-
-
-def enter(sails):
-    committee = Client(f"COMMITTEE {TOKEN}")
-    for first in range(0, len(sails), 100):
-        committee.command(f"ENTER laser {' '.join(sails[first:][:100])}")
 
 
 def short_day():
@@ -259,13 +198,10 @@ def anyone_crowds_in(kind, chatter=b""):
             assert latecomer.welcome == ["OK", "1"], (kind, latecomer.welcome)
 
 
-# Boats can have a little over half of the broker's files, so connect as many as that allows.
-_, max_files = resource.getrlimit(resource.RLIMIT_NOFILE)
-files = 2 * MAX_BOATS if max_files == resource.RLIM_INFINITY else min(max_files, 2 * MAX_BOATS)
-resource.setrlimit(resource.RLIMIT_NOFILE, (files, max_files))
+room = room_for_boats()
 short_day()
-largest_regatta(connected=files // 2)
-ping_flood(connected=min(files // 2, 2_000))
+largest_regatta(connected=room)
+ping_flood(connected=min(room, 2_000))
 one_sail_crowds_in()
 for kind in CROWDS:
     anyone_crowds_in(kind)

@@ -1,0 +1,88 @@
+#!/usr/bin/env python3
+"""Runs flags and penalties through the built broker: on data from before there were any, and for a
+start of the largest size."""
+import pathlib
+import time
+
+from harness import MAX_BOATS, MAX_STARTS, TOKEN, Client, broker, enter, room_for_boats
+
+SAILS_IN_LINE = 123  # This many of the longest names fill a line.
+
+
+def penalties(committee, start):
+    count, _, flag = committee.command(f"PENALTIES {start}")
+    return flag, [committee.read() for _ in range(int(count))]
+
+
+def old_data():
+    """The broker that wrote this journal was killed just after start A's gun."""
+    data = pathlib.Path("old")
+    data.mkdir(mode=0o700)
+    journal = pathlib.Path(__file__).with_name("data") / "before_flags.journal"
+    (data / "state.0").write_text(f"\n{'-' * 62}\n")
+    (data / "state.1").write_bytes(journal.read_bytes())
+    with broker(data):
+        committee = Client(f"COMMITTEE {TOKEN}")
+        assert penalties(committee, "a") == ("P", [])
+        assert committee.ask("PENALIZE a GBR1") == ["ERR", "wrong_flag", "P"]
+        committee.command("RECALL a GBR1")
+        assert penalties(committee, "a") == ("P", [["GBR1", "RECALL"]])
+
+
+def largest_start(connected):
+    """Every boat is over the line under Z, and again under BLACK, and is then pardoned."""
+    sails = [f"SAIL-{number:027}" for number in range(MAX_BOATS)]
+
+    def run_under(flag):
+        for line in ["POSTPONE a", f"FLAG a {flag}", "RESUME"]:
+            committee.command(line)
+        for boat in boats:
+            while boat.next_signal()[0] != "STARTED":
+                pass
+
+    def name_all(verb, *signal):
+        began = time.monotonic()
+        for first in range(0, len(sails), SAILS_IN_LINE):
+            committee.command(f"{verb} a {' '.join(sails[first:][:SAILS_IN_LINE])}")
+        for boat in boats:
+            boat.expect(*signal)
+        took = time.monotonic() - began
+        print(f"{verb} of {len(sails)} boats reached {len(boats)} of them in {took:.2f} s")
+
+    with broker("large"):
+        enter(sails)
+        committee = Client(f"COMMITTEE {TOKEN}")
+        for start in range(1, MAX_STARTS):
+            for line in [f"ENTER F{start} {sails[0]}", f"SCHEDULE S{start} NEXT F{start}"]:
+                committee.command(line)
+            committee.command(f"CANCEL S{start}")
+        for line in [f"ENTER laser {sails[0]}", "GAP 3", "SEQUENCE 4 3 2"]:
+            committee.command(line)
+        boats = [Client(f"SUBSCRIBE {sail}") for sail in sails[:connected]]
+
+        committee.command("SCHEDULE a NEXT laser")
+        run_under("Z")
+        name_all("PENALIZE", "ZFP", "A", "1")
+        committee.command("GENERAL_RECALL a")
+        run_under("BLACK")
+        name_all("PENALIZE", "BFD", "A")
+
+    with broker("large"):
+        committee = Client(f"COMMITTEE {TOKEN}")
+        began = time.monotonic()
+        listed = penalties(committee, "a")
+        print(f"PENALTIES gave {len(listed[1])} lines in {time.monotonic() - began:.2f} s")
+        lines = [line for sail in sails for line in [[sail, "ZFP", "1"], [sail, "BFD"]]]
+        assert listed == ("BLACK", lines), "the crash changed the penalties"
+
+        boats.clear()
+        boats += [Client(f"SUBSCRIBE {sail}") for sail in sails[:connected]]
+        for boat in boats:
+            assert boat.welcome == ["OK", "1"], boat.welcome
+            boat.expect("BFD", "A")
+        name_all("PARDON", "STARTED", "A", committee.order()[-1][2])
+        assert penalties(committee, "a") == ("BLACK", lines[::2])
+
+
+old_data()
+largest_start(connected=min(room_for_boats(), 1_000))

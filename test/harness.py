@@ -1,0 +1,77 @@
+"""What the scripts share. The test runner sets PROGRAM and PORT."""
+import contextlib
+import os
+import resource
+import socket
+import subprocess
+from datetime import datetime
+
+TOKEN = "a-token-for-the-tests"
+PORT = int(os.environ["PORT"])
+MAX_BOATS, MAX_STARTS, MAX_FLEETS_IN_START = 10_000, 200, 32
+
+
+@contextlib.contextmanager
+def broker(data, files=None):
+    command = [os.environ["PROGRAM"], "--listen", f"127.0.0.1:{PORT}", "--data", data]
+    if files:
+        command = ["sh", "-c", f'ulimit -n {files} && exec "$@"', "sh", *command]
+    environment = {**os.environ, "COMMITTEE_TOKEN": TOKEN}
+    with subprocess.Popen(command, env=environment, stdout=subprocess.PIPE) as process:
+        try:
+            assert process.stdout.readline().startswith(b"listening"), "the broker didn't start"
+            yield process
+        finally:
+            process.kill()
+
+
+class Client:
+    def __init__(self, greeting):
+        self.socket = socket.create_connection(("127.0.0.1", PORT), timeout=30)
+        self.input = self.socket.makefile()
+        self.welcome = self.ask(greeting)
+
+    def ask(self, line):
+        self.socket.sendall(f"{line}\n".encode())
+        return self.read()
+
+    def read(self):
+        line = self.input.readline()
+        assert line, "the broker closed the connection"
+        return line.split()
+
+    def command(self, line):
+        reply = self.ask(line)
+        assert reply[0] == "OK", (line, reply)
+        return reply[1:]
+
+    def order(self):
+        return [self.read() for _ in range(int(self.command("ORDER")[0]))]
+
+    def next_signal(self):
+        while (words := self.read())[0] == "ENDED":
+            pass
+        assert words[0] == "SIGNAL", words
+        return words[1:]
+
+    def expect(self, *words):
+        heard = self.next_signal()
+        assert heard == list(words), (heard, words)
+
+
+def seconds(text):
+    return datetime.strptime(text, "%Y-%m-%dT%H:%M:%S%z").timestamp()
+
+
+def enter(sails):
+    committee = Client(f"COMMITTEE {TOKEN}")
+    for first in range(0, len(sails), 100):
+        committee.command(f"ENTER laser {' '.join(sails[first:][:100])}")
+
+
+def room_for_boats():
+    """Boats can have a little over half of the broker's files, so this many can connect."""
+    _, most = resource.getrlimit(resource.RLIMIT_NOFILE)
+    files = 2 * MAX_BOATS if most == resource.RLIM_INFINITY else min(most, 2 * MAX_BOATS)
+    resource.setrlimit(resource.RLIMIT_NOFILE, (files, most))
+    return files // 2
