@@ -5,7 +5,7 @@ import server/scenarios {
   checkpoint, kill, main_host, move_clock, power_loss, send_sigterm, set_disk_fault, start, wait,
   write_bytes,
 }
-import ./model { Boat, Model, Span, Step, all_boats, busy_first_start, follow }
+import ./model { Boat, Hoist, Model, Span, Step, all_boats, busy_first_start, follow, restarts }
 
 with scenarios
 
@@ -1489,13 +1489,12 @@ fn Day.restart(edit self, stop: Stop, down_for: Span?) {
   @check_boats()
 }
 
-test "through restarts, the broker gives the model's replies and signals" (events: Events) {
-  set_time_limit(120s)
+fn play_day(opening: [Step], events: Events) {
   with_broker(() => {
     for boat in all_boats() { expect command("ENTER {boat.home} {boat.sail()}") == "OK" }
     var day = Day { model: Model { now: clock().seconds() } }
     day.check_boats()
-    for step in busy_first_start { day.take_step(step) }
+    for step in opening { day.take_step(step) }
 
     for event in events {
       match event {
@@ -1506,5 +1505,22 @@ test "through restarts, the broker gives the model's replies and signals" (event
     }
 
     day.restart(:power_cut, none)
+    for name in model.Color.all {
+      reply = ask("committee", "PENALTIES {name}").join("\n")
+      expect (if reply.starts_with("ERR ") { "ERR" } else { reply }) == day.model.penalties(name)
+    }
   })
+}
+
+test "through restarts, the broker gives the model's replies and signals" (events: Events) {
+  set_time_limit(120s)
+  play_day(busy_first_start, events)
+}
+
+test "it does after a start that's been run under two flags too" (
+  flags: [Hoist; 2],
+  events: Events,
+) {
+  set_time_limit(120s)
+  play_day(restarts(flags), events)
 }
