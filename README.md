@@ -93,6 +93,8 @@ Every start begins under P. `FLAG` is accepted while the start is postponed, or 
 
 Each line of `PENALTIES` is `sail ZFP count`, `sail UFD`, `sail BFD` or `sail RECALL`. They're sorted by the sail number's bytes, and then in that order. A penalty is only in force while she's in one of the start's fleets, but withdrawing or moving her doesn't wipe it, and she's still listed.
 
+Data from before there were flags opens with every start under P. An older broker can't open what this one has saved.
+
 ### A missed gun
 A gun is *missed* if the broker can first give it 3 seconds or more after its time, or the gap or more if that's less. It may have been down or stalled, its disk may have been failing or too slow to save the gun in time, or its clock may have been set forward.
 
@@ -112,25 +114,30 @@ The remedy doesn't work while any start is listed, even a cancelled one, and the
 - A start waits until it has its gun or is cancelled. A cancelled one stays so until it's closed.
 - A gun fires only for a waiting start that isn't postponed, and only if its time has come and it isn't missed. No change fires two.
 - A fleet is in one start at a time, and only a start that has gone has individual recalls.
+- From the preparatory signal on, a start's flag only changes if it's postponed or cancelled, or has been given a new countdown. The gun that boats can be named for has the flag that flew when it fired.
 
-There's one exception. The change that takes back a gun which was missed during its save calls `skip_proof`, so these aren't proved against the save that it undoes. They're proved against the order on the board (src/board.stet), and it's only tested that this is the one from just before that save.
+The change that takes back a gun which was missed during its save can't keep these rules against the save that it undoes, so it calls `skip_proof`. They're proved against the order on the board (src/board.stet), and the store's rule holds it to another against what was saved. **It undoes no command:** the gap and the entries stay, and every start keeps its place, time, fleets, flag, penalties and individual recalls, and stays postponed or cancelled. That rests on a check that it makes on every call (see below). `stet prove` and `grade notes` mention any `skip_proof` as an unproved rule, but this one is proved.
 
 **Of the commands,** once they've been parsed (src/commands.stet):
 - Only `GAP` changes the gap, only `SEQUENCE` the sequence, and only `ENTER` and `WITHDRAW` a boat's fleet. Each sets just what it names.
 - A waiting start can always be cancelled, and can be postponed unless its gun fires first.
 - A general recall is accepted exactly when the start has gone and hasn't been cancelled or closed. It puts that start last with the same fleets, and leaves the others as they were.
-- `RECALL` is accepted exactly when the start has gone and each boat is in one of its fleets. `CLEAR` is accepted exactly when each boat is recalled to that start. They give or end the recalls that they name, and no others.
+- `RECALL` is accepted exactly when the start has gone under P, I or Z, and each boat is in one of its fleets and isn't barred. `CLEAR` is accepted exactly when each boat is recalled to that start. They give or end the recalls that they name, and no others.
 - `SCHEDULE` is accepted exactly when its name and fleets are free, each fleet has a boat, and it's within the limits. `DELAY` is accepted exactly when the start is waiting and isn't postponed, and the time is later and within the limits. `ENTER` is accepted if there's a free entry for each boat that it names.
-- A start that's scheduled has the fleets that were named, and the sequence that was in force.
+- A start that's scheduled has the fleets that were named, and the sequence that was in force. It's under P, with no penalties.
+- `FLAG` is accepted exactly when the start is postponed, or is waiting and hasn't had its preparatory signal, and never once that's due in a running countdown. Only it and `CANCEL` change a flag.
+- `PENALIZE` is accepted exactly when each boat is in one of the start's fleets and isn't barred by an earlier gun, and the table above allows it. Each then has a penalty for the latest gun, and none gets a second for it. `PARDON` is accepted exactly when each boat has a penalty, and takes back just her latest. Neither changes anything else in the order.
+- Otherwise only a general recall ends penalties, which are those under U, and `CANCEL` and `CLOSE` end them all. A black flag lasts until that boat is pardoned or the start is cancelled or closed.
 
 **Of the order's own steps** (src/order.stet):
-- When it's brought up to the clock, the next start has its gun if that's on time. If it's missed, every waiting start is postponed and nothing else changes. Otherwise each running countdown gets the latest signal that's due, and none early. The time that the timekeeper is given to wait for is that of the next signal.
+- When it's brought up to the clock, the next start has its gun if that's on time. If it's missed, every waiting start is postponed and nothing else changes. Otherwise each running countdown gets the latest signal that's due, and none early. No flag or penalty changes. The time that the timekeeper is given to wait for is that of the next signal.
 - A start that's added to an empty order is held back by no more than the gap or the room for its countdown, whenever the last gun was.
 - A postponement spares the starts ahead of it, and only resuming restarts one that's postponed.
 
 **Of a boat's signals** (src/state.stet and src/signals.stet):
 - Those that are worked out for her are exactly those that her own fleet's start has in force, with an individual recall only if it's hers. They never include two times.
-- Her update holds exactly the signals that began or ended since the last one, so a waiting start's new time is always in it.
+- A black-flagged boat has `BFD` and no other signal from that start. A boat that has no penalty is given none, whatever the others have.
+- Her update holds exactly the signals that began or ended since the last one, so a waiting start's new time is always in it, unless she's barred.
 
 **Of the connections** (src/main.stet, src/committee.stet, src/boat.stet and src/berths.stet):
 - Nothing that the listener runs changes the race day but the timekeeper, and a connection whose token was found valid.
@@ -143,8 +150,11 @@ The proofs take the word of Stet's libraries for storing data and checking a tok
 ### Checked at run time
 An order that's read from disk is tested for the gap, for unique names and for which starts have recalls. That a fleet is in one start is proved from an empty race day onward, but isn't tested then, since that would be slow.
 
+Before a gun is taken back, the timekeeper checks that what's saved differs from the board only by countdown signals and that gun. If there's anything more, it takes nothing back, and logs that.
+
 ### Only tested
 - Parsing, and the wording of replies and signals, including that endings are sent first.
+- The list that `PENALTIES` gives, the count in `ZFP`, and which reason a refused command gets.
 - The exact time and place in the order that a start gets, and when `ENTER` is refused.
 - Which second a written time means, and whether a fleet has a boat. The claims on `SCHEDULE` and `DELAY` take those from the code.
 - That updates are really sent, that the timekeeper wakes on time, that a missed gun is logged, and that a slow boat holds up nobody.
@@ -153,4 +163,4 @@ An order that's read from disk is tested for the gap, for unique names and for w
 - That COMMITTEE_TOKEN signs in and nothing else does, that a short one is refused, and that it stays out of replies, the log and the disk.
 - That a boat holds her place for just as long as she's connected, that one sail number can't take them all, and that the committee gets in through a crowd or a flood of `PING`s. Those tests only use local addresses.
 
-The tests compare generated race days with a plain model (src/model.tests). Those days use every command that changes something and set the clock back, and some run through the whole server, with restarts. Other tests put the server through races, power cuts and disk faults, and time when boats hear their guns through generated outages. With 10,000 boats connected and 200 starts, a postponement reached them all in under a second.
+The tests compare generated race days with a plain model (src/model.tests). Those days use every command that changes something and set the clock back, and some run through the whole server, with restarts. Other tests put the server through races, power cuts and disk faults, and time when boats hear their guns through generated outages. With 10,000 boats connected and 200 starts, a postponement reached them all in under a second, and each `PENALIZE` took about a tenth of one.
