@@ -166,7 +166,6 @@ fn penalize(edit state: State, name: Name, sails: [Sail]) {
 
   for done, sail in sails {
     invariant state.order.differs_only_in_penalties(before.order)
-    invariant every i in 0..done { may_penalize(before, name, sails[i]) }
     invariant every boat: Sail {
       may_penalize(state, name, boat) == may_penalize(before, name, boat)
     }
