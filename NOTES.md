@@ -33,7 +33,7 @@
 - A command that arrives once a gun's time has come finds that gun fired or missed already, even if the command is then refused.
 - A sail number or a fleet that's named twice in a command counts once.
 - An individual recall lasts until the committee ends it, but is in force only while the boat is in one of that start's fleets. Withdrawing her doesn't end it for good, so it's back if she's entered there again.
-- A penalty is in force on the same terms as an individual recall, so a black-flagged boat that's moved to another start follows that one. She can be pardoned wherever she is, even if she's withdrawn.
+- A black-flagged boat that's moved to another start follows that one. She can be pardoned wherever she is, even if she's withdrawn.
 - A boat that's been pardoned can be named again for the same gun. A pardon doesn't end an individual recall.
 - A black-flagged boat keeps her Z penalties. `PENALTIES` lists them, and their signal is back if she's pardoned.
 - `RECALL` and `PENALIZE` check each boat in turn, and give the first of these reasons that applies: `unknown_boat`, `unknown_start`, `not_in_start`, `wrong_stage`, `wrong_flag`, `barred`.

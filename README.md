@@ -93,7 +93,7 @@ Every start begins under P. `FLAG` is accepted while the start is postponed, or 
 
 Each line of `PENALTIES` is `sail ZFP count`, `sail UFD`, `sail BFD` or `sail RECALL`. They're sorted by the sail number's bytes, and then in that order. A penalty is only in force while she's in one of the start's fleets, but withdrawing or moving her doesn't wipe it, and she's still listed.
 
-Data from before there were flags opens with every start under P. An older broker can't open what this one has saved.
+Data from before there were flags opens with every start under P. An older broker refuses data that holds a flag, a penalty or a general recall that this one saved.
 
 ### A missed gun
 A gun is *missed* if the broker can first give it 3 seconds or more after its time, or the gap or more if that's less. It may have been down or stalled, its disk may have been failing or too slow to save the gun in time, or its clock may have been set forward.

@@ -28,6 +28,7 @@ pub fn run(edit state: State, command: Command, now: Time) -> Text {
     } and every start in state.order.waiting { start.name != name or start.stage is :postponed }
   }
 
+  // No command but her own pardon lets a black-flagged boat back into a start that can still go.
   claim if succeeds { keeps_black_flags(command, old state.order, state.order) }
 
   // No running countdown gets another flag once its preparatory signal is due.
