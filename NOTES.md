@@ -1,7 +1,7 @@
 # Notes
 
 ## Open questions
-- **Should a boat need a password, now that she's sent her penalty?** Here she doesn't, so whoever subscribes with her sail number counts as her, and can read it. The alternative is a password for each boat, which the committee would have to hand out.
+- **Should `RENUMBER` give a boat the number of a withdrawn one that still has a penalty or an individual recall?** The ticket only refuses a number that's entered. Here this one gets `ERR boat_exists` too, until those are pardoned or cleared, or end with their start. Otherwise she'd be sent another boat's penalty or recall (rules 3 and 13), or the withdrawn boat would lose hers (rule 11). The alternative is to let `RENUMBER` wipe the withdrawn boat's record.
 
 ## Rules that must always hold
 1. If my start time changes while I'm connected, I'm told.
@@ -17,12 +17,15 @@
 11. Once I'm black-flagged, I get no time, countdown or gun for that start, however often it's restarted or I reconnect, unless I'm pardoned. It's no longer my start, so rules 1 and 10 don't have me told of it.
 12. My flag never changes between the preparatory signal and that countdown's gun, and my penalty is the one for the flag that I started under.
 13. Nobody else is sent my penalty but the committee.
+14. After a crash, I'm entered under just one of my two numbers, and it's the new one if the change was confirmed.
+15. Changing my number never changes my fleet, or any other boat's entry.
 
 ## Other rules
 - A fleet is in one start at a time, so its next race can't be scheduled until the last is closed. Nothing closes by itself, even overnight.
 - After a general recall, the other starts keep their times.
 - A boat that's moved to another fleet follows its start at once, even an earlier one, since that corrects her entry.
-- Boats need no password.
+- Boats need no password, and whoever subscribes with a boat's sail number is taken to be her.
+- A boat's penalties and individual recalls go with her to a new number, in every start that's listed, even one that her fleet isn't in. The next boat to have her old number gets none of them.
 - A fleet needs a boat in it before it can be scheduled, which catches a misspelled name.
 - A start that's scheduled for a time goes ahead of those with later times, and behind any with the same one. A postponed start keeps its last time for this purpose, and never goes before it.
 - A start that's scheduled or recalled to a place behind a postponed one is postponed too.
