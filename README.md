@@ -57,6 +57,7 @@ The committee begins with `COMMITTEE token`, on as many connections as it likes.
 |-|-|
 | `ENTER fleet sail…` | Puts boats in a fleet, taking them out of any other. |
 | `WITHDRAW sail` | Removes a boat, and disconnects her. |
+| `RENUMBER old new` | Gives a boat a new sail number. |
 | `GAP seconds` | Sets the least time between two starts, which is 300 at first. |
 | `SEQUENCE warning preparatory final` | Sets the seconds from each signal to the gun, for starts that are scheduled afterward. |
 | `SCHEDULE start time fleet…` | Adds a start that those fleets share. With `NEXT` for its time, it goes last. |
@@ -94,6 +95,11 @@ Every start begins under P. `FLAG` is accepted while the start is postponed, or 
 Each line of `PENALTIES` is `sail ZFP count`, `sail UFD`, `sail BFD` or `sail RECALL`. They're sorted by the sail number's bytes, and then in that order. A penalty is only in force while she's in one of the start's fleets, but withdrawing or moving her doesn't wipe it, and she's still listed.
 
 Data from before there were flags opens with every start under P. An older broker refuses data that holds a flag, a penalty or a general recall that this one saved.
+
+### A new sail number
+`RENUMBER old new` works at any stage, even when all the entries are taken, and moves no start. The boat stays in her fleet, and from then on she subscribes and is named by the new number. The old one is free for another boat, and its connections end as they do after `WITHDRAW`.
+
+If `old` isn't entered, the reply is `ERR unknown_boat old`. Otherwise, if `new` is entered or is the same as `old`, it's `ERR boat_exists new`.
 
 ### A missed gun
 A gun is *missed* if the broker can first give it 3 seconds or more after its time, or the gap or more if that's less. It may have been down or stalled, its disk may have been failing or too slow to save the gun in time, or its clock may have been set forward.

@@ -81,6 +81,7 @@ fn apply(edit state: State, command: Command, now: Time) -> Text {
   match command {
     :enter(fleet, sails) => enter(edit state, fleet, sails)
     :withdraw(sail) => state.withdraw(sail)
+    :renumber(from, to) => state.renumber(from, to)
     :set_gap(gap) => state.order.set_gap(gap, now)
     :set_sequence(sequence) => state.sequence = sequence
     :schedule(name, when, fleets) => {
@@ -245,8 +246,8 @@ spec fn fires_now(start: Start, order: Order, now: Time) -> Bool {
   order.waiting.first()?.name == start.name and changes.is_on_time(start, order.gap, now)
 }
 
-// **Settings.** Only GAP changes the gap, only SEQUENCE the sequence, and only ENTER and WITHDRAW a
-// boat's fleet. Each sets just what it names.
+// **Settings.** Only GAP changes the gap, only SEQUENCE the sequence, and only ENTER, WITHDRAW
+// and RENUMBER the entries. Each sets just what it names.
 pub spec fn changes_only_its_settings(command: Command, before: State, after: State) -> Bool {
   after.order.gap == (if command is :set_gap(gap) { gap } else { before.order.gap })
     and after.sequence
@@ -255,6 +256,8 @@ pub spec fn changes_only_its_settings(command: Command, before: State, after: St
       after.entry(sail) == match command {
         :enter(fleet, sails) if sails.has(sail) => some(fleet)
         :withdraw(withdrawn) if withdrawn == sail => none
+        :renumber(from, _) if from == sail => none
+        :renumber(from, to) if to == sail => before.entry(from)
         else => before.entry(sail)
       }
     }
@@ -312,7 +315,7 @@ proof fn black_flags_last(command: Command, before: Order, advanced: Order, afte
 spec fn is_carried_out(command: Command, state: State, after: Order) -> Bool {
   before = state.order
   match command {
-    :enter(_, _) | :withdraw(_) | :set_sequence(_) => identical(after, before)
+    :enter(_, _) | :withdraw(_) | :renumber(_, _) | :set_sequence(_) => identical(after, before)
     :set_gap(gap) => after.gap == gap
     :schedule(name, _, fleets) => is_scheduled(after, name, fleets, state.sequence)
     :postpone(name) => any start in after.waiting {
@@ -358,6 +361,7 @@ spec fn is_allowed(command: Command, state: State, now: Time) -> Bool? {
     :set_gap(_) | :set_sequence(_) => true
     :enter(_, sails) => if state.free_entries() >= sails.size { true } else { none }
     :withdraw(sail) => state.entry(sail) is not none
+    :renumber(from, to) => state.entry(from) is not none and state.entry(to) is none
     :schedule(name, when, fleets) => may_schedule(state, name, when, fleets, now)
     :postpone(name) => order.is_waiting(name)
     :delay(name, when) => when.is_in_reach(now) and any start in order.waiting {

@@ -96,3 +96,15 @@ test "the broker has room for 10,000 boats, and can still move them when it's fu
   expect state.enter("LAST", "RED") fails :too_many_boats
   expect reply_to(edit state, "ENTER blue 0", dawn) == "OK"
 }
+
+test "a boat can be renumbered when all the entries are taken, and that frees none" {
+  var state = State()
+  for line in ["ENTER laser GBR1 GBR2", "ENTER finn NZL7"] {
+    expect reply_to(edit state, line, dawn) == "OK"
+  }
+
+  for number in 0..9_997 { state.enter("{number}", "LASER") }
+  expect state.enter("NZL8", "FINN") fails :too_many_boats
+  expect reply_to(edit state, "RENUMBER NZL7 NZL8", dawn) == "OK"
+  expect state.enter("NZL7", "FINN") fails :too_many_boats
+}

@@ -45,10 +45,13 @@ fn wait_until(minute: Str, seconds: Duration = 0s) {
 }
 
 // Sends text on the named connection, which stays open, and returns the lines that have arrived.
-// A time in them is shortened to its hour and minute, if it's a whole minute of the race day.
 fn exchange(connection: Str, text: Str) -> List<Text> {
-  reply = write_bytes(connection, text, 1s).bytes().utf8_lossy()
-  reply.lines().map(line => line.replace("{date}T", "").replace(":00Z", ""))
+  short_lines(write_bytes(connection, text, 1s).bytes())
+}
+
+// A time is shortened to its hour and minute, if it's a whole minute of the race day.
+fn short_lines(reply: [u8]) -> List<Text> {
+  reply.utf8_lossy().lines().map(line => line.replace("{date}T", "").replace(":00Z", ""))
 }
 
 fn send(connection: Str, line: Str) -> List<Text> { exchange(connection, "{line}\n") }
@@ -1400,6 +1403,117 @@ test "whatever fails, a confirmed flag, penalty or pardon is kept" {
 
     heard = welcome(sail)
     expect (heard == expected and reply != "ERR not_saved") or (heard == was and reply != "OK")
+  })
+}
+
+// ## New sail numbers
+
+// Checks that a boat's connection is sent these endings, is told that she's unknown, and is closed.
+fn expect_dropped(sail: Str, ended: [Str]) {
+  reply = write_bytes(sail, "", 1s)
+  expect short_lines(reply.bytes())
+    == ended.map(signal => "ENDED {signal}") + ["ERR unknown_boat {sail}"]
+  expect reply.is_closed()
+}
+
+test "a boat follows her start under her new number, and nobody else hears of it" {
+  with_start_under("P", () => {
+    listing = command("ORDER")
+    accept(["RENUMBER gbr1 gbr11"])
+    expect_dropped("GBR1", ["SCHEDULED A 09:01:06Z"])
+    expect subscribe("GBR11") == ["OK 1", "SIGNAL SCHEDULED A 09:01:06Z"]
+    expect command("ORDER") == listing
+    expect welcome("GBR1") == ["ERR unknown_boat GBR1"]
+
+    wait_for_second(7)
+    stages = ["WARNING", "PREPARATORY", "FINAL", "STARTED"].map(stage => "{stage} A 09:01:06Z")
+    expect signals("GBR11") == stages and signals("GBR2") == stages
+    expect receive("NZL7") == []
+  })
+}
+
+test "a boat that's renumbered in her final seconds has her gun, and is recalled by that number" {
+  with_start_under("I", () => {
+    wait_for_second(4)
+    accept(["RENUMBER GBR1 GBR11"])
+    expect subscribe("GBR11") == ["OK 2", "SIGNAL FINAL A 09:01:06Z", "SIGNAL FLAG A I"]
+    wait_for_second(7)
+    expect signals("GBR11") == ["STARTED A 09:01:06Z"]
+    expect command("RECALL a GBR1") == "ERR unknown_boat GBR1"
+    accept(["RECALL a GBR11"])
+    expect signals("GBR11") == ["RECALL A"]
+  })
+}
+
+test "a new number that's refused changes nothing, and a boat can't give herself one" {
+  with_start_under("P", () => {
+    for (line, reason) in [
+      ("RENUMBER GBR9 GBR2", "unknown_boat GBR9"),
+      ("RENUMBER GBR9 GBR9", "unknown_boat GBR9"),
+      ("RENUMBER GBR1 NZL7", "boat_exists NZL7"),
+      ("RENUMBER GBR1 gbr1", "boat_exists GBR1"),
+      ("RENUMBER GBR1", "bad_arguments"),
+      ("RENUMBER GBR1 X Y", "bad_arguments"),
+      ("RENUMBER GBR1 GB/1", "bad_arguments"),
+    ] {
+      expect command(line) == "ERR {reason}"
+    }
+
+    wait_for_second(7)
+    for sail in ["GBR1", "GBR2"] { expect signals(sail).last() == "STARTED A 09:01:06Z" }
+    expect send("NZL7", "PING")[0].starts_with("PONG ")
+    expect send("GBR2", "RENUMBER GBR2 GBR3") == ["ERR unknown_command"]
+    expect welcome("GBR3") == ["ERR unknown_boat GBR3"]
+  })
+}
+
+test "a boat with no start can be renumbered, and her old number given to another fleet" {
+  with_start_under("P", () => {
+    accept(["RENUMBER NZL7 NZL8"])
+    expect subscribe("NZL8") == ["OK 0"]
+    accept(["ENTER laser NZL7"])
+    expect command("SCHEDULE b NEXT finn") == "OK SCHEDULED B 09:01:11Z FINN"
+    expect receive("NZL8") == ["SIGNAL SCHEDULED B 09:01:11Z"]
+    expect welcome("NZL7") == ["OK 1", "SIGNAL SCHEDULED A 09:01:06Z"]
+    expect_dropped("NZL7", [])
+  })
+}
+
+test "a new number survives a crash, and can be changed back" {
+  with_start_under("P", () => {
+    accept(["POSTPONE a", "RENUMBER GBR1 GBR11"])
+    kill()
+    start_again()
+    expect welcome("GBR11") == ["OK 1", "SIGNAL POSTPONED A"]
+    expect welcome("GBR1") == ["ERR unknown_boat GBR1"]
+    expect command("RENUMBER GBR1 GBR11") == "ERR unknown_boat GBR1"
+    accept(["RENUMBER GBR11 GBR1"])
+  })
+}
+
+test "boats that swap numbers in one burst of commands aren't sent each other's signals" {
+  with_race_day(() => {
+    for sail in ["L1", "O1", "L2"] { _ = subscribe(sail) }
+    expect send("committee", "RENUMBER l1 x\nRENUMBER o1 l1\nRENUMBER x o1") == ["OK", "OK", "OK"]
+    expect_dropped("L1", ["SCHEDULED A 09:10"])
+    expect_dropped("O1", ["SCHEDULED B 09:15"])
+    expect receive("L2") == []
+    expect welcome("L1") == ["OK 1", "SIGNAL SCHEDULED B 09:15"]
+    expect welcome("O1") == ["OK 1", "SIGNAL SCHEDULED A 09:10"]
+  })
+}
+
+test "of officers who give out one number at once, or renumber one boat, only one succeeds" {
+  (rival, refusal) =
+    each(("RENUMBER o1 x", "ERR boat_exists X"), ("RENUMBER l1 y", "ERR unknown_boat L1"))
+  with_race_day(() => {
+    lines: List<Text> = ["RENUMBER l1 x", rival]
+    for line in lines { sign_in(line) }
+    replies = simulate(only: [], () => tasks.map(lines, line => send(line, line)))
+    expect replies.sorted() == [[copy refusal], ["OK"]]
+
+    heard = ["l1", "o1", "x", "y"].flat_map(sail => welcome(sail)[1..].map(line => copy line))
+    expect heard.sorted() == ["SIGNAL SCHEDULED A 09:10", "SIGNAL SCHEDULED B 09:15"]
   })
 }
 

@@ -16,6 +16,7 @@ pub type Request = list_order | list_penalties(start: Name) | change(Command)
 pub type Command =
   | enter(fleet: Fleet, sails: List<Sail>)
   | withdraw(Sail)
+  | renumber(from: Sail, to: Sail)
   | set_gap(Seconds)
   | set_sequence(Sequence)
   | schedule(start: Name, when: When?, fleets: List<Fleet>)  // With no time, it goes last.
@@ -66,6 +67,10 @@ fn parse_command(verb: Str, arguments: [Str]) -> Command {
   match verb {
     "ENTER" => :enter(name(word_at(arguments, 0)), names_from(arguments, 1))
     "WITHDRAW" => :withdraw(name(only(arguments)))
+    "RENUMBER" => {
+      check_count(arguments, 2)
+      :renumber(name(arguments[0]), name(arguments[1]))
+    }
     "GAP" => :set_gap(seconds(only(arguments)))
     "SEQUENCE" => :set_sequence(sequence(arguments))
     "SCHEDULE" => {

@@ -13,6 +13,11 @@ test "a command with missing, extra or malformed arguments is refused" {
     "ENTER LASER 1,2",
     "WITHDRAW",
     "WITHDRAW 1 2",
+    "RENUMBER",
+    "RENUMBER 1",
+    "RENUMBER 1 2 3",
+    "RENUMBER 1/2 3",
+    "RENUMBER 1 {"2".repeat(33)}",
     "ORDER A",
     "POSTPONE A +600",
     "RESUME A",

@@ -7,6 +7,7 @@ pub type Refusal =
   | unknown_command
   | bad_arguments
   | unknown_boat(Sail)
+  | boat_exists(Sail)
   | unknown_fleet(Fleet)  // No boat is entered in it.
   | unknown_start(Name)
   | start_exists(Name)
@@ -31,6 +32,7 @@ pub fn Refusal.words(self) -> Text {
     :unknown_command => "unknown_command"
     :bad_arguments => "bad_arguments"
     :unknown_boat(sail) => "unknown_boat {sail}"
+    :boat_exists(sail) => "boat_exists {sail}"
     :unknown_fleet(fleet) => "unknown_fleet {fleet}"
     :unknown_start(name) => "unknown_start {name}"
     :start_exists(name) => "start_exists {name}"

@@ -91,3 +91,11 @@ pub fn State.withdraw(edit self, sail: Sail) {
   if not @boats.has(sail) { fail Refusal.unknown_boat(sail) }
   @boats.remove(sail)
 }
+
+// Gives an entered boat another sail number.
+pub fn State.renumber(edit self, from: Sail, to: Sail) {
+  fleet = @fleet_of(from) else fail Refusal.unknown_boat(from)
+  if @boats.has(to) { fail Refusal.boat_exists(to) }
+  @boats.remove(from)
+  @boats.put(to, Boat { fleet })
+}
