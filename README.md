@@ -97,7 +97,7 @@ Each line of `PENALTIES` is `sail ZFP count`, `sail UFD`, `sail BFD` or `sail RE
 Data from before there were flags opens with every start under P. An older broker refuses data that holds a flag, a penalty or a general recall that this one saved.
 
 ### A new sail number
-`RENUMBER old new` works at any stage, even when all the entries are taken, and moves no start. The boat stays in her fleet, and from then on she subscribes and is named by the new number. The old one is free for another boat, and its connections end as they do after `WITHDRAW`.
+`RENUMBER old new` works at any stage, even when all the entries are taken, and moves no start. The boat stays in her fleet, and from then on she subscribes and is named by the new number. The old one is free for another boat, and its connections end as they do after `WITHDRAW`. Her penalties and individual recalls go with her, so a black flag still bars her, and `PENALTIES` lists her by the new number.
 
 If `old` isn't entered, the reply is `ERR unknown_boat old`. Otherwise, if `new` is entered or is the same as `old`, it's `ERR boat_exists new`.
 

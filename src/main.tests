@@ -1517,6 +1517,79 @@ test "of officers who give out one number at once, or renumber one boat, only on
   })
 }
 
+test "a new number doesn't end a black flag, and the next boat with the old one doesn't get it" {
+  with_black_flagged_boat(() => {
+    accept(["PENALIZE a GBR1"])
+    _ = receive("GBR1")
+    accept(["RENUMBER GBR1 GBR11", "ENTER laser GBR1"])
+    expect_dropped("GBR1", ["BFD A"])
+    expect subscribe("GBR11") == ["OK 1", "SIGNAL BFD A"]
+    expect command("PENALTIES a") == "OK 1 FLAG P\nGBR11 BFD"
+
+    wait_for_second(14)
+    expect receive("GBR11") == []
+    expect welcome("GBR1") == ["OK 1", "SIGNAL STARTED A 09:01:13Z"]
+    expect command("RECALL a GBR11") == "ERR barred GBR11"
+    expect command("PARDON a GBR1") == "ERR not_penalized GBR1"
+    accept(["PARDON a GBR11"])
+    expect signals("GBR11") == ["STARTED A 09:01:13Z"]
+  })
+}
+
+test "a boat's recall and penalty go to her new number, even while she's in another fleet" {
+  fleet = each("laser", "finn")
+  with_start_under("Z", () => {
+    wait_for_second(7)
+    accept(["PENALIZE a GBR1 GBR2", "RECALL a GBR1", "ENTER {fleet} GBR1"])
+    was = welcome("GBR2")
+    accept(["RENUMBER GBR1 GBR3", "ENTER laser GBR3", "PENALIZE a GBR3"])
+    expect welcome("GBR3") == [
+      "OK 4",
+      "SIGNAL STARTED A 09:01:06Z",
+      "SIGNAL FLAG A Z",
+      "SIGNAL ZFP A 1",
+      "SIGNAL RECALL A",
+    ]
+    expect welcome("GBR2") == was
+    expect command("PENALTIES a") == "OK 3 FLAG Z\nGBR2 ZFP 1\nGBR3 ZFP 1\nGBR3 RECALL"
+    expect command("CLEAR a GBR1") == "ERR not_recalled GBR1"
+    accept(["CLEAR a GBR3"])
+  })
+}
+
+test "a penalty that races a new number goes with her, or is refused" {
+  with_start_under("BLACK", () => {
+    lines: List<Text> = ["RENUMBER GBR1 GBR11", "PENALIZE a GBR1"]
+    for line in lines { sign_in(line) }
+    wait_for_second(7)
+    replies = simulate(only: [], () => tasks.map(lines, line => send(line, line)))
+
+    expect replies[0] == ["OK"]
+    if replies[1] == ["OK"] {
+      expect command("PENALTIES a") == "OK 1 FLAG BLACK\nGBR11 BFD"
+    } else {
+      expect replies[1] == ["ERR unknown_boat GBR1"] and command("PENALTIES a") == "OK 0 FLAG BLACK"
+    }
+  })
+}
+
+test "whatever fails, a boat has one number and her penalty, and a confirmed number is kept" {
+  with_race_day(() => {
+    accept(["FLAG a black"])
+    move_clock(10m)
+    accept(["PENALIZE a l1"])
+    reply = simulate(() => command("RENUMBER l1 l3"))
+
+    power_loss()
+    start([])
+    heard = [welcome("l1"), welcome("l3")]
+    was_saved = heard == [["ERR unknown_boat L1"], ["OK 1", "SIGNAL BFD A"]]
+    was_dropped = heard == [["OK 1", "SIGNAL BFD A"], ["ERR unknown_boat L3"]]
+    expect (was_saved and reply != "ERR not_saved") or (was_dropped and reply != "OK")
+    expect welcome("l2") == ["OK 2", "SIGNAL STARTED A 09:10", "SIGNAL FLAG A BLACK"]
+  })
+}
+
 // ## Generated race days
 
 type Stop = killed | power_cut | shut_down

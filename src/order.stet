@@ -425,6 +425,12 @@ pub fn Order.pardon(edit self, name: Name, sail: Sail) {
   }
 }
 
+// A boat's record goes with her in every start, since she may have been moved out of its fleets.
+pub fn Order.renumber(edit self, from: Sail, to: Sail) {
+  for edit start in @waiting { start.renumber(from, to) }
+  for edit start in @past { start.renumber(from, to) }
+}
+
 // Calls a start off, before or after its gun. The other starts keep their times.
 pub fn Order.cancel(edit self, name: Name) {
   claim every start in @waiting { start.name != name }

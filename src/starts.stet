@@ -211,6 +211,12 @@ pub fn Start.pardon(edit self, sail: Sail) {
   if guns.is_empty() { @penalties.swap_remove(sail) }
 }
 
+// Moves a boat's recall and her penalties to her new sail number.
+pub fn Start.renumber(edit self, from: Sail, to: Sail) {
+  if @recalled.swap_remove(from) { @recalled.add(to) }
+  if @penalties.swap_remove(from) is some(guns) { @penalties[to] = guns }
+}
+
 // Nobody can come back under U or BLACK, and a boat that's barred isn't in the race.
 pub spec fn Start.may_recall(self, sail: Sail) -> Bool {
   @stage is :started and @flag is :p | :i | :z and not @bars(sail)

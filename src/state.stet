@@ -92,10 +92,11 @@ pub fn State.withdraw(edit self, sail: Sail) {
   @boats.remove(sail)
 }
 
-// Gives an entered boat another sail number.
+// Gives an entered boat another sail number. She keeps her fleet, her penalties and her recalls.
 pub fn State.renumber(edit self, from: Sail, to: Sail) {
   fleet = @fleet_of(from) else fail Refusal.unknown_boat(from)
   if @boats.has(to) { fail Refusal.boat_exists(to) }
+  @order.renumber(from, to)
   @boats.remove(from)
   @boats.put(to, Boat { fleet })
 }

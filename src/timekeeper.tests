@@ -20,6 +20,7 @@ test "a command that was saved while the board was held isn't taken back" {
     "PENALIZE a 2",
     "PARDON a 1",
     "RECALL a 1",
+    "RENUMBER 1 4",
     "GENERAL_RECALL a",
     "CANCEL a",
     "CLOSE a",
