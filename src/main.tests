@@ -1557,6 +1557,29 @@ test "a boat's recall and penalty go to her new number, even while she's in anot
   })
 }
 
+test "a withdrawn boat's number isn't given to another until her penalty or recall has ended" {
+  (flag, given, ended, listed) = each(
+    ("BLACK", "PENALIZE a GBR2", "PARDON a GBR2", "BFD"),
+    ("BLACK", "PENALIZE a GBR2", "CLOSE a", "BFD"),
+    ("Z", "PENALIZE a GBR2", "CANCEL a", "ZFP 1"),
+    ("U", "PENALIZE a GBR2", "GENERAL_RECALL a", "UFD"),
+    ("P", "RECALL a GBR2", "CLEAR a GBR2", "RECALL"),
+  )
+  sail = each("GBR1", "NZL7")
+  with_start_under(flag, () => {
+    wait_for_second(7)
+    accept([given, "WITHDRAW GBR2"])
+    expect command("RENUMBER GBR9 GBR2") == "ERR unknown_boat GBR9"
+    expect command("RENUMBER {sail} GBR2") == "ERR boat_exists GBR2"
+    expect command("PENALTIES a") == "OK 1 FLAG {flag}\nGBR2 {listed}"
+
+    expect command(ended).starts_with("OK")
+    was = welcome(sail)
+    accept(["RENUMBER {sail} GBR2"])
+    expect welcome("GBR2") == was
+  })
+}
+
 test "a penalty that races a new number goes with her, or is refused" {
   with_start_under("BLACK", () => {
     lines: List<Text> = ["RENUMBER GBR1 GBR11", "PENALIZE a GBR1"]

@@ -427,6 +427,11 @@ pub fn Order.pardon(edit self, name: Name, sail: Sail) {
 
 // A boat's record goes with her in every start, since she may have been moved out of its fleets.
 pub fn Order.renumber(edit self, from: Sail, to: Sail) {
+  // A withdrawn boat keeps her record, which mustn't be lost or become another's.
+  if @waiting.any(start => start.lists(to)) or @past.any(start => start.lists(to)) {
+    fail Refusal.boat_exists(to)
+  }
+
   for edit start in @waiting { start.renumber(from, to) }
   for edit start in @past { start.renumber(from, to) }
 }

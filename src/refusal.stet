@@ -7,7 +7,7 @@ pub type Refusal =
   | unknown_command
   | bad_arguments
   | unknown_boat(Sail)
-  | boat_exists(Sail)
+  | boat_exists(Sail)     // She's entered, or was withdrawn with a penalty or a recall.
   | unknown_fleet(Fleet)  // No boat is entered in it.
   | unknown_start(Name)
   | start_exists(Name)

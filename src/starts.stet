@@ -211,6 +211,11 @@ pub fn Start.pardon(edit self, sail: Sail) {
   if guns.is_empty() { @penalties.swap_remove(sail) }
 }
 
+// Whether PENALTIES lists this boat.
+pub fn Start.lists(self, sail: Sail) -> Bool {
+  @recalled.has(sail) or not @penalties_of(sail).is_empty()
+}
+
 // Moves a boat's recall and her penalties to her new sail number.
 pub fn Start.renumber(edit self, from: Sail, to: Sail) {
   if @recalled.swap_remove(from) { @recalled.add(to) }
