@@ -1,7 +1,7 @@
 // Runs generated race days through the real commands and through the model.
 import ./model {
   Boat, Color, Countdown, Hoist, Model, Span, Step, all_boats, busy_first_start, dawn, follow,
-  restarts,
+  renumberings, restarts,
 }
 import ./signals { Signal }
 
@@ -69,6 +69,18 @@ test "and after a start that's been run under several flags" (
   steps: List<Step>,
 ) {
   compare(restarts(flags) + steps)
+}
+
+test "and when boats change their numbers after that, or after its general recall" (
+  flags: [Hoist; 2],
+  is_sent_back: Bool,
+  withdrawn: Boat,
+  boats: List<Boat>,
+  steps: List<Step>,
+) {
+  var opening = restarts(flags)
+  if is_sent_back { opening.push(:general_recall(:red)) }
+  compare(opening + renumberings(withdrawn, boats) + steps)
 }
 
 test "and after a trial start on a clock that's then set back" (gap: Span, steps: List<Step>) {

@@ -5,7 +5,9 @@ import server/scenarios {
   checkpoint, kill, main_host, move_clock, power_loss, send_sigterm, set_disk_fault, start, wait,
   write_bytes,
 }
-import ./model { Boat, Hoist, Model, Span, Step, all_boats, busy_first_start, follow, restarts }
+import ./model {
+  Boat, Hoist, Model, Span, Step, all_boats, busy_first_start, follow, renumberings, restarts,
+}
 
 with scenarios
 
@@ -1733,4 +1735,14 @@ test "it does after a start that's been run under two flags too" (
 ) {
   set_time_limit(120s)
   play_day(restarts(flags), events)
+}
+
+test "and after boats have changed their numbers" (
+  flag: Hoist,
+  withdrawn: Boat,
+  boats: [Boat; 3],
+  events: Events,
+) {
+  set_time_limit(120s)
+  play_day(restarts([flag]) + renumberings(withdrawn, boats), events)
 }

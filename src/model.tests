@@ -9,7 +9,7 @@ pub type Hoist = p | i | z | u | black
 pub type Lateness = Int where 1 <= it <= 4
 pub type Number = Int where 1 <= it <= 2
 
-// Her sail number is the fleet that she begins the day in, and 1 or 2.
+// A sail number, which is the fleet that it begins the day in, and 1 or 2.
 pub data Boat { home: Color, number: Number }
 
 pub table Countdown | warning: Int | preparatory: Int | final: Int {
@@ -27,6 +27,7 @@ pub type Step =
   | sequence(Countdown)
   | enter(fleet: Color, Boat, Boat)
   | withdraw(Boat)
+  | renumber(from: Boat, to: Boat)
   | schedule(Color, after: Span?, shared_with: Color)
   | postpone(Color)
   | resume
@@ -65,6 +66,7 @@ pub fn Step.line(self) -> Text? {
     :sequence(each) => "SEQUENCE {each.warning} {each.preparatory} {each.final}"
     :enter(fleet, one, another) => "ENTER {fleet} {one.sail()} {another.sail()}"
     :withdraw(boat) => "WITHDRAW {boat.sail()}"
+    :renumber(from, to) => "RENUMBER {from.sail()} {to.sail()}"
     :schedule(name, after, other) => {
       when = after.map(span => "+{length(span)}") else "NEXT"
       "SCHEDULE {name} {when} {name} {other}"
@@ -100,6 +102,18 @@ pub fn restarts(flags: [Hoist]) -> List<Step> {
     if i > 0 { steps.push(:general_recall(:red)) }
     steps.append([:flag(:red, flag), :wait_for_gun, :penalize(:red, early, early)])
     steps.push(:recall(:red, other))
+  }
+
+  steps
+}
+
+// Every number is taken at dawn, so few are changed by chance. In these steps one boat is
+// withdrawn, and the others try in turn to take the number that was given up last.
+pub fn renumberings(withdrawn: Boat, boats: [Boat]) -> List<Step> {
+  var steps: List<Step> = [:withdraw(withdrawn)], free = withdrawn
+  for boat in boats {
+    steps.push(:renumber(boat, free))
+    free = boat
   }
 
   steps
@@ -207,6 +221,21 @@ fn Model.apply(edit self, step: Step) {
     :sequence(countdown) => @countdown = countdown
     :enter(fleet, one, another) => for boat in [one, another] { @fleets[boat] = fleet }
     :withdraw(boat) => _ = @fleets.swap_remove(boat) else fail Refused {}
+    :renumber(from, to) => {
+      if @fleets.has(to) { fail Refused {} }
+      for race in @races {
+        if race.early.has(to) or race.over.any(over => over.boat == to) { fail Refused {} }
+      }
+
+      fleet = @fleets.swap_remove(from) else fail Refused {}
+      @fleets[to] = fleet
+      for edit race in @races {
+        race.early = race.early.map(boat => if boat == from { to } else { boat })
+        for edit over in race.over {
+          if over.boat == from { over.boat = to }
+        }
+      }
+    }
     :schedule(name, after, other) => {
       var new = Race { name, fleets: [name], countdown: @countdown }
       new.fleets.push_unique(other)
