@@ -7,6 +7,7 @@ import time
 from harness import MAX_BOATS, MAX_STARTS, TOKEN, Client, broker, enter, room_for_boats
 
 SAILS_IN_LINE = 123  # This many of the longest names fill a line.
+RENUMBERED = 20
 
 
 def penalties(committee, start):
@@ -30,7 +31,8 @@ def old_data():
 
 
 def largest_start(connected):
-    """Every boat is over the line under Z, and again under BLACK, and is then pardoned."""
+    """Every boat is over the line under Z, and again under BLACK, and is then pardoned. Some
+    then take new numbers."""
     sails = [f"SAIL-{number:027}" for number in range(MAX_BOATS)]
 
     def run_under(flag):
@@ -82,6 +84,27 @@ def largest_start(connected):
             boat.expect("BFD", "A")
         name_all("PARDON", "STARTED", "A", committee.order()[-1][2])
         assert penalties(committee, "a") == ("BLACK", lines[::2])
+        for boat in boats:
+            boat.expect("FLAG", "A", "BLACK")
+            boat.expect("ZFP", "A", "1")
+
+        # Each takes the number of the one before her, and the commands are all sent at once.
+        numbers = ["X" * 32] + sails[:RENUMBERED]
+        commands = [f"RENUMBER {old} {new}\n" for new, old in zip(numbers, numbers[1:])]
+        began = time.monotonic()
+        committee.socket.sendall("".join(commands).encode())
+        assert all(committee.read() == ["OK"] for _ in commands)
+        print(f"each RENUMBER took {(time.monotonic() - began) / RENUMBERED * 1000:.0f} ms")
+        for sail, boat in zip(numbers[1:], boats):
+            assert [boat.read()[0] for _ in range(3)] == ["ENDED"] * 3
+            assert boat.read() == ["ERR", "unknown_boat", sail]
+
+    with broker("large"):
+        entered = sorted(numbers[:-1] + sails[RENUMBERED:])
+        listed = penalties(Client(f"COMMITTEE {TOKEN}"), "a")
+        assert listed == ("BLACK", [[sail, "ZFP", "1"] for sail in entered])
+        assert Client(f"SUBSCRIBE {numbers[0]}").welcome == ["OK", "3"]
+        assert Client(f"SUBSCRIBE {numbers[-1]}").welcome == ["ERR", "unknown_boat", numbers[-1]]
 
 
 old_data()
