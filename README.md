@@ -125,7 +125,8 @@ The remedy doesn't work while any start is listed, even a cancelled one, and the
 The change that takes back a gun which was missed during its save can't keep these rules against the save that it undoes, so it calls `skip_proof`. They're proved against the order on the board (src/board.stet), and the store's rule holds it to another against what was saved. **It undoes no command:** the gap and the entries stay, and every start keeps its place, time, fleets, flag, penalties and individual recalls, and stays postponed or cancelled. That rests on a check that it makes on every call (see below). `stet prove` and `grade notes` mention any `skip_proof` as an unproved rule, but this one is proved.
 
 **Of the commands,** once they've been parsed (src/commands.stet):
-- Only `GAP` changes the gap, only `SEQUENCE` the sequence, and only `ENTER` and `WITHDRAW` a boat's fleet. Each sets just what it names.
+- Only `GAP` changes the gap, only `SEQUENCE` the sequence, and only `ENTER`, `WITHDRAW` and `RENUMBER` the entries. Each sets just what it names.
+- `RENUMBER` is accepted exactly when the old number is entered, and the new one isn't entered and has no penalty or recall. She's then entered under just the new one, in the same fleet, and no other entry changes. Her penalties and recalls move to it, and nothing else in the order changes. She has the same signals in force as before, and so does every other boat (src/state.stet).
 - A waiting start can always be cancelled, and can be postponed unless its gun fires first.
 - A general recall is accepted exactly when the start has gone and hasn't been cancelled or closed. It puts that start last with the same fleets, and leaves the others as they were.
 - `RECALL` is accepted exactly when the start has gone under P, I or Z, and each boat is in one of its fleets and isn't barred. `CLEAR` is accepted exactly when each boat is recalled to that start. They give or end the recalls that they name, and no others.
@@ -133,7 +134,7 @@ The change that takes back a gun which was missed during its save can't keep the
 - A start that's scheduled has the fleets that were named, and the sequence that was in force. It's under P, with no penalties.
 - `FLAG` is accepted exactly when the start is postponed, or is waiting and hasn't had its preparatory signal, and never once that's due in a running countdown. Only it and `CANCEL` change a flag.
 - `PENALIZE` is accepted exactly when each boat is in one of the start's fleets and isn't barred by an earlier gun, and the table above allows it. Each then has a penalty for the latest gun, and none gets a second for it. `PARDON` is accepted exactly when each boat has a penalty, and takes back just her latest. Neither changes anything else in the order.
-- Otherwise only a general recall ends penalties, which are those under U, and `CANCEL` and `CLOSE` end them all. A black flag lasts until that boat is pardoned or the start is cancelled or closed.
+- Otherwise only a general recall ends penalties, which are those under U, and `CANCEL` and `CLOSE` end them all. A black flag lasts until that boat is pardoned or the start is cancelled or closed, even if her number changes.
 
 **Of the order's own steps** (src/order.stet):
 - When it's brought up to the clock, the next start has its gun if that's on time. If it's missed, every waiting start is postponed and nothing else changes. Otherwise each running countdown gets the latest signal that's due, and none early. No flag or penalty changes. The time that the timekeeper is given to wait for is that of the next signal.
@@ -165,8 +166,9 @@ Before a gun is taken back, the timekeeper checks that what's saved differs from
 - Which second a written time means, and whether a fleet has a boat. The claims on `SCHEDULE` and `DELAY` take those from the code.
 - That updates are really sent, that the timekeeper wakes on time, that a missed gun is logged, and that a slow boat holds up nobody.
 - That a gun which is missed while it's being saved is taken back, and that no boat or command sees it meanwhile.
-- That a refused command changes nothing, and that a confirmed one survives a crash.
+- That a refused command changes nothing, that a confirmed one survives a crash, and that a crash leaves a renumbered boat just one number.
+- That a boat's connections end when she's withdrawn or renumbered.
 - That COMMITTEE_TOKEN signs in and nothing else does, that a short one is refused, and that it stays out of replies, the log and the disk.
 - That a boat holds her place for just as long as she's connected, that one sail number can't take them all, and that the committee gets in through a crowd or a flood of `PING`s. Those tests only use local addresses.
 
-The tests compare generated race days with a plain model (src/model.tests). Those days use every command that changes something and set the clock back, and some run through the whole server, with restarts. Other tests put the server through races, power cuts and disk faults, and time when boats hear their guns through generated outages. With 10,000 boats connected and 200 starts, a postponement reached them all in under a second, and each `PENALIZE` took about a tenth of one.
+The tests compare generated race days with a plain model (src/model.tests). Those days use every command that changes something and set the clock back, and some run through the whole server, with restarts. Other tests put the server through races, power cuts and disk faults, and time when boats hear their guns through generated outages. With 10,000 boats connected and 200 starts, a postponement reached them all in under a second, and each `PENALIZE` or `RENUMBER` took about a tenth of one.

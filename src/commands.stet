@@ -70,6 +70,8 @@ fn apply(edit state: State, command: Command, now: Time) -> Text {
   claim if succeeds { is_carried_out(command, old state, state.order) }
   claim if succeeds {
     changes_only_its_flags(command, old state.order, state.order)
+  } by {
+    cases command
   }
 
   claim if command is :postpone(name) {
@@ -81,7 +83,10 @@ fn apply(edit state: State, command: Command, now: Time) -> Text {
   match command {
     :enter(fleet, sails) => enter(edit state, fleet, sails)
     :withdraw(sail) => state.withdraw(sail)
-    :renumber(from, to) => state.renumber(from, to)
+    :renumber(from, to) => {
+      state.renumber(from, to)
+      proof penalties_go_with_her(old state.order, state.order, from, to)
+    }
     :set_gap(gap) => state.order.set_gap(gap, now)
     :set_sequence(sequence) => state.sequence = sequence
     :schedule(name, when, fleets) => {
@@ -284,18 +289,22 @@ spec fn penalties_after(command: Command, was: Start, sail: Sail) -> [Gun] {
   match command {
     :penalize(name, sails) if name == was.name and sails.has(sail) => was.penalties_if_named(sail)
     :pardon(name, sails) if name == was.name and sails.has(sail) => was.penalties_if_pardoned(sail)
+    :renumber(from, to) => was.penalties_if_renumbered(sail, from, to)
     :general_recall(name) if name == was.name => was.penalties_if_restarted(sail)
     :cancel(name) if name == was.name => []
     else => was.penalties_of(sail)
   }
 }
 
-// **A black flag lasts** until that boat is pardoned, or the start is called off.
+// **A black flag lasts** until that boat is pardoned, or the start is called off, whatever her
+// number is by then.
 pub spec fn keeps_black_flags(command: Command, before: Order, after: Order) -> Bool {
   after.every_namesake(before, (was, start) => every sail: Sail {
     is_pardoned = command is :pardon(name, sails) and name == was.name and sails.has(sail)
     if was.is_black_flagged(sail) and not is_pardoned and start.stage is not :cancelled {
-      start.is_black_flagged(sail)
+      start.is_black_flagged(
+        if command is :renumber(from, to) and from == sail { to } else { sail }
+      )
     }
   })
 }
@@ -306,16 +315,25 @@ proof fn black_flags_last(command: Command, before: Order, advanced: Order, afte
     not after.any_start(start => start.name == name and start.stage is not :cancelled)
   }
 
+  require if command is :renumber(_, to) { not advanced.lists(to) }
+
   claim keeps_black_flags(command, before, after)
 
   prove keeps_black_flags(command, advanced, after)
+}
+
+proof fn penalties_go_with_her(before: Order, after: Order, from: Sail, to: Sail) {
+  require after.has_renumbered(before, from, to)
+
+  claim changes_only_its_flags(:renumber(from, to), before, after)
 }
 
 // **Effects.** What a command that's accepted has done to the order.
 spec fn is_carried_out(command: Command, state: State, after: Order) -> Bool {
   before = state.order
   match command {
-    :enter(_, _) | :withdraw(_) | :renumber(_, _) | :set_sequence(_) => identical(after, before)
+    :enter(_, _) | :withdraw(_) | :set_sequence(_) => identical(after, before)
+    :renumber(from, to) => after.has_renumbered(before, from, to)
     :set_gap(gap) => after.gap == gap
     :schedule(name, _, fleets) => is_scheduled(after, name, fleets, state.sequence)
     :postpone(name) => any start in after.waiting {
@@ -361,7 +379,8 @@ spec fn is_allowed(command: Command, state: State, now: Time) -> Bool? {
     :set_gap(_) | :set_sequence(_) => true
     :enter(_, sails) => if state.free_entries() >= sails.size { true } else { none }
     :withdraw(sail) => state.entry(sail) is not none
-    :renumber(from, to) => state.entry(from) is not none and state.entry(to) is none
+    :renumber(from, to) =>
+      state.entry(from) is not none and state.entry(to) is none and not order.lists(to)
     :schedule(name, when, fleets) => may_schedule(state, name, when, fleets, now)
     :postpone(name) => order.is_waiting(name)
     :delay(name, when) => when.is_in_reach(now) and any start in order.waiting {

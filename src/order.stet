@@ -120,7 +120,8 @@ pub type Order {
   }
 
   // Only `recall` recalls a boat, and only `clear` ends that while her start's gun stands.
-  claim every method except [recall, clear] {
+  // `renumber` moves it with her.
+  claim every method except [recall, clear, renumber] {
     every start in @past {
       start.stage is :cancelled or every sail: Sail {
         start.recalled.has(sail) == (old self).is_recalled(start.name, sail)
@@ -144,12 +145,13 @@ pub type Order {
     clear,
     penalize,
     pardon,
+    renumber,
     cancel,
     close,
   ] { identical(@past, old @past) }
 
   // **Flags and penalties.** Only these change any, and each claims how.
-  claim every method except [set_flag, penalize, pardon, general_recall, cancel] {
+  claim every method except [set_flag, penalize, pardon, renumber, general_recall, cancel] {
     @every_namesake(old self, (was, start) => keeps_flags(start, was))
   }
   claim every method {
@@ -427,6 +429,9 @@ pub fn Order.pardon(edit self, name: Name, sail: Sail) {
 
 // A boat's record goes with her in every start, since she may have been moved out of its fleets.
 pub fn Order.renumber(edit self, from: Sail, to: Sail) {
+  claim fails == (old self).lists(to)
+  claim if succeeds { @has_renumbered(old self, from, to) } else { identical(self, old self) }
+
   // A withdrawn boat keeps her record, which mustn't be lost or become another's.
   if @waiting.any(start => start.lists(to)) or @past.any(start => start.lists(to)) {
     fail Refusal.boat_exists(to)

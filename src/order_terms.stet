@@ -144,6 +144,16 @@ pub spec fn Order.has_pardoned(self, before: Order, name: Name, sails: [Sail]) -
   })
 }
 
+pub spec fn Order.lists(self, sail: Sail) -> Bool {
+  @any_start(start => start.recalled.has(sail) or not start.penalties_of(sail).is_empty())
+}
+
+pub spec fn Order.has_renumbered(self, before: Order, from: Sail, to: Sail) -> Bool {
+  @gap == before.gap
+    and @last_gun == before.last_gun
+    and @every_place(before, (was, start) => start.is_renumbered(was, from, to))
+}
+
 // Compares each start with the one that had its name.
 pub spec fn Order.every_namesake(self, before: Order, test: fn(Start, Start) -> Bool) -> Bool {
   @every_start(start => before.every_start(was => was.name != start.name or test(was, start)))

@@ -218,6 +218,8 @@ pub fn Start.lists(self, sail: Sail) -> Bool {
 
 // Moves a boat's recall and her penalties to her new sail number.
 pub fn Start.renumber(edit self, from: Sail, to: Sail) {
+  claim if not (old self).lists(to) { @is_renumbered(old self, from, to) }
+
   if @recalled.swap_remove(from) { @recalled.add(to) }
   if @penalties.swap_remove(from) is some(guns) { @penalties[to] = guns }
 }
@@ -246,6 +248,26 @@ pub spec fn Start.penalties_if_pardoned(self, sail: Sail) -> [Gun] {
 
 pub spec fn Start.penalties_if_restarted(self, sail: Sail) -> [Gun] {
   @penalties_of(sail).filter(gun => gun.flag is not :u)
+}
+
+// The new number has what the old one had, the old one has nothing, and all else is the same.
+pub spec fn Start.is_renumbered(self, before: Start, from: Sail, to: Sail) -> Bool {
+  identical(self, Start { ..before, recalled: @recalled, penalties: @penalties })
+    and every sail: Sail {
+      @recalled.has(sail)
+        == if sail == to {
+          before.recalled.has(from)
+        } else {
+          sail != from and before.recalled.has(sail)
+        }
+    }
+    and every sail: Sail {
+      @penalties_of(sail) == before.penalties_if_renumbered(sail, from, to)
+    }
+}
+
+pub spec fn Start.penalties_if_renumbered(self, sail: Sail, from: Sail, to: Sail) -> [Gun] {
+  if sail == to { @penalties_of(from) } else if sail == from { [] } else { @penalties_of(sail) }
 }
 
 pub spec fn Start.is_plain(self) -> Bool { @flag is :p and @penalties.is_empty() }

@@ -94,9 +94,45 @@ pub fn State.withdraw(edit self, sail: Sail) {
 
 // Gives an entered boat another sail number. She keeps her fleet, her penalties and her recalls.
 pub fn State.renumber(edit self, from: Sail, to: Sail) {
+  spec before = old self
+  claim succeeds
+    == (before.entry(from) is not none and before.entry(to) is none and not before.order.lists(to))
+  claim if succeeds {
+    @order.has_renumbered(before.order, from, to)
+  } else {
+    identical(@order, before.order)
+  }
+
+  // **Her entry** is under just the new number, in the same fleet, and nobody else's changes.
+  claim if succeeds {
+    @entry(to) == before.entry(from)
+      and @entry(from) is none
+      and @free_entries() == before.free_entries()
+  }
+
+  claim every other: Sail {
+    other == from or other == to or @entry(other) == before.entry(other)
+  }
+
+  // **No harm.** She has just the signals that she had, and so does every other boat.
+  claim if succeeds { has_signals_of(@order, to, before.order, from) }
+  claim every other: Sail {
+    other == from or other == to or has_signals_of(@order, other, before.order, other)
+  }
+
   fleet = @fleet_of(from) else fail Refusal.unknown_boat(from)
   if @boats.has(to) { fail Refusal.boat_exists(to) }
   @order.renumber(from, to)
   @boats.remove(from)
   @boats.put(to, Boat { fleet })
+}
+
+// Whichever fleet she's in, this boat has the signals that the number `was` had in `before`.
+spec fn has_signals_of(order: Order, sail: Sail, before: Order, was: Sail) -> Bool {
+  every fleet: Fleet {
+    every signal: Signal {
+      signals.is_in_force(signal, order, sail, fleet)
+        == signals.is_in_force(signal, before, was, fleet)
+    }
+  }
 }
