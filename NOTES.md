@@ -41,7 +41,7 @@
 - A black-flagged boat keeps her Z penalties. `PENALTIES` lists them, and their signal is back if she's pardoned.
 - `RECALL` and `PENALIZE` check each boat in turn, and give the first of these reasons that applies: `unknown_boat`, `unknown_start`, `not_in_start`, `wrong_stage`, `wrong_flag`, `barred`.
 - A countdown that's postponed or moved is over, so the flag can be changed until the new one's preparatory signal. Setting the clock back doesn't reopen it.
-- A boat that can't keep up skips the signals that began and ended meanwhile, and one that reads nothing for a minute while she has output waiting is disconnected.
+- A boat that can't keep up skips the signals that began and ended meanwhile, and one that reads nothing for a minute while she has output waiting is disconnected. If her number is withdrawn or changed, and is entered again before she catches up, her connection stays and follows the boat that has it now.
 - A signal is sent only once it's saved, so while the disk is failing, countdowns stand still. They catch up when it recovers. Until then, `ORDER` lists what was last saved.
 - Times follow the machine's clock. If that's set forward, the broker takes up to a second to notice. If it's set back, no signal is taken back. A step back of up to a minute makes the broker's time stand still until the clock catches up.
 - A wrong token, a bad first line, or anything but `PING` from a boat ends the connection, and so does a minute's silence before the first line or partway through any. The committee's connection survives a typo.
