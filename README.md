@@ -114,57 +114,62 @@ If a gun fired while the clock was fast, the gap from it holds back every start 
 The remedy doesn't work while any start is listed, even a cancelled one, and the new start still waits a whole gap from that moment. It also trusts the clock, so put that right first: if it's slow and is set forward afterward, that step comes off the gap.
 
 ## What's proved
-**Of every change that can be saved,** whether a command or the clock makes it (src/changes.stet and src/order.stet):
-- No waiting start's time is closer than the gap to another's, or to that of the last gun. That gun's time only ever moves when a start is added to an empty order, and then only back to now.
+The proofs are about the race day as it's saved, and the signals that are worked out from it. They don't say that a boat hears a signal, or when. The gap that they keep is between start times on the machine's clock, so a late gun or a clock that's set forward brings two real guns closer.
+
+They trust Stet's libraries to store data and check a token, and say nothing of a call that panics, as one would for a time past the year 9999.
+
+**Of every saved change,** whether a command or the clock makes it (src/changes.stet and src/order.stet). A start is *waiting* until it has its gun or is cancelled, even while it's postponed.
+- No waiting start's time is closer than the gap to another's, or to that of the last gun. Only the remedy for a wrong clock moves that gun's time, and then only back to now.
 - A waiting start never comes earlier. One that's added, moved or resumed begins its countdown afresh, and has room for all of it.
-- A start waits until it has its gun or is cancelled. A cancelled one stays so until it's closed.
+- A waiting start is never dropped from the order. A cancelled one stays cancelled until it's closed.
 - A gun fires only for a waiting start that isn't postponed, and only if its time has come and it isn't missed. No change fires two.
 - A fleet is in one start at a time, and only a start that has gone has individual recalls.
-- From the preparatory signal on, a start's flag only changes if it's postponed or cancelled, or has been given a new countdown. The gun that boats can be named for has the flag that flew when it fired.
+- From the preparatory signal on, a start's flag only changes if it's postponed or cancelled, or has been given a new countdown. Penalties go by the flag that flew when the gun fired.
 
-The change that takes back a gun which was missed during its save can't keep these rules against the save that it undoes, so it calls `skip_proof`. They're proved against the order on the board (src/board.stet), and the store's rule holds it to another against what was saved. **It undoes no command:** the gap and the entries stay, and every start keeps its place, time, fleets, flag, penalties and individual recalls, and stays postponed or cancelled. That rests on a check that it makes on every call (see below). `stet prove` and `grade notes` mention any `skip_proof` as an unproved rule, but this one is proved.
+There's one exception. If saving a gun takes so long that it's missed, the gun is taken back before anyone sees it. That change keeps the rules above from what boats were last shown, and **it undoes no command:** the gap and the entries stay, every start keeps its place, time, fleets, flag, penalties and individual recalls, and one that was postponed or cancelled stays so. This relies on a check that's made each time (see below). It's also the `skip_proof` that `stet prove` and `grade notes` mention.
 
-**Of the commands,** once they've been parsed (src/commands.stet):
+**Of the commands** (src/commands.stet and src/state.stet). "Accepted" is about the rules of the race, so a command can still fail if it can't be saved.
 - Only `GAP` changes the gap, only `SEQUENCE` the sequence, and only `ENTER`, `WITHDRAW` and `RENUMBER` the entries. Each sets just what it names.
-- `RENUMBER` is accepted exactly when the old number is entered, and the new one isn't entered and has no penalty or recall. She's then entered under just the new one, in the same fleet, and no other entry changes. Her penalties and recalls move to it, and nothing else in the order changes. She has the same signals in force as before, and so does every other boat (src/state.stet).
+- `ENTER` is accepted if there's a free entry for each boat that it names.
+- `RENUMBER` is accepted exactly when the old number is entered, and the new one isn't entered and has no penalty or recall. She's then entered under just the new one, in the same fleet. Her penalties and recalls move to it, and nothing else changes. She has the same signals in force as before, and so does every other boat.
+- `SCHEDULE` is accepted exactly when its name and fleets are free, each fleet has a boat, and it's within the limits. The start has the fleets that were named and the sequence that was in force, and is under P with no penalties.
+- `DELAY` is accepted exactly when the start is waiting and isn't postponed, and the time is later and within the limits.
 - A waiting start can always be cancelled, and can be postponed unless its gun fires first.
-- A general recall is accepted exactly when the start has gone and hasn't been cancelled or closed. It puts that start last with the same fleets, and leaves the others as they were.
+- `GENERAL_RECALL` is accepted exactly when the start has gone and hasn't been cancelled or closed. It puts that start last with the same fleets, and leaves the others as they were.
 - `RECALL` is accepted exactly when the start has gone under P, I or Z, and each boat is in one of its fleets and isn't barred. `CLEAR` is accepted exactly when each boat is recalled to that start. They give or end the recalls that they name, and no others.
-- `SCHEDULE` is accepted exactly when its name and fleets are free, each fleet has a boat, and it's within the limits. `DELAY` is accepted exactly when the start is waiting and isn't postponed, and the time is later and within the limits. `ENTER` is accepted if there's a free entry for each boat that it names.
-- A start that's scheduled has the fleets that were named, and the sequence that was in force. It's under P, with no penalties.
-- `FLAG` is accepted exactly when the start is postponed, or is waiting and hasn't had its preparatory signal, and never once that's due in a running countdown. Only it and `CANCEL` change a flag.
-- `PENALIZE` is accepted exactly when each boat is in one of the start's fleets and isn't barred by an earlier gun, and the table above allows it. Each then has a penalty for the latest gun, and none gets a second for it. `PARDON` is accepted exactly when each boat has a penalty, and takes back just her latest. Neither changes anything else in the order.
-- Otherwise only a general recall ends penalties, which are those under U, and `CANCEL` and `CLOSE` end them all. A black flag lasts until that boat is pardoned or the start is cancelled or closed, even if her number changes.
+- `FLAG` is accepted exactly when the start is postponed, or is waiting and its preparatory signal hasn't been given and isn't due. Only it and `CANCEL` change a flag.
+- While a gun is open for penalties, `PENALIZE` is accepted exactly when the table of flags allows it, and each boat is in one of the start's fleets and isn't barred by an earlier gun. Each then has one penalty for that gun, however often she's named. How long a gun is open, from its firing until a restart's countdown begins, is only tested.
+- `PARDON` is accepted exactly when each boat has a penalty, and takes back just her latest. Neither it nor `PENALIZE` changes anything else.
+- Otherwise, a penalty only ends with `CANCEL` or `CLOSE`, or with a general recall if it's under U. So a black flag lasts through restarts and changes of number.
 
-**Of the order's own steps** (src/order.stet):
-- When it's brought up to the clock, the next start has its gun if that's on time. If it's missed, every waiting start is postponed and nothing else changes. Otherwise each running countdown gets the latest signal that's due, and none early. No flag or penalty changes. The time that the timekeeper is given to wait for is that of the next signal.
+**Of countdowns and postponements** (src/order.stet). Each of these is proved of one step, such as catching up with the clock. That the broker takes the right step at the right time is only tested.
+- On catching up with the clock, the next start has its gun if that's on time. If it's missed, every waiting start is postponed and nothing else changes. Otherwise each running countdown gets the latest signal that's due, and none early. No flag or penalty changes.
+- The time that's worked out for the next signal is when it's due.
 - A start that's added to an empty order is held back by no more than the gap or the room for its countdown, whenever the last gun was.
 - A postponement spares the starts ahead of it, and only resuming restarts one that's postponed.
 
 **Of a boat's signals** (src/state.stet and src/signals.stet):
-- Those that are worked out for her are exactly those that her own fleet's start has in force, with an individual recall only if it's hers. They never include two times.
-- A black-flagged boat has `BFD` and no other signal from that start. A boat that has no penalty is given none, whatever the others have.
-- Her update holds exactly the signals that began or ended since the last one, so a waiting start's new time is always in it, unless she's barred.
+- They're exactly those that her own fleet's start has in force for her, with an individual recall only if it's hers. They never include two times.
+- A black-flagged boat has `BFD` and no other signal from that start. A boat with no penalty on record is given none, whatever the others have. That a Z or U penalty gives the right signal and count, and doesn't bar her, is only tested.
+- An update holds exactly the differences between her earlier signals and her present ones. So a waiting start's new time is always in it, unless she's barred.
 
 **Of the connections** (src/main.stet, src/committee.stet, src/boat.stet and src/berths.stet):
-- Nothing that the listener runs changes the race day but the timekeeper, and a connection whose token was found valid.
-- A command succeeds only once the store has said that it's saved.
-- A boat's connection works out signals for no other boat.
-- She's only followed once she has been given one of the boats' places, and no more of those are held than there are. A sail number that holds none is refused one only when they're all taken.
-
-The proofs take the word of Stet's libraries for storing data and checking a token, and "now" in them is the machine's clock when a change begins. They say nothing of a call that panics, as one would for a time past the year 9999.
+- While the broker is serving, only the clock and a connection whose token was found valid can change the race day.
+- A command succeeds only once its save has.
+- A boat's connection works out signals only for the sail number that it subscribed with. If that number passes to another boat while the connection is stalled, it gets that boat's signals (see NOTES.md).
+- Boats never hold more connections than there are places for them. A sail number that holds none is refused one only when they're all taken.
 
 ### Checked at run time
 An order that's read from disk is tested for the gap, for unique names and for which starts have recalls. That a fleet is in one start is proved from an empty race day onward, but isn't tested then, since that would be slow.
 
-Before a gun is taken back, the timekeeper checks that what's saved differs from the board only by countdown signals and that gun. If there's anything more, it takes nothing back, and logs that.
+Before a gun is taken back, the broker checks that what's saved differs from what boats were shown only by countdown signals and that gun. If there's anything more, it takes nothing back, and logs that.
 
 ### Only tested
-- Parsing, and the wording of replies and signals, including that endings are sent first.
-- The list that `PENALTIES` gives, the count in `ZFP`, and which reason a refused command gets.
+- Parsing, that each command which arrives is then carried out, and the wording of replies and signals, including that endings are sent first.
+- The list that `PENALTIES` gives, and which reason a refused command gets.
 - The exact time and place in the order that a start gets, and when `ENTER` is refused.
-- Which second a written time means, and whether a fleet has a boat. The claims on `SCHEDULE` and `DELAY` take those from the code.
-- That updates are really sent, that the timekeeper wakes on time, that a missed gun is logged, and that a slow boat holds up nobody.
+- The sizes of the limits, that a start needs no more room than its countdown and the pause before it, which second a written time means, and whether a fleet has a boat. The proofs take those from the code.
+- That a connection remembers what its boat was last told and really sends her updates, that the broker wakes on time, that a missed gun is logged, and that a slow boat holds up nobody.
 - That a gun which is missed while it's being saved is taken back, and that no boat or command sees it meanwhile.
 - That a refused command changes nothing, that a confirmed one survives a crash, and that a crash leaves a renumbered boat just one number.
 - That a boat's connections end when she's withdrawn or renumbered.
