@@ -40,3 +40,41 @@ Two more, which neither file names:
 - A boat's connection forgets what she was sent, so she gets no more `ENDED` lines.
 - Every start needs an extra hour's notice.
 - There's room for only 2 starts.
+
+## 2027-01-07, second review, at b2b2c86
+Two new bugs, and another way into the one above. All were seen in the built broker. Each begins with `ENTER laser GBR1`, `ENTER finn NZL7` and `GAP 5`.
+
+### Bug 1: a broker that can't listen fires the guns anyway
+**Input.** The committee sends `SEQUENCE 3 2 1`, `SCHEDULE a NEXT laser` and `SCHEDULE b NEXT finn`, and the broker is stopped at once. Another program takes its port. The broker is started again every second, as a supervisor would do, and each time exits with 1 and `can't listen`. The port is freed about 4 seconds after B's time.
+
+**Right answer.** `ORDER` lists `POSTPONED A - LASER` and `POSTPONED B - FINN`, as it does if nobody tries to start the broker meanwhile. It was down throughout, and no boat could connect, so by README.md both guns were missed, and by rule 10 both starts are postponed. The exception for a crash doesn't fit, since a broker that never listened knows that nobody heard.
+
+**What it did.** `ORDER` listed `STARTED A` and `STARTED B`, GBR1 subscribed and got `SIGNAL STARTED A …`, `RESUME` got `ERR nothing_postponed`, and `RECALL a GBR1` got `OK`. The log mentioned neither start. So every fleet whose time falls in the outage is recorded as having started, with no countdown and no gun. The same happened when `--listen` named an address that the machine didn't have, as it would while its network is down.
+
+### Bug 2: a stall while a gun is going out sends two fleets their guns together
+**Input.** LASER has 9,000 boats, all subscribed, and NZL7 is subscribed too. The committee sends `SEQUENCE 4 3 2`, `SCHEDULE a NEXT laser` and `SCHEDULE b NEXT finn`. The broker is stalled (SIGSTOP) from 0.03 seconds after A's time until B's time.
+
+**Right answer.** The two fleets aren't sent their guns together (rule 10). NOTES.md lets two guns be sent at most 3 seconds closer than the gap, so these have to be at least 2 seconds apart, or a start has to be postponed.
+
+**What it did.** 7,799 of A's boats were sent `SIGNAL STARTED A …` 5 seconds late, in the same second as NZL7 was sent `SIGNAL STARTED B …`. `ORDER` listed both as `STARTED`, and nothing was logged.
+
+The window is short. With 9,000 boats, a stall at 0.15 seconds still caught 609. With 300, one at 0.003 seconds caught 243, and one at 0.01 caught none. README.md counts a gun as fired once it's "released", so the owner may choose to accept this, but rule 10 would then have to say so.
+
+### The first review's bug, by another way
+A clean stop also leaves standing a gun that was already missed. After `SEQUENCE 4 3 2` and `SCHEDULE a NEXT laser`, the disk took 5 seconds to sync the gun (a delay put in with strace), and the broker got SIGTERM 4 seconds after the gun's time. No client had half a line sent. GBR1's last line was `SIGNAL FINAL A …`, the broker exited with 0, and after a restart `ORDER` listed `STARTED A`. Without the SIGTERM, it was `POSTPONED A`, which is right. Try this case too when that bug is mended.
+
+### For the owner to decide
+- **Checking before a retry, as README.md advises, can still take back two penalties.** GBR1 had `ZFP 2`, and the disk took 3 seconds to sync. An officer sent `PARDON a GBR1`, lost the link and signed in again. `PENALTIES a` still gave `GBR1 ZFP 2`, as the first pardon was being saved. She sent it again, and GBR1 was left with none.
+- **A general recall goes behind tomorrow's starts, and stays there.** With B already scheduled for the next day, `GENERAL_RECALL a` put A on the next day too. That is the back of the order, but cancelling B doesn't bring A back. Only cancelling A does, which wipes the black flags from the gun that was just recalled.
+- **Three starts that ask for the same time go first, third, second.** `SCHEDULE` of A, B and C, each for 10:00, gave A 10:00, C 10:05 and B 10:10, just after B had been given 10:05. NOTES.md puts a start "behind any with the same" time, but that goes by the time that B was given, and not the one that was asked for.
+
+### Tried, with nothing found
+- The largest day: 10,000 boats connected, and 200 starts of 32 fleets each. No gun was heard more than 0.7 seconds late, and none was missed, even with `GAP 1`.
+- 12,800 random commands on the real clock, with 70 kills. What a connected boat held always matched what a late joiner got, and a restart changed nothing.
+- 30 kills among 7,000 saves of the largest order. No confirmed change was lost, and the data stayed near 7 MB at most.
+- Syncs that fail or take 2 to 5 seconds across a gun, and a sync that fails during a `PARDON`, with and without a restart.
+- 900 strangers who stay silent, trickle bytes or send wrong tokens, with 1,024 open files. The committee and a boat always got in.
+- 40,000 boats' connections opened and then closed or reset, which lost no place, and 2 million `PING`s, which took no more memory.
+- Tokens that look like HTTP, lists or `name:value`, or that have control bytes or bad UTF-8. A data folder that holds other files. A committee that hangs up straight after a burst of commands.
+
+Changes of the clock weren't tried again.
