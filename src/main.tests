@@ -1069,6 +1069,64 @@ test "a gun that was saved too late stays unseen while the disk is too full to t
   })
 }
 
+// ## A broker that can't listen
+
+const four_entries: List<Text> = [
+  "ENTER laser GBR1", "ENTER finn NZL7", "ENTER solo AUS3", "ENTER opti IRL4",
+]
+
+// It's now within the second 09:01:00. A has its gun 6 seconds past that, and B at 11.
+fn with_two_starts(scenario: fn()) {
+  with_broker(() => {
+    accept(four_entries.map(line => line[..]) + ["GAP 5", "SEQUENCE 4 3 2"])
+    wait_until("09:01")
+    expect command("SCHEDULE a NEXT laser") == "OK SCHEDULED A 09:01:06Z LASER"
+    expect command("SCHEDULE b NEXT finn") == "OK SCHEDULED B 09:01:11Z FINN"
+    for sail in ["GBR1", "NZL7"] { _ = subscribe(sail) }
+    scenario()
+  })
+}
+
+// A scene can listen on any address, so test/outages.py tries one that the machine doesn't have.
+fn fail_to_listen() {
+  since = checkpoint()
+  scenarios.listen_at("squatter", 8090)
+  start([])
+  scenarios.close("squatter")
+  expect since.exit_codes() == [1] and since.was_logged("can't listen")
+}
+
+fn fail_to_listen_until(end: Int) {
+  send_sigterm()
+  for second in 1..end {
+    wait_for_second(second)
+    fail_to_listen()
+  }
+
+  wait_for_second(end)
+  start_again()
+}
+
+test "guns are missed while the broker can't listen, however often it's started" {
+  with_two_starts(() => {
+    fail_to_listen_until(15)
+    expect send("committee", "ORDER") == both_postponed
+    expect subscribe("GBR1") == ["OK 1", "SIGNAL POSTPONED A"]
+    accept(["RESUME"])
+  })
+}
+
+test "a broker that gets its port back in time fires both guns" {
+  with_two_starts(() => {
+    fail_to_listen_until(3)
+    for sail in ["GBR1", "NZL7"] { _ = subscribe(sail) }
+    wait_for_second(6)
+    expect signals("GBR1").last() == "STARTED A 09:01:06Z"
+    wait_for_second(11)
+    expect signals("NZL7").last() == "STARTED B 09:01:11Z"
+  })
+}
+
 // ## Flags and penalties
 
 // It's now within the second 09:01:00. A has its warning 2 seconds past that, its preparatory
