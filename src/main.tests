@@ -1127,6 +1127,21 @@ test "a broker that gets its port back in time fires both guns" {
   })
 }
 
+type Pauses = List<Tenths> where 1 <= it.size <= 6
+
+test "whenever a broker fails to listen, it leaves the saved race day as it was" (pauses: Pauses) {
+  with_two_starts(() => {
+    kill()
+    saved = scenarios.stored_rows()
+    expect saved.any(row => row.value.contains("scheduled"))
+    for pause in pauses {
+      wait(100ms * pause)
+      fail_to_listen()
+      expect scenarios.stored_rows() == saved
+    }
+  })
+}
+
 // ## Flags and penalties
 
 // It's now within the second 09:01:00. A has its warning 2 seconds past that, its preparatory
