@@ -33,6 +33,7 @@
 - The gap is also kept from a gun whose start was later recalled, cancelled or closed.
 - A late gun doesn't hold back the next, since the gap is kept between their times. So two guns can be sent up to 3 seconds closer than the gap.
 - A gun that was saved before a crash stands, even if no boat heard it. The committee can give a general recall.
+- A broker that doesn't get to listen gives no signal, so it counts as down.
 - A command that arrives once a gun's time has come finds that gun fired or missed already, even if the command is then refused.
 - A sail number or a fleet that's named twice in a command counts once.
 - An individual recall lasts until the committee ends it, but is in force only while the boat is in one of that start's fleets. Withdrawing her doesn't end it for good, so it's back if she's entered there again.

@@ -102,7 +102,7 @@ Data from before there were flags opens with every start under P. An older broke
 If `old` isn't entered, the reply is `ERR unknown_boat old`. Otherwise, if `new` is entered or is the same as `old`, it's `ERR boat_exists new`. That's also the reply while `PENALTIES` lists a withdrawn boat by that number, in any start. `PARDON` or `CLEAR` her first, or wait until that start is closed.
 
 ### A missed gun
-A gun is *missed* if the broker can first give it 3 seconds or more after its time, or the gap or more if that's less. It may have been down or stalled, its disk may have been failing or too slow to save the gun in time, or its clock may have been set forward.
+A gun is *missed* if the broker can first give it 3 seconds or more after its time, or the gap or more if that's less. It may have been down, stalled or unable to listen, its disk may have been failing or too slow to save the gun in time, or its clock may have been set forward.
 
 A missed gun never fires, and the gap isn't kept from it. Its start is postponed with every start behind it, just as by `POSTPONE`, so a general recall stays in force. Boats are told, the log names the start, and the starts wait for `RESUME`. A gun that's less late fires with its own time. If only countdown signals were missed, the time stands and boats get the latest of them.
 

@@ -34,14 +34,16 @@ fn run_listener(address: net.Address, tokens: config.Tokens) {
     saved_state.Database.watch,
   ]
 
-  // Catch up first, or an early boat would get the signals from before the broker went down.
-  timekeeper.give_due_signals() catch e { Log.line("can't catch up with the clock: {e}") }
-
   has_listened = listener.serve(
     address.host,
     address.port,
     talk.options,
-    port => Console.line("listening on {address.line_with_port(port)}"),
+    port => {
+      // It has its port, and hasn't accepted anyone yet. Any sooner, a gun could fire that no boat
+      // can hear. Any later, a boat could get the signals from before the broker went down.
+      timekeeper.give_due_signals() catch e { Log.line("can't catch up with the clock: {e}") }
+      Console.line("listening on {address.line_with_port(port)}")
+    },
     connection => talk.handle_connection(edit connection, tokens),
     talk.send_goodbye,
     background: timekeeper.run,
