@@ -1142,6 +1142,103 @@ test "whenever a broker fails to listen, it leaves the saved race day as it was"
   })
 }
 
+// ## Stopping
+
+// Stops the broker at this time past 09:01, and returns its exit code.
+fn stop_at(past: Duration) -> Int {
+  wait(time_to(past))
+  since = checkpoint()
+  send_sigterm()
+  [code] = since.exit_codes() else panic("it exits once")
+  code
+}
+
+fn has_had_gun(sail: Str) -> Bool { signals(sail).any(signal => signal.starts_with("STARTED")) }
+
+// A client that's partway through a line keeps a stopping broker up for a few seconds.
+fn send_half_a_line() { _ = write_bytes("dawdler", "SUBSC", 0s) }
+
+test "a gun that comes due while the broker is stopping isn't fired" {
+  with_two_starts(() => {
+    send_half_a_line()
+    expect stop_at(each(4s, 5_500ms)) == 0
+    expect not has_had_gun("GBR1")
+    wait_for_second(10)
+    start_again()
+    expect send("committee", "ORDER") == both_postponed
+  })
+}
+
+test "a gun that's being saved when the broker is stopped is taken back" {
+  (sync_time, stop_time) = each((5s, 10s), (1s, 6_500ms))
+  with_two_starts(() => {
+    wait_for_second(5)
+    set_disk_fault(:slow(sync_time))
+    expect stop_at(stop_time) == 0
+    expect not has_had_gun("GBR1")
+    set_disk_fault(:ok)
+    wait(5s)
+    start_again()
+    expect send("committee", "ORDER") == both_postponed
+  })
+}
+
+test "a gun that a stop left waiting fires if the broker is back in time" {
+  with_two_starts(() => {
+    wait_for_second(5)
+    set_disk_fault(:slow(300ms))
+    expect stop_at(6_100ms) == 0
+    set_disk_fault(:ok)
+    expect not has_had_gun("GBR1")
+    start_again()
+    expect subscribe("GBR1") == ["OK 1", "SIGNAL STARTED A 09:01:06Z"]
+  })
+}
+
+test "if a stop can't take back a gun that it saved, it logs that and fails" {
+  fault = each(scenarios.DiskFault.full, :error, :slow(25s))
+  with_two_starts(() => {
+    wait_for_second(5)
+    set_disk_fault(:slow(1s))
+    wait(time_to(6_500ms))
+    set_disk_fault(fault)
+    since = checkpoint()
+    expect stop_at(6_600ms) != 0
+    expect since.was_logged("start A's gun") and not has_had_gun("GBR1")
+  })
+}
+
+test "a stop succeeds if the disk was too full to save the gun at all" {
+  with_two_starts(() => {
+    wait_for_second(5)
+    set_disk_fault(:full)
+    expect stop_at(7s) == 0
+    set_disk_fault(:ok)
+    wait_for_second(10)
+    start_again()
+    expect send("committee", "ORDER") == both_postponed
+  })
+}
+
+test "a command that arrives during a stop doesn't fire the gun that's due" {
+  (rest, reply) = each(("ORDER", "FINAL A 09:01:06Z LASER"), ("RECALL a GBR1", "ERR not_saved"))
+  with_two_starts(() => {
+    _ = write_bytes("committee", rest[..1], 0s)
+    (code, replies) = tasks.all(
+      () => stop_at(5s),
+      () => {
+        wait(time_to(6_500ms))
+        send("committee", rest[1..])
+      },
+    )
+
+    expect code == 0 and replies.has(reply)
+    wait_for_second(10)
+    start_again()
+    expect send("committee", "ORDER") == both_postponed
+  })
+}
+
 // ## Flags and penalties
 
 // It's now within the second 09:01:00. A has its warning 2 seconds past that, its preparatory

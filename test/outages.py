@@ -1,10 +1,12 @@
 #!/usr/bin/env python3
 """Puts the built broker through the outages that a scene can't show."""
 import os
+import signal
+import socket
 import subprocess
 import time
 
-from harness import PORT, TOKEN, Client, broker, seconds
+from harness import PORT, TOKEN, Client, broker, enter, room_for_boats, seconds
 
 BOTH_POSTPONED = [["POSTPONED", "A", "-", "LASER"], ["POSTPONED", "B", "-", "FINN"]]
 
@@ -38,4 +40,50 @@ def no_such_address():
     assert order_after_restart("no-address") == BOTH_POSTPONED
 
 
+def wait_until(moment):
+    time.sleep(max(moment - time.time(), 0))
+
+
+def had_gun(boat):
+    """Reads to the end of her connection."""
+    return any(line.startswith("SIGNAL STARTED") for line in boat.input)
+
+
+def interrupted_before_gun():
+    with broker("interrupted") as process:
+        gun = schedule_two_starts()
+        boat = Client("SUBSCRIBE GBR1")
+        with socket.create_connection(("127.0.0.1", PORT)) as dawdler:
+            dawdler.sendall(b"SUBSC")
+            wait_until(gun - 1.5)
+            process.send_signal(signal.SIGINT)
+            assert process.wait(30) == 0
+        assert not had_gun(boat)
+
+    wait_until(gun + 3)
+    assert order_after_restart("interrupted") == BOTH_POSTPONED
+
+
+def connect_fleet(size):
+    sails = [f"L{number}" for number in range(size)]
+    enter(sails)
+    return [Client(f"SUBSCRIBE {sail}") for sail in sails]
+
+
+def stopped_as_gun_goes_out(size):
+    with broker("stopped") as process:
+        boats = connect_fleet(size)
+        schedule_two_starts()
+        first = boats.pop(0)
+        while first.next_signal()[0] != "STARTED":
+            pass
+        process.terminate()
+        assert process.wait(30) == 0
+        left_out = sum(not had_gun(boat) for boat in boats)
+        assert left_out == 0, f"{left_out} boats weren't sent a gun that stands"
+
+
+fleet_size = min(room_for_boats(), 9_000)
 no_such_address()
+interrupted_before_gun()
+stopped_as_gun_goes_out(fleet_size)
