@@ -1239,6 +1239,80 @@ test "a command that arrives during a stop doesn't fire the gun that's due" {
   })
 }
 
+type Disk = sound | slow(Tenths) | full | failing
+
+// What's going on when the broker is stopped. That's this many tenths of a second after 09:01:03,
+// and a few milliseconds more or less.
+data Stopping {
+  after: Tenths,
+  nudge: Nudge,
+  disk: Disk,
+  has_dawdler: Bool,
+  is_boat_typing: Bool,
+  is_officer_busy: Bool,
+}
+
+type Nudge = Int where -3 <= it <= 3
+
+fn check_stop(stopping: Stopping) {
+  past = 3s + 100ms * stopping.after + 1ms * stopping.nudge
+  with_two_starts(() => {
+    if stopping.has_dawdler { send_half_a_line() }
+    if stopping.is_boat_typing { _ = write_bytes("GBR1", "PI", 0s) }
+    since = checkpoint()
+    (code, _, _) = tasks.all(
+      () => stop_at(past),
+      () => {
+        wait_for_second(5)
+        set_disk_fault(
+          to: match stopping.disk {
+            :sound => :ok
+            :slow(tenths) => :slow(50ms * tenths)
+            :full => :full
+            :failing => :error
+          },
+          optional: true,
+          checks_next_run: false,
+        )
+      },
+      () => while stopping.is_officer_busy and time_to(past) > 0s { _ = command("GAP 5") },
+    )
+
+    heard = ["GBR1", "NZL7"].map(sail => has_had_gun(sail))
+    was_warned = code != 0 and since.was_logged("'s gun")
+    if stopping.disk is not :failing { expect code == 0 }
+
+    set_disk_fault(:ok)
+    wait(20s)
+    start_again()
+    order = send("committee", "ORDER")[1..]
+    for i, gun in [6s, 11s] {
+      expect order[i].starts_with(if heard[i] { "STARTED" } else { "POSTPONED" })
+        or (was_warned and not heard[i])
+      if past < gun { expect not heard[i] }
+      if past > gun + 200ms and stopping.disk is :sound { expect heard[i] }
+    }
+  })
+}
+
+test "however the broker is stopped, a gun stands just if its boat was sent it" (
+  stopping: Stopping,
+) {
+  set_time_limit(120s)
+  check_stop(stopping)
+}
+
+test "that's so at each moment around the gun" {
+  check_stop(Stopping {
+    after: 30,
+    nudge: Nudge(each(-3..=3)),
+    disk: :sound,
+    has_dawdler: each(false, true),
+    is_boat_typing: each(false, true),
+    is_officer_busy: false,
+  })
+}
+
 // ## Flags and penalties
 
 // It's now within the second 09:01:00. A has its warning 2 seconds past that, its preparatory
