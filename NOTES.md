@@ -19,6 +19,7 @@
 13. Nobody else is sent my penalty but the committee.
 14. After a crash, I'm entered under just one of my two numbers, and it's the new one if the change was confirmed.
 15. Changing my number never changes my fleet, or any other boat's entry.
+16. Unless the broker crashed or its disk failed, a gun that stands was sent to me if I was connected and reading.
 
 ## Other rules
 - A fleet is in one start at a time, so its next race can't be scheduled until the last is closed. Nothing closes by itself, even overnight.
@@ -34,6 +35,7 @@
 - A late gun doesn't hold back the next, since the gap is kept between their times. So two guns can be sent up to 3 seconds closer than the gap.
 - A gun that was saved before a crash stands, even if no boat heard it. The committee can give a general recall.
 - A broker that doesn't get to listen gives no signal, so it counts as down.
+- Once the broker is asked to stop, countdowns stand still. A command that then finds a gun due gets `ERR not_saved`.
 - A command that arrives once a gun's time has come finds that gun fired or missed already, even if the command is then refused.
 - A sail number or a fleet that's named twice in a command counts once.
 - An individual recall lasts until the committee ends it, but is in force only while the boat is in one of that start's fleets. Withdrawing her doesn't end it for good, so it's back if she's entered there again.

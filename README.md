@@ -108,6 +108,11 @@ A missed gun never fires, and the gap isn't kept from it. Its start is postponed
 
 A gun counts as fired once it's saved and released to the boats. If the broker dies between the two, it can't tell afterward whether they heard it, so the gun stands.
 
+### Stopping
+After SIGTERM or SIGINT, the broker releases no more guns. One that it has released goes to every boat that's reading before her connection ends. Any other is left waiting, to be fired or missed when the broker is back.
+
+If a gun was being saved, the broker takes it back before it exits, and allows the disk 20 seconds for that. If it can't, the log names the start and the exit code isn't 0. Check `ORDER` after the restart, and give that start a general recall if it's `STARTED`. Killing a broker that's stopping, or a second Ctrl-C, counts as a crash.
+
 ### A gun on a wrong clock
 If a gun fired while the clock was fast, the gap from it holds back every start once the clock is put right. To cure that, `CANCEL` any start that's waiting, `CLOSE` them all, and then `SCHEDULE`. When that's accepted while `ORDER` lists no start, a last gun that's ahead of the clock counts from then on as having fired at that moment.
 

@@ -1,5 +1,6 @@
 // The race committee's connection. A command is confirmed only once it's on disk.
 import error
+import serving
 import tasks
 import server/auth_throttle
 import server/config
@@ -45,7 +46,7 @@ fn respond(line: [u8]) -> Text {
         Log.line("can't save a command: {failure}")
         if failure.had_no_effect() { "ERR not_saved" } else { "ERR maybe_saved" }
       }
-      tasks.CancelReason(_) => "ERR not_saved"  // It never got its turn.
+      tasks.CancelReason(_) => "ERR not_saved"  // It was never tried.
     }
   }
 }
@@ -60,6 +61,9 @@ fn carry_out(request: protocol.Request) -> Text {
     :change(command) => timekeeper.take_turn(() => {
       loop {
         if try_to_save(command) is some(reply) { return reply }
+
+        // The gun that's due has to come first, and a broker that's stopping leaves it waiting.
+        if serving.is_shutting_down() { fail tasks.CancelReason.shutdown }
         timekeeper.advance()
       }
     })

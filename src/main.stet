@@ -30,6 +30,7 @@ fn run_listener(address: net.Address, tokens: config.Tokens) {
   claim never uses saved_state.Store except [
     committee.serve,
     timekeeper.give_due_signals,
+    timekeeper.finish,
     saved_state.Database.state,
     saved_state.Database.watch,
   ]
@@ -48,7 +49,7 @@ fn run_listener(address: net.Address, tokens: config.Tokens) {
     talk.send_goodbye,
     background: timekeeper.run,
   )
-  if not has_listened { tasks.quit(1) }
+  if not has_listened or not timekeeper.finish() { tasks.quit(1) }
 }
 
 fn read_token() -> config.Tokens {

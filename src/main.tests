@@ -1239,6 +1239,23 @@ test "a command that arrives during a stop doesn't fire the gun that's due" {
   })
 }
 
+test "a boat that's catching up as the broker stops is still sent the gun that it released" {
+  pings = each(2_200, 3_000, 8_000)
+  with_two_starts(() => {
+    wait_for_second(5)
+    _ = write_bytes("GBR1", "PING\n".repeat(pings), 0s)
+    (code, had_gun) = tasks.all(
+      () => stop_at(6_200ms),
+      () => {
+        wait(time_to(6_400ms))
+        has_had_gun("GBR1")
+      },
+    )
+
+    expect code == 0 and had_gun
+  })
+}
+
 type Disk = sound | slow(Tenths) | full | failing
 
 // What's going on when the broker is stopped. That's this many tenths of a second after 09:01:03,
@@ -1252,7 +1269,7 @@ data Stopping {
   is_officer_busy: Bool,
 }
 
-type Nudge = Int where -3 <= it <= 3
+type Nudge = Int where -3 <= it <= 8  // A scene takes 5 ms to save and release a gun.
 
 fn check_stop(stopping: Stopping) {
   past = 3s + 100ms * stopping.after + 1ms * stopping.nudge
@@ -1295,6 +1312,18 @@ fn check_stop(stopping: Stopping) {
   })
 }
 
+test "whatever the order of the tasks, a stop as a gun is released doesn't keep it from a boat" {
+  with_two_starts(() => {
+    past = 6s + each(4ms, 5ms, 6ms)
+    wait(time_to(5_990ms))
+    expect simulate(only: [], () => stop_at(past)) == 0
+    had_gun = has_had_gun("GBR1")
+    wait_for_second(10)
+    start_again()
+    expect send("committee", "ORDER")[1].starts_with(if had_gun { "STARTED" } else { "POSTPONED" })
+  })
+}
+
 test "however the broker is stopped, a gun stands just if its boat was sent it" (
   stopping: Stopping,
 ) {
@@ -1305,7 +1334,7 @@ test "however the broker is stopped, a gun stands just if its boat was sent it" 
 test "that's so at each moment around the gun" {
   check_stop(Stopping {
     after: 30,
-    nudge: Nudge(each(-3..=3)),
+    nudge: Nudge(each(-3..=8)),
     disk: :sound,
     has_dawdler: each(false, true),
     is_boat_typing: each(false, true),

@@ -2,11 +2,12 @@
 // command is, so it comes wholly before a command that would stop it, or not at all. There's no
 // timer for each countdown that could be left running.
 import semaphore
+import serving
 import tasks
 import server/rules
 import ./board { Board }
 import ./changes
-import ./names { Sail }
+import ./names { Name, Sail }
 import ./order { Order }
 import ./state { database }
 import ./times { Time }
@@ -15,13 +16,16 @@ import ./times { Time }
 const max_wait = 1s
 const retry_delay = 250ms
 
+// A stop waits this long for the disk to take back a gun.
+const max_wait_at_stop = 20s
+
 pub shared port Turn = semaphore.Semaphore
 
 // What's saved has more than signals that the board hasn't shown, so it can't be taken back.
 type Overtaken {}
 
 pub fn run() {
-  while not tasks.is_canceled() {
+  while not tasks.is_canceled() and not serving.is_shutting_down() {
     {
       give_due_signals()
       wait_for_next_signal()
@@ -31,6 +35,25 @@ pub fn run() {
       _ = tasks.sleep(retry_delay)
     }
   }
+}
+
+// Takes back any gun that was saved but not released. Returns false if one may be left standing.
+pub fn finish() -> Bool {
+  tasks.uncanceled(max_wait_at_stop, () => take_turn(() => {})) catch e {
+    name = unreleased_gun() else return true
+    Log.line("start {name}'s gun wasn't sent, but may be saved and can't be taken back: {e}")
+    return false
+  }
+
+  true
+}
+
+// The start whose gun may be on the disk, behind the board. A save that failed may still be there.
+fn unreleased_gun() -> Name? {
+  shown = try Board.held()
+  is_saved = database.state().order.past.size > shown.order.past.size
+  if not is_saved and not shown.order.has_due_gun(times.of(Clock.now())) { return none }
+  shown.order.waiting.first()?.name
 }
 
 pub fn give_due_signals() {
@@ -48,25 +71,32 @@ pub fn take_turn<T, E>(work: fn() -> T fails E) -> T {
   })
 }
 
-// Brings the order up to the clock, in the caller's turn. If a gun is missed during the save, it's
-// done over. If this fails, the board stays held, and the next turn begins by trying again.
+// Brings the order up to the clock, in the caller's turn. If a gun is missed during the save, or
+// may no longer be released, it's done over. If this fails, the board stays held, and the next turn
+// begins by trying again.
 pub fn advance() {
   shown = board.shown()
   Board.hold(shown)
   loop {
-    was_postponed = save_advance(shown.order) catch Overtaken {} {
+    holds_fire = must_hold_fire()
+    was_postponed = save_advance(shown.order, holds_fire) catch Overtaken {} {
       Log.line("the order changed while the board was held, so it stands as it was saved")
       break
     }
 
-    if was_postponed or shown.order.missed_start(times.of(Clock.now())) is none { break }
+    if holds_fire or was_postponed { break }
+    if not must_hold_fire() and shown.order.missed_start(times.of(Clock.now())) is none { break }
   }
 
   Board.release()
 }
 
-// Returns whether it found a gun missed.
-fn save_advance(shown: Order) -> Bool {
+// A broker that's stopping is closing the boats' connections.
+fn must_hold_fire() -> Bool { serving.is_shutting_down() }
+
+// Returns whether it found a gun missed. With `holds_fire`, a gun that's due is left waiting, and
+// the order is left as it was shown.
+fn save_advance(shown: Order, holds_fire: Bool) -> Bool {
   database.change(rules.no_caller(), (state, tx) => {
     // The clock changes nothing but the countdowns, and keeps the rules from what was last shown.
     claim state.order.gap == old state.order.gap and state.sequence == old state.sequence
@@ -75,15 +105,17 @@ fn save_advance(shown: Order) -> Bool {
 
     tx.allow_when_full()
     now = times.of(tx.now)
+    stands_still = holds_fire and shown.has_due_gun(now)
     if state.order == shown {
-      state.order.advance(now)
+      if not stands_still { state.order.advance(now) }
       proof changes.equal_orders_agree(old state.order, shown, state.order, now)
     } else {
       // Nobody has seen the last save, so the claim above stands in for the store's usual rule.
       tx.skip_proof()
-      do_over(edit state.order, shown, now)
+      do_over(edit state.order, shown, now, stands_still)
     }
 
+    if stands_still { return false }
     missed = shown.missed_start(now)
     if missed is some(name) {
       tx.log_after_commit("start {name} missed its gun, so it and all behind it are postponed")
@@ -93,15 +125,16 @@ fn save_advance(shown: Order) -> Bool {
   })
 }
 
-// Takes back the signals that were saved but never shown, and gives those that are due now.
-fn do_over(edit order: Order, shown: Order, now: Time) {
+// Takes back the signals that were saved but never shown. Unless the order `stands_still`, it then
+// gives those that are due now.
+fn do_over(edit order: Order, shown: Order, now: Time, stands_still: Bool) {
   claim order.gap == old order.gap
   claim if succeeds { changes.keep_rules(shown, order, now) }
   claim if succeeds { changes.undoes_no_command(old order, order, now) }
 
   if not order.is_counted_down_from(shown) { fail Overtaken {} }
   order = shown
-  order.advance(now)
+  if not stands_still { order.advance(now) }
   proof changes.can_take_back(shown, old order, order, now)
 }
 
