@@ -1342,6 +1342,74 @@ test "that's so at each moment around the gun" {
   })
 }
 
+// ## Time that doesn't count toward the gap
+
+// A has had its gun at 09:10, and it's now a second later. B is waiting, with its time in `when`.
+fn with_first_gun_fired(when: Str, scenario: fn()) {
+  with_broker(() => {
+    accept(four_entries.map(line => line[..]) + ["SEQUENCE 30 20 10"])
+    expect command("SCHEDULE a {at("09:10")} laser") == "OK SCHEDULED A 09:10 LASER"
+    expect command("SCHEDULE b {when} finn").starts_with("OK SCHEDULED B ")
+    move_clock(9m)
+    for sail in ["GBR1", "NZL7"] { _ = subscribe(sail) }
+    wait_until("09:10", 1s)
+    scenario()
+  })
+}
+
+test "a start is postponed if setting the clock forward leaves it too close to the last gun" {
+  with_first_gun_fired("NEXT", () => {
+    since = checkpoint()
+    move_clock(290s)
+    wait(1_900ms)
+    expect signals("NZL7") == ["POSTPONED B"]
+    expect since.log_lines().count(line => line.contains("start B is too close")) == 1
+    if each(false, true) {
+      power_loss()
+      start_again()
+      _ = subscribe("NZL7")
+    }
+
+    wait_until("09:15")
+    expect send("committee", "ORDER")[1..] == ["STARTED A 09:10 LASER", "POSTPONED B - FINN"]
+    accept(["RESUME"])
+    expect signals("NZL7") == ["SCHEDULED B 09:19:50Z"]
+    wait_until("09:19", 50_100ms)
+    expect signals("NZL7").last() == "STARTED B 09:19:50Z"
+  })
+}
+
+test "a start keeps its time if the step is under 3 seconds, or leaves it the gap" {
+  (step, minute) = each((2s, "09:15"), (2_900ms, "09:15"), (290s, "09:30"), (300s, "09:20"))
+  with_first_gun_fired(at(minute), () => {
+    move_clock(step)
+    wait_until(minute, 100ms)
+    expect signals("NZL7").last() == "STARTED B {minute}"
+  })
+}
+
+test "a stall that begins as a gun goes out postpones the next start, and the gun stands" {
+  with_two_starts(() => {
+    wait(time_to(6_030ms))
+    since = checkpoint()
+    main_host().pause(time_to(11s))
+    wait_for_second(13)
+    expect signals("GBR1").last() == "STARTED A 09:01:06Z"
+    expect signals("NZL7") == ["POSTPONED B"] and since.was_logged("start B")
+    expect send("committee", "ORDER")[1..] == ["STARTED A 09:01:06Z LASER", "POSTPONED B - FINN"]
+  })
+}
+
+test "a stall that begins later, or is under 3 seconds, counts toward the gap" {
+  (from, to) = each((8s, 11s), (7_050ms, 11s), (6_030ms, 8_900ms))
+  with_two_starts(() => {
+    wait(time_to(from))
+    main_host().pause(time_to(to))
+    wait(time_to(11_100ms))
+    expect signals("NZL7").last() == "STARTED B 09:01:11Z"
+  })
+}
+
 // ## Flags and penalties
 
 // It's now within the second 09:01:00. A has its warning 2 seconds past that, its preparatory

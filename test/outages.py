@@ -83,7 +83,34 @@ def stopped_as_gun_goes_out(size):
         assert left_out == 0, f"{left_out} boats weren't sent a gun that stands"
 
 
+def stalled_as_gun_goes_out(size):
+    with broker("stalled") as process:
+        first, *boats = connect_fleet(size)
+        gun = schedule_two_starts()
+        next_boat = Client("SUBSCRIBE NZL7")
+        while first.next_signal()[0] != "STARTED":
+            pass
+        process.send_signal(signal.SIGSTOP)
+        wait_until(gun + 4)
+        unread = [boat.socket.recv(4096, socket.MSG_PEEK) for boat in boats]
+        late = sum(b"SIGNAL STARTED" not in lines for lines in unread)
+        print(f"the stall held up the gun for {late} of {size} boats")
+        wait_until(gun + 5)
+        process.send_signal(signal.SIGCONT)
+
+        for boat in boats:
+            while boat.next_signal()[0] != "STARTED":
+                pass
+        while (stage := next_boat.next_signal()[0]) not in ["STARTED", "POSTPONED"]:
+            pass
+
+        # On a busy machine, this script may be too slow to catch the gun going out.
+        assert stage == "POSTPONED" or late == 0, "two fleets were started together"
+        assert [start[0] for start in Client(f"COMMITTEE {TOKEN}").order()] == ["STARTED", stage]
+
+
 fleet_size = min(room_for_boats(), 9_000)
 no_such_address()
 interrupted_before_gun()
 stopped_as_gun_goes_out(fleet_size)
+stalled_as_gun_goes_out(fleet_size)
