@@ -1410,6 +1410,92 @@ test "a stall that begins later, or is under 3 seconds, counts toward the gap" {
   })
 }
 
+// A stall here begins as the gun goes out. A step comes this many tenths of a second after it.
+type Upset = stall | step(after: Tenths)
+
+// What the committee does once the broker has had time to notice. Each gives B a new time.
+type Remedy = resume | resume_after_restart | schedule_again | recall_first_start
+
+type WideGap = Int where 4 <= it <= 30
+type Slack = Int where 0 <= it <= 12
+
+// B's time is the gap and `slack` seconds after A's.
+fn check_gap(gap: WideGap, slack: Slack, upset: Upset, lasts: Tenths, remedy: Remedy) {
+  length = 100ms * lasts
+  with_quick_starts(gap, () => {
+    if slack > 0 {
+      expect command("DELAY b +{4 + gap + slack}").starts_with("OK ")
+    }
+
+    // This is when the last of A's boats could have had her gun.
+    var first_gun = steady() + time_to(4s)
+    var is_missed = length >= 1s * (gap + slack + 3)
+    match upset {
+      :stall => {
+        wait(time_to(4_010ms))
+        main_host().pause(length)
+        first_gun += length
+        wait(length)
+      }
+      :step(after) => {
+        wait(time_to(4_010ms + 33ms * after))
+        is_missed = length + 33ms * after + 10ms >= 1s * (gap + slack + 3)
+        move_clock(length)
+      }
+    }
+
+    // A stall is only known to have ended within some second.
+    is_too_close = length >= 3s and length > 1s * slack
+    may_be_too_close = length >= 3s and length + 10ms > 1s * slack and upset is :stall
+    if hear_gun("NZL7") is some(second_gun) {
+      expect second_gun - first_gun > 1s * (gap - 3)
+      expect not is_too_close and not is_missed
+      return
+    }
+
+    expect is_too_close or may_be_too_close or is_missed
+    var sail = "NZL7"
+    match remedy {
+      :resume => accept(["RESUME"])
+      :resume_after_restart => {
+        power_loss()
+        start_again()
+        accept(["RESUME"])
+        _ = subscribe("NZL7")
+      }
+      :schedule_again => {
+        accept(["CANCEL b", "CLOSE b", "CLOSE a"])
+        expect command("SCHEDULE b +0 finn").starts_with("OK SCHEDULED ")
+      }
+      :recall_first_start => {
+        accept(["CANCEL b"])
+        expect command("GENERAL_RECALL a").starts_with("OK SCHEDULED ")
+        sail = "GBR1"
+        _ = receive(sail)
+      }
+    }
+
+    next_gun = hear_gun(sail) else panic("nothing else has gone wrong")
+    expect next_gun - first_gun >= 1s * gap - 50ms  // That's for `read_delay`, which isn't exact.
+  })
+}
+
+test "in real time, no step or stall takes 3 seconds off the gap, and later times keep it all" (
+  gap: WideGap,
+  slack: Slack,
+  upset: Upset,
+  lasts: Tenths,
+  remedy: Remedy,
+) {
+  set_time_limit(120s)
+  check_gap(gap, slack, upset, lasts, remedy)
+}
+
+test "that's so on each side of 3 seconds, and of the room that a start has to spare" {
+  upset: Upset = each(:stall, :step(1), :step(90))
+  check_gap(12, Slack(each(0, 3, 4)), upset, Tenths(each(29, 30, 35)), each(Remedy.all))
+}
+
 // ## Flags and penalties
 
 // It's now within the second 09:01:00. A has its warning 2 seconds past that, its preparatory
