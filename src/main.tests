@@ -2097,15 +2097,21 @@ fn Day.disconnect(edit self, boat: Boat) {
 }
 
 fn Day.take_step(edit self, step: Step) {
+  // A stall within a second of a gun may come off the gap or not, which the model leaves out.
+  while step.line() is none and @model.last_gun == @model.now { @check_boats() }
+
   (began, last_gun) = (@model.now, @model.last_gun)
   expected = @model.reply(step)
   if step.line() is some(line) {
     reply = ask("committee", line).join("\n")
     expect if expected == "ERR" { reply.starts_with("ERR ") } else { reply == expected }
   } else {
-    // The timekeeper has a second to notice that the clock has moved. That could be too long for a
-    // gun, so ORDER has the broker look at once.
-    move_clock(1s * (@model.now - began))
+    // The model's time passes in one jump, as the broker's does in a stall.
+    jump = 1s * (@model.now - began)
+    if step is :set_clock_back { move_clock(jump) } else { suffer(:stall, jump) }
+
+    // The timekeeper has a second to notice. That could be too long for a gun, so ORDER has the
+    // broker look at once.
     if @model.last_gun != last_gun { _ = ask("committee", "ORDER") }
     wait(1s)
   }
