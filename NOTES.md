@@ -20,6 +20,7 @@
 14. After a crash, I'm entered under just one of my two numbers, and it's the new one if the change was confirmed.
 15. Changing my number never changes my fleet, or any other boat's entry.
 16. Unless the broker crashed or its disk failed, a gun that stands was sent to me if I was connected and reading.
+17. While the broker runs, no step of the clock or stall takes 3 seconds or more off the gap.
 
 ## Other rules
 - A fleet is in one start at a time, so its next race can't be scheduled until the last is closed. Nothing closes by itself, even overnight.
@@ -32,7 +33,9 @@
 - A start that's scheduled or recalled to a place behind a postponed one is postponed too.
 - To make a start earlier, cancel it, close it and schedule it again. A narrower gap or a cancellation doesn't move the others up.
 - The gap is also kept from a gun whose start was later recalled, cancelled or closed.
-- A late gun doesn't hold back the next, since the gap is kept between their times. So two guns can be sent up to 3 seconds closer than the gap.
+- A late gun doesn't hold back the next, since the gap is kept between their times. So its lateness, which is under 3 seconds, comes off the gap.
+- After a stall while a gun is going out, the whole gap is kept from the end of the stall, rounded up to a second. A gun is going out until a fifth of a second has passed with no boat being sent it.
+- Steps of the clock forward and back, of 3 seconds or more, cancel out, so a clock that's put right holds up no start. One that was postponed meanwhile still waits for `RESUME`. The gap never begins before the gun's own time.
 - A gun that was saved before a crash stands, even if no boat heard it. The committee can give a general recall.
 - A broker that doesn't get to listen gives no signal, so it counts as down.
 - Once the broker is asked to stop, countdowns stand still. A command that then finds a gun due gets `ERR not_saved`.

@@ -108,6 +108,18 @@ A missed gun never fires, and the gap isn't kept from it. Its start is postponed
 
 A gun counts as fired once it's saved and released to the boats. If the broker dies between the two, it can't tell afterward whether they heard it, so the gun stands.
 
+### A step of the clock, or a stall
+If the clock is set forward by 3 seconds or more, that doesn't count toward the gap from the last gun. Nor does a stall that long which begins while a gun is going out to its boats, and any that begins within a second of the gun's release may be taken for one.
+
+The gun stands. If the next start is now too close to it, that start is postponed with all behind it, just as for a missed gun. The broker takes up to a second to notice. A start that's far enough off keeps its time, and any time that's given afterward keeps the whole gap.
+
+These still come off the gap:
+- A step or a stall of under 3 seconds. Several can add up, and so can a late gun.
+- With a gap of 3 seconds or less, that can be all or nearly all of it, so two guns can go out together.
+- A step while the broker is down, and a step or a stall that it hadn't saved when it crashed, or when it stopped with its disk failing.
+
+A pause of the whole machine can look like a step, and so postpone a start without need.
+
 ### Stopping
 After SIGTERM or SIGINT, the broker releases no more guns. One that it has released goes to every boat that's reading before her connection ends. Any other is left waiting, to be fired or missed when the broker is back.
 
@@ -116,7 +128,7 @@ If a gun was being saved, the broker takes it back before it exits, and allows t
 ### A gun on a wrong clock
 If a gun fired while the clock was fast, the gap from it holds back every start once the clock is put right. To cure that, `CANCEL` any start that's waiting, `CLOSE` them all, and then `SCHEDULE`. When that's accepted while `ORDER` lists no start, a last gun that's ahead of the clock counts from then on as having fired at that moment.
 
-The remedy doesn't work while any start is listed, even a cancelled one, and the new start still waits a whole gap from that moment. It also trusts the clock, so put that right first: if it's slow and is set forward afterward, that step comes off the gap.
+The remedy doesn't work while any start is listed, even a cancelled one, and the new start still waits a whole gap from that moment. Put the clock right first. If it's slow and is set forward afterward, the new start may be postponed.
 
 ## What's proved
 The proofs are about the race day as it's saved, and the signals that are worked out from it. They don't say that a boat hears a signal, or when. The gap that they keep is between start times on the machine's clock, so a late gun or a clock that's set forward brings two real guns closer.

@@ -6,5 +6,6 @@ limits src/main.stet
   may read $BACKUP_SENT
   may edit $--data, data
   only src/timekeeper may use saved_state.Tx.skip_proof
+  only src/timekeeper may use src/order.Order.count_gap_from
   only src/timekeeper may use src/board.Board.hold
   only src/timekeeper may use src/board.Board.release

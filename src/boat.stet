@@ -3,6 +3,7 @@
 import server/listener
 import ./berths { Harbor }
 import ./board { Board }
+import ./lookout { Lookout }
 import ./names { Sail }
 import ./protocol
 import ./refusal { Refusal }
@@ -35,7 +36,9 @@ pub fn serve(edit connection: listener.Connection, sail: Sail) {
       return send_unknown(edit connection, sail)
     }
 
-    connection.send(lines(known, current))
+    update = signals.update(known, current)
+    if update.gives_gun() { Lookout.note_gun_sent() }
+    connection.send(update.lines())
     known = current
   }
 }

@@ -114,6 +114,7 @@ pub spec fn undoes_no_command(before: Order, after: Order, now: Int) -> Bool {
   count = before.past.size + before.waiting.size
   is_missed = after.waiting.first() is some(next) and now - next.time >= min(3, after.gap)
   after.gap == before.gap
+    and after.gap_from == before.gap_from
     and after.past.size + after.waiting.size == count
     and -1 <= after.past.size - before.past.size <= 1
     and (after.last_gun == before.last_gun

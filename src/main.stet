@@ -13,6 +13,7 @@ import server/saved_state
 import ./berths { Berths, Harbor }
 import ./board { Board, Hold }
 import ./committee
+import ./lookout { Lookout, Reckoning }
 import ./protocol
 import ./state { database }
 import ./talk
@@ -47,7 +48,7 @@ fn run_listener(address: net.Address, tokens: config.Tokens) {
     },
     connection => talk.handle_connection(edit connection, tokens),
     talk.send_goodbye,
-    background: timekeeper.run,
+    background: () => _ = tasks.all(timekeeper.run, lookout.run),
   )
   if not has_listened or not timekeeper.finish() { tasks.quit(1) }
 }
@@ -83,6 +84,7 @@ fn main() {
   with saved_state.Store = database.open_in(data),
       Harbor = take berths,
       Board = Hold(),
+      Lookout = Reckoning(database.state().order),
       Turn = semaphore.Semaphore(1) {
     database.upkeep().run(() => run_listener(options.listen, tokens))
   }

@@ -244,6 +244,9 @@ test "countdowns catch up after a restart, and after the clock is set forward" {
     start([])
     expect subscribe("o1") == ["OK 1", "SIGNAL PREPARATORY B 09:15"]
 
+    // The step doesn't count toward the gap, so B needs room for it.
+    sign_in_again()
+    expect command("GAP 120") == "OK"
     move_clock(3m)
     wait(1s)
     expect signals("o1") == ["FINAL B 09:15"]
@@ -548,7 +551,8 @@ fn with_gun_on(day: Str, scenario: fn()) {
     expect command("SCHEDULE a {gun} laser").starts_with("OK ")
     move_clock(gun - clock())
     expect send("committee", "ORDER")[1].starts_with("STARTED A ")
-    move_clock(nine_o_clock + 61m - clock())
+    move_clock(nine_o_clock + 60m - clock())
+    wait_until("10:01")
     scenario()
   })
 }

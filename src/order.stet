@@ -20,6 +20,10 @@ pub type Order {
   pub readonly waiting: List<Start> = [],  // the starts that are still to go, earliest first
   pub readonly past: List<Start> = [],  // those that went or were cancelled, until they're closed
   pub readonly last_gun: Time? = none,  // when the latest start that went counts as having gone
+
+  // When a step of the clock or a stall last showed that gun to have really gone. The gap is kept
+  // from the later of the two.
+  pub readonly gap_from: Time? = none,
 }
   claim every start in @waiting { start.stage is not (:started | :cancelled) }
   claim every start in @past { start.stage is :started | :cancelled }
@@ -41,6 +45,11 @@ pub type Order {
   // Nor is one closer than that to the last gun.
   claim if @last_gun is some(gun) {
     every start in @waiting { start.time - gun >= @gap }
+  }
+
+  // Nor does a countdown run to a time that's closer than that to when the gun really went.
+  claim if @gap_from is some(gun) {
+    every start in @waiting { start.stage is :postponed or start.time - gun >= @gap }
   }
 
   // No two starts have the same name.
@@ -80,6 +89,7 @@ pub type Order {
 
   // **Firing.** Only `advance` fires a gun.
   claim every method except [advance, schedule] { @last_gun == old @last_gun }
+  claim every method except [count_gap_from, schedule] { @gap_from == old @gap_from }
   claim every method except [advance] {
     every start in @past {
       start.stage is :cancelled or any before in old @past {
@@ -207,11 +217,21 @@ pub fn Order.missed_start(self, now: Time) -> Name? {
   if is_missed { next.name } else { none }
 }
 
+// When the gap from the last gun began.
+pub fn Order.gap_begins(self) -> Time? { later_of(@last_gun, @gap_from) }
+
+// The next start, if it's counting down to a time that's less than the gap after this gun.
+pub fn Order.start_too_close_to(self, gun: Time) -> Name? {
+  next = try @waiting.first()
+  if next.stage is not :postponed and next.time - gun < @gap { next.name } else { none }
+}
+
 // Whether this is the earlier order with nothing but more of its countdowns' signals, or its next
 // gun. No command that changes an order passes for that.
 pub fn Order.is_counted_down_from(self, earlier: Order) -> Bool {
   guns = @past.size - earlier.past.size
   @gap == earlier.gap
+    and @gap_from == earlier.gap_from
     and (guns == 1 or (guns == 0 and @last_gun == earlier.last_gun))
     and @waiting.size + guns == earlier.waiting.size
     and every i in 0..earlier.past.size { @past[i] == earlier.past[i] }
@@ -269,6 +289,29 @@ pub fn Order.advance(edit self, now: Time) {
   for edit start in @waiting { start.count_down(now) }
 }
 
+// Records when the last gun really went. If the next start is too close to that, it postpones every
+// start, as a missed gun does.
+pub fn Order.count_gap_from(edit self, gun: Time) {
+  spec waited = old @waiting
+  spec is_too_close = any start in waited {
+    start.stage is not :postponed and start.time - gun < (old @gap)
+  }
+
+  claim @gap_from == gun and @waiting.size == waited.size
+  claim every i in 0..waited.size {
+    identical(
+      @waiting[i],
+      if is_too_close { Start { ..waited[i], stage: :postponed } } else { waited[i] },
+    )
+  }
+
+  if @start_too_close_to(gun) is not none {
+    for edit start in @waiting { start.stage = :postponed }
+  }
+
+  @gap_from = gun
+}
+
 // Stops this start's countdown, and those of all the starts behind it, until `resume`.
 pub fn Order.postpone(edit self, name: Name) {
   claim succeeds == (old self).is_waiting(name)
@@ -297,7 +340,7 @@ pub fn Order.resume(edit self, now: Time) {
     }
   }
 
-  space_out(edit @waiting, @last_gun, @gap, now)
+  space_out(edit @waiting, gun_ahead(@waiting, @last_gun, @gap_from), @gap, now)
 }
 
 // Postpones a start to a set time. It keeps its place, so it may delay the starts behind it.
@@ -324,7 +367,7 @@ pub fn Order.delay(edit self, name: Name, time: Time, now: Time) {
     }
   }
 
-  space_out(edit @waiting, @last_gun, @gap, now)
+  space_out(edit @waiting, gun_ahead(@waiting, @last_gun, @gap_from), @gap, now)
 }
 
 // Boats commit themselves at the preparatory signal, so a running countdown's flag is then fixed.
@@ -363,7 +406,7 @@ pub fn Order.general_recall(edit self, name: Name, now: Time) {
   var start = @past.remove(place).sent_back()
   start.move_to(start.time, now)
   @waiting.push(start)
-  space_out(edit @waiting, @last_gun, @gap, now)
+  space_out(edit @waiting, gun_ahead(@waiting, @last_gun, @gap_from), @gap, now)
 }
 
 pub fn Order.recall(edit self, name: Name, sail: Sail) {
@@ -493,7 +536,7 @@ pub fn Order.set_gap(edit self, gap: Seconds, now: Time) {
   claim @gap == gap
   claim gives_notice(old @waiting, @waiting, now)
 
-  space_out(edit @waiting, @last_gun, gap, now)
+  space_out(edit @waiting, gun_ahead(@waiting, @last_gun, @gap_from), gap, now)
   @gap = gap
 }
 
@@ -518,11 +561,17 @@ pub fn Order.schedule(edit self, take start: Start, now: Time) {
       old @last_gun
     }
 
+  // So does `gap_from`, but to the end of this second, since it's rounded up.
+  claim @gap_from == old @gap_from
+    or (succeeds and (old self).is_empty() and @gap_from is some(gun) and gun == now + 1)
+  claim if old @gap_from is some(gun) and gun <= now + 1 { @gap_from == gun }
+
   // **Racing can go on.** Whatever happened before, a start in an empty order is held back by no
   // more than the gap or its own notice.
+  spec rounding = if old @gap_from is some(gun) and gun > now { 1 } else { 0 }
   claim if (old self).is_empty() {
     every added in @waiting {
-      added.time <= max((old start).time, now + max(@gap, added.sequence.notice()))
+      added.time <= max((old start).time, now + max(rounding + @gap, added.sequence.notice()))
     }
   }
 
@@ -530,6 +579,7 @@ pub fn Order.schedule(edit self, take start: Start, now: Time) {
 
   // A gun that's ahead of the clock has fired all the same, so it can't have been later than now.
   if @is_empty() and @last_gun is some(gun) and gun > now { @last_gun = now }
+  if @is_empty() and @gap_from is some(gun) and gun > now + 1 { @gap_from = Time(now + 1) }
   start.move_to(start.time, now)
   place = @waiting.find_where(other => other.time > start.time) else @waiting.size
   @waiting.insert(place, start)
@@ -539,7 +589,7 @@ pub fn Order.schedule(edit self, take start: Start, now: Time) {
     every after in @waiting { after.name != before.name or identical(after, before) }
   }
 
-  space_out(edit @waiting, @last_gun, @gap, now)
+  space_out(edit @waiting, gun_ahead(@waiting, @last_gun, @gap_from), @gap, now)
 }
 
 // The earliest time that's behind every waiting start.
@@ -555,6 +605,16 @@ fn Order.check_can_add(self, start: Start) {
       fail Refusal.fleet_busy(fleet)
     }
   }
+}
+
+// The gun that these starts are to be spaced out from. While they're postponed, a step of the clock
+// doesn't move them, since it may yet be undone.
+fn gun_ahead(starts: [Start], last_gun: Time?, gap_from: Time?) -> Time? {
+  if starts.first()?.stage is some(:postponed) { last_gun } else { later_of(last_gun, gap_from) }
+}
+
+fn later_of(one: Time?, other: Time?) -> Time? {
+  if one is some(a) and other is some(b) { max(a, b) } else { one else other }
 }
 
 // Delays each start that's too close to the one ahead of it, and postpones each that's behind a

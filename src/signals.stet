@@ -162,6 +162,8 @@ pub fn Signal.words(self) -> Text {
   }
 }
 
+pub fn Update.gives_gun(self) -> Bool { @given.any(signal => signal is :stage(_, :started, _)) }
+
 // Endings come first, so that a boat never holds two times at once.
 pub fn Update.lines(self) -> Text {
   var lines = ""

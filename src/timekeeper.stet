@@ -5,8 +5,10 @@ import semaphore
 import serving
 import tasks
 import server/rules
+import server/saved_state
 import ./board { Board }
 import ./changes
+import ./lookout { Lookout }
 import ./names { Name, Sail }
 import ./order { Order }
 import ./state { database }
@@ -37,10 +39,15 @@ pub fn run() {
   }
 }
 
-// Takes back any gun that was saved but not released. Returns false if one may be left standing.
+// Takes a last turn, which takes back any gun that was saved but not released. Returns false if one
+// may be left standing.
 pub fn finish() -> Bool {
   tasks.uncanceled(max_wait_at_stop, () => take_turn(() => {})) catch e {
-    name = unreleased_gun() else return true
+    name = unreleased_gun() else {
+      Log.line("can't catch up with the clock: {e}")
+      return true
+    }
+
     Log.line("start {name}'s gun wasn't sent, but may be saved and can't be taken back: {e}")
     return false
   }
@@ -51,9 +58,15 @@ pub fn finish() -> Bool {
 // The start whose gun may be on the disk, behind the board. A save that failed may still be there.
 fn unreleased_gun() -> Name? {
   shown = try Board.held()
-  is_saved = database.state().order.past.size > shown.order.past.size
+  is_saved = saved_gun_since(shown.order) is not none
   if not is_saved and not shown.order.has_due_gun(times.of(Clock.now())) { return none }
   shown.order.waiting.first()?.name
+}
+
+// The time of the gun that's been saved since the order was like this, if there is one.
+fn saved_gun_since(shown: Order) -> Time? {
+  gun = database.state().order.last_gun
+  if gun == shown.last_gun { none } else { gun }
 }
 
 pub fn give_due_signals() {
@@ -63,10 +76,11 @@ pub fn give_due_signals() {
   })
 }
 
-// Every change to the race day is made in a turn, so none is built on a gun that may be taken back.
+// Every change to the race day is made in a turn, so none is built on a gun that may be taken back,
+// or on time that doesn't count toward the gap.
 pub fn take_turn<T, E>(work: fn() -> T fails E) -> T {
   semaphore.with_permit(Turn, () => {
-    if Board.held() is not none { advance() }
+    if Board.held() is not none { advance() } else { recount_gap() }
     work()
   })
 }
@@ -88,11 +102,39 @@ pub fn advance() {
     if not must_hold_fire() and shown.order.missed_start(times.of(Clock.now())) is none { break }
   }
 
+  if saved_gun_since(shown.order) is some(time) { Lookout.note_release(time) }
   Board.release()
+  recount_gap()
 }
 
-// A broker that's stopping is closing the boats' connections.
-fn must_hold_fire() -> Bool { serving.is_shutting_down() }
+// Saves what the lookout has noticed. That fires no gun, so the board needn't be held.
+fn recount_gap() {
+  gun = Lookout.unsaved_gun() else return
+  database.change(rules.no_caller(), (state, tx) => {
+    tx.allow_when_full()
+    if state.order.start_too_close_to(gun) is some(name) {
+      is_missed = state.order.missed_start(times.of(tx.now)) is not none
+      log_postponement(edit tx, name, if is_missed { missed_its_gun } else { is_too_close })
+    }
+
+    state.order.count_gap_from(gun)
+  })
+
+  Lookout.note_saved(gun)
+}
+
+const missed_its_gun: Literal = "missed its gun"
+const is_too_close: Literal = "is too close to the last gun after a step of the clock or a stall"
+
+fn log_postponement(edit tx: saved_state.Tx, name: Name, reason: Literal) {
+  tx.log_after_commit("start {name} {reason}, so it and all behind it are postponed")
+}
+
+// A broker that's stopping is closing the boats' connections. And until what the lookout has
+// noticed is saved, the next gun may be too close to the last.
+fn must_hold_fire() -> Bool {
+  serving.is_shutting_down() or Lookout.unsaved_gun() is not none
+}
 
 // Returns whether it found a gun missed. With `holds_fire`, a gun that's due is left waiting, and
 // the order is left as it was shown.
@@ -117,10 +159,7 @@ fn save_advance(shown: Order, holds_fire: Bool) -> Bool {
 
     if stands_still { return false }
     missed = shown.missed_start(now)
-    if missed is some(name) {
-      tx.log_after_commit("start {name} missed its gun, so it and all behind it are postponed")
-    }
-
+    if missed is some(name) { log_postponement(edit tx, name, missed_its_gun) }
     missed is not none
   })
 }
@@ -143,5 +182,5 @@ fn wait_for_next_signal() {
   due = database.state().order.next_due()
   news = database.watch(state => state.order.next_due() != due)
   timeout = due.map(seconds => min(Moment.from_seconds(seconds) - Clock.now(), max_wait))
-  _ = news.key.wait_until(timeout else forever, () => news.is_due())
+  _ = news.key.wait_until(timeout else max_wait, () => news.is_due())
 }

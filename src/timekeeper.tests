@@ -2,10 +2,11 @@ import system { FakeDisk }
 import server/saved_state
 import ./board { Hold }
 import ./commands
+import ./lookout { Reckoning }
 import ./protocol
 
 with Fs, Disk, FileInfo, FileControl = FakeDisk.new()
-with Board = Hold(), Turn = semaphore.Semaphore(1)
+with Board = Hold(), Lookout = Reckoning(Order()), Turn = semaphore.Semaphore(1)
 
 // Saves a command without waiting for a turn, as the broker itself never does.
 fn save(line: Str) {
