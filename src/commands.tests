@@ -32,12 +32,19 @@ fn compare(steps: [Step]) {
   }
 
   for step in steps {
+    (began, went) = (model.now, model.really_went)
     expected = model.reply(step)
-    earlier = copy state.order
     if step.line() is some(line) {
+      earlier = copy state.order
       expect reply_to(edit state, line, model.now) == expected
       expect state.order.is_counted_down_from(earlier) == (state.order == earlier)
     } else {
+      // The model stands in for the lookout, which main.tests has.
+      if step.sets_clock() and (model.now - began).abs() >= 3 and went is some(gun) {
+        state.order.count_gap_from(Time(gun + model.now - began))
+      }
+
+      earlier = copy state.order
       state.order.advance(Time(model.now))
       expect state.order.is_counted_down_from(earlier)
         == (earlier.missed_start(Time(model.now)) is none)
@@ -86,6 +93,10 @@ test "and when boats change their numbers after that, or after its general recal
 test "and after a trial start on a clock that's then set back" (gap: Span, steps: List<Step>) {
   trial: List<Step> = [:gap(gap), :schedule(:red, none, :red), :wait_for_gun, :close(:red)]
   compare(trial + [:set_clock_back] + steps)
+}
+
+test "and after the clock has been set forward since a gun" (span: Span, steps: List<Step>) {
+  compare(busy_first_start + [:set_clock_forward(span)] + steps)
 }
 
 test "and when each start has a countdown of its own" (

@@ -1414,6 +1414,103 @@ test "a stall that begins later, or is under 3 seconds, counts toward the gap" {
   })
 }
 
+test "a step isn't missed by a command, a stop or a gun that comes before the timekeeper looks" {
+  (next, step) = each(("command", 290s), ("stop", 290s), ("gun", 299s))
+  with_first_gun_fired("NEXT", () => {
+    move_clock(step)
+    if next == "command" { expect command("DELAY b +30") == "ERR wrong_stage POSTPONED" }
+    if next == "stop" { start_again() }
+    if next == "gun" { expect send("committee", "ORDER")[2] == "POSTPONED B - FINN" }
+    wait_until("09:15", 1s)
+    expect welcome("NZL7") == ["OK 1", "SIGNAL POSTPONED B"]
+  })
+}
+
+test "nor is one that comes while the disk is failing, or while no start is waiting" {
+  with_first_gun_fired("NEXT", () => {
+    accept(["CANCEL b", "CLOSE b", "CLOSE a"])
+    set_disk_fault(each(:ok, :full, :error), optional: true)
+    move_clock(290s)
+    wait(3s)
+    set_disk_fault(:ok)
+    wait(2s)
+    kill()
+    start_again()
+    expect command("SCHEDULE b NEXT finn") == "OK SCHEDULED B 09:19:50Z FINN"
+  })
+}
+
+test "short steps add up unnoticed" {
+  with_first_gun_fired("NEXT", () => {
+    for _ in 0..3 {
+      move_clock(2s)
+      wait(2s)
+    }
+
+    wait_until("09:15", 100ms)
+    expect signals("NZL7").last() == "STARTED B 09:15"
+  })
+}
+
+test "a clock that's a day fast for a while holds up no start once it's put right" {
+  with_first_gun_fired("NEXT", () => {
+    since = checkpoint()
+    move_clock(24h)
+    wait(2s)
+    expect since.was_logged("start B missed its gun")
+    accept(["GAP 300"])
+    is_down = each(false, true)
+    if is_down { kill() }
+    move_clock(-24h)
+    if is_down { start_again() }
+    accept(["RESUME"])
+
+    // A broker that was down can only tell that the gun went before it started.
+    expect send("committee", "ORDER")[2]
+      == if is_down { "SCHEDULED B 09:15:04Z FINN" } else { "SCHEDULED B 09:15 FINN" }
+  })
+}
+
+test "a clock that's set back and then put right postpones nothing" {
+  with_first_gun_fired("NEXT", () => {
+    for step in [-1h, 1h] {
+      move_clock(step)
+      wait(2s)
+    }
+
+    wait_until("09:15", 100ms)
+    expect signals("NZL7").last() == "STARTED B 09:15"
+  })
+}
+
+test "a broker that starts on a clock of 1970 keeps only the gap once that's put right" {
+  with_first_gun_fired("NEXT", () => {
+    kill()
+    error = clock() - Moment.from_seconds(10)
+    move_clock(-error)
+    start_again()
+    move_clock(error)
+    accept(["RESUME"])
+    expect send("committee", "ORDER")[2] == "SCHEDULED B 09:15:02Z FINN"
+  })
+}
+
+test "neither a slow disk nor a boat that isn't reading is taken for a stall" {
+  with_two_starts(() => {
+    wait_for_second(5)
+    _ = write_bytes("GBR1", "PING\n".repeat(8_000), 0s)
+    wait(time_to(6_020ms))
+    set_disk_fault(:slow(3_500ms))
+    _ = write_bytes("committee", "RECALL a GBR1\n", 0s)
+    wait(100ms)
+    set_disk_fault(:ok)
+    wait(time_to(7_500ms))
+    main_host().pause(3s)
+    wait(time_to(11_100ms))
+    expect has_had_gun("GBR1") and has_had_gun("NZL7")
+  })
+}
+
 // A stall here begins as the gun goes out. A step comes this many tenths of a second after it.
 type Upset = stall | step(after: Tenths)
 
@@ -2112,7 +2209,7 @@ fn Day.take_step(edit self, step: Step) {
   } else {
     // The model's time passes in one jump, as the broker's does in a stall.
     jump = 1s * (@model.now - began)
-    if step is :set_clock_back { move_clock(jump) } else { suffer(:stall, jump) }
+    if step.sets_clock() { move_clock(jump) } else { suffer(:stall, jump) }
 
     // The timekeeper has a second to notice. That could be too long for a gun, so ORDER has the
     // broker look at once.
@@ -2132,7 +2229,7 @@ fn Day.restart(edit self, stop: Stop, down_for: Span?) {
 
   if down_for is some(span) { move_clock(1s * model.length(span)) }
   for boat in all_boats() { @disconnect(boat) }
-  @model.pass_time(clock().seconds() - @model.now)
+  @model.restart(clock().seconds() - @model.now)
   start([])
   sign_in_again()
   @check_boats()
@@ -2172,6 +2269,11 @@ test "it does after a start that's been run under two flags too" (
 ) {
   set_time_limit(120s)
   play_day(restarts(flags), events)
+}
+
+test "and after the clock has been set forward since a gun" (span: Span, events: Events) {
+  set_time_limit(120s)
+  play_day(busy_first_start + [:set_clock_forward(span)], events)
 }
 
 test "and after boats have changed their numbers" (

@@ -23,6 +23,7 @@ pub type Step =
   | wait_for_gun
   | wait_past_gun(Lateness)
   | set_clock_back
+  | set_clock_forward(Span)
   | gap(Span)
   | sequence(Countdown)
   | enter(fleet: Color, Boat, Boat)
@@ -59,9 +60,11 @@ pub fn all_boats() -> List<Boat> {
   Color.all.flat_map(home => [Boat { home, number: 1 }, Boat { home, number: 2 }])
 }
 
+pub fn Step.sets_clock(self) -> Bool { self is :set_clock_back | :set_clock_forward(_) }
+
 pub fn Step.line(self) -> Text? {
   match self {
-    :wait(_) | :wait_for_gun | :wait_past_gun(_) | :set_clock_back => none
+    :wait(_) | :wait_for_gun | :wait_past_gun(_) | :set_clock_back | :set_clock_forward(_) => none
     :gap(span) => "GAP {length(span)}"
     :sequence(each) => "SEQUENCE {each.warning} {each.preparatory} {each.final}"
     :enter(fleet, one, another) => "ENTER {fleet} {one.sail()} {another.sail()}"
@@ -145,7 +148,8 @@ pub data Model {
   gap: Int = 300,
   countdown: Countdown = :standard,
   last_gun: Int = 0,
-  races: List<Race> = [],  // in the order of starting
+  really_went: Int? = none,  // when that gun went, by the clock as it's set now
+  races: List<Race> = [],    // in the order of starting
   fleets: Map<Boat, Color> = Map.of(all_boats(), boat => (boat, boat.home)),
 }
 
@@ -196,8 +200,29 @@ pub fn Model.pass_time(edit self, seconds: Int) {
       race.status = :gone
       race.guns.push(race.flag)
       @last_gun = race.time
+      @really_went = race.time
     }
   }
+}
+
+fn Model.set_clock(edit self, seconds: Int) {
+  if seconds.abs() >= 3 and @really_went is some(went) {
+    @really_went = went + seconds
+    if @races.any(race => race.status is :counting and race.time < went + seconds + @gap) {
+      for edit race in @races {
+        if race.status is :counting { race.status = :held }
+      }
+    }
+  }
+
+  @pass_time(seconds)
+}
+
+// A broker that starts knows only where the gap began, and that the gun isn't still to come. It
+// starts partway through a second, which is rounded up.
+pub fn Model.restart(edit self, seconds_down: Int) {
+  @really_went = @really_went.map(went => min(max(went, @last_gun), @now + seconds_down + 1))
+  @pass_time(seconds_down)
 }
 
 fn Model.keep_gap(edit self) {
@@ -205,7 +230,7 @@ fn Model.keep_gap(edit self) {
   for edit race in @races {
     if not race.is_to_go() { continue }
     is_held = is_held or race.status is :held
-    if is_held { race.status = :held }
+    if is_held { race.status = :held } else { ahead = max(ahead, @really_went else 0) }
     if race.time < ahead + @gap { race.set_time(ahead + @gap, @now) }
     ahead = race.time
   }
@@ -216,7 +241,8 @@ fn Model.apply(edit self, step: Step) {
     :wait(span) => @pass_time(length(span))
     :wait_for_gun => @pass_time(@time_to_gun())
     :wait_past_gun(seconds) => @pass_time(@time_to_gun() + seconds)
-    :set_clock_back => @pass_time(-length(:ten_minutes))
+    :set_clock_back => @set_clock(-length(:ten_minutes))
+    :set_clock_forward(span) => @set_clock(length(span))
     :gap(span) => @gap = length(span)
     :sequence(countdown) => @countdown = countdown
     :enter(fleet, one, another) => for boat in [one, another] { @fleets[boat] = fleet }
