@@ -1597,6 +1597,69 @@ test "that's so on each side of 3 seconds, and of the room that a start has to s
   check_gap(12, Slack(each(0, 3, 4)), upset, Tenths(each(29, 30, 35)), each(Remedy.all))
 }
 
+// ## Starts that ask for the same time
+
+fn with_four_fleets(scenario: fn()) {
+  with_broker(() => {
+    accept(four_entries.map(line => line[..]))
+    scenario()
+  })
+}
+
+// Each start's name and time.
+fn timetable() -> Text {
+  send("committee", "ORDER")[1..].map(line => line.words().list()[1..3].join(" ")).join(", ")
+}
+
+fn ask_for(name: Str, minute: Str, fleet: Str) {
+  expect command("SCHEDULE {name} {at(minute)} {fleet}").starts_with("OK ")
+}
+
+test "starts that ask for one time go in the order that they were scheduled, even after a crash" {
+  with_four_fleets(() => {
+    ask_for("a", "10:00", "laser")
+    ask_for("b", "10:00", "finn")
+    kill()
+    start([])
+    sign_in_again()
+    expect subscribe("NZL7") == ["OK 1", "SIGNAL SCHEDULED B 10:05"]
+    ask_for("c", "10:00", "solo")
+    ask_for("d", "10:00", "opti")
+    expect timetable() == "A 10:00, B 10:05, C 10:10, D 10:15"
+    expect receive("NZL7") == []
+  })
+}
+
+test "so do starts that each ask for ten minutes from now" {
+  with_four_fleets(() => {
+    for i, (name, fleet) in [("a", "laser"), ("b", "finn"), ("c", "solo"), ("d", "opti")] {
+      wait_for_second(i)
+      expect command("SCHEDULE {name} +600 {fleet}").starts_with("OK ")
+    }
+
+    expect timetable() == "A 09:11, B 09:16, C 09:21, D 09:26"
+  })
+}
+
+test "a start still goes ahead of one that asked for a later time" {
+  with_four_fleets(() => {
+    ask_for("a", "10:00", "laser")
+    ask_for("b", "10:05", "finn")
+    ask_for("c", "10:02", "solo")
+    expect timetable() == "A 10:00, C 10:05, B 10:10"
+  })
+}
+
+test "and ahead of those that a delay has moved" {
+  with_four_fleets(() => {
+    ask_for("a", "10:00", "laser")
+    ask_for("b", "10:00", "finn")
+    expect command("DELAY a {at("12:00")}") == "OK SCHEDULED A 12:00 LASER"
+    ask_for("c", "10:30", "solo")
+    expect timetable() == "C 10:30, A 12:00, B 12:05"
+  })
+}
+
 // ## Flags and penalties
 
 // It's now within the second 09:01:00. A has its warning 2 seconds past that, its preparatory
