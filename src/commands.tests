@@ -113,6 +113,45 @@ test "and when each start has a countdown of its own" (
   compare(opening + [:wait_for_gun] + steps)
 }
 
+test "and when two starts ask for one time, whatever happens before a third asks" (
+  asked: Span,
+  between: List<Step>,
+  third: Span,
+  steps: List<Step>,
+) {
+  opening: List<Step> = [:schedule(:red, asked, :red), :schedule(:green, asked, :green)]
+  compare(opening + between.first_items(2) + [:schedule(:blue, third, :blue)] + steps)
+}
+
+// A start asks for one of a few times, and some of those are too soon for its countdown.
+type Slot = Int where 0 <= it <= 4
+type Requests = List<(Slot, Countdown)> where it.size <= 12
+
+test "no start goes ahead of one that was scheduled before it for the same time or an earlier one" (
+  requests: Requests,
+  gap: Span,
+) {
+  var state = State()
+  expect reply_to(edit state, "GAP {model.length(gap)}", dawn) == "OK"
+  for i, (slot, countdown) in requests {
+    for line in [
+      "ENTER {i} {i}",
+      "SEQUENCE {countdown.warning} {countdown.preparatory} {countdown.final}",
+      "SCHEDULE {i} +{slot * 240} {i}",
+    ] {
+      expect reply_to(edit state, line, dawn).starts_with("OK")
+    }
+  }
+
+  turns = state.order.waiting.filter_map(start => start.name.to_int())
+  expect turns.size == requests.size
+  for place, ahead in turns {
+    for behind in turns[place + 1..] {
+      expect ahead < behind or requests[ahead].0 < requests[behind].0
+    }
+  }
+}
+
 test "the broker has room for 10,000 boats, and can still move them when it's full" {
   var state = State()
   for number in 0..10_000 { state.enter("{number}", "RED") }

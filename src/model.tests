@@ -134,6 +134,7 @@ pub data Race {
   fleets: List<Color>,
   countdown: Countdown,
   time: Int = 0,
+  asked: Int? = none,  // the time that it was scheduled for, while that still counts
   left: Int = 0,  // the nearest that the clock has come to this time, in seconds
   status: Status = :counting,
   general_recall: Bool = false,
@@ -237,6 +238,7 @@ fn Model.keep_gap(edit self) {
 }
 
 fn Model.apply(edit self, step: Step) {
+  times = Map.of(@races, race => (race.name, race.time))
   match step {
     :wait(span) => @pass_time(length(span))
     :wait_for_gun => @pass_time(@time_to_gun())
@@ -263,7 +265,8 @@ fn Model.apply(edit self, step: Step) {
       }
     }
     :schedule(name, after, other) => {
-      var new = Race { name, fleets: [name], countdown: @countdown }
+      asked = after.map(span => @now + length(span))
+      var new = Race { name, fleets: [name], countdown: @countdown, asked }
       new.fleets.push_unique(other)
       for fleet in new.fleets {
         if not @fleets.values().has(fleet) { fail Refused {} }
@@ -271,10 +274,16 @@ fn Model.apply(edit self, step: Step) {
       }
 
       if @races.is_empty() and @last_gun > @now { @last_gun = @now }
-      new.set_time(@now + (after.map(span => length(span)) else 0), @now)
-      behind =
-        @races.find_where(race => after is not none and race.is_to_go() and race.time > new.time)
-      @races.insert(behind else @races.size, new)
+      new.set_time(asked else @now, @now)
+      var place = @races.size
+      for i, race in reverse @races {
+        wanted = asked else break
+        if not race.is_to_go() { continue }
+        if race.time <= new.time or (race.asked is some(theirs) and theirs <= wanted) { break }
+        place = i
+      }
+
+      @races.insert(place, new)
     }
     :postpone(name) => @races[@find(name, [:counting, :held])].status = :held
     :resume => {
@@ -340,6 +349,9 @@ fn Model.apply(edit self, step: Step) {
   }
 
   @keep_gap()
+  for edit race in @races {
+    if step is not :schedule(_, _, _) and times.get(race.name) != race.time { race.asked = none }
+  }
 }
 
 // Takes the step, and returns the reply that its command should get, without a refusal's reason.
