@@ -21,6 +21,7 @@
 15. Changing my number never changes my fleet, or any other boat's entry.
 16. Unless the broker crashed or its disk failed, a gun that stands was sent to me if I was connected and reading.
 17. While the broker runs, no step of the clock or stall takes 3 seconds or more off the gap.
+18. Starts that ask for the same time go in the order in which they were scheduled, unless something other than `SCHEDULE` changed the earlier one's time before the later one asked.
 
 ## Other rules
 - A fleet is in one start at a time, so its next race can't be scheduled until the last is closed. Nothing closes by itself, even overnight.
@@ -29,7 +30,8 @@
 - Boats need no password, and whoever subscribes with a boat's sail number is taken to be her.
 - A boat's penalties and individual recalls go with her to a new number, in every start that's listed, even one that her fleet isn't in. The next boat to have her old number gets none of them.
 - A fleet needs a boat in it before it can be scheduled, which catches a misspelled name.
-- A start that's scheduled for a time goes ahead of those with later times, and behind any with the same one. A postponed start keeps its last time for this purpose, and never goes before it.
+- When a start is placed, a postponed one counts by its last time and by the time that it asked for, so `POSTPONE` alone doesn't cost it its turn. It never goes before that last time.
+- A start that's scheduled for `NEXT` has asked for no time, so one that asks for a time before its own goes ahead of it.
 - A start that's scheduled or recalled to a place behind a postponed one is postponed too.
 - To make a start earlier, cancel it, close it and schedule it again. A narrower gap or a cancellation doesn't move the others up.
 - The gap is also kept from a gun whose start was later recalled, cancelled or closed.

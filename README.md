@@ -76,6 +76,8 @@ The committee begins with `COMMITTEE token`, on as many connections as it likes.
 
 A time that the committee asks for is the earliest that the start can go. The broker makes it later if it has to, to keep the gap and to leave room for the whole countdown after a pause as long as its final part (six minutes in all, by default). It then delays any starts behind that are too close. `SCHEDULE`, `DELAY` and `GENERAL_RECALL` reply with the start's line, which has its real time.
 
+A start that's scheduled for a time goes behind every waiting start that asked for that time or an earlier one, so starts that all ask for 10:00 are spaced out in the order that they were scheduled. A start only has that claim until something other than `SCHEDULE` changes its time, such as a `DELAY` of it or of one ahead. Otherwise, the new start goes behind those whose times are no later than its own, once it has room for its countdown, and ahead of the rest.
+
 `OK` means that the command is saved. `ERR` is followed by a reason, such as `unknown_boat GBR9` or `wrong_stage STARTED` (src/refusal.stet lists them), and means that the command changed nothing. If the disk fails, the reason is `not_saved`, or `maybe_saved` if the command may have taken effect after all. After that or no reply, check `ORDER` or `PENALTIES` before you try again, since a second `PARDON` would take back another penalty.
 
 ### Flags and penalties
@@ -94,7 +96,7 @@ Every start begins under P. `FLAG` is accepted while the start is postponed, or 
 
 Each line of `PENALTIES` is `sail ZFP count`, `sail UFD`, `sail BFD` or `sail RECALL`. They're sorted by the sail number's bytes, and then in that order. A penalty is only in force while she's in one of the start's fleets, but withdrawing or moving her doesn't wipe it, and she's still listed.
 
-Data from before there were flags opens with every start under P. An older broker refuses data that holds a flag, a penalty or a general recall that this one saved.
+Data from before there were flags opens with every start under P.
 
 ### A new sail number
 `RENUMBER old new` works at any stage, even when all the entries are taken, and moves no start. The boat stays in her fleet, and from then on she subscribes and is named by the new number. The old one is free for another boat, and its connections end as they do after `WITHDRAW`. Her penalties and individual recalls go with her, so a black flag still bars her, and `PENALTIES` lists her by the new number.
@@ -129,6 +131,9 @@ If a gun was being saved, the broker takes it back before it exits, and allows t
 If a gun fired while the clock was fast, the gap from it holds back every start once the clock is put right. To cure that, `CANCEL` any start that's waiting, `CLOSE` them all, and then `SCHEDULE`. When that's accepted while `ORDER` lists no start, a last gun that's ahead of the clock counts from then on as having fired at that moment.
 
 The remedy doesn't work while any start is listed, even a cancelled one, and the new start still waits a whole gap from that moment. Put the clock right first. If it's slow and is set forward afterward, the new start may be postponed.
+
+### Older data
+This broker opens what any older one saved. A start that was saved without the time that it asked for counts by the time that it has. An older broker may refuse what this one has saved, so keep a copy if you might go back.
 
 ## What's proved
 The proofs are about the race day as it's saved, and the signals that are worked out from it. They don't say that a boat hears a signal, or when. The gap that they keep is between start times on the machine's clock, so a late gun or a clock that's set forward brings two real guns closer.

@@ -144,8 +144,9 @@ fn schedule(edit state: State, name: Name, when: When?, fleets: [Fleet], now: Ti
     if not state.has_fleet(fleet) { fail Refusal.unknown_fleet(fleet) }
   }
 
-  time = if when is some(wanted) { wanted.resolve(now) } else { state.order.back(now) }
-  start = Start { name, fleets: distinct.keys(), time, sequence: state.sequence }
+  asked_for: Time? = if when is some(wanted) { wanted.resolve(now) } else { none }
+  time = asked_for else state.order.back(now)
+  start = Start { name, fleets: distinct.keys(), time, sequence: state.sequence, asked_for }
   state.order.schedule(start, now)
 }
 

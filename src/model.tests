@@ -135,7 +135,7 @@ pub data Race {
   countdown: Countdown,
   time: Int = 0,
   asked: Int? = none,  // the time that it was scheduled for, while that still counts
-  left: Int = 0,  // the nearest that the clock has come to this time, in seconds
+  left: Int = 0,       // the nearest that the clock has come to this time, in seconds
   status: Status = :counting,
   general_recall: Bool = false,
   early: List<Boat> = [],

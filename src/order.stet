@@ -540,8 +540,8 @@ pub fn Order.set_gap(edit self, gap: Seconds, now: Time) {
   @gap = gap
 }
 
-// Adds a start at its own time, or as soon after it as its countdown and the gap allow. The starts
-// behind it are delayed if they have to be.
+// Adds a start at its own time, or as soon after it as its countdown, the gap and the starts that
+// asked first allow. The starts behind it are delayed if they have to be.
 pub fn Order.schedule(edit self, take start: Start, now: Time) {
   proved require start.recalled.is_empty() and not start.has_general_recall and start.is_plain()
   claim succeeds == (old self).can_add((old start).name, (old start).fleets)
@@ -580,8 +580,13 @@ pub fn Order.schedule(edit self, take start: Start, now: Time) {
   // A gun that's ahead of the clock has fired all the same, so it can't have been later than now.
   if @is_empty() and @last_gun is some(gun) and gun > now { @last_gun = now }
   if @is_empty() and @gap_from is some(gun) and gun > now + 1 { @gap_from = Time(now + 1) }
-  start.move_to(start.time, now)
-  place = @waiting.find_where(other => other.time > start.time) else @waiting.size
+  start.move_to(start.time, now, is_scheduling: true)
+  place = if @waiting.find_last_where(other => other.goes_before(start)) is some(at) {
+    at + 1
+  } else {
+    0
+  }
+
   @waiting.insert(place, start)
 
   // This shortens the proofs that compare a start with what it was.
@@ -589,7 +594,13 @@ pub fn Order.schedule(edit self, take start: Start, now: Time) {
     every after in @waiting { after.name != before.name or identical(after, before) }
   }
 
-  space_out(edit @waiting, gun_ahead(@waiting, @last_gun, @gap_from), @gap, now)
+  space_out(
+    edit @waiting,
+    gun_ahead(@waiting, @last_gun, @gap_from),
+    @gap,
+    now,
+    is_scheduling: true,
+  )
 }
 
 // The earliest time that's behind every waiting start.
@@ -619,10 +630,21 @@ fn later_of(one: Time?, other: Time?) -> Time? {
 
 // Delays each start that's too close to the one ahead of it, and postpones each that's behind a
 // postponed one. Every change to a start's time ends with this.
-fn space_out(edit starts: List<Start>, last_gun: Time?, gap: Seconds, now: Time) {
+fn space_out(
+  edit starts: List<Start>,
+  last_gun: Time?,
+  gap: Seconds,
+  now: Time,
+  is_scheduling: Bool = false,
+) {
   claim starts.size == old starts.size
   claim every i in 0..starts.size {
-    identical(starts[i], Start { ..old starts[i], time: starts[i].time, stage: starts[i].stage })
+    identical(starts[i], Start {
+      ..old starts[i],
+      time: starts[i].time,
+      stage: starts[i].stage,
+      asked_for: starts[i].asked_for,
+    })
       and follows(starts[i], old starts[i])
       and keeps_signals(starts[i], old starts[i])
       and (old starts[i].stage is not :postponed or starts[i].stage is :postponed)
@@ -674,7 +696,7 @@ fn space_out(edit starts: List<Start>, last_gun: Time?, gap: Seconds, now: Time)
       }
 
     if at > 0 and starts[at - 1].stage is :postponed { starts[at].stage = :postponed }
-    if starts[at].time < earliest { starts[at].move_to(earliest, now) }
+    if starts[at].time < earliest { starts[at].move_to(earliest, now, is_scheduling) }
     earliest = starts[at].time + gap
   }
 }
