@@ -136,25 +136,27 @@ The remedy doesn't work while any start is listed, even a cancelled one, and the
 This broker opens what any older one saved. A start that was saved without the time that it asked for counts by the time that it has. An older broker may refuse what this one has saved, so keep a copy if you might go back.
 
 ## What's proved
-The proofs are about the race day as it's saved, and the signals that are worked out from it. They don't say that a boat hears a signal, or when. The gap that they keep is between start times on the machine's clock, so a late gun or a clock that's set forward brings two real guns closer.
+The proofs are about the race day as it's saved, and the signals that are worked out from it. They don't say that a boat hears a signal, or when. The gap that they keep is between times on the machine's clock. Noticing a step of that clock or a stall, and so keeping the gap in real time, is only tested.
 
 They trust Stet's libraries to store data and check a token, and say nothing of a call that panics, as one would for a time past the year 9999.
 
 **Of every saved change,** whether a command or the clock makes it (src/changes.stet and src/order.stet). A start is *waiting* until it has its gun or is cancelled, even while it's postponed.
 - No waiting start's time is closer than the gap to another's, or to that of the last gun. Only the remedy for a wrong clock moves that gun's time, and then only back to now.
+- Once the broker has saved when the last gun really went, after a step or a stall, no countdown runs to a time that's closer than the gap to that.
+- Two starts that are both still waiting never change places.
 - A waiting start never comes earlier. One that's added, moved or resumed begins its countdown afresh, and has room for all of it.
 - A waiting start is never dropped from the order. A cancelled one stays cancelled until it's closed.
 - A gun fires only for a waiting start that isn't postponed, and only if its time has come and it isn't missed. No change fires two.
 - A fleet is in one start at a time, and only a start that has gone has individual recalls.
 - From the preparatory signal on, a start's flag only changes if it's postponed or cancelled, or has been given a new countdown. Penalties go by the flag that flew when the gun fired.
 
-There's one exception. If saving a gun takes so long that it's missed, the gun is taken back before anyone sees it. That change keeps the rules above from what boats were last shown, and **it undoes no command:** the gap and the entries stay, every start keeps its place, time, fleets, flag, penalties and individual recalls, and one that was postponed or cancelled stays so. This relies on a check that's made each time (see below). It's also the `skip_proof` that `stet prove` and `grade notes` mention.
+There's one exception. A gun is taken back before anyone sees it if, while it's being saved, it's missed, the broker is asked to stop, or a step or a stall is noticed. That change keeps the rules above from what boats were last shown, and **it undoes no command:** the gap and the entries stay, every start keeps its place, time, fleets, flag, penalties and individual recalls, and one that was postponed or cancelled stays so. This relies on a check that's made each time (see below). It's also the `skip_proof` that `stet prove` and `grade notes` mention.
 
 **Of the commands** (src/commands.stet and src/state.stet). "Accepted" is about the rules of the race, so a command can still fail if it can't be saved.
 - Only `GAP` changes the gap, only `SEQUENCE` the sequence, and only `ENTER`, `WITHDRAW` and `RENUMBER` the entries. Each sets just what it names.
 - `ENTER` is accepted if there's a free entry for each boat that it names.
 - `RENUMBER` is accepted exactly when the old number is entered, and the new one isn't entered and has no penalty or recall. She's then entered under just the new one, in the same fleet. Her penalties and recalls move to it, and nothing else changes. She has the same signals in force as before, and so does every other boat.
-- `SCHEDULE` is accepted exactly when its name and fleets are free, each fleet has a boat, and it's within the limits. The start has the fleets that were named and the sequence that was in force, and is under P with no penalties.
+- `SCHEDULE` is accepted exactly when its name and fleets are free, each fleet has a boat, and it's within the limits. The start has the fleets that were named and the sequence that was in force, and is under P with no penalties. If it asked for a time, it's behind every waiting start that asked for that time or an earlier one, and that only `SCHEDULE` has moved since. Starts from older data aren't known to have asked.
 - `DELAY` is accepted exactly when the start is waiting and isn't postponed, and the time is later and within the limits.
 - A waiting start can always be cancelled, and can be postponed unless its gun fires first.
 - `GENERAL_RECALL` is accepted exactly when the start has gone and hasn't been cancelled or closed. It puts that start last with the same fleets, and leaves the others as they were.
@@ -166,8 +168,10 @@ There's one exception. If saving a gun takes so long that it's missed, the gun i
 
 **Of countdowns and postponements** (src/order.stet). Each of these is proved of one step, such as catching up with the clock. That the broker takes the right step at the right time is only tested.
 - On catching up with the clock, the next start has its gun if that's on time. If it's missed, every waiting start is postponed and nothing else changes. Otherwise each running countdown gets the latest signal that's due, and none early. No flag or penalty changes.
+- When the broker has decided to hold fire, as it does at a stop, catching up saves no gun.
+- On learning when the last gun really went, every waiting start is postponed if a running one is too close to it. Otherwise no start changes.
 - The time that's worked out for the next signal is when it's due.
-- A start that's added to an empty order is held back by no more than the gap or the room for its countdown, whenever the last gun was.
+- A start that's added to an empty order is held back by no more than the gap or the room for its countdown, whenever the last gun was. After a step or a stall, rounding can add a second.
 - A postponement spares the starts ahead of it, and only resuming restarts one that's postponed.
 
 **Of a boat's signals** (src/state.stet and src/signals.stet):
@@ -189,13 +193,15 @@ Before a gun is taken back, the broker checks that what's saved differs from wha
 ### Only tested
 - Parsing, that each command which arrives is then carried out, and the wording of replies and signals, including that endings are sent first.
 - The list that `PENALTIES` gives, and which reason a refused command gets.
-- The exact time and place in the order that a start gets, and when `ENTER` is refused.
+- The exact time that a start gets, that it goes no further back in the order than it has to, and when `ENTER` is refused.
 - The sizes of the limits, that a start needs no more room than its countdown and the pause before it, which second a written time means, and whether a fleet has a boat. The proofs take those from the code.
 - That a connection remembers what its boat was last told and really sends her updates, that the broker wakes on time, that a missed gun is logged, and that a slow boat holds up nobody.
 - That a gun which is missed while it's being saved is taken back, and that no boat or command sees it meanwhile.
+- That a broker which can't listen gives no signal. That one which is stopping releases no gun, sends those that it has released, and takes back any other or says that it can't.
+- That a step of the clock or a stall is noticed, measured and saved before the next gun or command.
 - That a refused command changes nothing, that a confirmed one survives a crash, and that a crash leaves a renumbered boat just one number.
 - That a boat's connections end when she's withdrawn or renumbered.
 - That COMMITTEE_TOKEN signs in and nothing else does, that a short one is refused, and that it stays out of replies, the log and the disk.
 - That a boat holds her place for just as long as she's connected, that one sail number can't take them all, and that the committee gets in through a crowd or a flood of `PING`s. Those tests only use local addresses.
 
-The tests compare generated race days with a plain model (src/model.tests). Those days use every command that changes something and set the clock back, and some run through the whole server, with restarts. Other tests put the server through races, power cuts and disk faults, and time when boats hear their guns through generated outages. With 10,000 boats connected and 200 starts, a postponement reached them all in under a second, and each `PENALIZE` or `RENUMBER` took about a tenth of one.
+The tests compare generated race days with a plain model (src/model.tests). Those days use every command that changes something and set the clock back and forward, and some run through the whole server, with restarts. Other tests put the server through races, power cuts and disk faults, and time when boats hear their guns through generated outages, stops, steps and stalls. With 10,000 boats connected and 200 starts, a postponement reached them all in under a second, and each `PENALIZE` or `RENUMBER` took about a tenth of one.

@@ -3,7 +3,7 @@
 import ./changes
 import ./flags { Flag, Gun }
 import ./names { Fleet, Name, Sail }
-import ./order { Order, is_same_start, keeps_flags, keeps_others }
+import ./order { Order, is_same_start, keeps_flags, keeps_others, waits_its_turn }
 import ./protocol { Command }
 import ./refusal { Refusal }
 import ./starts { Sequence, Start }
@@ -134,6 +134,10 @@ fn enter(edit state: State, fleet: Fleet, sails: [Sail]) {
 fn schedule(edit state: State, name: Name, when: When?, fleets: [Fleet], now: Time) {
   claim succeeds == may_schedule(old state, name, when, fleets, now)
   claim if succeeds { is_scheduled(state.order, name, fleets, old state.sequence) }
+  claim if succeeds and when is some(wanted) {
+    waits_its_turn(state.order.waiting, name, Time.of(wanted.seconds(now)))
+  }
+
   claim changes.keep_rules(old state.order, state.order, now)
   claim state.order.last_gun == old state.order.last_gun or (old state.order).is_empty()
   claim state.order.every_namesake(old state.order, (was, start) => keeps_flags(start, was))

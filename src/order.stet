@@ -87,6 +87,18 @@ pub type Order {
     }
   }
 
+  // **Turns.** No waiting start ever passes another, and one forgets the time that it asked for
+  // just when something other than `schedule` moves it.
+  claim every method { keeps_turns(old @waiting, @waiting) }
+  claim every method except [schedule] {
+    every before in old @waiting {
+      every after in @waiting {
+        after.name != before.name
+          or after.asked_for == if after.time == before.time { before.asked_for } else { none }
+      }
+    }
+  }
+
   // **Firing.** Only `advance` fires a gun.
   claim every method except [advance, schedule] { @last_gun == old @last_gun }
   claim every method except [count_gap_from, schedule] { @gap_from == old @gap_from }
@@ -553,6 +565,18 @@ pub fn Order.schedule(edit self, take start: Start, now: Time) {
 
   claim gives_notice(old @waiting, @waiting, now)
 
+  // **Its turn** is behind every start that asked for its time or an earlier one, and they all
+  // remember what they asked for.
+  claim if succeeds {
+    waits_its_turn(@waiting, (old start).name, (old start).asked_for)
+  }
+
+  claim every before in old @waiting {
+    every after in @waiting {
+      after.name != before.name or after.asked_for == before.asked_for
+    }
+  }
+
   // The last gun only moves if the order was empty, and then only back to now.
   claim @last_gun
     == if succeeds and (old self).is_empty() {
@@ -648,6 +672,15 @@ fn space_out(
       and follows(starts[i], old starts[i])
       and keeps_signals(starts[i], old starts[i])
       and (old starts[i].stage is not :postponed or starts[i].stage is :postponed)
+  }
+
+  claim every i in 0..starts.size {
+    starts[i].asked_for
+      == if is_scheduling or starts[i].time == old starts[i].time {
+        old starts[i].asked_for
+      } else {
+        none
+      }
   }
 
   claim every i in 0..starts.size {

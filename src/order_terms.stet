@@ -36,6 +36,32 @@ pub spec fn gives_notice(before: [Start], after: [Start], now: Int) -> Bool {
   }
 }
 
+// Starts that are in both lists go in the same order.
+spec fn keeps_turns(before: [Start], after: [Start]) -> Bool {
+  every first in before {
+    every second in before {
+      every one in after {
+        every other in after {
+          if one.name == first.name and other.name == second.name and first.time < second.time {
+            one.time < other.time
+          }
+        }
+      }
+    }
+  }
+}
+
+// The start with this name asked for this time, and none that asked for as early a one is later.
+pub spec fn waits_its_turn(starts: [Start], name: Name, asked_for: Time?) -> Bool {
+  any start in starts {
+    start.name == name and start.asked_for == asked_for and every other in starts {
+      if other.asked_for is some(theirs) and asked_for is some(wanted) and theirs <= wanted {
+        other.time <= start.time
+      }
+    }
+  }
+}
+
 spec fn keeps_time(after: Start, before: Start) -> Bool {
   after.name == before.name
     and after.time == before.time

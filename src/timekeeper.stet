@@ -144,6 +144,7 @@ fn save_advance(shown: Order, holds_fire: Bool) -> Bool {
     claim state.order.gap == old state.order.gap and state.sequence == old state.sequence
     claim every sail: Sail { state.entry(sail) == (old state).entry(sail) }
     claim if succeeds { changes.keep_rules(shown, state.order, tx.now.seconds()) }
+    claim if succeeds and holds_fire { state.order.past.size == shown.past.size }
 
     tx.allow_when_full()
     now = times.of(tx.now)
@@ -170,6 +171,9 @@ fn do_over(edit order: Order, shown: Order, now: Time, stands_still: Bool) {
   claim order.gap == old order.gap
   claim if succeeds { changes.keep_rules(shown, order, now) }
   claim if succeeds { changes.undoes_no_command(old order, order, now) }
+  claim if succeeds and (stands_still or not shown.has_due_gun(now)) {
+    order.past.size == shown.past.size
+  }
 
   if not order.is_counted_down_from(shown) { fail Overtaken {} }
   order = shown
