@@ -1,7 +1,7 @@
 # Notes
 
 ## Open questions
-- **Should `RENUMBER` give a boat the number of a withdrawn one that still has a penalty or an individual recall?** The ticket only refuses a number that's entered. Here this one gets `ERR boat_exists` too, until those are pardoned or cleared, or end with their start. Otherwise she'd be sent another boat's penalty or recall (rules 3 and 13), or the withdrawn boat would lose hers (rule 11). The alternative is to let `RENUMBER` wipe the withdrawn boat's record.
+None.
 
 ## Rules that must always hold
 1. If my start time changes while I'm connected, I'm told.
@@ -13,7 +13,7 @@
 7. My start waits until it has its gun or is cancelled, and once it's cancelled it stays so until it's closed.
 8. I never hold two start times, and a time that's set or moved leaves room for its whole countdown.
 9. However many boats are connected, the committee can still sign in.
-10. My gun fires less than 3 seconds late, and less than the gap late, or my start is postponed and I'm told. Two guns never go out together.
+10. My gun fires less than 3 seconds late, and less than the gap late, or my start is postponed and I'm told. Two guns never go out together, short of the limits that README.md gives, such as a gap of 3 seconds or less.
 11. Once I'm black-flagged, I get no time, countdown or gun for that start, however often it's restarted or I reconnect, unless I'm pardoned. It's no longer my start, so rules 1 and 10 don't have me told of it.
 12. My flag never changes between the preparatory signal and that countdown's gun, and my penalty is the one for the flag that I started under.
 13. Nobody else is sent my penalty but the committee.
@@ -22,6 +22,7 @@
 16. Unless the broker crashed or its disk failed, a gun that stands was sent to me if I was connected and reading.
 17. While the broker runs, no step of the clock or stall takes 3 seconds or more off the gap.
 18. Starts that ask for the same time go in the order in which they were scheduled, unless something other than `SCHEDULE` changed the earlier one's time before the later one asked.
+19. While a withdrawn boat's number has a penalty or a recall, `RENUMBER` gives it to nobody. `ENTER` takes whoever has that number to be her.
 
 ## Other rules
 - A fleet is in one start at a time, so its next race can't be scheduled until the last is closed. Nothing closes by itself, even overnight.

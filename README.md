@@ -101,7 +101,9 @@ Data from before there were flags opens with every start under P.
 ### A new sail number
 `RENUMBER old new` works at any stage, even when all the entries are taken, and moves no start. The boat stays in her fleet, and from then on she subscribes and is named by the new number. The old one is free for another boat, and its connections end as they do after `WITHDRAW`. Her penalties and individual recalls go with her, so a black flag still bars her, and `PENALTIES` lists her by the new number.
 
-If `old` isn't entered, the reply is `ERR unknown_boat old`. Otherwise, if `new` is entered or is the same as `old`, it's `ERR boat_exists new`. That's also the reply while `PENALTIES` lists a withdrawn boat by that number, in any start. `PARDON` or `CLEAR` her first, or wait until that start is closed.
+If `old` isn't entered, the reply is `ERR unknown_boat old`. Otherwise, if `new` is entered or is the same as `old`, it's `ERR boat_exists new`. That's also the reply while `PENALTIES` lists a withdrawn boat by that number, in any start. `ENTER` accepts that number, but takes whoever has it to be her, with her penalties and recalls.
+
+To free the number and keep her record, enter her again, renumber her to a spare number, and withdraw that. `PENALTIES` then lists her by the spare number.
 
 ### A missed gun
 A gun is *missed* if the broker can first give it 3 seconds or more after its time, or the gap or more if that's less. It may have been down, stalled or unable to listen, its disk may have been failing or too slow to save the gun in time, or its clock may have been set forward.

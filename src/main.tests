@@ -2173,6 +2173,17 @@ test "a withdrawn boat's number isn't given to another until her penalty or reca
   })
 }
 
+test "a withdrawn boat's number can be freed without wiping her penalty, by way of a spare one" {
+  with_start_under("BLACK", () => {
+    wait_for_second(7)
+    accept(["PENALIZE a GBR2", "WITHDRAW GBR2", "ENTER laser GBR2"])
+    expect welcome("GBR2") == ["OK 1", "SIGNAL BFD A"]
+    accept(["RENUMBER GBR2 SPARE", "WITHDRAW SPARE", "RENUMBER GBR1 GBR2"])
+    expect command("PENALTIES a") == "OK 1 FLAG BLACK\nSPARE BFD"
+    expect welcome("GBR2") == ["OK 2", "SIGNAL STARTED A 09:01:06Z", "SIGNAL FLAG A BLACK"]
+  })
+}
+
 test "a penalty that races a new number goes with her, or is refused" {
   with_start_under("BLACK", () => {
     lines: List<Text> = ["RENUMBER GBR1 GBR11", "PENALIZE a GBR1"]
