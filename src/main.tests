@@ -2217,6 +2217,107 @@ test "whatever fails, a boat has one number and her penalty, and a confirmed num
   })
 }
 
+// ## The protocol's fine points
+
+// It's 09:00, and each of three fleets has a boat or two.
+fn with_three_fleets(scenario: fn()) {
+  with_broker(() => {
+    accept(["ENTER laser GBR1 GBR2", "ENTER finn NZL7", "ENTER solo AUS3"])
+    scenario()
+  })
+}
+
+// The same, but A (LASER) has had its gun under this flag, B (FINN) is at 10:00, and GBR1 has been
+// told all that's in force.
+fn with_gun_fired_under(flag: Str, scenario: fn()) {
+  with_three_fleets(() => {
+    ask_for("a", "09:10", "laser")
+    ask_for("b", "10:00", "finn")
+    accept(["FLAG a {flag}"])
+    move_clock(9m)
+    wait_until("09:10", 1s)
+    expect subscribe("GBR1") == ["OK 2", "SIGNAL STARTED A 09:10", "SIGNAL FLAG A {flag}"]
+    scenario()
+  })
+}
+
+test "a line can end in CR LF, be in lower case and give a time with an offset" {
+  with_three_fleets(() => {
+    expect send("officer", "COMMITTEE {token}\r") == ["OK"]
+    expect send("officer", "schedule a {date}T12:00:00+02:00 laser\r")
+      == ["OK SCHEDULED A 10:00 LASER"]
+    expect send("GBR1", "SUBSCRIBE gbr1\r") == ["OK 1", "SIGNAL SCHEDULED A 10:00"]
+    expect send("GBR1", "PING\r")[0].starts_with("PONG ")
+  })
+}
+
+test "a start keeps its turn through a postponement, but not if it's moved or asked for no time" {
+  (time_of_b, between, expected) = each(
+    (at("10:00"), "POSTPONE a\nRESUME", "A 10:00, B 10:05, C 10:10"),
+    (at("10:00"), "GAP 600", "A 10:00, C 10:10, B 10:20"),
+    ("NEXT", "", "A 10:00, C 10:05, B 10:10"),
+  )
+  with_three_fleets(() => {
+    ask_for("a", "10:00", "laser")
+    expect command("SCHEDULE b {time_of_b} finn") == "OK SCHEDULED B 10:05 FINN"
+    accept(between.lines())
+    ask_for("c", "10:00", "solo")
+    expect timetable() == expected
+  })
+}
+
+test "a postponed start can be cancelled, even twice, and the one behind it waits for RESUME" {
+  with_three_fleets(() => {
+    ask_for("a", "10:00", "laser")
+    expect command("SCHEDULE b NEXT finn") == "OK SCHEDULED B 10:05 FINN"
+    accept(["POSTPONE a", "CANCEL a", "CANCEL a"])
+    expect send("committee", "ORDER")[1..] == ["CANCELLED A - LASER", "POSTPONED B - FINN"]
+    accept(["RESUME"])
+    expect timetable() == "A -, B 10:05"
+  })
+}
+
+test "a pardon doesn't end an individual recall" {
+  with_gun_fired_under("Z", () => {
+    accept(["PENALIZE a GBR1", "RECALL a GBR1"])
+    _ = receive("GBR1")
+    accept(["PARDON a GBR1"])
+    expect receive("GBR1") == ["ENDED ZFP A 1"]
+    expect command("PENALTIES a") == "OK 1 FLAG Z\nGBR1 RECALL"
+  })
+}
+
+test "a recall is refused for its boat before its start, and for her fleet before the stage" {
+  with_gun_fired_under("Z", () => {
+    expect command("RECALL x GBR9") == "ERR unknown_boat GBR9"
+    expect command("RECALL x GBR1") == "ERR unknown_start X"
+    expect command("RECALL b GBR1") == "ERR not_in_start GBR1"
+  })
+}
+
+test "a black-flagged boat follows another fleet's start, and is barred again if she's moved back" {
+  with_gun_fired_under("BLACK", () => {
+    accept(["PENALIZE a GBR1"])
+    expect signals("GBR1") == ["BFD A"]
+    accept(["ENTER finn GBR1"])
+    expect receive("GBR1") == ["ENDED BFD A", "SIGNAL SCHEDULED B 10:00"]
+    accept(["ENTER laser GBR1"])
+    expect receive("GBR1") == ["ENDED SCHEDULED B 10:00", "SIGNAL BFD A"]
+  })
+}
+
+test "a client that sends nothing is disconnected after a minute, but a silent boat isn't" {
+  (pause, is_dropped) = each((55s, false), (64s, true))
+  with_three_fleets(() => {
+    _ = subscribe("GBR1")
+    _ = write_bytes("stranger", "", 0s)
+    wait(pause)
+    reply = write_bytes("stranger", "", 1s)
+    expect reply.is_closed() == is_dropped and reply.bytes().is_empty()
+    expect send("GBR1", "PING")[0].starts_with("PONG ")
+  })
+}
+
 // ## Generated race days
 
 type Stop = killed | power_cut | shut_down
