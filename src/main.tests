@@ -27,9 +27,7 @@ fn with_broker(scenario: fn()) {
 // The same, with boats in three fleets. Two of them share start A at 09:10, and B is at 09:15.
 fn with_race_day(scenario: fn()) {
   with_broker(() => {
-    for line in ["ENTER laser L1 L2", "ENTER finn F1", "ENTER opti O1"] {
-      expect command(line) == "OK"
-    }
+    accept(["ENTER laser L1 L2", "ENTER finn F1", "ENTER opti O1"])
 
     expect command("SCHEDULE a {at("09:10")} laser finn") == "OK SCHEDULED A 09:10 LASER FINN"
     expect command("SCHEDULE b next opti") == "OK SCHEDULED B 09:15 OPTI"
@@ -48,17 +46,17 @@ fn wait_until(minute: Str, seconds: Duration = 0s) {
 
 // Sends text on the named connection, which stays open, and returns the lines that have arrived.
 fn exchange(connection: Str, text: Str) -> List<Text> {
-  short_lines(write_bytes(connection, text, 1s).bytes())
+  write_bytes(connection, text, 1s).bytes().utf8_lossy().lines().map(line => copy line)
 }
 
-// A time is shortened to its hour and minute, if it's a whole minute of the race day.
-fn short_lines(reply: [u8]) -> List<Text> {
-  reply.utf8_lossy().lines().map(line => line.replace("{date}T", "").replace(":00Z", ""))
+// Shortens each time on the race day, to "09:10" for a whole minute, or else as in "09:01:06Z".
+fn shorten(line: Str) -> Text { line.replace("{date}T", "").replace(":00Z", "") }
+
+fn send(connection: Str, line: Str) -> List<Text> {
+  exchange(connection, "{line}\n").map(reply => shorten(reply))
 }
 
-fn send(connection: Str, line: Str) -> List<Text> { exchange(connection, "{line}\n") }
-
-fn receive(connection: Str) -> List<Text> { exchange(connection, "") }
+fn receive(connection: Str) -> List<Text> { exchange(connection, "").map(line => shorten(line)) }
 
 // The new signals that a boat has had, leaving out the endings.
 fn signals(sail: Str) -> List<Text> {
@@ -79,20 +77,19 @@ fn command(line: Str) -> Text { send("committee", line).join("\n") }
 
 test "entries survive a power failure" {
   with_broker(() => {
-    expect command("ENTER laser 1 2") == "OK"
-    expect command("WITHDRAW 2") == "OK"
+    accept(["ENTER laser 1 2", "WITHDRAW 2"])
 
     power_loss()
     start([])
     sign_in_again()
     expect command("WITHDRAW 2") == "ERR unknown_boat 2"
-    expect command("WITHDRAW 1") == "OK"
+    accept(["WITHDRAW 1"])
   })
 }
 
 test "the committee schedules starts, and lists their order" {
   with_race_day(() => {
-    expect command("GAP 600") == "OK"
+    accept(["GAP 600"])
     expect command("SCHEDULE c next moth") == "ERR unknown_fleet MOTH"
     expect command("SCHEDULE c {at("08:00")} opti") == "ERR in_the_past"
     expect send("committee", "ORDER")
@@ -103,7 +100,7 @@ test "the committee schedules starts, and lists their order" {
 test "a start has room for 32 fleets, however often each is named" {
   with_broker(() => {
     fleets = List.filled_by(33, i => "F{i}")
-    for fleet in fleets { expect command("ENTER {fleet} {fleet}") == "OK" }
+    for fleet in fleets { accept(["ENTER {fleet} {fleet}"]) }
     expect command("SCHEDULE a next {fleets.join(" ")}") == "ERR too_many_fleets"
 
     most = fleets[..32].join(" ")
@@ -113,7 +110,7 @@ test "a start has room for 32 fleets, however often each is named" {
 
 test "a refusal gives its reason, and changes nothing" {
   with_race_day(() => {
-    expect command("ENTER moth m1") == "OK"
+    accept(["ENTER moth m1"])
     listing = send("committee", "ORDER")
     for (line, reason) in [
       ("GAP 0", "bad_arguments"),
@@ -136,7 +133,7 @@ test "a refusal gives its reason, and changes nothing" {
 test "officers who ask for the same time at once get times that are the gap apart" {
   with_broker(() => {
     for i in 0..3 {
-      expect command("ENTER fleet{i} {i}") == "OK"
+      accept(["ENTER fleet{i} {i}"])
       sign_in("officer-{i}")
     }
 
@@ -156,7 +153,7 @@ test "a boat is told her own start's time, and is told again only if it changes"
     expect subscribe("l1") == ["OK 1", "SIGNAL SCHEDULED A 09:10"]
     expect subscribe("o1") == ["OK 1", "SIGNAL SCHEDULED B 09:15"]
 
-    expect command("GAP 600") == "OK"
+    accept(["GAP 600"])
     expect receive("l1") == []
     expect receive("o1") == ["ENDED SCHEDULED B 09:15", "SIGNAL SCHEDULED B 09:20"]
   })
@@ -165,10 +162,10 @@ test "a boat is told her own start's time, and is told again only if it changes"
 test "a boat that changes fleet follows her new start, until she's withdrawn" {
   with_race_day(() => {
     _ = subscribe("l1")
-    expect command("ENTER opti l1") == "OK"
+    accept(["ENTER opti l1"])
     expect receive("l1") == ["ENDED SCHEDULED A 09:10", "SIGNAL SCHEDULED B 09:15"]
 
-    expect command("WITHDRAW l1") == "OK"
+    accept(["WITHDRAW l1"])
     expect receive("l1") == ["ENDED SCHEDULED B 09:15", "ERR unknown_boat L1"]
     expect subscribe("x9") == ["ERR unknown_boat X9"]
   })
@@ -186,7 +183,7 @@ test "a boat can ask the time, but can't give commands" {
 test "a boat that has sent half a line is still told" {
   with_race_day(() => {
     _ = exchange("o1", "SUBSCRIBE o1\nPI")
-    expect command("GAP 600") == "OK"
+    accept(["GAP 600"])
     expect receive("o1") == ["ENDED SCHEDULED B 09:15", "SIGNAL SCHEDULED B 09:20"]
   })
 }
@@ -223,7 +220,7 @@ test "the gun comes on the second, and is in force until the start is closed" {
 
     wait(1h)
     expect subscribe("l2") == ["OK 1", "SIGNAL STARTED A 09:10"]
-    expect command("CLOSE a") == "OK"
+    accept(["CLOSE a"])
     expect receive("l2") == ["ENDED STARTED A 09:10"]
     expect subscribe("f1") == ["OK 0"]
   })
@@ -246,7 +243,7 @@ test "countdowns catch up after a restart, and after the clock is set forward" {
 
     // The step doesn't count toward the gap, so B needs room for it.
     sign_in_again()
-    expect command("GAP 120") == "OK"
+    accept(["GAP 120"])
     move_clock(3m)
     wait(1s)
     expect signals("o1") == ["FINAL B 09:15"]
@@ -257,11 +254,11 @@ test "a postponed countdown stops, and begins again a minute after it's resumed"
   with_race_day(() => {
     wait_until("09:09", 50s)
     for sail in ["l1", "o1"] { _ = subscribe(sail) }
-    expect command("POSTPONE a") == "OK"
+    accept(["POSTPONE a"])
     wait_until("09:30")
     expect send("committee", "ORDER")
       == ["OK 2 GAP 300", "POSTPONED A - LASER FINN", "POSTPONED B - OPTI"]
-    expect command("RESUME") == "OK"
+    accept(["RESUME"])
     expect signals("o1") == ["POSTPONED B", "SCHEDULED B 09:41"]
 
     wait_until("09:31", 1s)
@@ -284,9 +281,9 @@ test "a cancelled countdown never fires, even if its name is used again" {
   with_race_day(() => {
     wait_until("09:09", 50s)
     _ = subscribe("l1")
-    expect command("CANCEL a") == "OK"
+    accept(["CANCEL a"])
     expect subscribe("f1") == ["OK 1", "SIGNAL CANCELLED A"]
-    expect command("CLOSE a") == "OK"
+    accept(["CLOSE a"])
     expect command("SCHEDULE a next laser") == "OK SCHEDULED A 09:20 LASER"
     wait_until("09:11")
     expect signals("l1") == ["CANCELLED A", "SCHEDULED A 09:20"]
@@ -324,11 +321,11 @@ test "only an early starter gets a recall, and it stands until she's cleared" {
     // One wrong number refuses the whole command.
     expect command("RECALL a l2 o1") == "ERR not_in_start O1"
     expect command("RECALL a l2 x9") == "ERR unknown_boat X9"
-    expect command("RECALL a l1 f1") == "OK"
+    accept(["RECALL a l1 f1"])
     expect receive("l1") == ["SIGNAL RECALL A"]
     expect receive("l2") == []
 
-    expect command("CLEAR a l1") == "OK"
+    accept(["CLEAR a l1"])
     expect command("CLEAR a l1") == "ERR not_recalled L1"
     expect receive("l1") == ["ENDED RECALL A"]
     expect subscribe("f1") == ["OK 2", "SIGNAL STARTED A 09:10", "SIGNAL RECALL A"]
@@ -338,9 +335,9 @@ test "only an early starter gets a recall, and it stands until she's cleared" {
 test "a recall outlasts four minutes, and is back if a boat who was withdrawn is entered again" {
   with_race_day(() => {
     move_clock(10m)
-    for line in ["RECALL a l1", "WITHDRAW l1"] { expect command(line) == "OK" }
+    accept(["RECALL a l1", "WITHDRAW l1"])
     wait(9m)
-    expect command("ENTER laser l1") == "OK"
+    accept(["ENTER laser l1"])
     expect subscribe("l1") == ["OK 2", "SIGNAL STARTED A 09:10", "SIGNAL RECALL A"]
   })
 }
@@ -349,7 +346,7 @@ test "a boat that's moved to an earlier start follows it at once" {
   with_race_day(() => {
     wait_until("09:09", 30s)
     _ = subscribe("o1")
-    expect command("ENTER laser o1") == "OK"
+    accept(["ENTER laser o1"])
     expect receive("o1") == ["ENDED SCHEDULED B 09:15", "SIGNAL FINAL A 09:10"]
   })
 }
@@ -357,9 +354,9 @@ test "a boat that's moved to an earlier start follows it at once" {
 test "a boat that's named twice in a command is recalled, and cleared, as if she were named once" {
   with_race_day(() => {
     move_clock(10m)
-    expect command("RECALL a l1 f1 L1") == "OK"
+    accept(["RECALL a l1 f1 L1"])
     expect subscribe("l1") == ["OK 2", "SIGNAL STARTED A 09:10", "SIGNAL RECALL A"]
-    expect command("CLEAR a l1 f1 L1") == "OK"
+    accept(["CLEAR a l1 f1 L1"])
     expect receive("l1") == ["ENDED RECALL A"]
   })
 }
@@ -367,7 +364,7 @@ test "a boat that's named twice in a command is recalled, and cleared, as if she
 test "a general recall gives every fleet in the start a new time, and ends individual recalls" {
   with_race_day(() => {
     wait_until("09:10", 1s)
-    expect command("RECALL a l1") == "OK"
+    accept(["RECALL a l1"])
     for sail in ["l1", "f1", "o1"] { _ = subscribe(sail) }
     expect command("GENERAL_RECALL a") == "OK SCHEDULED A 09:20 LASER FINN"
 
@@ -378,7 +375,7 @@ test "a general recall gives every fleet in the start a new time, and ends indiv
 
     // The recall ends with the new warning, and a postponement doesn't bring it back.
     wait_until("09:15", 1s)
-    expect command("POSTPONE a") == "OK"
+    accept(["POSTPONE a"])
     expect subscribe("l2") == ["OK 1", "SIGNAL POSTPONED A"]
   })
 }
@@ -414,7 +411,7 @@ test "when one officer cancels a start as others recall it, the cancellation sta
 
 test "each start keeps the sequence that it was scheduled with" {
   with_race_day(() => {
-    for line in ["ENTER moth m1", "SEQUENCE 180 120 60"] { expect command(line) == "OK" }
+    accept(["ENTER moth m1", "SEQUENCE 180 120 60"])
     wait_until("09:01")
     expect command("SCHEDULE c +0 moth") == "OK SCHEDULED C 09:05 MOTH"
     wait_until("09:02", 30s)
@@ -445,7 +442,7 @@ test "whatever fails, a confirmed cancellation is kept, and its gun never fires"
 test "whatever fails, a general recall is saved whole or not at all" {
   with_race_day(() => {
     move_clock(10m)
-    expect command("RECALL a l1") == "OK"
+    accept(["RECALL a l1"])
     expect command("DELAY b {at("10:00")}") == "OK SCHEDULED B 10:00 OPTI"
     reply = simulate(() => command("GENERAL_RECALL a"))
 
@@ -487,7 +484,7 @@ test "no boat hears of a command that couldn't be saved" {
     expect receive("l1") == []
 
     set_disk_fault(:ok)
-    expect command("POSTPONE a") == "OK"
+    accept(["POSTPONE a"])
     expect signals("l1") == ["POSTPONED A"]
   })
 }
@@ -514,7 +511,7 @@ test "a boat that stops reading holds up nobody, and skips what ended meanwhile"
     _ = write_bytes("l1", "PING\n".repeat(8_000), 0s)
     wait(1s)
     expect command("DELAY a {at("09:30")}") == "OK SCHEDULED A 09:30 LASER FINN"
-    expect command("CANCEL a") == "OK"
+    accept(["CANCEL a"])
     expect signals("l2") == ["SCHEDULED A 09:30", "CANCELLED A"]
     expect signals("l1") == ["CANCELLED A"]
   })
@@ -527,7 +524,7 @@ test "a boat whose connection fills with signals alone gets the latest once she 
       expect command("DELAY b +{3_600 + seconds * 10}").starts_with("OK ")
     }
 
-    expect command("CANCEL b") == "OK"
+    accept(["CANCEL b"])
     heard = signals("o1")
     expect heard.size < 1_000 and heard.last() == "CANCELLED B"
   })
@@ -546,7 +543,7 @@ test "a client that stops partway through a line is disconnected after a minute"
 // now says 10:01 on the race day.
 fn with_gun_on(day: Str, scenario: fn()) {
   with_broker(() => {
-    for line in ["ENTER laser GBR1", "ENTER finn NZL7", "GAP 600"] { expect command(line) == "OK" }
+    accept(["ENTER laser GBR1", "ENTER finn NZL7", "GAP 600"])
     gun = time.parse("{day}T10:00:00Z") else panic("it's a time")
     expect command("SCHEDULE a {gun} laser").starts_with("OK ")
     move_clock(gun - clock())
@@ -561,7 +558,7 @@ const next_day = "2040-06-03"
 
 test "once every start is closed, a gun from a clock that was a day fast counts as fired now" {
   with_gun_on(next_day, () => {
-    expect command("CLOSE a") == "OK"
+    accept(["CLOSE a"])
     expect command("SCHEDULE b NEXT finn") == "OK SCHEDULED B 10:11 FINN"
     if each(false, true) {
       power_loss()
@@ -577,11 +574,11 @@ test "once every start is closed, a gun from a clock that was a day fast counts 
 
 test "a SCHEDULE that's refused doesn't move that gun, and nor does one after the first" {
   with_gun_on(next_day, () => {
-    expect command("CLOSE a") == "OK"
+    accept(["CLOSE a"])
     expect command("SCHEDULE b NEXT moth") == "ERR unknown_fleet MOTH"
     wait_until("10:02")
     expect command("SCHEDULE b NEXT finn") == "OK SCHEDULED B 10:12 FINN"
-    for line in ["CANCEL b", "CLOSE b"] { expect command(line) == "OK" }
+    accept(["CANCEL b", "CLOSE b"])
     wait_until("10:03")
     expect command("SCHEDULE b NEXT finn") == "OK SCHEDULED B 10:12 FINN"
   })
@@ -589,16 +586,16 @@ test "a SCHEDULE that's refused doesn't move that gun, and nor does one after th
 
 test "while any start is listed, the gap is kept from that gun's own time" {
   with_gun_on(next_day, () => {
-    if each(false, true) { expect command("CANCEL a") == "OK" }
+    if each(false, true) { accept(["CANCEL a"]) }
     expect command("SCHEDULE b NEXT finn") == "OK SCHEDULED B {next_day}T10:10 FINN"
-    expect command("CLOSE a") == "OK"
+    accept(["CLOSE a"])
     expect command("SCHEDULE c NEXT laser") == "OK SCHEDULED C {next_day}T10:20 LASER"
   })
 }
 
 test "on a right clock, closing every start doesn't change the gap from the last gun" {
   with_gun_on(date, () => {
-    expect command("CLOSE a") == "OK"
+    accept(["CLOSE a"])
     expect command("SCHEDULE b NEXT finn") == "OK SCHEDULED B 10:10 FINN"
   })
 }
@@ -748,7 +745,7 @@ test "the committee stays connected after a typo or a long silence" {
   with_broker(() => {
     expect command("ENTRE laser 1") == "ERR unknown_command"
     wait(3h)
-    expect command("ENTER laser 1") == "OK"
+    accept(["ENTER laser 1"])
   })
 }
 
@@ -760,7 +757,7 @@ test "a line that's too long ends the connection" {
 
 test "a line can have 4,096 bytes, and no more" {
   with_broker(() => {
-    expect command("ENTER laser 1".pad_end(4_096)) == "OK"
+    accept(["ENTER laser 1".pad_end(4_096)])
     expect command("ENTER laser 1".pad_end(4_097)) == "ERR too_long"
   })
 }
@@ -780,9 +777,7 @@ test "a shutdown doesn't wait for idle clients or for countdowns" {
 // Start A is at 09:01:04, and B is the gap behind it. It's now within the second 09:01:00.
 fn with_quick_starts(gap: Int, scenario: fn()) {
   with_broker(() => {
-    for line in ["ENTER laser GBR1", "ENTER finn NZL7", "GAP {gap}", "SEQUENCE 3 2 1"] {
-      expect command(line) == "OK"
-    }
+    accept(["ENTER laser GBR1", "ENTER finn NZL7", "GAP {gap}", "SEQUENCE 3 2 1"])
 
     wait_until("09:01")
     expect command("SCHEDULE a NEXT laser") == "OK SCHEDULED A 09:01:04Z LASER"
@@ -821,7 +816,7 @@ test "starts whose guns were missed while the broker was down wait for RESUME" {
     expect since.log_lines().count(line => line.contains("start A missed its gun")) == 1
 
     wait(time_to(20s))
-    expect command("RESUME") == "OK"
+    accept(["RESUME"])
     wait(time_to(30s))
     stages = ["SCHEDULED", "WARNING", "PREPARATORY", "FINAL", "STARTED"]
     expect signals("GBR1") == stages.map(stage => "{stage} A 09:01:24Z")
@@ -936,7 +931,7 @@ test "a general recall stays in force when the new gun is missed" {
   with_race_day(() => {
     move_clock(10m)
     expect command("GENERAL_RECALL a") == "OK SCHEDULED A 09:20 LASER FINN"
-    expect command("CANCEL b") == "OK"
+    accept(["CANCEL b"])
     move_clock(11m)
     wait(2s)
     expect subscribe("l1") == ["OK 2", "SIGNAL GENERAL_RECALL A", "SIGNAL POSTPONED A"]
@@ -945,10 +940,10 @@ test "a general recall stays in force when the new gun is missed" {
 
 test "the gap isn't kept from a gun that was missed" {
   with_broker(() => {
-    for line in ["ENTER laser l1", "GAP 3600"] { expect command(line) == "OK" }
+    accept(["ENTER laser l1", "GAP 3600"])
     expect command("SCHEDULE a {at("09:10")} laser") == "OK SCHEDULED A 09:10 LASER"
     move_clock(11m)
-    for line in ["CANCEL a", "CLOSE a"] { expect command(line) == "OK" }
+    accept(["CANCEL a", "CLOSE a"])
     expect command("SCHEDULE b {at("09:20")} laser") == "OK SCHEDULED B 09:20 LASER"
   })
 }
@@ -2004,7 +1999,7 @@ test "whatever fails, a confirmed flag, penalty or pardon is kept" {
 // Checks that a boat's connection is sent these endings, is told that she's unknown, and is closed.
 fn expect_dropped(sail: Str, ended: [Str]) {
   reply = write_bytes(sail, "", 1s)
-  expect short_lines(reply.bytes())
+  expect shorten(reply.bytes().utf8_lossy()).lines().map(line => copy line)
     == ended.map(signal => "ENDED {signal}") + ["ERR unknown_boat {sail}"]
   expect reply.is_closed()
 }
@@ -2330,10 +2325,6 @@ type Events = List<Event> where it.size <= 8
 // The model, and the signals that each connected boat holds.
 data Day { model: Model, boards: Map<Boat, List<Text>> = Map() }
 
-fn ask(connection: Str, line: Str) -> List<Text> {
-  write_bytes(connection, "{line}\n", 1s).bytes().utf8_lossy().lines().map(each => copy each)
-}
-
 // Brings the model's clock to the start of the broker's next second, and checks every boat within
 // that second. One that isn't connected subscribes.
 fn Day.check_boats(edit self) {
@@ -2343,7 +2334,7 @@ fn Day.check_boats(edit self) {
 
   boats = all_boats()
   heard = tasks.map(boats, boat => {
-    ask(boat.sail(), if @boards.has(boat) { "PING" } else { "SUBSCRIBE {boat.sail()}" })
+    exchange(boat.sail(), if @boards.has(boat) { "PING\n" } else { "SUBSCRIBE {boat.sail()}\n" })
   })
 
   for i, boat in boats {
@@ -2379,7 +2370,7 @@ fn Day.take_step(edit self, step: Step) {
   (began, last_gun) = (@model.now, @model.last_gun)
   expected = @model.reply(step)
   if step.line() is some(line) {
-    reply = ask("committee", line).join("\n")
+    reply = exchange("committee", "{line}\n").join("\n")
     expect if expected == "ERR" { reply.starts_with("ERR ") } else { reply == expected }
   } else {
     // The model's time passes in one jump, as the broker's does in a stall.
@@ -2388,7 +2379,7 @@ fn Day.take_step(edit self, step: Step) {
 
     // The timekeeper has a second to notice. That could be too long for a gun, so ORDER has the
     // broker look at once.
-    if @model.last_gun != last_gun { _ = ask("committee", "ORDER") }
+    if @model.last_gun != last_gun { _ = command("ORDER") }
     wait(1s)
   }
 
@@ -2412,7 +2403,7 @@ fn Day.restart(edit self, stop: Stop, down_for: Span?) {
 
 fn play_day(opening: [Step], events: Events) {
   with_broker(() => {
-    for boat in all_boats() { expect command("ENTER {boat.home} {boat.sail()}") == "OK" }
+    for boat in all_boats() { accept(["ENTER {boat.home} {boat.sail()}"]) }
     var day = Day { model: Model { now: clock().seconds() } }
     day.check_boats()
     for step in opening { day.take_step(step) }
@@ -2427,7 +2418,7 @@ fn play_day(opening: [Step], events: Events) {
 
     day.restart(:power_cut, none)
     for name in model.Color.all {
-      reply = ask("committee", "PENALTIES {name}").join("\n")
+      reply = command("PENALTIES {name}")
       expect (if reply.starts_with("ERR ") { "ERR" } else { reply }) == day.model.penalties(name)
     }
   })
