@@ -13,12 +13,11 @@ with scenarios
 
 const token = "a-token-for-the-tests"
 const date = "2040-06-02"
-const nine_o_clock = Moment.from_seconds(2_222_240_400)
 
 // Starts the broker at 09:00 on the race day, with the committee signed in.
 fn with_broker(scenario: fn()) {
   scenarios.run(main, settings: ["--listen", "127.0.0.1:8090", "COMMITTEE_TOKEN={token}"], () => {
-    move_clock(nine_o_clock - clock())
+    move_clock(time_to("09:00"))
     sign_in("committee")
     scenario()
   })
@@ -37,12 +36,18 @@ fn with_race_day(scenario: fn()) {
 
 fn clock() -> Moment { Moment.from_ms(checkpoint().at) }
 
+// A minute of the race day, such as "09:10", as the committee writes it.
 fn at(minute: Str) -> Text { "{date}T{minute}:00Z" }
 
-// Waits until this many seconds past a minute of the race day.
-fn wait_until(minute: Str, seconds: Duration = 0s) {
-  wait((time.parse(at(minute)) else panic("it's a time")) + seconds - clock())
-}
+fn moment(minute: Str) -> Moment { time.parse(at(minute)) else panic("it's a time") }
+
+// How long it is until this many seconds past a minute of the race day.
+fn time_to(minute: Str, seconds: Duration = 0s) -> Duration { moment(minute) + seconds - clock() }
+
+fn wait_until(minute: Str, seconds: Duration = 0s) { wait(time_to(minute, seconds)) }
+
+// Waits a moment longer, so that the broker has given any signal that was due then.
+fn wait_past(minute: Str, seconds: Duration) { wait_until(minute, seconds + 10ms) }
 
 // Sends text on the named connection, which stays open, and returns the lines that have arrived.
 fn exchange(connection: Str, text: Str) -> List<Text> {
@@ -216,7 +221,7 @@ test "the gun comes on the second, and is in force until the start is closed" {
     // A read only ends after a silence, so take off the time that an instant reply takes.
     _ = send("l1", "PING")
     read_time = clock() - gun_read_at
-    expect -5ms <= gun_read_at - read_time - (nine_o_clock + 10m) <= 10ms
+    expect -5ms <= gun_read_at - read_time - moment("09:10") <= 10ms
 
     wait(1h)
     expect subscribe("l2") == ["OK 1", "SIGNAL STARTED A 09:10"]
@@ -458,9 +463,9 @@ test "whatever fails, a general recall is saved whole or not at all" {
 
 test "whatever fails around a gun, it fires and the next countdown runs, or both are postponed" {
   with_race_day(() => {
-    move_clock(nine_o_clock + 10m - 1s - clock())
+    move_clock(time_to("09:09", 59s))
     simulate(() => wait(2s))
-    was_back_in_time = clock() < nine_o_clock + 10m + 2s
+    was_back_in_time = time_to("09:10", 2s) > 0s
 
     wait(2s)
     heard = subscribe("l1")
@@ -548,7 +553,7 @@ fn with_gun_on(day: Str, scenario: fn()) {
     expect command("SCHEDULE a {gun} laser").starts_with("OK ")
     move_clock(gun - clock())
     expect send("committee", "ORDER")[1].starts_with("STARTED A ")
-    move_clock(nine_o_clock + 60m - clock())
+    move_clock(time_to("10:00"))
     wait_until("10:01")
     scenario()
   })
@@ -787,9 +792,6 @@ fn with_quick_starts(gap: Int, scenario: fn()) {
   })
 }
 
-// How long it is until this far past 09:01.
-fn time_to(past: Duration) -> Duration { nine_o_clock + 1m + past - clock() }
-
 fn start_again() {
   for connection in ["GBR1", "NZL7"] { scenarios.close(connection) }
   start([])
@@ -806,7 +808,7 @@ fn expect_only_postponements(time_of_b: Str) {
 test "starts whose guns were missed while the broker was down wait for RESUME" {
   with_quick_starts(5, () => {
     kill()
-    wait(time_to(13s))
+    wait_until("09:01", 13s)
     since = checkpoint()
     start_again()
     expect send("committee", "ORDER") == both_postponed
@@ -815,9 +817,9 @@ test "starts whose guns were missed while the broker was down wait for RESUME" {
     expect command("RECALL a GBR1") == "ERR wrong_stage POSTPONED"
     expect since.log_lines().count(line => line.contains("start A missed its gun")) == 1
 
-    wait(time_to(20s))
+    wait_until("09:01", 20s)
     accept(["RESUME"])
-    wait(time_to(30s))
+    wait_until("09:01", 30s)
     stages = ["SCHEDULED", "WARNING", "PREPARATORY", "FINAL", "STARTED"]
     expect signals("GBR1") == stages.map(stage => "{stage} A 09:01:24Z")
     expect signals("NZL7") == stages.map(stage => "{stage} B 09:01:29Z")
@@ -827,8 +829,8 @@ test "starts whose guns were missed while the broker was down wait for RESUME" {
 test "a gun that a stall makes 3 seconds late never fires, and nor does the one behind it" {
   back_at = each(7s, 13s)
   with_quick_starts(5, () => {
-    main_host().pause(time_to(back_at))
-    wait(time_to(20s))
+    main_host().pause(time_to("09:01", back_at))
+    wait_until("09:01", 20s)
     expect_only_postponements("09:01:09Z")
   })
 }
@@ -836,9 +838,9 @@ test "a gun that a stall makes 3 seconds late never fires, and nor does the one 
 test "nor do guns that came due while the disk was failing" {
   with_quick_starts(5, () => {
     set_disk_fault(each(:full, :error))
-    wait(time_to(13s))
+    wait_until("09:01", 13s)
     set_disk_fault(:ok)
-    wait(time_to(20s))
+    wait_until("09:01", 20s)
     expect_only_postponements("09:01:09Z")
   })
 }
@@ -853,14 +855,14 @@ test "nor do guns that the clock was set forward past" {
 
 test "nor does a gun that's due in time, but that the disk is too slow to save" {
   with_quick_starts(5, () => {
-    wait(time_to(3_500ms))
+    wait_until("09:01", 3_500ms)
     expect signals("GBR1").last() == "FINAL A 09:01:04Z"
     set_disk_fault(:slow(5s))
-    wait(time_to(8s))
+    wait_until("09:01", 8s)
     set_disk_fault(:ok)
     expect send("GBR1", "PING")[0].starts_with("PONG ")
 
-    wait(time_to(20s))
+    wait_until("09:01", 20s)
     expect receive("GBR1") == ["ENDED FINAL A 09:01:04Z", "SIGNAL POSTPONED A"]
     expect signals("NZL7") == ["POSTPONED B"]
   })
@@ -869,28 +871,28 @@ test "nor does a gun that's due in time, but that the disk is too slow to save" 
 test "a gun that's 2 seconds late fires with its own time, and the next is on time" {
   back_at = each(6s, 6_900ms)
   with_quick_starts(5, () => {
-    main_host().pause(time_to(back_at))
-    wait(time_to(8_500ms))
+    main_host().pause(time_to("09:01", back_at))
+    wait_until("09:01", 8_500ms)
     expect signals("GBR1") == ["STARTED A 09:01:04Z"]
     expect signals("NZL7").last() == "FINAL B 09:01:09Z"
-    wait(time_to(9_100ms))
+    wait_until("09:01", 9_100ms)
     expect signals("NZL7") == ["STARTED B 09:01:09Z"]
   })
 }
 
 test "a gun that's late by the gap is missed, even if that's under 3 seconds" {
   with_quick_starts(1, () => {
-    main_host().pause(time_to(5s))
-    wait(time_to(20s))
+    main_host().pause(time_to("09:01", 5s))
+    wait_until("09:01", 20s)
     expect_only_postponements("09:01:05Z")
   })
 }
 
 test "a gun that fired before an outage stands, and the next is postponed if it's missed" {
   with_quick_starts(5, () => {
-    wait(time_to(5s))
+    wait_until("09:01", 5s)
     kill()
-    wait(time_to(13s))
+    wait_until("09:01", 13s)
     start_again()
     expect send("committee", "ORDER")
       == ["OK 2 GAP 5", "STARTED A 09:01:04Z LASER", "POSTPONED B - FINN"]
@@ -899,12 +901,12 @@ test "a gun that fired before an outage stands, and the next is postponed if it'
 
 test "if only its countdown is missed, a start keeps its time" {
   with_quick_starts(5, () => {
-    wait(time_to(5s))
+    wait_until("09:01", 5s)
     kill()
-    wait(time_to(8s))
+    wait_until("09:01", 8s)
     start_again()
     expect subscribe("NZL7") == ["OK 1", "SIGNAL FINAL B 09:01:09Z"]
-    wait(time_to(9_100ms))
+    wait_until("09:01", 9_100ms)
     expect signals("NZL7") == ["STARTED B 09:01:09Z"]
   })
 }
@@ -985,16 +987,16 @@ fn check_outage(outage: Outage, gap: ShortGap, begins: Tenths, lasts: Tenths, is
   (from, length) = (950ms + 100ms * begins, 100ms * lasts)
   with_quick_starts(gap, () => {
     sign_in("officer")
-    first_gun = steady() + time_to(4s)
+    first_gun = steady() + time_to("09:01", 4s)
     (guns, began, _) = tasks.all(
       () => tasks.map(["GBR1", "NZL7"], sail => hear_gun(sail)),
       () => {
-        wait(max(time_to(from), 0s))
+        wait(max(time_to("09:01", from), 0s))
         now = steady()
         suffer(outage, length)
         now
       },
-      () => while is_busy and time_to(10s) > 0s { _ = send("officer", "GAP {gap}") },
+      () => while is_busy and time_to("09:01", 10s) > 0s { _ = send("officer", "GAP {gap}") },
     )
 
     wait(20s)
@@ -1031,14 +1033,14 @@ test "commands that come while a late gun is being saved find its start postpone
   with_quick_starts(5, () => {
     lines: List<Text> = ["RECALL a GBR1", "CLOSE a", "ORDER", "ENTER moth M1"]
     for line in lines { sign_in(line) }
-    wait(time_to(3_500ms))
+    wait_until("09:01", 3_500ms)
     _ = receive("GBR1")
     set_disk_fault(:slow(4s))
-    wait(time_to(5s))
+    wait_until("09:01", 5s)
     set_disk_fault(:ok)
     _ = tasks.map(lines, line => send(line, line))
 
-    wait(time_to(10s))
+    wait_until("09:01", 10s)
     refused: List<Text> = ["ERR wrong_stage POSTPONED"]
     expect lines.map(line => receive(line)) == [refused, refused, both_postponed, ["OK"]]
     expect signals("GBR1") == ["POSTPONED A"]
@@ -1048,13 +1050,13 @@ test "commands that come while a late gun is being saved find its start postpone
 
 test "a gun that was saved too late stays unseen while the disk is too full to take it back" {
   with_quick_starts(5, () => {
-    wait(time_to(3_500ms))
+    wait_until("09:01", 3_500ms)
     _ = receive("GBR1")
     set_disk_fault(:slow(4s))
-    wait(time_to(5s))
+    wait_until("09:01", 5s)
     set_disk_fault(:full)
 
-    wait(time_to(12s))
+    wait_until("09:01", 12s)
     expect send("latecomer", "SUBSCRIBE GBR1") == ["OK 1", "SIGNAL FINAL A 09:01:04Z"]
     expect send("committee", "ORDER")[1] == "FINAL A 09:01:04Z LASER"
     expect command("RECALL a GBR1") == "ERR not_saved"
@@ -1095,20 +1097,21 @@ fn fail_to_listen() {
   expect since.exit_codes() == [1] and since.was_logged("can't listen")
 }
 
-fn fail_to_listen_until(end: Int) {
+// Stops the broker, which then fails to start each second, until this many past the minute.
+fn fail_to_listen_until(minute: Str, end: Int) {
   send_sigterm()
   for second in 1..end {
-    wait_for_second(second)
+    wait_past(minute, 1s * second)
     fail_to_listen()
   }
 
-  wait_for_second(end)
+  wait_past(minute, 1s * end)
   start_again()
 }
 
 test "guns are missed while the broker can't listen, however often it's started" {
   with_two_starts(() => {
-    fail_to_listen_until(15)
+    fail_to_listen_until("09:01", 15)
     expect send("committee", "ORDER") == both_postponed
     expect subscribe("GBR1") == ["OK 1", "SIGNAL POSTPONED A"]
     accept(["RESUME"])
@@ -1117,11 +1120,11 @@ test "guns are missed while the broker can't listen, however often it's started"
 
 test "a broker that gets its port back in time fires both guns" {
   with_two_starts(() => {
-    fail_to_listen_until(3)
+    fail_to_listen_until("09:01", 3)
     for sail in ["GBR1", "NZL7"] { _ = subscribe(sail) }
-    wait_for_second(6)
+    wait_past("09:01", 6s)
     expect signals("GBR1").last() == "STARTED A 09:01:06Z"
-    wait_for_second(11)
+    wait_past("09:01", 11s)
     expect signals("NZL7").last() == "STARTED B 09:01:11Z"
   })
 }
@@ -1143,9 +1146,9 @@ test "whenever a broker fails to listen, it leaves the saved race day as it was"
 
 // ## Stopping
 
-// Stops the broker at this time past 09:01, and returns its exit code.
-fn stop_at(past: Duration) -> Int {
-  wait(time_to(past))
+// Stops the broker at this time, and returns its exit code.
+fn stop_at(minute: Str, seconds: Duration) -> Int {
+  wait_until(minute, seconds)
   since = checkpoint()
   send_sigterm()
   [code] = since.exit_codes() else panic("it exits once")
@@ -1160,9 +1163,9 @@ fn send_half_a_line() { _ = write_bytes("dawdler", "SUBSC", 0s) }
 test "a gun that comes due while the broker is stopping isn't fired" {
   with_two_starts(() => {
     send_half_a_line()
-    expect stop_at(each(4s, 5_500ms)) == 0
+    expect stop_at("09:01", each(4s, 5_500ms)) == 0
     expect not has_had_gun("GBR1")
-    wait_for_second(10)
+    wait_past("09:01", 10s)
     start_again()
     expect send("committee", "ORDER") == both_postponed
   })
@@ -1171,9 +1174,9 @@ test "a gun that comes due while the broker is stopping isn't fired" {
 test "a gun that's being saved when the broker is stopped is taken back" {
   (sync_time, stop_time) = each((5s, 10s), (1s, 6_500ms))
   with_two_starts(() => {
-    wait_for_second(5)
+    wait_past("09:01", 5s)
     set_disk_fault(:slow(sync_time))
-    expect stop_at(stop_time) == 0
+    expect stop_at("09:01", stop_time) == 0
     expect not has_had_gun("GBR1")
     set_disk_fault(:ok)
     wait(5s)
@@ -1184,9 +1187,9 @@ test "a gun that's being saved when the broker is stopped is taken back" {
 
 test "a gun that a stop left waiting fires if the broker is back in time" {
   with_two_starts(() => {
-    wait_for_second(5)
+    wait_past("09:01", 5s)
     set_disk_fault(:slow(300ms))
-    expect stop_at(6_100ms) == 0
+    expect stop_at("09:01", 6_100ms) == 0
     set_disk_fault(:ok)
     expect not has_had_gun("GBR1")
     start_again()
@@ -1197,23 +1200,23 @@ test "a gun that a stop left waiting fires if the broker is back in time" {
 test "if a stop can't take back a gun that it saved, it logs that and fails" {
   fault = each(scenarios.DiskFault.full, :error, :slow(25s))
   with_two_starts(() => {
-    wait_for_second(5)
+    wait_past("09:01", 5s)
     set_disk_fault(:slow(1s))
-    wait(time_to(6_500ms))
+    wait_until("09:01", 6_500ms)
     set_disk_fault(fault)
     since = checkpoint()
-    expect stop_at(6_600ms) != 0
+    expect stop_at("09:01", 6_600ms) != 0
     expect since.was_logged("start A's gun") and not has_had_gun("GBR1")
   })
 }
 
 test "a stop succeeds if the disk was too full to save the gun at all" {
   with_two_starts(() => {
-    wait_for_second(5)
+    wait_past("09:01", 5s)
     set_disk_fault(:full)
-    expect stop_at(7s) == 0
+    expect stop_at("09:01", 7s) == 0
     set_disk_fault(:ok)
-    wait_for_second(10)
+    wait_past("09:01", 10s)
     start_again()
     expect send("committee", "ORDER") == both_postponed
   })
@@ -1224,15 +1227,15 @@ test "a command that arrives during a stop doesn't fire the gun that's due" {
   with_two_starts(() => {
     _ = write_bytes("committee", rest[..1], 0s)
     (code, replies) = tasks.all(
-      () => stop_at(5s),
+      () => stop_at("09:01", 5s),
       () => {
-        wait(time_to(6_500ms))
+        wait_until("09:01", 6_500ms)
         send("committee", rest[1..])
       },
     )
 
     expect code == 0 and replies.has(reply)
-    wait_for_second(10)
+    wait_past("09:01", 10s)
     start_again()
     expect send("committee", "ORDER") == both_postponed
   })
@@ -1241,12 +1244,12 @@ test "a command that arrives during a stop doesn't fire the gun that's due" {
 test "a boat that's catching up as the broker stops is still sent the gun that it released" {
   pings = each(2_200, 3_000, 8_000)
   with_two_starts(() => {
-    wait_for_second(5)
+    wait_past("09:01", 5s)
     _ = write_bytes("GBR1", "PING\n".repeat(pings), 0s)
     (code, had_gun) = tasks.all(
-      () => stop_at(6_200ms),
+      () => stop_at("09:01", 6_200ms),
       () => {
-        wait(time_to(6_400ms))
+        wait_until("09:01", 6_400ms)
         has_had_gun("GBR1")
       },
     )
@@ -1277,9 +1280,9 @@ fn check_stop(stopping: Stopping) {
     if stopping.is_boat_typing { _ = write_bytes("GBR1", "PI", 0s) }
     since = checkpoint()
     (code, _, _) = tasks.all(
-      () => stop_at(past),
+      () => stop_at("09:01", past),
       () => {
-        wait_for_second(5)
+        wait_past("09:01", 5s)
         set_disk_fault(
           to: match stopping.disk {
             :sound => :ok
@@ -1291,7 +1294,7 @@ fn check_stop(stopping: Stopping) {
           checks_next_run: false,
         )
       },
-      () => while stopping.is_officer_busy and time_to(past) > 0s { _ = command("GAP 5") },
+      () => while stopping.is_officer_busy and time_to("09:01", past) > 0s { _ = command("GAP 5") },
     )
 
     heard = ["GBR1", "NZL7"].map(sail => has_had_gun(sail))
@@ -1314,10 +1317,10 @@ fn check_stop(stopping: Stopping) {
 test "whatever the order of the tasks, a stop as a gun is released doesn't keep it from a boat" {
   with_two_starts(() => {
     past = 6s + each(4ms, 5ms, 6ms)
-    wait(time_to(5_990ms))
-    expect simulate(only: [], () => stop_at(past)) == 0
+    wait_until("09:01", 5_990ms)
+    expect simulate(only: [], () => stop_at("09:01", past)) == 0
     had_gun = has_had_gun("GBR1")
-    wait_for_second(10)
+    wait_past("09:01", 10s)
     start_again()
     expect send("committee", "ORDER")[1].starts_with(if had_gun { "STARTED" } else { "POSTPONED" })
   })
@@ -1389,10 +1392,10 @@ test "a start keeps its time if the step is under 3 seconds, or leaves it the ga
 
 test "a stall that begins as a gun goes out postpones the next start, and the gun stands" {
   with_two_starts(() => {
-    wait(time_to(6_030ms))
+    wait_until("09:01", 6_030ms)
     since = checkpoint()
-    main_host().pause(time_to(11s))
-    wait_for_second(13)
+    main_host().pause(time_to("09:01", 11s))
+    wait_past("09:01", 13s)
     expect signals("GBR1").last() == "STARTED A 09:01:06Z"
     expect signals("NZL7") == ["POSTPONED B"] and since.was_logged("start B")
     expect send("committee", "ORDER")[1..] == ["STARTED A 09:01:06Z LASER", "POSTPONED B - FINN"]
@@ -1402,9 +1405,9 @@ test "a stall that begins as a gun goes out postpones the next start, and the gu
 test "a stall that begins later, or is under 3 seconds, counts toward the gap" {
   (from, to) = each((8s, 11s), (7_050ms, 11s), (6_030ms, 8_900ms))
   with_two_starts(() => {
-    wait(time_to(from))
-    main_host().pause(time_to(to))
-    wait(time_to(11_100ms))
+    wait_until("09:01", from)
+    main_host().pause(time_to("09:01", to))
+    wait_until("09:01", 11_100ms)
     expect signals("NZL7").last() == "STARTED B 09:01:11Z"
   })
 }
@@ -1492,16 +1495,16 @@ test "a broker that starts on a clock of 1970 keeps only the gap once that's put
 
 test "neither a slow disk nor a boat that isn't reading is taken for a stall" {
   with_two_starts(() => {
-    wait_for_second(5)
+    wait_past("09:01", 5s)
     _ = write_bytes("GBR1", "PING\n".repeat(8_000), 0s)
-    wait(time_to(6_020ms))
+    wait_until("09:01", 6_020ms)
     set_disk_fault(:slow(3_500ms))
     _ = write_bytes("committee", "RECALL a GBR1\n", 0s)
     wait(100ms)
     set_disk_fault(:ok)
-    wait(time_to(7_500ms))
+    wait_until("09:01", 7_500ms)
     main_host().pause(3s)
-    wait(time_to(11_100ms))
+    wait_until("09:01", 11_100ms)
     expect has_had_gun("GBR1") and has_had_gun("NZL7")
   })
 }
@@ -1524,17 +1527,17 @@ fn check_gap(gap: WideGap, slack: Slack, upset: Upset, lasts: Tenths, remedy: Re
     }
 
     // This is when the last of A's boats could have had her gun.
-    var first_gun = steady() + time_to(4s)
+    var first_gun = steady() + time_to("09:01", 4s)
     var is_missed = length >= 1s * (gap + slack + 3)
     match upset {
       :stall => {
-        wait(time_to(4_010ms))
+        wait_until("09:01", 4_010ms)
         main_host().pause(length)
         first_gun += length
         wait(length)
       }
       :step(after) => {
-        wait(time_to(4_010ms + 33ms * after))
+        wait_until("09:01", 4_010ms + 33ms * after)
         is_missed = length + 33ms * after + 10ms >= 1s * (gap + slack + 3)
         move_clock(length)
       }
@@ -1628,7 +1631,7 @@ test "starts that ask for one time go in the order that they were scheduled, eve
 test "so do starts that each ask for ten minutes from now" {
   with_four_fleets(() => {
     for i, (name, fleet) in [("a", "laser"), ("b", "finn"), ("c", "solo"), ("d", "opti")] {
-      wait_for_second(i)
+      wait_past("09:01", 1s * i)
       expect command("SCHEDULE {name} +600 {fleet}").starts_with("OK ")
     }
 
@@ -1674,8 +1677,6 @@ fn accept(lines: [Str]) {
   for line in lines { expect command(line) == "OK" }
 }
 
-fn wait_for_second(second: Int) { wait(time_to(1s * second + 10ms)) }
-
 // What a boat gets if she subscribes now.
 fn welcome(sail: Str) -> List<Text> {
   lines = send("newcomer", "SUBSCRIBE {sail}")
@@ -1688,12 +1689,12 @@ test "a start's boats are told its flag, which is fixed from the preparatory sig
     accept(["FLAG a black"])
     for sail in ["GBR1", "GBR2"] { expect receive(sail) == ["SIGNAL FLAG A BLACK"] }
 
-    wait_for_second(2)
+    wait_past("09:01", 2s)
     expect signals("GBR1") == ["WARNING A 09:01:06Z"]
     accept(["FLAG a u"])
     expect receive("GBR1") == ["ENDED FLAG A BLACK", "SIGNAL FLAG A U"]
 
-    wait_for_second(3)
+    wait_past("09:01", 3s)
     expect command("FLAG a p") == "ERR wrong_stage PREPARATORY"
     accept(["POSTPONE a"])
     expect signals("GBR1") == ["PREPARATORY A 09:01:06Z", "POSTPONED A"]
@@ -1716,9 +1717,9 @@ test "a flag that races the preparatory signal is told before it, or is refused"
   with_start_under("P", () => {
     set_disk_fault(:slow(400ms))
     offset = each(-300ms, -2ms, 0s, 200ms)
-    wait(time_to(3s + offset))
+    wait_until("09:01", 3s + offset)
     reply = simulate(only: [], () => command("FLAG a z"))
-    wait_for_second(8)
+    wait_past("09:01", 8s)
 
     if offset <= -300ms { expect reply == "OK" }
     if offset >= 0s { expect reply == "ERR wrong_stage PREPARATORY" }
@@ -1731,7 +1732,7 @@ test "a flag lasts through a delay, a postponement, the gun and a general recall
   with_start_under("I", () => {
     expect command("DELAY a +7") == "OK SCHEDULED A 09:01:07Z LASER"
     accept(["POSTPONE a", "RESUME"])
-    wait_for_second(9)
+    wait_past("09:01", 9s)
     expect welcome("GBR1") == ["OK 2", "SIGNAL STARTED A 09:01:07Z", "SIGNAL FLAG A I"]
     expect command("GENERAL_RECALL a") == "OK SCHEDULED A 09:01:15Z LASER"
     expect not receive("GBR1").any(line => line.contains("FLAG"))
@@ -1746,9 +1747,9 @@ test "a flag lasts through a delay, a postponement, the gun and a general recall
 // GBR1 is black-flagged after a general recall, and the restart at 13 seconds is under P.
 fn with_black_flagged_boat(scenario: fn()) {
   with_start_under("BLACK", () => {
-    wait_for_second(7)
+    wait_past("09:01", 7s)
     expect command("GENERAL_RECALL a") == "OK SCHEDULED A 09:01:13Z LASER"
-    wait_for_second(8)
+    wait_past("09:01", 8s)
     accept(["FLAG a p"])
     for sail in ["GBR1", "GBR2"] { _ = receive(sail) }
     scenario()
@@ -1760,10 +1761,10 @@ test "a black-flagged boat hears nothing of the restart, even after a crash" {
     accept(["PENALIZE a GBR1"])
     expect receive("GBR1")
       == ["ENDED GENERAL_RECALL A", "ENDED SCHEDULED A 09:01:13Z", "SIGNAL BFD A"]
-    wait_for_second(9)
+    wait_past("09:01", 9s)
     expect command("PENALIZE a GBR2") == "ERR wrong_stage WARNING"
 
-    wait_for_second(14)
+    wait_past("09:01", 14s)
     expect signals("GBR2")
       == ["WARNING", "PREPARATORY", "FINAL", "STARTED"].map(stage => "{stage} A 09:01:13Z")
     expect command("RECALL a GBR1") == "ERR barred GBR1"
@@ -1780,7 +1781,7 @@ test "a black-flagged boat can be named again for that gun, but not for a later 
   (flag, reason) = each(("Z", "barred GBR1"), ("BLACK", "barred GBR1"), ("I", "wrong_flag I"))
   with_black_flagged_boat(() => {
     accept(["PENALIZE a GBR1", "FLAG a {flag}", "PENALIZE a GBR1"])
-    wait_for_second(14)
+    wait_past("09:01", 14s)
     expect command("PENALIZE a GBR2 GBR1") == "ERR {reason}"
     expect welcome("GBR2") == ["OK 2", "SIGNAL STARTED A 09:01:13Z", "SIGNAL FLAG A {flag}"]
   })
@@ -1788,7 +1789,7 @@ test "a black-flagged boat can be named again for that gun, but not for a later 
 
 test "Z penalties add up over a start's guns, one for each" {
   with_start_under("Z", () => {
-    wait_for_second(7)
+    wait_past("09:01", 7s)
     _ = receive("GBR1")
     accept(["PENALIZE a GBR1", "PENALIZE a GBR1", "RECALL a GBR1"])
     expect receive("GBR1") == ["SIGNAL ZFP A 1", "SIGNAL RECALL A"]
@@ -1796,7 +1797,7 @@ test "Z penalties add up over a start's guns, one for each" {
     expect command("GENERAL_RECALL a") == "OK SCHEDULED A 09:01:13Z LASER"
     accept(["PENALIZE a GBR1"])
 
-    wait_for_second(13)
+    wait_past("09:01", 13s)
     heard = receive("GBR1")
     expect heard.last() == "SIGNAL STARTED A 09:01:13Z"
     expect not heard.any(line => line.contains("ZFP"))
@@ -1810,7 +1811,7 @@ test "Z penalties add up over a start's guns, one for each" {
 
 test "a U penalty ends with a general recall, and can't be given after one" {
   with_start_under("U", () => {
-    wait_for_second(7)
+    wait_past("09:01", 7s)
     expect command("RECALL a GBR1") == "ERR wrong_flag U"
     accept(["PENALIZE a GBR1"])
     expect welcome("GBR1")
@@ -1829,7 +1830,7 @@ test "a U penalty ends with a general recall, and can't be given after one" {
 test "there's no penalty under P or I, where a recall works as ever" {
   flag = each("P", "I")
   with_start_under(flag, () => {
-    wait_for_second(7)
+    wait_past("09:01", 7s)
     expect command("PENALIZE a GBR1") == "ERR wrong_flag {flag}"
     accept(["RECALL a GBR1"])
     stages = ["WARNING", "PREPARATORY", "FINAL", "STARTED"].map(stage => "{stage} A 09:01:06Z")
@@ -1839,9 +1840,9 @@ test "there's no penalty under P or I, where a recall works as ever" {
 
 test "a penalty that's refused changes nothing" {
   with_start_under("BLACK", () => {
-    wait_for_second(5)
+    wait_past("09:01", 5s)
     expect command("PENALIZE a GBR1") == "ERR wrong_stage FINAL"
-    wait_for_second(7)
+    wait_past("09:01", 7s)
     expect command("PENALIZE a GBR1 NZL7") == "ERR not_in_start NZL7"
     expect command("PENALIZE a GBR1 X9") == "ERR unknown_boat X9"
     expect command("PENALIZE b GBR1") == "ERR unknown_start B"
@@ -1854,7 +1855,7 @@ test "a penalty that's refused changes nothing" {
 
 test "a penalty outlasts a withdrawal, and ends with its start" {
   with_start_under("BLACK", () => {
-    wait_for_second(7)
+    wait_past("09:01", 7s)
     _ = receive("GBR1")
     accept(["PENALIZE a GBR1"])
     expect receive("GBR1") == ["ENDED STARTED A 09:01:06Z", "ENDED FLAG A BLACK", "SIGNAL BFD A"]
@@ -1873,7 +1874,7 @@ test "a penalty outlasts a withdrawal, and ends with its start" {
     expect welcome("GBR2") == ["OK 1", "SIGNAL CANCELLED A"]
     expect command("PENALTIES a") == "OK 0 FLAG P"
     accept(["CLOSE a"])
-    wait_for_second(10)
+    wait_past("09:01", 10s)
     expect command("SCHEDULE a NEXT laser") == "OK SCHEDULED A 09:01:16Z LASER"
     for sail in ["GBR1", "GBR2"] {
       expect welcome(sail) == ["OK 1", "SIGNAL SCHEDULED A 09:01:16Z"]
@@ -1884,11 +1885,11 @@ test "a penalty outlasts a withdrawal, and ends with its start" {
 test "the scorer's list is in the order of the bytes, with a barred boat's Z penalties" {
   with_start_under("Z", () => {
     accept(["ENTER laser 9 10 A_1 A-1 AB"])
-    wait_for_second(7)
+    wait_past("09:01", 7s)
     accept(["PENALIZE a ab 9"])
     expect command("GENERAL_RECALL a") == "OK SCHEDULED A 09:01:13Z LASER"
     accept(["FLAG a black"])
-    wait_for_second(13)
+    wait_past("09:01", 13s)
     accept(["PENALIZE a A_1 A-1 9 10"])
     expect send("committee", "penalties A")
       == ["OK 6 FLAG BLACK", "10 BFD", "9 ZFP 1", "9 BFD", "A-1 BFD", "AB ZFP 1", "A_1 BFD"]
@@ -1910,10 +1911,10 @@ test "a boat that's pardoned gets the signals in force at once, and then her gun
   with_black_flagged_boat(() => {
     accept(["PENALIZE a GBR1"])
     _ = receive("GBR1")
-    wait_for_second(10)
+    wait_past("09:01", 10s)
     accept(["PARDON a GBR1"])
     expect receive("GBR1") == ["ENDED BFD A", "SIGNAL PREPARATORY A 09:01:13Z"]
-    wait_for_second(14)
+    wait_past("09:01", 14s)
     expect signals("GBR1") == ["FINAL A 09:01:13Z", "STARTED A 09:01:13Z"]
     expect command("PARDON a GBR1") == "ERR not_penalized GBR1"
   })
@@ -1922,11 +1923,11 @@ test "a boat that's pardoned gets the signals in force at once, and then her gun
 test "a pardon takes back only her latest penalty, even if she's named twice or withdrawn" {
   flag = each("Z", "U", "BLACK")
   with_start_under("Z", () => {
-    wait_for_second(7)
+    wait_past("09:01", 7s)
     accept(["PENALIZE a GBR1"])
     expect command("GENERAL_RECALL a") == "OK SCHEDULED A 09:01:13Z LASER"
     accept(["FLAG a {flag}"])
-    wait_for_second(13)
+    wait_past("09:01", 13s)
     accept(["PENALIZE a GBR1"])
     penalized = welcome("GBR1")
 
@@ -1941,7 +1942,7 @@ test "a pardon takes back only her latest penalty, even if she's named twice or 
 test "officers who name a boat at once give her one penalty, and only one of them can pardon it" {
   with_start_under("Z", () => {
     for i in 0..3 { sign_in("officer-{i}") }
-    wait_for_second(7)
+    wait_past("09:01", 7s)
     for (verb, expected) in [("PENALIZE", 3), ("PARDON", 1)] {
       replies =
         simulate(only: [], () => tasks.map_index(3, i => send("officer-{i}", "{verb} a GBR1")))
@@ -1958,7 +1959,7 @@ test "a penalty that races a general recall stays under BLACK, and doesn't under
   with_start_under(flag, () => {
     lines: List<Text> = ["PENALIZE a GBR1", "GENERAL_RECALL a", "FLAG a z"]
     for line in lines { sign_in(line) }
-    wait_for_second(7)
+    wait_past("09:01", 7s)
     replies = simulate(only: [], () => tasks.map(lines, line => send(line, line)))
 
     heard = welcome("GBR1")
@@ -2013,7 +2014,7 @@ test "a boat follows her start under her new number, and nobody else hears of it
     expect command("ORDER") == listing
     expect welcome("GBR1") == ["ERR unknown_boat GBR1"]
 
-    wait_for_second(7)
+    wait_past("09:01", 7s)
     stages = ["WARNING", "PREPARATORY", "FINAL", "STARTED"].map(stage => "{stage} A 09:01:06Z")
     expect signals("GBR11") == stages and signals("GBR2") == stages
     expect receive("NZL7") == []
@@ -2022,10 +2023,10 @@ test "a boat follows her start under her new number, and nobody else hears of it
 
 test "a boat that's renumbered in her final seconds has her gun, and is recalled by that number" {
   with_start_under("I", () => {
-    wait_for_second(4)
+    wait_past("09:01", 4s)
     accept(["RENUMBER GBR1 GBR11"])
     expect subscribe("GBR11") == ["OK 2", "SIGNAL FINAL A 09:01:06Z", "SIGNAL FLAG A I"]
-    wait_for_second(7)
+    wait_past("09:01", 7s)
     expect signals("GBR11") == ["STARTED A 09:01:06Z"]
     expect command("RECALL a GBR1") == "ERR unknown_boat GBR1"
     accept(["RECALL a GBR11"])
@@ -2047,7 +2048,7 @@ test "a new number that's refused changes nothing, and a boat can't give herself
       expect command(line) == "ERR {reason}"
     }
 
-    wait_for_second(7)
+    wait_past("09:01", 7s)
     for sail in ["GBR1", "GBR2"] { expect signals(sail).last() == "STARTED A 09:01:06Z" }
     expect send("NZL7", "PING")[0].starts_with("PONG ")
     expect send("GBR2", "RENUMBER GBR2 GBR3") == ["ERR unknown_command"]
@@ -2114,7 +2115,7 @@ test "a new number doesn't end a black flag, and the next boat with the old one 
     expect subscribe("GBR11") == ["OK 1", "SIGNAL BFD A"]
     expect command("PENALTIES a") == "OK 1 FLAG P\nGBR11 BFD"
 
-    wait_for_second(14)
+    wait_past("09:01", 14s)
     expect receive("GBR11") == []
     expect welcome("GBR1") == ["OK 1", "SIGNAL STARTED A 09:01:13Z"]
     expect command("RECALL a GBR11") == "ERR barred GBR11"
@@ -2127,7 +2128,7 @@ test "a new number doesn't end a black flag, and the next boat with the old one 
 test "a boat's recall and penalty go to her new number, even while she's in another fleet" {
   fleet = each("laser", "finn")
   with_start_under("Z", () => {
-    wait_for_second(7)
+    wait_past("09:01", 7s)
     accept(["PENALIZE a GBR1 GBR2", "RECALL a GBR1", "ENTER {fleet} GBR1"])
     was = welcome("GBR2")
     accept(["RENUMBER GBR1 GBR3", "ENTER laser GBR3", "PENALIZE a GBR3"])
@@ -2155,7 +2156,7 @@ test "a withdrawn boat's number isn't given to another until her penalty or reca
   )
   sail = each("GBR1", "NZL7")
   with_start_under(flag, () => {
-    wait_for_second(7)
+    wait_past("09:01", 7s)
     accept([given, "WITHDRAW GBR2"])
     expect command("RENUMBER GBR9 GBR2") == "ERR unknown_boat GBR9"
     expect command("RENUMBER {sail} GBR2") == "ERR boat_exists GBR2"
@@ -2170,7 +2171,7 @@ test "a withdrawn boat's number isn't given to another until her penalty or reca
 
 test "a withdrawn boat's number can be freed without wiping her penalty, by way of a spare one" {
   with_start_under("BLACK", () => {
-    wait_for_second(7)
+    wait_past("09:01", 7s)
     accept(["PENALIZE a GBR2", "WITHDRAW GBR2", "ENTER laser GBR2"])
     expect welcome("GBR2") == ["OK 1", "SIGNAL BFD A"]
     accept(["RENUMBER GBR2 SPARE", "WITHDRAW SPARE", "RENUMBER GBR1 GBR2"])
@@ -2183,7 +2184,7 @@ test "a penalty that races a new number goes with her, or is refused" {
   with_start_under("BLACK", () => {
     lines: List<Text> = ["RENUMBER GBR1 GBR11", "PENALIZE a GBR1"]
     for line in lines { sign_in(line) }
-    wait_for_second(7)
+    wait_past("09:01", 7s)
     replies = simulate(only: [], () => tasks.map(lines, line => send(line, line)))
 
     expect replies[0] == ["OK"]
