@@ -34,6 +34,43 @@ fn with_race_day(scenario: fn()) {
   })
 }
 
+// It's 09:00, and four fleets have boats but no starts.
+fn with_fleets(scenario: fn()) {
+  with_broker(() => {
+    accept(["ENTER laser GBR1 GBR2", "ENTER finn NZL7", "ENTER solo AUS3", "ENTER opti IRL4"])
+    scenario()
+  })
+}
+
+// Countdowns of a few seconds, each named for when it gives a start that's scheduled at 09:01.
+table Pace | sequence: Str | gun: Int {
+  gun_at_4 | "3 2 1"       | 4
+  gun_at_6 | "4 3 2"       | 6
+}
+
+// It's now within the second 09:01:00, and A (LASER) has just been scheduled. GBR1, GBR2 and NZL7
+// are subscribed, and have been told all that's in force.
+fn with_one_start(pace: Pace, flag: Str = "P", gap: Int = 5, scenario: fn()) {
+  with_fleets(() => {
+    accept(["GAP {gap}", "SEQUENCE {pace.sequence}"])
+    wait_until("09:01")
+    expect command("SCHEDULE a NEXT laser") == "OK SCHEDULED A 09:01:0{pace.gun}Z LASER"
+    if flag != "P" { accept(["FLAG a {flag}"]) }
+    _ = tasks.map(["GBR1", "GBR2", "NZL7"], sail => subscribe(sail))
+    scenario()
+  })
+}
+
+// The same, with B (FINN) the gap behind A.
+fn with_two_starts(pace: Pace, gap: Int = 5, scenario: fn()) {
+  with_one_start(pace, gap: gap, () => {
+    time_of_b = "09:01:{(pace.gun + gap).zero_pad(2)}Z"
+    expect command("SCHEDULE b NEXT finn") == "OK SCHEDULED B {time_of_b} FINN"
+    expect signals("NZL7") == ["SCHEDULED B {time_of_b}"]
+    scenario()
+  })
+}
+
 fn clock() -> Moment { Moment.from_ms(checkpoint().at) }
 
 // A minute of the race day, such as "09:10", as the committee writes it.
@@ -779,19 +816,6 @@ test "a shutdown doesn't wait for idle clients or for countdowns" {
 
 // ## Outages
 
-// Start A is at 09:01:04, and B is the gap behind it. It's now within the second 09:01:00.
-fn with_quick_starts(gap: Int, scenario: fn()) {
-  with_broker(() => {
-    accept(["ENTER laser GBR1", "ENTER finn NZL7", "GAP {gap}", "SEQUENCE 3 2 1"])
-
-    wait_until("09:01")
-    expect command("SCHEDULE a NEXT laser") == "OK SCHEDULED A 09:01:04Z LASER"
-    expect command("SCHEDULE b NEXT finn").starts_with("OK SCHEDULED B ")
-    for sail in ["GBR1", "NZL7"] { _ = subscribe(sail) }
-    scenario()
-  })
-}
-
 fn start_again() {
   for connection in ["GBR1", "NZL7"] { scenarios.close(connection) }
   start([])
@@ -806,7 +830,7 @@ fn expect_only_postponements(time_of_b: Str) {
 }
 
 test "starts whose guns were missed while the broker was down wait for RESUME" {
-  with_quick_starts(5, () => {
+  with_two_starts(:gun_at_4, () => {
     kill()
     wait_until("09:01", 13s)
     since = checkpoint()
@@ -828,7 +852,7 @@ test "starts whose guns were missed while the broker was down wait for RESUME" {
 
 test "a gun that a stall makes 3 seconds late never fires, and nor does the one behind it" {
   back_at = each(7s, 13s)
-  with_quick_starts(5, () => {
+  with_two_starts(:gun_at_4, () => {
     main_host().pause(time_to("09:01", back_at))
     wait_until("09:01", 20s)
     expect_only_postponements("09:01:09Z")
@@ -836,7 +860,7 @@ test "a gun that a stall makes 3 seconds late never fires, and nor does the one 
 }
 
 test "nor do guns that came due while the disk was failing" {
-  with_quick_starts(5, () => {
+  with_two_starts(:gun_at_4, () => {
     set_disk_fault(each(:full, :error))
     wait_until("09:01", 13s)
     set_disk_fault(:ok)
@@ -846,7 +870,7 @@ test "nor do guns that came due while the disk was failing" {
 }
 
 test "nor do guns that the clock was set forward past" {
-  with_quick_starts(5, () => {
+  with_two_starts(:gun_at_4, () => {
     move_clock(each(7s, 24h))
     wait(20s)
     expect_only_postponements("09:01:09Z")
@@ -854,7 +878,7 @@ test "nor do guns that the clock was set forward past" {
 }
 
 test "nor does a gun that's due in time, but that the disk is too slow to save" {
-  with_quick_starts(5, () => {
+  with_two_starts(:gun_at_4, () => {
     wait_until("09:01", 3_500ms)
     expect signals("GBR1").last() == "FINAL A 09:01:04Z"
     set_disk_fault(:slow(5s))
@@ -870,7 +894,7 @@ test "nor does a gun that's due in time, but that the disk is too slow to save" 
 
 test "a gun that's 2 seconds late fires with its own time, and the next is on time" {
   back_at = each(6s, 6_900ms)
-  with_quick_starts(5, () => {
+  with_two_starts(:gun_at_4, () => {
     main_host().pause(time_to("09:01", back_at))
     wait_until("09:01", 8_500ms)
     expect signals("GBR1") == ["STARTED A 09:01:04Z"]
@@ -881,7 +905,7 @@ test "a gun that's 2 seconds late fires with its own time, and the next is on ti
 }
 
 test "a gun that's late by the gap is missed, even if that's under 3 seconds" {
-  with_quick_starts(1, () => {
+  with_two_starts(:gun_at_4, gap: 1, () => {
     main_host().pause(time_to("09:01", 5s))
     wait_until("09:01", 20s)
     expect_only_postponements("09:01:05Z")
@@ -889,7 +913,7 @@ test "a gun that's late by the gap is missed, even if that's under 3 seconds" {
 }
 
 test "a gun that fired before an outage stands, and the next is postponed if it's missed" {
-  with_quick_starts(5, () => {
+  with_two_starts(:gun_at_4, () => {
     wait_until("09:01", 5s)
     kill()
     wait_until("09:01", 13s)
@@ -900,7 +924,7 @@ test "a gun that fired before an outage stands, and the next is postponed if it'
 }
 
 test "if only its countdown is missed, a start keeps its time" {
-  with_quick_starts(5, () => {
+  with_two_starts(:gun_at_4, () => {
     wait_until("09:01", 5s)
     kill()
     wait_until("09:01", 8s)
@@ -920,7 +944,7 @@ test "a command that comes before the timekeeper finds the starts postponed, and
     ("POSTPONE a", "OK"),
     ("RESUME", "OK"),
   )
-  with_quick_starts(5, () => {
+  with_two_starts(:gun_at_4, () => {
     since = checkpoint()
     move_clock(13s)
     expect command(line) == reply
@@ -985,7 +1009,7 @@ fn hear_gun(sail: Str) -> Duration? {
 // If `is_busy`, an officer keeps sending commands, so that one is often there before the gun.
 fn check_outage(outage: Outage, gap: ShortGap, begins: Tenths, lasts: Tenths, is_busy: Bool) {
   (from, length) = (950ms + 100ms * begins, 100ms * lasts)
-  with_quick_starts(gap, () => {
+  with_two_starts(:gun_at_4, gap: gap, () => {
     sign_in("officer")
     first_gun = steady() + time_to("09:01", 4s)
     (guns, began, _) = tasks.all(
@@ -1030,7 +1054,7 @@ test "whatever the outage, a boat hears her gun in time or is told that she's po
 test "a gun stands if the clock jumps just after it" { check_outage(:clock_jump, 2, 51, 21, false) }
 
 test "commands that come while a late gun is being saved find its start postponed" {
-  with_quick_starts(5, () => {
+  with_two_starts(:gun_at_4, () => {
     lines: List<Text> = ["RECALL a GBR1", "CLOSE a", "ORDER", "ENTER moth M1"]
     for line in lines { sign_in(line) }
     wait_until("09:01", 3_500ms)
@@ -1049,7 +1073,7 @@ test "commands that come while a late gun is being saved find its start postpone
 }
 
 test "a gun that was saved too late stays unseen while the disk is too full to take it back" {
-  with_quick_starts(5, () => {
+  with_two_starts(:gun_at_4, () => {
     wait_until("09:01", 3_500ms)
     _ = receive("GBR1")
     set_disk_fault(:slow(4s))
@@ -1071,22 +1095,6 @@ test "a gun that was saved too late stays unseen while the disk is too full to t
 }
 
 // ## A broker that can't listen
-
-const four_entries: List<Text> = [
-  "ENTER laser GBR1", "ENTER finn NZL7", "ENTER solo AUS3", "ENTER opti IRL4",
-]
-
-// It's now within the second 09:01:00. A has its gun 6 seconds past that, and B at 11.
-fn with_two_starts(scenario: fn()) {
-  with_broker(() => {
-    accept(four_entries.map(line => line[..]) + ["GAP 5", "SEQUENCE 4 3 2"])
-    wait_until("09:01")
-    expect command("SCHEDULE a NEXT laser") == "OK SCHEDULED A 09:01:06Z LASER"
-    expect command("SCHEDULE b NEXT finn") == "OK SCHEDULED B 09:01:11Z FINN"
-    for sail in ["GBR1", "NZL7"] { _ = subscribe(sail) }
-    scenario()
-  })
-}
 
 // A scene can listen on any address, so test/outages.py tries one that the machine doesn't have.
 fn fail_to_listen() {
@@ -1110,7 +1118,7 @@ fn fail_to_listen_until(minute: Str, end: Int) {
 }
 
 test "guns are missed while the broker can't listen, however often it's started" {
-  with_two_starts(() => {
+  with_two_starts(:gun_at_6, () => {
     fail_to_listen_until("09:01", 15)
     expect send("committee", "ORDER") == both_postponed
     expect subscribe("GBR1") == ["OK 1", "SIGNAL POSTPONED A"]
@@ -1119,7 +1127,7 @@ test "guns are missed while the broker can't listen, however often it's started"
 }
 
 test "a broker that gets its port back in time fires both guns" {
-  with_two_starts(() => {
+  with_two_starts(:gun_at_6, () => {
     fail_to_listen_until("09:01", 3)
     for sail in ["GBR1", "NZL7"] { _ = subscribe(sail) }
     wait_past("09:01", 6s)
@@ -1132,7 +1140,7 @@ test "a broker that gets its port back in time fires both guns" {
 type Pauses = List<Tenths> where 1 <= it.size <= 6
 
 test "whenever a broker fails to listen, it leaves the saved race day as it was" (pauses: Pauses) {
-  with_two_starts(() => {
+  with_two_starts(:gun_at_6, () => {
     kill()
     saved = scenarios.stored_rows()
     expect saved.any(row => row.value.contains("scheduled"))
@@ -1161,7 +1169,7 @@ fn has_had_gun(sail: Str) -> Bool { signals(sail).any(signal => signal.starts_wi
 fn send_half_a_line() { _ = write_bytes("dawdler", "SUBSC", 0s) }
 
 test "a gun that comes due while the broker is stopping isn't fired" {
-  with_two_starts(() => {
+  with_two_starts(:gun_at_6, () => {
     send_half_a_line()
     expect stop_at("09:01", each(4s, 5_500ms)) == 0
     expect not has_had_gun("GBR1")
@@ -1173,7 +1181,7 @@ test "a gun that comes due while the broker is stopping isn't fired" {
 
 test "a gun that's being saved when the broker is stopped is taken back" {
   (sync_time, stop_time) = each((5s, 10s), (1s, 6_500ms))
-  with_two_starts(() => {
+  with_two_starts(:gun_at_6, () => {
     wait_past("09:01", 5s)
     set_disk_fault(:slow(sync_time))
     expect stop_at("09:01", stop_time) == 0
@@ -1186,7 +1194,7 @@ test "a gun that's being saved when the broker is stopped is taken back" {
 }
 
 test "a gun that a stop left waiting fires if the broker is back in time" {
-  with_two_starts(() => {
+  with_two_starts(:gun_at_6, () => {
     wait_past("09:01", 5s)
     set_disk_fault(:slow(300ms))
     expect stop_at("09:01", 6_100ms) == 0
@@ -1199,7 +1207,7 @@ test "a gun that a stop left waiting fires if the broker is back in time" {
 
 test "if a stop can't take back a gun that it saved, it logs that and fails" {
   fault = each(scenarios.DiskFault.full, :error, :slow(25s))
-  with_two_starts(() => {
+  with_two_starts(:gun_at_6, () => {
     wait_past("09:01", 5s)
     set_disk_fault(:slow(1s))
     wait_until("09:01", 6_500ms)
@@ -1211,7 +1219,7 @@ test "if a stop can't take back a gun that it saved, it logs that and fails" {
 }
 
 test "a stop succeeds if the disk was too full to save the gun at all" {
-  with_two_starts(() => {
+  with_two_starts(:gun_at_6, () => {
     wait_past("09:01", 5s)
     set_disk_fault(:full)
     expect stop_at("09:01", 7s) == 0
@@ -1224,7 +1232,7 @@ test "a stop succeeds if the disk was too full to save the gun at all" {
 
 test "a command that arrives during a stop doesn't fire the gun that's due" {
   (rest, reply) = each(("ORDER", "FINAL A 09:01:06Z LASER"), ("RECALL a GBR1", "ERR not_saved"))
-  with_two_starts(() => {
+  with_two_starts(:gun_at_6, () => {
     _ = write_bytes("committee", rest[..1], 0s)
     (code, replies) = tasks.all(
       () => stop_at("09:01", 5s),
@@ -1243,7 +1251,7 @@ test "a command that arrives during a stop doesn't fire the gun that's due" {
 
 test "a boat that's catching up as the broker stops is still sent the gun that it released" {
   pings = each(2_200, 3_000, 8_000)
-  with_two_starts(() => {
+  with_two_starts(:gun_at_6, () => {
     wait_past("09:01", 5s)
     _ = write_bytes("GBR1", "PING\n".repeat(pings), 0s)
     (code, had_gun) = tasks.all(
@@ -1275,7 +1283,7 @@ type Nudge = Int where -3 <= it <= 8  // A scene takes 5 ms to save and release 
 
 fn check_stop(stopping: Stopping) {
   past = 3s + 100ms * stopping.after + 1ms * stopping.nudge
-  with_two_starts(() => {
+  with_two_starts(:gun_at_6, () => {
     if stopping.has_dawdler { send_half_a_line() }
     if stopping.is_boat_typing { _ = write_bytes("GBR1", "PI", 0s) }
     since = checkpoint()
@@ -1315,7 +1323,7 @@ fn check_stop(stopping: Stopping) {
 }
 
 test "whatever the order of the tasks, a stop as a gun is released doesn't keep it from a boat" {
-  with_two_starts(() => {
+  with_two_starts(:gun_at_6, () => {
     past = 6s + each(4ms, 5ms, 6ms)
     wait_until("09:01", 5_990ms)
     expect simulate(only: [], () => stop_at("09:01", past)) == 0
@@ -1348,8 +1356,8 @@ test "that's so at each moment around the gun" {
 
 // A has had its gun at 09:10, and it's now a second later. B is waiting, with its time in `when`.
 fn with_first_gun_fired(when: Str, scenario: fn()) {
-  with_broker(() => {
-    accept(four_entries.map(line => line[..]) + ["SEQUENCE 30 20 10"])
+  with_fleets(() => {
+    accept(["SEQUENCE 30 20 10"])
     expect command("SCHEDULE a {at("09:10")} laser") == "OK SCHEDULED A 09:10 LASER"
     expect command("SCHEDULE b {when} finn").starts_with("OK SCHEDULED B ")
     move_clock(9m)
@@ -1391,7 +1399,7 @@ test "a start keeps its time if the step is under 3 seconds, or leaves it the ga
 }
 
 test "a stall that begins as a gun goes out postpones the next start, and the gun stands" {
-  with_two_starts(() => {
+  with_two_starts(:gun_at_6, () => {
     wait_until("09:01", 6_030ms)
     since = checkpoint()
     main_host().pause(time_to("09:01", 11s))
@@ -1404,7 +1412,7 @@ test "a stall that begins as a gun goes out postpones the next start, and the gu
 
 test "a stall that begins later, or is under 3 seconds, counts toward the gap" {
   (from, to) = each((8s, 11s), (7_050ms, 11s), (6_030ms, 8_900ms))
-  with_two_starts(() => {
+  with_two_starts(:gun_at_6, () => {
     wait_until("09:01", from)
     main_host().pause(time_to("09:01", to))
     wait_until("09:01", 11_100ms)
@@ -1494,7 +1502,7 @@ test "a broker that starts on a clock of 1970 keeps only the gap once that's put
 }
 
 test "neither a slow disk nor a boat that isn't reading is taken for a stall" {
-  with_two_starts(() => {
+  with_two_starts(:gun_at_6, () => {
     wait_past("09:01", 5s)
     _ = write_bytes("GBR1", "PING\n".repeat(8_000), 0s)
     wait_until("09:01", 6_020ms)
@@ -1521,7 +1529,7 @@ type Slack = Int where 0 <= it <= 12
 // B's time is the gap and `slack` seconds after A's.
 fn check_gap(gap: WideGap, slack: Slack, upset: Upset, lasts: Tenths, remedy: Remedy) {
   length = 100ms * lasts
-  with_quick_starts(gap, () => {
+  with_two_starts(:gun_at_4, gap: gap, () => {
     if slack > 0 {
       expect command("DELAY b +{4 + gap + slack}").starts_with("OK ")
     }
@@ -1597,13 +1605,6 @@ test "that's so on each side of 3 seconds, and of the room that a start has to s
 
 // ## Starts that ask for the same time
 
-fn with_four_fleets(scenario: fn()) {
-  with_broker(() => {
-    accept(four_entries.map(line => line[..]))
-    scenario()
-  })
-}
-
 // Each start's name and time.
 fn timetable() -> Text {
   send("committee", "ORDER")[1..].map(line => line.words().list()[1..3].join(" ")).join(", ")
@@ -1614,7 +1615,7 @@ fn ask_for(name: Str, minute: Str, fleet: Str) {
 }
 
 test "starts that ask for one time go in the order that they were scheduled, even after a crash" {
-  with_four_fleets(() => {
+  with_fleets(() => {
     ask_for("a", "10:00", "laser")
     ask_for("b", "10:00", "finn")
     kill()
@@ -1629,7 +1630,7 @@ test "starts that ask for one time go in the order that they were scheduled, eve
 }
 
 test "so do starts that each ask for ten minutes from now" {
-  with_four_fleets(() => {
+  with_fleets(() => {
     for i, (name, fleet) in [("a", "laser"), ("b", "finn"), ("c", "solo"), ("d", "opti")] {
       wait_past("09:01", 1s * i)
       expect command("SCHEDULE {name} +600 {fleet}").starts_with("OK ")
@@ -1640,7 +1641,7 @@ test "so do starts that each ask for ten minutes from now" {
 }
 
 test "a start still goes ahead of one that asked for a later time" {
-  with_four_fleets(() => {
+  with_fleets(() => {
     ask_for("a", "10:00", "laser")
     ask_for("b", "10:05", "finn")
     ask_for("c", "10:02", "solo")
@@ -1649,7 +1650,7 @@ test "a start still goes ahead of one that asked for a later time" {
 }
 
 test "and ahead of those that a delay has moved" {
-  with_four_fleets(() => {
+  with_fleets(() => {
     ask_for("a", "10:00", "laser")
     ask_for("b", "10:00", "finn")
     expect command("DELAY a {at("12:00")}") == "OK SCHEDULED A 12:00 LASER"
@@ -1659,19 +1660,6 @@ test "and ahead of those that a delay has moved" {
 }
 
 // ## Flags and penalties
-
-// It's now within the second 09:01:00. A has its warning 2 seconds past that, its preparatory
-// signal at 3 and its gun at 6. Its boats have been told all that's in force.
-fn with_start_under(flag: Str, scenario: fn()) {
-  with_broker(() => {
-    accept(["ENTER laser GBR1 GBR2", "ENTER finn NZL7", "GAP 5", "SEQUENCE 4 3 2"])
-    wait_until("09:01")
-    expect command("SCHEDULE a NEXT laser") == "OK SCHEDULED A 09:01:06Z LASER"
-    if flag != "P" { accept(["FLAG a {flag}"]) }
-    _ = tasks.map(["GBR1", "GBR2", "NZL7"], sail => subscribe(sail))
-    scenario()
-  })
-}
 
 fn accept(lines: [Str]) {
   for line in lines { expect command(line) == "OK" }
@@ -1685,7 +1673,7 @@ fn welcome(sail: Str) -> List<Text> {
 }
 
 test "a start's boats are told its flag, which is fixed from the preparatory signal" {
-  with_start_under("P", () => {
+  with_one_start(:gun_at_6, () => {
     accept(["FLAG a black"])
     for sail in ["GBR1", "GBR2"] { expect receive(sail) == ["SIGNAL FLAG A BLACK"] }
 
@@ -1714,7 +1702,7 @@ test "a flag that comes before the timekeeper is refused once the preparatory si
 }
 
 test "a flag that races the preparatory signal is told before it, or is refused" {
-  with_start_under("P", () => {
+  with_one_start(:gun_at_6, () => {
     set_disk_fault(:slow(400ms))
     offset = each(-300ms, -2ms, 0s, 200ms)
     wait_until("09:01", 3s + offset)
@@ -1729,7 +1717,7 @@ test "a flag that races the preparatory signal is told before it, or is refused"
 }
 
 test "a flag lasts through a delay, a postponement, the gun and a general recall, until CANCEL" {
-  with_start_under("I", () => {
+  with_one_start(:gun_at_6, flag: "I", () => {
     expect command("DELAY a +7") == "OK SCHEDULED A 09:01:07Z LASER"
     accept(["POSTPONE a", "RESUME"])
     wait_past("09:01", 9s)
@@ -1746,7 +1734,7 @@ test "a flag lasts through a delay, a postponement, the gun and a general recall
 
 // GBR1 is black-flagged after a general recall, and the restart at 13 seconds is under P.
 fn with_black_flagged_boat(scenario: fn()) {
-  with_start_under("BLACK", () => {
+  with_one_start(:gun_at_6, flag: "BLACK", () => {
     wait_past("09:01", 7s)
     expect command("GENERAL_RECALL a") == "OK SCHEDULED A 09:01:13Z LASER"
     wait_past("09:01", 8s)
@@ -1788,7 +1776,7 @@ test "a black-flagged boat can be named again for that gun, but not for a later 
 }
 
 test "Z penalties add up over a start's guns, one for each" {
-  with_start_under("Z", () => {
+  with_one_start(:gun_at_6, flag: "Z", () => {
     wait_past("09:01", 7s)
     _ = receive("GBR1")
     accept(["PENALIZE a GBR1", "PENALIZE a GBR1", "RECALL a GBR1"])
@@ -1810,7 +1798,7 @@ test "Z penalties add up over a start's guns, one for each" {
 }
 
 test "a U penalty ends with a general recall, and can't be given after one" {
-  with_start_under("U", () => {
+  with_one_start(:gun_at_6, flag: "U", () => {
     wait_past("09:01", 7s)
     expect command("RECALL a GBR1") == "ERR wrong_flag U"
     accept(["PENALIZE a GBR1"])
@@ -1829,7 +1817,7 @@ test "a U penalty ends with a general recall, and can't be given after one" {
 
 test "there's no penalty under P or I, where a recall works as ever" {
   flag = each("P", "I")
-  with_start_under(flag, () => {
+  with_one_start(:gun_at_6, flag: flag, () => {
     wait_past("09:01", 7s)
     expect command("PENALIZE a GBR1") == "ERR wrong_flag {flag}"
     accept(["RECALL a GBR1"])
@@ -1839,7 +1827,7 @@ test "there's no penalty under P or I, where a recall works as ever" {
 }
 
 test "a penalty that's refused changes nothing" {
-  with_start_under("BLACK", () => {
+  with_one_start(:gun_at_6, flag: "BLACK", () => {
     wait_past("09:01", 5s)
     expect command("PENALIZE a GBR1") == "ERR wrong_stage FINAL"
     wait_past("09:01", 7s)
@@ -1854,7 +1842,7 @@ test "a penalty that's refused changes nothing" {
 }
 
 test "a penalty outlasts a withdrawal, and ends with its start" {
-  with_start_under("BLACK", () => {
+  with_one_start(:gun_at_6, flag: "BLACK", () => {
     wait_past("09:01", 7s)
     _ = receive("GBR1")
     accept(["PENALIZE a GBR1"])
@@ -1883,7 +1871,7 @@ test "a penalty outlasts a withdrawal, and ends with its start" {
 }
 
 test "the scorer's list is in the order of the bytes, with a barred boat's Z penalties" {
-  with_start_under("Z", () => {
+  with_one_start(:gun_at_6, flag: "Z", () => {
     accept(["ENTER laser 9 10 A_1 A-1 AB"])
     wait_past("09:01", 7s)
     accept(["PENALIZE a ab 9"])
@@ -1922,7 +1910,7 @@ test "a boat that's pardoned gets the signals in force at once, and then her gun
 
 test "a pardon takes back only her latest penalty, even if she's named twice or withdrawn" {
   flag = each("Z", "U", "BLACK")
-  with_start_under("Z", () => {
+  with_one_start(:gun_at_6, flag: "Z", () => {
     wait_past("09:01", 7s)
     accept(["PENALIZE a GBR1"])
     expect command("GENERAL_RECALL a") == "OK SCHEDULED A 09:01:13Z LASER"
@@ -1940,7 +1928,7 @@ test "a pardon takes back only her latest penalty, even if she's named twice or 
 }
 
 test "officers who name a boat at once give her one penalty, and only one of them can pardon it" {
-  with_start_under("Z", () => {
+  with_one_start(:gun_at_6, flag: "Z", () => {
     for i in 0..3 { sign_in("officer-{i}") }
     wait_past("09:01", 7s)
     for (verb, expected) in [("PENALIZE", 3), ("PARDON", 1)] {
@@ -1956,7 +1944,7 @@ test "officers who name a boat at once give her one penalty, and only one of the
 
 test "a penalty that races a general recall stays under BLACK, and doesn't under U" {
   flag = each("BLACK", "U")
-  with_start_under(flag, () => {
+  with_one_start(:gun_at_6, flag: flag, () => {
     lines: List<Text> = ["PENALIZE a GBR1", "GENERAL_RECALL a", "FLAG a z"]
     for line in lines { sign_in(line) }
     wait_past("09:01", 7s)
@@ -2006,7 +1994,7 @@ fn expect_dropped(sail: Str, ended: [Str]) {
 }
 
 test "a boat follows her start under her new number, and nobody else hears of it" {
-  with_start_under("P", () => {
+  with_one_start(:gun_at_6, () => {
     listing = command("ORDER")
     accept(["RENUMBER gbr1 gbr11"])
     expect_dropped("GBR1", ["SCHEDULED A 09:01:06Z"])
@@ -2022,7 +2010,7 @@ test "a boat follows her start under her new number, and nobody else hears of it
 }
 
 test "a boat that's renumbered in her final seconds has her gun, and is recalled by that number" {
-  with_start_under("I", () => {
+  with_one_start(:gun_at_6, flag: "I", () => {
     wait_past("09:01", 4s)
     accept(["RENUMBER GBR1 GBR11"])
     expect subscribe("GBR11") == ["OK 2", "SIGNAL FINAL A 09:01:06Z", "SIGNAL FLAG A I"]
@@ -2035,7 +2023,7 @@ test "a boat that's renumbered in her final seconds has her gun, and is recalled
 }
 
 test "a new number that's refused changes nothing, and a boat can't give herself one" {
-  with_start_under("P", () => {
+  with_one_start(:gun_at_6, () => {
     for (line, reason) in [
       ("RENUMBER GBR9 GBR2", "unknown_boat GBR9"),
       ("RENUMBER GBR9 GBR9", "unknown_boat GBR9"),
@@ -2057,7 +2045,7 @@ test "a new number that's refused changes nothing, and a boat can't give herself
 }
 
 test "a boat with no start can be renumbered, and her old number given to another fleet" {
-  with_start_under("P", () => {
+  with_one_start(:gun_at_6, () => {
     accept(["RENUMBER NZL7 NZL8"])
     expect subscribe("NZL8") == ["OK 0"]
     accept(["ENTER laser NZL7"])
@@ -2069,7 +2057,7 @@ test "a boat with no start can be renumbered, and her old number given to anothe
 }
 
 test "a new number survives a crash, and can be changed back" {
-  with_start_under("P", () => {
+  with_one_start(:gun_at_6, () => {
     accept(["POSTPONE a", "RENUMBER GBR1 GBR11"])
     kill()
     start_again()
@@ -2127,7 +2115,7 @@ test "a new number doesn't end a black flag, and the next boat with the old one 
 
 test "a boat's recall and penalty go to her new number, even while she's in another fleet" {
   fleet = each("laser", "finn")
-  with_start_under("Z", () => {
+  with_one_start(:gun_at_6, flag: "Z", () => {
     wait_past("09:01", 7s)
     accept(["PENALIZE a GBR1 GBR2", "RECALL a GBR1", "ENTER {fleet} GBR1"])
     was = welcome("GBR2")
@@ -2155,7 +2143,7 @@ test "a withdrawn boat's number isn't given to another until her penalty or reca
     ("P", "RECALL a GBR2", "CLEAR a GBR2", "RECALL"),
   )
   sail = each("GBR1", "NZL7")
-  with_start_under(flag, () => {
+  with_one_start(:gun_at_6, flag: flag, () => {
     wait_past("09:01", 7s)
     accept([given, "WITHDRAW GBR2"])
     expect command("RENUMBER GBR9 GBR2") == "ERR unknown_boat GBR9"
@@ -2170,7 +2158,7 @@ test "a withdrawn boat's number isn't given to another until her penalty or reca
 }
 
 test "a withdrawn boat's number can be freed without wiping her penalty, by way of a spare one" {
-  with_start_under("BLACK", () => {
+  with_one_start(:gun_at_6, flag: "BLACK", () => {
     wait_past("09:01", 7s)
     accept(["PENALIZE a GBR2", "WITHDRAW GBR2", "ENTER laser GBR2"])
     expect welcome("GBR2") == ["OK 1", "SIGNAL BFD A"]
@@ -2181,7 +2169,7 @@ test "a withdrawn boat's number can be freed without wiping her penalty, by way 
 }
 
 test "a penalty that races a new number goes with her, or is refused" {
-  with_start_under("BLACK", () => {
+  with_one_start(:gun_at_6, flag: "BLACK", () => {
     lines: List<Text> = ["RENUMBER GBR1 GBR11", "PENALIZE a GBR1"]
     for line in lines { sign_in(line) }
     wait_past("09:01", 7s)
@@ -2215,18 +2203,10 @@ test "whatever fails, a boat has one number and her penalty, and a confirmed num
 
 // ## The protocol's fine points
 
-// It's 09:00, and each of three fleets has a boat or two.
-fn with_three_fleets(scenario: fn()) {
-  with_broker(() => {
-    accept(["ENTER laser GBR1 GBR2", "ENTER finn NZL7", "ENTER solo AUS3"])
-    scenario()
-  })
-}
-
-// The same, but A (LASER) has had its gun under this flag, B (FINN) is at 10:00, and GBR1 has been
-// told all that's in force.
+// A (LASER) has had its gun under this flag, and B (FINN) is at 10:00. GBR1 is subscribed, and has
+// been told all that's in force.
 fn with_gun_fired_under(flag: Str, scenario: fn()) {
-  with_three_fleets(() => {
+  with_fleets(() => {
     ask_for("a", "09:10", "laser")
     ask_for("b", "10:00", "finn")
     accept(["FLAG a {flag}"])
@@ -2238,7 +2218,7 @@ fn with_gun_fired_under(flag: Str, scenario: fn()) {
 }
 
 test "a line can end in CR LF, be in lower case and give a time with an offset" {
-  with_three_fleets(() => {
+  with_fleets(() => {
     expect send("officer", "COMMITTEE {token}\r") == ["OK"]
     expect send("officer", "schedule a {date}T12:00:00+02:00 laser\r")
       == ["OK SCHEDULED A 10:00 LASER"]
@@ -2253,7 +2233,7 @@ test "a start keeps its turn through a postponement, but not if it's moved or as
     (at("10:00"), "GAP 600", "A 10:00, C 10:10, B 10:20"),
     ("NEXT", "", "A 10:00, C 10:05, B 10:10"),
   )
-  with_three_fleets(() => {
+  with_fleets(() => {
     ask_for("a", "10:00", "laser")
     expect command("SCHEDULE b {time_of_b} finn") == "OK SCHEDULED B 10:05 FINN"
     accept(between.lines())
@@ -2263,7 +2243,7 @@ test "a start keeps its turn through a postponement, but not if it's moved or as
 }
 
 test "a postponed start can be cancelled, even twice, and the one behind it waits for RESUME" {
-  with_three_fleets(() => {
+  with_fleets(() => {
     ask_for("a", "10:00", "laser")
     expect command("SCHEDULE b NEXT finn") == "OK SCHEDULED B 10:05 FINN"
     accept(["POSTPONE a", "CANCEL a", "CANCEL a"])
@@ -2304,7 +2284,7 @@ test "a black-flagged boat follows another fleet's start, and is barred again if
 
 test "a client that sends nothing is disconnected after a minute, but a silent boat isn't" {
   (pause, is_dropped) = each((55s, false), (64s, true))
-  with_three_fleets(() => {
+  with_fleets(() => {
     _ = subscribe("GBR1")
     _ = write_bytes("stranger", "", 0s)
     wait(pause)
