@@ -67,18 +67,18 @@ test "connected boats and latecomers have the model's signals" (steps: List<Step
   compare(steps)
 }
 
-test "they do after a busy first start too" (steps: List<Step>) {
+test "commands follow the model after a busy first start" (steps: List<Step>) {
   compare(busy_first_start + steps)
 }
 
-test "and after a start that's been run under several flags" (
+test "commands follow the model after a start that's been run under several flags" (
   flags: [Hoist; 3],
   steps: List<Step>,
 ) {
   compare(restarts(flags) + steps)
 }
 
-test "and when boats change their numbers after that, or after its general recall" (
+test "commands follow the model when boats change their numbers after penalties" (
   flags: [Hoist; 2],
   is_sent_back: Bool,
   withdrawn: Boat,
@@ -90,16 +90,22 @@ test "and when boats change their numbers after that, or after its general recal
   compare(opening + renumberings(withdrawn, boats) + steps)
 }
 
-test "and after a trial start on a clock that's then set back" (gap: Span, steps: List<Step>) {
+test "commands follow the model after a trial start on a clock that's then set back" (
+  gap: Span,
+  steps: List<Step>,
+) {
   trial: List<Step> = [:gap(gap), :schedule(:red, none, :red), :wait_for_gun, :close(:red)]
   compare(trial + [:set_clock_back] + steps)
 }
 
-test "and after the clock has been set forward since a gun" (span: Span, steps: List<Step>) {
+test "commands follow the model after the clock has been set forward since a gun" (
+  span: Span,
+  steps: List<Step>,
+) {
   compare(busy_first_start + [:set_clock_forward(span)] + steps)
 }
 
-test "and when each start has a countdown of its own" (
+test "commands follow the model when each start has a countdown of its own" (
   countdowns: [Countdown; 3],
   gap: Span,
   steps: List<Step>,
@@ -113,7 +119,7 @@ test "and when each start has a countdown of its own" (
   compare(opening + [:wait_for_gun] + steps)
 }
 
-test "and when two starts ask for one time, whatever happens before a third asks" (
+test "commands follow the model when two starts ask for one time, and a third asks later" (
   asked: Span,
   between: List<Step>,
   third: Span,

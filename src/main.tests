@@ -614,7 +614,7 @@ test "once every start is closed, a gun from a clock that was a day fast counts 
   })
 }
 
-test "a SCHEDULE that's refused doesn't move that gun, and nor does one after the first" {
+test "only the first SCHEDULE that's accepted moves a gun that fired on a fast clock" {
   with_gun_on(next_day, () => {
     accept(["CLOSE a"])
     expect command("SCHEDULE b NEXT moth") == "ERR unknown_fleet MOTH"
@@ -626,7 +626,7 @@ test "a SCHEDULE that's refused doesn't move that gun, and nor does one after th
   })
 }
 
-test "while any start is listed, the gap is kept from that gun's own time" {
+test "while any start is listed, the gap is kept from the time that a fast clock gave a gun" {
   with_gun_on(next_day, () => {
     if each(false, true) { accept(["CANCEL a"]) }
     expect command("SCHEDULE b NEXT finn") == "OK SCHEDULED B {next_day}T10:10 FINN"
@@ -859,7 +859,7 @@ test "a gun that a stall makes 3 seconds late never fires, and nor does the one 
   })
 }
 
-test "nor do guns that came due while the disk was failing" {
+test "guns that came due while the disk was failing never fire" {
   with_two_starts(:gun_at_4, () => {
     set_disk_fault(each(:full, :error))
     wait_until("09:01", 13s)
@@ -869,7 +869,7 @@ test "nor do guns that came due while the disk was failing" {
   })
 }
 
-test "nor do guns that the clock was set forward past" {
+test "guns that the clock was set forward past never fire" {
   with_two_starts(:gun_at_4, () => {
     move_clock(each(7s, 24h))
     wait(20s)
@@ -877,7 +877,7 @@ test "nor do guns that the clock was set forward past" {
   })
 }
 
-test "nor does a gun that's due in time, but that the disk is too slow to save" {
+test "a gun that the disk is too slow to save in time never fires" {
   with_two_starts(:gun_at_4, () => {
     wait_until("09:01", 3_500ms)
     expect signals("GBR1").last() == "FINAL A 09:01:04Z"
@@ -1341,7 +1341,7 @@ test "however the broker is stopped, a gun stands just if its boat was sent it" 
   check_stop(stopping)
 }
 
-test "that's so at each moment around the gun" {
+test "at each moment around a gun, a stop leaves it standing just if its boat was sent it" {
   check_stop(Stopping {
     after: 30,
     nudge: Nudge(each(-3..=8)),
@@ -1389,7 +1389,7 @@ test "a start is postponed if setting the clock forward leaves it too close to t
   })
 }
 
-test "a start keeps its time if the step is under 3 seconds, or leaves it the gap" {
+test "a start keeps its time if a step of the clock is under 3 seconds, or leaves it the gap" {
   (step, minute) = each((2s, "09:15"), (2_900ms, "09:15"), (290s, "09:30"), (300s, "09:20"))
   with_first_gun_fired(at(minute), () => {
     move_clock(step)
@@ -1410,7 +1410,7 @@ test "a stall that begins as a gun goes out postpones the next start, and the gu
   })
 }
 
-test "a stall that begins later, or is under 3 seconds, counts toward the gap" {
+test "a stall that begins once a gun has gone out, or is under 3 seconds, counts toward the gap" {
   (from, to) = each((8s, 11s), (7_050ms, 11s), (6_030ms, 8_900ms))
   with_two_starts(:gun_at_6, () => {
     wait_until("09:01", from)
@@ -1432,7 +1432,7 @@ test "a step isn't missed by a command, a stop or a gun that comes before the ti
   })
 }
 
-test "nor is one that comes while the disk is failing, or while no start is waiting" {
+test "a step of the clock is noticed even while the disk is failing, or no start is waiting" {
   with_first_gun_fired("NEXT", () => {
     accept(["CANCEL b", "CLOSE b", "CLOSE a"])
     set_disk_fault(each(:ok, :full, :error), optional: true)
@@ -1446,7 +1446,7 @@ test "nor is one that comes while the disk is failing, or while no start is wait
   })
 }
 
-test "short steps add up unnoticed" {
+test "short steps of the clock add up unnoticed" {
   with_first_gun_fired("NEXT", () => {
     for _ in 0..3 {
       move_clock(2s)
@@ -1598,7 +1598,7 @@ test "in real time, no step or stall takes 3 seconds off the gap, and later time
   check_gap(gap, slack, upset, lasts, remedy)
 }
 
-test "that's so on each side of 3 seconds, and of the room that a start has to spare" {
+test "the gap is kept through a step or a stall of about 3 seconds, or about the room to spare" {
   upset: Upset = each(:stall, :step(1), :step(90))
   check_gap(12, Slack(each(0, 3, 4)), upset, Tenths(each(29, 30, 35)), each(Remedy.all))
 }
@@ -1629,7 +1629,7 @@ test "starts that ask for one time go in the order that they were scheduled, eve
   })
 }
 
-test "so do starts that each ask for ten minutes from now" {
+test "starts that each ask for ten minutes from now go in the order that they were scheduled" {
   with_fleets(() => {
     for i, (name, fleet) in [("a", "laser"), ("b", "finn"), ("c", "solo"), ("d", "opti")] {
       wait_past("09:01", 1s * i)
@@ -1640,7 +1640,7 @@ test "so do starts that each ask for ten minutes from now" {
   })
 }
 
-test "a start still goes ahead of one that asked for a later time" {
+test "a new start goes ahead of one that asked for a later time" {
   with_fleets(() => {
     ask_for("a", "10:00", "laser")
     ask_for("b", "10:05", "finn")
@@ -1649,7 +1649,7 @@ test "a start still goes ahead of one that asked for a later time" {
   })
 }
 
-test "and ahead of those that a delay has moved" {
+test "a new start goes ahead of those that asked first, once a delay has moved them" {
   with_fleets(() => {
     ask_for("a", "10:00", "laser")
     ask_for("b", "10:00", "finn")
@@ -2410,7 +2410,7 @@ test "through restarts, the broker gives the model's replies and signals" (event
   play_day(busy_first_start, events)
 }
 
-test "it does after a start that's been run under two flags too" (
+test "the broker follows the model after a start that's been run under two flags" (
   flags: [Hoist; 2],
   events: Events,
 ) {
@@ -2418,12 +2418,15 @@ test "it does after a start that's been run under two flags too" (
   play_day(restarts(flags), events)
 }
 
-test "and after the clock has been set forward since a gun" (span: Span, events: Events) {
+test "the broker follows the model after the clock has been set forward since a gun" (
+  span: Span,
+  events: Events,
+) {
   set_time_limit(120s)
   play_day(busy_first_start + [:set_clock_forward(span)], events)
 }
 
-test "and after boats have changed their numbers" (
+test "the broker follows the model after boats have changed their numbers" (
   flag: Hoist,
   withdrawn: Boat,
   boats: [Boat; 3],
