@@ -8,114 +8,27 @@ import server/scenarios {
 import ./model {
   Boat, Hoist, Model, Span, Step, all_boats, busy_first_start, follow, renumberings, restarts,
 }
+import ./scenes/helpers/clients {
+  accept, ask_for, command, exchange, has_had_gun, hear_gun, receive, send, shorten, sign_in,
+  sign_in_again, signals, subscribe, timetable, token, welcome,
+}
+import ./scenes/helpers/clock { at, clock, date, moment, steady, time_to, wait_past, wait_until }
+import ./scenes/helpers/faults { Outage, Tenths, start_again, suffer }
+import ./scenes/helpers/openings {
+  both_postponed, with_black_flag_recalled, with_fleets, with_gun_fired_under, with_one_start,
+  with_race_day, with_two_starts,
+}
 
 with scenarios
 
-const token = "a-token-for-the-tests"
-const date = "2040-06-02"
-
 // Starts the broker at 09:00 on the race day, with the committee signed in.
-fn with_broker(scenario: fn()) {
+pub fn with_broker(scenario: fn()) {
   scenarios.run(main, settings: ["--listen", "127.0.0.1:8090", "COMMITTEE_TOKEN={token}"], () => {
     move_clock(time_to("09:00"))
     sign_in("committee")
     scenario()
   })
 }
-
-// The same, with boats in three fleets. Two of them share start A at 09:10, and B is at 09:15.
-fn with_race_day(scenario: fn()) {
-  with_broker(() => {
-    accept(["ENTER laser L1 L2", "ENTER finn F1", "ENTER opti O1"])
-
-    expect command("SCHEDULE a {at("09:10")} laser finn") == "OK SCHEDULED A 09:10 LASER FINN"
-    expect command("SCHEDULE b next opti") == "OK SCHEDULED B 09:15 OPTI"
-    scenario()
-  })
-}
-
-// It's 09:00, and four fleets have boats but no starts.
-fn with_fleets(scenario: fn()) {
-  with_broker(() => {
-    accept(["ENTER laser GBR1 GBR2", "ENTER finn NZL7", "ENTER solo AUS3", "ENTER opti IRL4"])
-    scenario()
-  })
-}
-
-// Countdowns of a few seconds, each named for when it gives a start that's scheduled at 09:01.
-table Pace | sequence: Str | gun: Int {
-  gun_at_4 | "3 2 1"       | 4
-  gun_at_6 | "4 3 2"       | 6
-}
-
-// It's now within the second 09:01:00, and A (LASER) has just been scheduled. GBR1, GBR2 and NZL7
-// are subscribed, and have been told all that's in force.
-fn with_one_start(pace: Pace, flag: Str = "P", gap: Int = 5, scenario: fn()) {
-  with_fleets(() => {
-    accept(["GAP {gap}", "SEQUENCE {pace.sequence}"])
-    wait_until("09:01")
-    expect command("SCHEDULE a NEXT laser") == "OK SCHEDULED A 09:01:0{pace.gun}Z LASER"
-    if flag != "P" { accept(["FLAG a {flag}"]) }
-    _ = tasks.map(["GBR1", "GBR2", "NZL7"], sail => subscribe(sail))
-    scenario()
-  })
-}
-
-// The same, with B (FINN) the gap behind A.
-fn with_two_starts(pace: Pace, gap: Int = 5, scenario: fn()) {
-  with_one_start(pace, gap: gap, () => {
-    time_of_b = "09:01:{(pace.gun + gap).zero_pad(2)}Z"
-    expect command("SCHEDULE b NEXT finn") == "OK SCHEDULED B {time_of_b} FINN"
-    expect signals("NZL7") == ["SCHEDULED B {time_of_b}"]
-    scenario()
-  })
-}
-
-fn clock() -> Moment { Moment.from_ms(checkpoint().at) }
-
-// A minute of the race day, such as "09:10", as the committee writes it.
-fn at(minute: Str) -> Text { "{date}T{minute}:00Z" }
-
-fn moment(minute: Str) -> Moment { time.parse(at(minute)) else panic("it's a time") }
-
-// How long it is until this many seconds past a minute of the race day.
-fn time_to(minute: Str, seconds: Duration = 0s) -> Duration { moment(minute) + seconds - clock() }
-
-fn wait_until(minute: Str, seconds: Duration = 0s) { wait(time_to(minute, seconds)) }
-
-// Waits a moment longer, so that the broker has given any signal that was due then.
-fn wait_past(minute: Str, seconds: Duration) { wait_until(minute, seconds + 10ms) }
-
-// Sends text on the named connection, which stays open, and returns the lines that have arrived.
-fn exchange(connection: Str, text: Str) -> List<Text> {
-  write_bytes(connection, text, 1s).bytes().utf8_lossy().lines().map(line => copy line)
-}
-
-// Shortens each time on the race day, to "09:10" for a whole minute, or else as in "09:01:06Z".
-fn shorten(line: Str) -> Text { line.replace("{date}T", "").replace(":00Z", "") }
-
-fn send(connection: Str, line: Str) -> List<Text> {
-  exchange(connection, "{line}\n").map(reply => shorten(reply))
-}
-
-fn receive(connection: Str) -> List<Text> { exchange(connection, "").map(line => shorten(line)) }
-
-// The new signals that a boat has had, leaving out the endings.
-fn signals(sail: Str) -> List<Text> {
-  receive(sail).filter_map(line => line.strip_prefix("SIGNAL ").map(signal => copy signal))
-}
-
-// Connects a boat, on a connection that's named for her.
-fn subscribe(sail: Str) -> List<Text> { send(sail, "SUBSCRIBE {sail}") }
-
-fn sign_in(connection: Str) { expect send(connection, "COMMITTEE {token}") == ["OK"] }
-
-fn sign_in_again() {
-  scenarios.close("committee")
-  sign_in("committee")
-}
-
-fn command(line: Str) -> Text { send("committee", line).join("\n") }
 
 test "entries survive a power failure" {
   with_broker(() => {
@@ -816,14 +729,6 @@ test "a shutdown doesn't wait for idle clients or for countdowns" {
 
 // ## Outages
 
-fn start_again() {
-  for connection in ["GBR1", "NZL7"] { scenarios.close(connection) }
-  start([])
-  sign_in_again()
-}
-
-const both_postponed: List<Text> = ["OK 2 GAP 5", "POSTPONED A - LASER", "POSTPONED B - FINN"]
-
 fn expect_only_postponements(time_of_b: Str) {
   expect receive("GBR1") == ["ENDED SCHEDULED A 09:01:04Z", "SIGNAL POSTPONED A"]
   expect receive("NZL7") == ["ENDED SCHEDULED B {time_of_b}", "SIGNAL POSTPONED B"]
@@ -974,37 +879,7 @@ test "the gap isn't kept from a gun that was missed" {
   })
 }
 
-type Outage = stall | full_disk | failing_disk | slow_disk | clock_jump
-type Tenths = Int where 1 <= it <= 90
 type ShortGap = Int where 1 <= it <= 5
-
-const read_delay = 150ms  // A scene's read returns this long after the last line arrived.
-
-// How long the scene has run, which moving the clock doesn't change.
-fn steady() -> Duration { Duration.from_ms(checkpoint().since) }
-
-fn suffer(outage: Outage, length: Duration) {
-  match outage {
-    :stall => main_host().pause(length)
-    :full_disk => set_disk_fault(:full, optional: true)
-    :failing_disk => set_disk_fault(:error, optional: true)
-    :slow_disk => set_disk_fault(:slow(length), optional: true)
-    :clock_jump => move_clock(length)
-  }
-
-  wait(length)
-  set_disk_fault(:ok)
-}
-
-// Listens until a boat has her gun or is postponed. Returns the steady time of any gun.
-fn hear_gun(sail: Str) -> Duration? {
-  heard = scenarios.write_bytes_until(sail, "", 1m, reply => {
-    reply.contains("SIGNAL STARTED") or reply.contains("SIGNAL POSTPONED")
-  })
-
-  expect heard.contains("SIGNAL STARTED") != heard.contains("SIGNAL POSTPONED")
-  if heard.contains("SIGNAL STARTED") { steady() - read_delay } else { none }
-}
 
 // If `is_busy`, an officer keeps sending commands, so that one is often there before the gun.
 fn check_outage(outage: Outage, gap: ShortGap, begins: Tenths, lasts: Tenths, is_busy: Bool) {
@@ -1162,8 +1037,6 @@ fn stop_at(minute: Str, seconds: Duration) -> Int {
   [code] = since.exit_codes() else panic("it exits once")
   code
 }
-
-fn has_had_gun(sail: Str) -> Bool { signals(sail).any(signal => signal.starts_with("STARTED")) }
 
 // A client that's partway through a line keeps a stopping broker up for a few seconds.
 fn send_half_a_line() { _ = write_bytes("dawdler", "SUBSC", 0s) }
@@ -1605,15 +1478,6 @@ test "the gap is kept through a step or a stall of about 3 seconds, or about the
 
 // ## Starts that ask for the same time
 
-// Each start's name and time.
-fn timetable() -> Text {
-  send("committee", "ORDER")[1..].map(line => line.words().list()[1..3].join(" ")).join(", ")
-}
-
-fn ask_for(name: Str, minute: Str, fleet: Str) {
-  expect command("SCHEDULE {name} {at(minute)} {fleet}").starts_with("OK ")
-}
-
 test "starts that ask for one time go in the order that they were scheduled, even after a crash" {
   with_fleets(() => {
     ask_for("a", "10:00", "laser")
@@ -1660,17 +1524,6 @@ test "a new start goes ahead of those that asked first, once a delay has moved t
 }
 
 // ## Flags and penalties
-
-fn accept(lines: [Str]) {
-  for line in lines { expect command(line) == "OK" }
-}
-
-// What a boat gets if she subscribes now.
-fn welcome(sail: Str) -> List<Text> {
-  lines = send("newcomer", "SUBSCRIBE {sail}")
-  scenarios.close("newcomer")
-  lines
-}
 
 test "a start's boats are told its flag, which is fixed from the preparatory signal" {
   with_one_start(:gun_at_6, () => {
@@ -1732,20 +1585,8 @@ test "a flag lasts through a delay, a postponement, the gun and a general recall
   })
 }
 
-// GBR1 is black-flagged after a general recall, and the restart at 13 seconds is under P.
-fn with_black_flagged_boat(scenario: fn()) {
-  with_one_start(:gun_at_6, flag: "BLACK", () => {
-    wait_past("09:01", 7s)
-    expect command("GENERAL_RECALL a") == "OK SCHEDULED A 09:01:13Z LASER"
-    wait_past("09:01", 8s)
-    accept(["FLAG a p"])
-    for sail in ["GBR1", "GBR2"] { _ = receive(sail) }
-    scenario()
-  })
-}
-
 test "a black-flagged boat hears nothing of the restart, even after a crash" {
-  with_black_flagged_boat(() => {
+  with_black_flag_recalled(() => {
     accept(["PENALIZE a GBR1"])
     expect receive("GBR1")
       == ["ENDED GENERAL_RECALL A", "ENDED SCHEDULED A 09:01:13Z", "SIGNAL BFD A"]
@@ -1767,7 +1608,7 @@ test "a black-flagged boat hears nothing of the restart, even after a crash" {
 
 test "a black-flagged boat can be named again for that gun, but not for a later one" {
   (flag, reason) = each(("Z", "barred GBR1"), ("BLACK", "barred GBR1"), ("I", "wrong_flag I"))
-  with_black_flagged_boat(() => {
+  with_black_flag_recalled(() => {
     accept(["PENALIZE a GBR1", "FLAG a {flag}", "PENALIZE a GBR1"])
     wait_past("09:01", 14s)
     expect command("PENALIZE a GBR2 GBR1") == "ERR {reason}"
@@ -1886,7 +1727,7 @@ test "the scorer's list is in the order of the bytes, with a barred boat's Z pen
 }
 
 test "a pardon that's refused changes nothing" {
-  with_black_flagged_boat(() => {
+  with_black_flag_recalled(() => {
     accept(["PENALIZE a GBR1"])
     _ = receive("GBR1")
     expect command("PARDON a GBR1 GBR2") == "ERR not_penalized GBR2"
@@ -1896,7 +1737,7 @@ test "a pardon that's refused changes nothing" {
 }
 
 test "a boat that's pardoned gets the signals in force at once, and then her gun" {
-  with_black_flagged_boat(() => {
+  with_black_flag_recalled(() => {
     accept(["PENALIZE a GBR1"])
     _ = receive("GBR1")
     wait_past("09:01", 10s)
@@ -2095,7 +1936,7 @@ test "of officers who give out one number at once, or renumber one boat, only on
 }
 
 test "a new number doesn't end a black flag, and the next boat with the old one doesn't get it" {
-  with_black_flagged_boat(() => {
+  with_black_flag_recalled(() => {
     accept(["PENALIZE a GBR1"])
     _ = receive("GBR1")
     accept(["RENUMBER GBR1 GBR11", "ENTER laser GBR1"])
@@ -2202,20 +2043,6 @@ test "whatever fails, a boat has one number and her penalty, and a confirmed num
 }
 
 // ## The protocol's fine points
-
-// A (LASER) has had its gun under this flag, and B (FINN) is at 10:00. GBR1 is subscribed, and has
-// been told all that's in force.
-fn with_gun_fired_under(flag: Str, scenario: fn()) {
-  with_fleets(() => {
-    ask_for("a", "09:10", "laser")
-    ask_for("b", "10:00", "finn")
-    accept(["FLAG a {flag}"])
-    move_clock(9m)
-    wait_until("09:10", 1s)
-    expect subscribe("GBR1") == ["OK 2", "SIGNAL STARTED A 09:10", "SIGNAL FLAG A {flag}"]
-    scenario()
-  })
-}
 
 test "a line can end in CR LF, be in lower case and give a time with an offset" {
   with_fleets(() => {
