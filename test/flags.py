@@ -4,7 +4,7 @@ start of the largest size."""
 import pathlib
 import time
 
-from harness import MAX_BOATS, MAX_STARTS, TOKEN, Client, broker, enter, room_for_boats
+from harness import MAX_BOATS, MAX_STARTS, Client, broker, enter, room_for_boats, sign_in
 
 SAILS_IN_LINE = 123  # This many of the longest names fill a line.
 RENUMBERED = 20
@@ -23,7 +23,7 @@ def old_data():
     (data / "state.0").write_text(f"\n{'-' * 62}\n")
     (data / "state.1").write_bytes(journal.read_bytes())
     with broker(data):
-        committee = Client(f"COMMITTEE {TOKEN}")
+        committee = sign_in()
         assert penalties(committee, "a") == ("P", [])
         assert committee.ask("PENALIZE a GBR1") == ["ERR", "wrong_flag", "P"]
         committee.command("RECALL a GBR1")
@@ -36,11 +36,9 @@ def largest_start(connected):
     sails = [f"SAIL-{number:027}" for number in range(MAX_BOATS)]
 
     def run_under(flag):
-        for line in ["POSTPONE a", f"FLAG a {flag}", "RESUME"]:
-            committee.command(line)
+        committee.commands("POSTPONE a", f"FLAG a {flag}", "RESUME")
         for boat in boats:
-            while boat.next_signal()[0] != "STARTED":
-                pass
+            boat.wait_for_gun()
 
     def name_all(verb, *signal):
         began = time.monotonic()
@@ -53,13 +51,11 @@ def largest_start(connected):
 
     with broker("large"):
         enter(sails)
-        committee = Client(f"COMMITTEE {TOKEN}")
+        committee = sign_in()
         for start in range(1, MAX_STARTS):
-            for line in [f"ENTER F{start} {sails[0]}", f"SCHEDULE S{start} NEXT F{start}"]:
-                committee.command(line)
+            committee.commands(f"ENTER F{start} {sails[0]}", f"SCHEDULE S{start} NEXT F{start}")
             committee.command(f"CANCEL S{start}")
-        for line in [f"ENTER laser {sails[0]}", "GAP 3", "SEQUENCE 4 3 2"]:
-            committee.command(line)
+        committee.commands(f"ENTER laser {sails[0]}", "GAP 3", "SEQUENCE 4 3 2")
         boats = [Client(f"SUBSCRIBE {sail}") for sail in sails[:connected]]
 
         committee.command("SCHEDULE a NEXT laser")
@@ -70,7 +66,7 @@ def largest_start(connected):
         name_all("PENALIZE", "BFD", "A")
 
     with broker("large"):
-        committee = Client(f"COMMITTEE {TOKEN}")
+        committee = sign_in()
         began = time.monotonic()
         listed = penalties(committee, "a")
         print(f"PENALTIES gave {len(listed[1])} lines in {time.monotonic() - began:.2f} s")
@@ -101,7 +97,7 @@ def largest_start(connected):
 
     with broker("large"):
         entered = sorted(numbers[:-1] + sails[RENUMBERED:])
-        listed = penalties(Client(f"COMMITTEE {TOKEN}"), "a")
+        listed = penalties(sign_in(), "a")
         assert listed == ("BLACK", [[sail, "ZFP", "1"] for sail in entered])
         assert Client(f"SUBSCRIBE {numbers[0]}").welcome == ["OK", "3"]
         assert Client(f"SUBSCRIBE {numbers[-1]}").welcome == ["ERR", "unknown_boat", numbers[-1]]

@@ -11,18 +11,39 @@ PORT = int(os.environ["PORT"])
 MAX_BOATS, MAX_STARTS, MAX_FLEETS_IN_START = 10_000, 200, 32
 
 
-@contextlib.contextmanager
-def broker(data, files=None):
-    command = [os.environ["PROGRAM"], "--listen", f"127.0.0.1:{PORT}", "--data", data]
+def launch(data, host="127.0.0.1", port=PORT, token=TOKEN, files=None, **options):
+    """Starts the broker, with no --data or no token if that's None. `options` are for Popen."""
+    command = [os.environ["PROGRAM"], "--listen", f"{host}:{port}"]
+    if data:
+        command += ["--data", data]
     if files:
         command = ["sh", "-c", f'ulimit -n {files} && exec "$@"', "sh", *command]
-    environment = {**os.environ, "COMMITTEE_TOKEN": TOKEN}
-    with subprocess.Popen(command, env=environment, stdout=subprocess.PIPE) as process:
+    environment = {name: value for name, value in os.environ.items() if name != "COMMITTEE_TOKEN"}
+    if token:
+        environment["COMMITTEE_TOKEN"] = token
+    return subprocess.Popen(command, env=environment, stdout=subprocess.PIPE, text=True, **options)
+
+
+@contextlib.contextmanager
+def broker(data, **options):
+    """Runs the broker for the length of the block, and then kills it, as a crash would."""
+    with launch(data, **options) as process:
         try:
-            assert process.stdout.readline().startswith(b"listening"), "the broker didn't start"
+            assert process.stdout.readline().startswith("listening"), "the broker didn't start"
             yield process
         finally:
             process.kill()
+
+
+def fail_to_start(data, **options):
+    """Returns the exit code and the log of a broker that ends without listening."""
+    with launch(data, stderr=subprocess.PIPE, **options) as process:
+        try:
+            output, log = process.communicate(timeout=30)
+        finally:
+            process.kill()
+    assert "listening" not in output, output
+    return process.returncode, log
 
 
 class Client:
@@ -45,6 +66,10 @@ class Client:
         assert reply[0] == "OK", (line, reply)
         return reply[1:]
 
+    def commands(self, *lines):
+        for line in lines:
+            self.command(line)
+
     def order(self):
         return [self.read() for _ in range(int(self.command("ORDER")[0]))]
 
@@ -54,9 +79,19 @@ class Client:
         assert words[0] == "SIGNAL", words
         return words[1:]
 
+    def wait_for_gun(self):
+        while self.next_signal()[0] != "STARTED":
+            pass
+
     def expect(self, *words):
         heard = self.next_signal()
         assert heard == list(words), (heard, words)
+
+
+def sign_in():
+    officer = Client(f"COMMITTEE {TOKEN}")
+    assert officer.welcome == ["OK"], officer.welcome
+    return officer
 
 
 def seconds(text):
@@ -64,7 +99,7 @@ def seconds(text):
 
 
 def enter(sails):
-    committee = Client(f"COMMITTEE {TOKEN}")
+    committee = sign_in()
     for first in range(0, len(sails), 100):
         committee.command(f"ENTER laser {' '.join(sails[first:][:100])}")
 

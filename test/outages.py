@@ -1,21 +1,18 @@
 #!/usr/bin/env python3
 """Puts the built broker through the outages that a scene can't show."""
-import os
 import signal
 import socket
-import subprocess
 import time
 
-from harness import PORT, TOKEN, Client, broker, enter, room_for_boats, seconds
+from harness import PORT, Client, broker, enter, fail_to_start, room_for_boats, seconds, sign_in
 
 BOTH_POSTPONED = [["POSTPONED", "A", "-", "LASER"], ["POSTPONED", "B", "-", "FINN"]]
 
 
 def schedule_two_starts():
     """Returns the time of A's gun. B's is 5 seconds later."""
-    committee = Client(f"COMMITTEE {TOKEN}")
-    for line in ["ENTER laser GBR1", "ENTER finn NZL7", "GAP 5", "SEQUENCE 4 3 2"]:
-        committee.command(line)
+    committee = sign_in()
+    committee.commands("ENTER laser GBR1", "ENTER finn NZL7", "GAP 5", "SEQUENCE 4 3 2")
     gun = committee.command("SCHEDULE a NEXT laser")[2]
     committee.command("SCHEDULE b NEXT finn")
     return seconds(gun)
@@ -23,19 +20,17 @@ def schedule_two_starts():
 
 def order_after_restart(data):
     with broker(data):
-        return Client(f"COMMITTEE {TOKEN}").order()
+        return sign_in().order()
 
 
 def no_such_address():
     with broker("no-address"):
         gun = schedule_two_starts()
 
-    # This address is kept for documentation, so no machine has it.
-    command = [os.environ["PROGRAM"], "--listen", f"192.0.2.1:{PORT}", "--data", "no-address"]
-    environment = {**os.environ, "COMMITTEE_TOKEN": TOKEN}
     while time.time() < gun + 3:
-        tried = subprocess.run(command, env=environment, capture_output=True, timeout=30)
-        assert tried.returncode == 1 and b"can't listen" in tried.stderr, tried
+        # This address is kept for documentation, so no machine has it.
+        code, log = fail_to_start("no-address", host="192.0.2.1")
+        assert code == 1 and "can't listen" in log, (code, log)
         time.sleep(1)
     assert order_after_restart("no-address") == BOTH_POSTPONED
 
@@ -75,8 +70,7 @@ def stopped_as_gun_goes_out(size):
         boats = connect_fleet(size)
         schedule_two_starts()
         first = boats.pop(0)
-        while first.next_signal()[0] != "STARTED":
-            pass
+        first.wait_for_gun()
         process.terminate()
         assert process.wait(30) == 0
         left_out = sum(not had_gun(boat) for boat in boats)
@@ -88,8 +82,7 @@ def stalled_as_gun_goes_out(size):
         first, *boats = connect_fleet(size)
         gun = schedule_two_starts()
         next_boat = Client("SUBSCRIBE NZL7")
-        while first.next_signal()[0] != "STARTED":
-            pass
+        first.wait_for_gun()
         process.send_signal(signal.SIGSTOP)
         wait_until(gun + 4)
         unread = [boat.socket.recv(4096, socket.MSG_PEEK) for boat in boats]
@@ -99,14 +92,13 @@ def stalled_as_gun_goes_out(size):
         process.send_signal(signal.SIGCONT)
 
         for boat in boats:
-            while boat.next_signal()[0] != "STARTED":
-                pass
+            boat.wait_for_gun()
         while (stage := next_boat.next_signal()[0]) not in ["STARTED", "POSTPONED"]:
             pass
 
         # On a busy machine, this script may be too slow to catch the gun going out.
         assert stage == "POSTPONED" or late == 0, "two fleets were started together"
-        assert [start[0] for start in Client(f"COMMITTEE {TOKEN}").order()] == ["STARTED", stage]
+        assert [start[0] for start in sign_in().order()] == ["STARTED", stage]
 
 
 fleet_size = min(room_for_boats(), 9_000)

@@ -8,8 +8,8 @@ import threading
 import time
 
 from harness import (
-    MAX_BOATS, MAX_FLEETS_IN_START, MAX_STARTS, PORT, TOKEN, Client, broker, enter, room_for_boats,
-    seconds,
+    MAX_BOATS, MAX_FLEETS_IN_START, MAX_STARTS, PORT, Client, broker, enter, room_for_boats,
+    seconds, sign_in,
 )
 
 FEW_FILES = 512  # A broker with this limit is soon full.
@@ -17,9 +17,8 @@ FEW_FILES = 512  # A broker with this limit is soon full.
 
 def short_day():
     with broker("short"):
-        committee = Client(f"COMMITTEE {TOKEN}")
-        for line in ["ENTER laser L1", "ENTER opti O1", "GAP 600", "SEQUENCE 9 6 3"]:
-            committee.command(line)
+        committee = sign_in()
+        committee.commands("ENTER laser L1", "ENTER opti O1", "GAP 600", "SEQUENCE 9 6 3")
         boat = Client("SUBSCRIBE L1")
         gun = committee.command("SCHEDULE a NEXT laser")[2]
         second_gun = committee.command("SCHEDULE b NEXT opti")[2]
@@ -46,7 +45,7 @@ def largest_regatta(connected):
     fleets = [f"FLEET-{number:026}" for number in range(MAX_STARTS * MAX_FLEETS_IN_START)]
     sails = [f"SAIL-{number:027}" for number in range(MAX_BOATS)]
     with broker("large") as process:
-        committee = Client(f"COMMITTEE {TOKEN}")
+        committee = sign_in()
         entries = [
             f"ENTER {fleet} {' '.join(sails[number::len(fleets)])}\n"
             for number, fleet in enumerate(fleets)
@@ -72,8 +71,7 @@ def largest_regatta(connected):
             print(f"{line} reached {len(boats)} boats in {time.monotonic() - began:.2f} s")
 
         # The first start is given a short countdown, and the broker is frozen until it's missed.
-        for line in ["CANCEL S0", "CLOSE S0", "SEQUENCE 5 2 1"]:
-            committee.command(line)
+        committee.commands("CANCEL S0", "CLOSE S0", "SEQUENCE 5 2 1")
         gun = committee.command(f"SCHEDULE S0 +0 {' '.join(fleets[:MAX_FLEETS_IN_START])}")[2]
         process.send_signal(signal.SIGSTOP)
         time.sleep(seconds(gun) + 3.1 - time.time())
@@ -86,7 +84,7 @@ def largest_regatta(connected):
         order = committee.order()
 
     with broker("large"):
-        assert Client(f"COMMITTEE {TOKEN}").order() == order, "the crash changed the order"
+        assert sign_in().order() == order, "the crash changed the order"
 
 
 def flood(sails, have_arrived, is_over):
@@ -120,7 +118,7 @@ def ping_flood(connected):
         assert have_arrived.wait(60), "the flood didn't begin"
 
         began = time.monotonic()
-        gun = Client(f"COMMITTEE {TOKEN}").command("SCHEDULE a NEXT laser")[2]
+        gun = sign_in().command("SCHEDULE a NEXT laser")[2]
         Client("SUBSCRIBE quiet").expect("SCHEDULED", "A", gun)
         waited = time.monotonic() - began
         print(f"a flood of PINGs kept an officer and a boat waiting for {waited:.2f} s")
@@ -162,10 +160,10 @@ def one_sail_crowds_in():
     with broker("one-sail", files=FEW_FILES):
         enter(["L1", "L2"])
         with crowd(["SUBSCRIBE L1\n"] * FEW_FILES):
-            officer = Client(f"COMMITTEE {TOKEN}")
-            assert officer.welcome == ["OK"], officer.welcome
+            officer = sign_in()
             boat = Client("SUBSCRIBE L2")
             assert boat.welcome == ["OK", "0"], boat.welcome
+            assert officer.order() == []
 
 
 CROWDS = {
@@ -181,15 +179,14 @@ CROWDS = {
 
 def anyone_crowds_in(kind, chatter=b""):
     """Officers can still stop a start, a boat who was there is told, and the room comes back."""
+    print(f"a crowd of {kind}{' that keeps sending' if chatter else ''}", flush=True)
     with broker(f"{kind}-{len(chatter)}", files=FEW_FILES):
         enter([f"{number}" for number in range(FEW_FILES)])
-        gun = Client(f"COMMITTEE {TOKEN}").command("SCHEDULE a NEXT laser")[2]
+        gun = sign_in().command("SCHEDULE a NEXT laser")[2]
         boat = Client("SUBSCRIBE 0")
         boat.expect("SCHEDULED", "A", gun)
         with crowd(map(CROWDS[kind], range(FEW_FILES)), chatter):
-            officers = [Client(f"COMMITTEE {TOKEN}") for _ in range(8)]
-            for officer in officers:
-                assert officer.welcome == ["OK"], (kind, officer.welcome)
+            officers = [sign_in() for _ in range(8)]
             officers[0].command("POSTPONE a")
             boat.expect("POSTPONED", "A")
 
