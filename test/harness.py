@@ -73,6 +73,10 @@ class Client:
     def order(self):
         return [self.read() for _ in range(int(self.command("ORDER")[0]))]
 
+    def penalties(self, start):
+        count, _, flag = self.command(f"PENALTIES {start}")
+        return flag, [self.read() for _ in range(int(count))]
+
     def next_signal(self):
         while (words := self.read())[0] == "ENDED":
             pass
