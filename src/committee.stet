@@ -58,7 +58,7 @@ fn carry_out(request: protocol.Request) -> Text {
   match request {
     :list_order => list_order()
     :list_penalties(name) => commands.list_penalties(board.shown().order.start(name))
-    :change(command) => timekeeper.take_turn(() => {
+    :change(command) => timekeeper.with_settled_order(() => {
       loop {
         if try_to_save(command) is some(reply) { return reply }
 

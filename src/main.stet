@@ -17,7 +17,7 @@ import ./lookout { Lookout, Reckoning }
 import ./protocol
 import ./state { database }
 import ./talk
-import ./timekeeper { Turn }
+import ./timekeeper { ChangeLock }
 
 const min_token_size = 16
 
@@ -85,7 +85,7 @@ fn main() {
       Harbor = take berths,
       Board = Hold(),
       Lookout = Reckoning(database.state().order),
-      Turn = semaphore.Semaphore(1) {
+      ChangeLock = semaphore.Semaphore(1) {
     database.upkeep().run(() => run_listener(options.listen, tokens))
   }
 }

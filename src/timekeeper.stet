@@ -21,7 +21,8 @@ const retry_delay = 250ms
 // A stop waits this long for the disk to take back a gun.
 const max_wait_at_stop = 20s
 
-pub shared port Turn = semaphore.Semaphore
+// Whoever changes the race day holds this.
+pub shared port ChangeLock = semaphore.Semaphore
 
 // What's saved has more than signals that the board hasn't shown, so it can't be taken back.
 type Overtaken {}
@@ -39,10 +40,10 @@ pub fn run() {
   }
 }
 
-// Takes a last turn, which takes back any gun that was saved but not released. Returns false if one
-// may be left standing.
+// Settles the order one last time, which takes back any gun that was saved but not released.
+// Returns false if one may be left standing.
 pub fn finish() -> Bool {
-  tasks.uncanceled(max_wait_at_stop, () => take_turn(() => {})) catch e {
+  tasks.uncanceled(max_wait_at_stop, () => semaphore.with_permit(ChangeLock, settle)) catch e {
     name = unreleased_gun() else {
       Log.line("can't catch up with the clock: {e}")
       return true
@@ -70,24 +71,28 @@ fn saved_gun_since(shown: Order) -> Time? {
 }
 
 pub fn give_due_signals() {
-  take_turn(() => {
+  with_settled_order(() => {
     due = database.state().order.next_due() else return
     if times.of(Clock.now()) >= due { advance() }
   })
 }
 
-// Every change to the race day is made in a turn, so none is built on a gun that may be taken back,
-// or on time that doesn't count toward the gap.
-pub fn take_turn<T, E>(work: fn() -> T fails E) -> T {
-  semaphore.with_permit(Turn, () => {
-    if Board.held() is not none { advance() } else { recount_gap() }
+// Every change to the race day is made in here.
+pub fn with_settled_order<T, E>(work: fn() -> T fails E) -> T {
+  semaphore.with_permit(ChangeLock, () => {
+    settle()
     work()
   })
 }
 
-// Brings the order up to the clock, in the caller's turn. If a gun is missed during the save, or
-// may no longer be released, it's done over. If this fails, the board stays held, and the next turn
-// begins by trying again.
+// Leaves nothing pending, so that no change is built on a gun that may be taken back, or on time
+// that doesn't count toward the gap. The board is only still held if the last `advance` failed.
+fn settle() {
+  if Board.held() is not none { advance() } else { recount_gap() }
+}
+
+// Brings the order up to the clock. The caller holds the lock. If a gun is missed during the save,
+// or may no longer be released, it's done over. If this fails, the board stays held until `settle`.
 pub fn advance() {
   shown = board.shown()
   Board.hold(shown)

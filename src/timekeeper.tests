@@ -6,9 +6,9 @@ import ./lookout { Reckoning }
 import ./protocol
 
 with Fs, Disk, FileInfo, FileControl = FakeDisk.new()
-with Board = Hold(), Lookout = Reckoning(Order()), Turn = semaphore.Semaphore(1)
+with Board = Hold(), Lookout = Reckoning(Order()), ChangeLock = semaphore.Semaphore(1)
 
-// Saves a command without waiting for a turn, as the broker itself never does.
+// Saves a command without taking the lock, as the broker itself never does.
 fn save(line: Str) {
   :change(command) = protocol.parse_request(line) else panic("it's a command")
   _ = database.change(rules.no_caller(), (state, tx) => {
