@@ -37,10 +37,11 @@ pub type Reckoning {
 // The clock may have been set back while the broker was down, but no gun went later than now.
 pub fn Reckoning.new(order: Order) -> Reckoning {
   wall = Clock.now()
+  went = [order.last_gun, order.gap_from].filter_map(gun => gun).max()
   Reckoning {
     wall,
     steady: Clock.monotonic(),
-    gun: order.gap_begins().map(gun => min(Moment.from_seconds(gun), wall)),
+    gun: went.map(gun => min(Moment.from_seconds(gun), wall)),
     is_unsaved: order.gap_from is some(gun) and gun > whole_second(wall),
   }
 }

@@ -1,6 +1,6 @@
 // The order of starts. No other module can write its fields, and nothing here waits or reads a
 // clock.
-part order_terms
+part order_gap, order_terms
 
 import server/store
 import ./changes {
@@ -19,10 +19,9 @@ pub type Order {
   pub readonly gap: Seconds = 300,
   pub readonly waiting: List<Start> = [],  // the starts that are still to go, earliest first
   pub readonly past: List<Start> = [],  // those that went or were cancelled, until they're closed
-  pub readonly last_gun: Time? = none,  // when the latest start that went counts as having gone
 
-  // When a step of the clock or a stall last showed that gun to have really gone. The gap is kept
-  // from the later of the two.
+  // The two times that the gap is kept from, which order_gap.stet explains.
+  pub readonly last_gun: Time? = none,
   pub readonly gap_from: Time? = none,
 }
   claim every start in @waiting { start.stage is not (:started | :cancelled) }
@@ -229,15 +228,6 @@ pub fn Order.missed_start(self, now: Time) -> Name? {
   if is_missed { next.name } else { none }
 }
 
-// When the gap from the last gun began.
-pub fn Order.gap_begins(self) -> Time? { later_of(@last_gun, @gap_from) }
-
-// The next start, if it's counting down to a time that's less than the gap after this gun.
-pub fn Order.start_too_close_to(self, gun: Time) -> Name? {
-  next = try @waiting.first()
-  if next.stage is not :postponed and next.time - gun < @gap { next.name } else { none }
-}
-
 // Whether this is the earlier order with nothing but more of its countdowns' signals, or its next
 // gun. No command that changes an order passes for that.
 pub fn Order.is_counted_down_from(self, earlier: Order) -> Bool {
@@ -301,29 +291,6 @@ pub fn Order.advance(edit self, now: Time) {
   for edit start in @waiting { start.count_down(now) }
 }
 
-// Records when the last gun really went. If the next start is too close to that, it postpones every
-// start, as a missed gun does.
-pub fn Order.count_gap_from(edit self, gun: Time) {
-  spec waited = old @waiting
-  spec is_too_close = any start in waited {
-    start.stage is not :postponed and start.time - gun < (old @gap)
-  }
-
-  claim @gap_from == gun and @waiting.size == waited.size
-  claim every i in 0..waited.size {
-    identical(
-      @waiting[i],
-      if is_too_close { Start { ..waited[i], stage: :postponed } } else { waited[i] },
-    )
-  }
-
-  if @start_too_close_to(gun) is not none {
-    for edit start in @waiting { start.stage = :postponed }
-  }
-
-  @gap_from = gun
-}
-
 // Stops this start's countdown, and those of all the starts behind it, until `resume`.
 pub fn Order.postpone(edit self, name: Name) {
   claim succeeds == (old self).is_waiting(name)
@@ -352,7 +319,7 @@ pub fn Order.resume(edit self, now: Time) {
     }
   }
 
-  space_out(edit @waiting, gun_ahead(@waiting, @last_gun, @gap_from), @gap, now)
+  space_out(edit @waiting, @last_gun, @gap_from, @gap, now)
 }
 
 // Postpones a start to a set time. It keeps its place, so it may delay the starts behind it.
@@ -379,7 +346,7 @@ pub fn Order.delay(edit self, name: Name, time: Time, now: Time) {
     }
   }
 
-  space_out(edit @waiting, gun_ahead(@waiting, @last_gun, @gap_from), @gap, now)
+  space_out(edit @waiting, @last_gun, @gap_from, @gap, now)
 }
 
 // Boats commit themselves at the preparatory signal, so a running countdown's flag is then fixed.
@@ -418,7 +385,7 @@ pub fn Order.general_recall(edit self, name: Name, now: Time) {
   var start = @past.remove(place).sent_back()
   start.move_to(start.time, now)
   @waiting.push(start)
-  space_out(edit @waiting, gun_ahead(@waiting, @last_gun, @gap_from), @gap, now)
+  space_out(edit @waiting, @last_gun, @gap_from, @gap, now)
 }
 
 pub fn Order.recall(edit self, name: Name, sail: Sail) {
@@ -543,15 +510,6 @@ fn Order.find_past(self, name: Name) -> Size {
 
 fn Order.wrong_stage(self, name: Name) -> Refusal { :wrong_stage(@start(name).stage) }
 
-// A wider gap delays the starts that it has to. A narrower one moves none.
-pub fn Order.set_gap(edit self, gap: Seconds, now: Time) {
-  claim @gap == gap
-  claim gives_notice(old @waiting, @waiting, now)
-
-  space_out(edit @waiting, gun_ahead(@waiting, @last_gun, @gap_from), gap, now)
-  @gap = gap
-}
-
 // Adds a start at its own time, or as soon after it as its countdown, the gap and the starts that
 // asked first allow. The starts behind it are delayed if they have to be.
 pub fn Order.schedule(edit self, take start: Start, now: Time) {
@@ -600,10 +558,7 @@ pub fn Order.schedule(edit self, take start: Start, now: Time) {
   }
 
   @check_can_add(start)
-
-  // A gun that's ahead of the clock has fired all the same, so it can't have been later than now.
-  if @is_empty() and @last_gun is some(gun) and gun > now { @last_gun = now }
-  if @is_empty() and @gap_from is some(gun) and gun > now + 1 { @gap_from = Time(now + 1) }
+  if @is_empty() { correct_for_fast_clock(edit @last_gun, edit @gap_from, now) }
   start.move_to(start.time, now, is_scheduling: true)
   place = if @waiting.find_last_where(other => other.goes_before(start)) is some(at) {
     at + 1
@@ -618,13 +573,7 @@ pub fn Order.schedule(edit self, take start: Start, now: Time) {
     every after in @waiting { after.name != before.name or identical(after, before) }
   }
 
-  space_out(
-    edit @waiting,
-    gun_ahead(@waiting, @last_gun, @gap_from),
-    @gap,
-    now,
-    is_scheduling: true,
-  )
+  space_out(edit @waiting, @last_gun, @gap_from, @gap, now, is_scheduling: true)
 }
 
 // The earliest time that's behind every waiting start.
@@ -639,97 +588,5 @@ fn Order.check_can_add(self, start: Start) {
     if start.fleets.first_where(fleet => other.fleets.has(fleet)) is some(fleet) {
       fail Refusal.fleet_busy(fleet)
     }
-  }
-}
-
-// The gun that these starts are to be spaced out from. While they're postponed, a step of the clock
-// doesn't move them, since it may yet be undone.
-fn gun_ahead(starts: [Start], last_gun: Time?, gap_from: Time?) -> Time? {
-  if starts.first()?.stage is some(:postponed) { last_gun } else { later_of(last_gun, gap_from) }
-}
-
-fn later_of(one: Time?, other: Time?) -> Time? {
-  if one is some(a) and other is some(b) { max(a, b) } else { one else other }
-}
-
-// Delays each start that's too close to the one ahead of it, and postpones each that's behind a
-// postponed one. Every change to a start's time ends with this.
-fn space_out(
-  edit starts: List<Start>,
-  last_gun: Time?,
-  gap: Seconds,
-  now: Time,
-  is_scheduling: Bool = false,
-) {
-  claim starts.size == old starts.size
-  claim every i in 0..starts.size {
-    identical(starts[i], Start {
-      ..old starts[i],
-      time: starts[i].time,
-      stage: starts[i].stage,
-      asked_for: starts[i].asked_for,
-    })
-      and follows(starts[i], old starts[i])
-      and keeps_signals(starts[i], old starts[i])
-      and (old starts[i].stage is not :postponed or starts[i].stage is :postponed)
-  }
-
-  claim every i in 0..starts.size {
-    starts[i].asked_for
-      == if is_scheduling or starts[i].time == old starts[i].time {
-        old starts[i].asked_for
-      } else {
-        none
-      }
-  }
-
-  claim every i in 0..starts.size {
-    identical(starts[i], old starts[i]) or starts[i].stage is :scheduled | :postponed
-  }
-
-  claim every i in 0..starts.size {
-    starts[i].time == old starts[i].time or has_room(starts[i], now)
-  }
-
-  claim if every start in old starts { start.stage is not :postponed } {
-    every start in starts { start.stage is not :postponed }
-  }
-
-  // It leaves alone the starts that are ahead of the first one that it has to change.
-  spec settled = range_list(0, old starts.size)
-      .find_where(at => is_out_of_place(old starts, at, last_gun, gap))
-    else old starts.size
-  claim every i in 0..settled { identical(starts[i], old starts[i]) }
-
-  claim every j in 0..starts.size {
-    every i in 0..j {
-      starts[i].stage is not :postponed or starts[j].stage is :postponed
-    }
-  }
-
-  claim if last_gun is some(gun) {
-    every start in starts { start.time - gun >= gap }
-  }
-
-  claim every j in 0..starts.size {
-    every i in 0..j { starts[j].time - starts[i].time >= gap }
-  }
-
-  var earliest = if last_gun is some(gun) { gun + gap } else { 0 }
-  for at in 0..starts.size {
-    invariant every i in 0..at { starts[i].time + gap <= earliest }
-    invariant every i in 0..settled { identical(starts[i], old starts[i]) }
-    invariant earliest
-      == if at > 0 {
-        starts[at - 1].time + gap
-      } else if last_gun is some(gun) {
-        gun + gap
-      } else {
-        0
-      }
-
-    if at > 0 and starts[at - 1].stage is :postponed { starts[at].stage = :postponed }
-    if starts[at].time < earliest { starts[at].move_to(earliest, now, is_scheduling) }
-    earliest = starts[at].time + gap
   }
 }

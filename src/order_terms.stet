@@ -220,8 +220,17 @@ pub spec fn Order.can_add(self, name: Name, fleets: [Fleet]) -> Bool {
     and every other in @past { other.name != name and are_apart(fleets, other.fleets) }
 }
 
-spec fn is_out_of_place(starts: [Start], at: Int, last_gun: Time?, gap: Int) -> Bool {
+spec fn is_out_of_place(
+  starts: [Start],
+  at: Int,
+  last_gun: Time?,
+  gap_from: Time?,
+  gap: Int,
+) -> Bool {
   start = starts.get(at) else return false
-  ahead = starts.get(at - 1) else return last_gun is some(gun) and start.time - gun < gap
+  ahead = starts.get(at - 1)
+    else return (last_gun is some(gun) and start.time - gun < gap)
+      or (gap_from is some(went) and start.time - went < gap and start.stage is not :postponed)
+
   start.time - ahead.time < gap or (ahead.stage is :postponed and start.stage is not :postponed)
 }
