@@ -11,6 +11,7 @@ import ./names { Fleet, Name, Sail }
 import ./refusal { Refusal }
 import ./starts { Start }
 import ./times { Seconds, Time }
+import ./turns
 
 const max_starts = 200
 const missed_after_seconds = 3
@@ -312,6 +313,7 @@ pub fn Order.resume(edit self, now: Time) {
   claim gives_notice(old @waiting, @waiting, now)
 
   if not @waiting.any(start => start.stage is :postponed) { fail Refusal.nothing_postponed }
+  times_before = @waiting.map(start => start.time)
   for edit start in @waiting {
     if start.stage is :postponed {
       start.stage = :scheduled
@@ -320,6 +322,7 @@ pub fn Order.resume(edit self, now: Time) {
   }
 
   space_out(edit @waiting, @last_gun, @gap_from, @gap, now)
+  turns.end_if_moved(edit @waiting, times_before)
 }
 
 // Postpones a start to a set time. It keeps its place, so it may delay the starts behind it.
@@ -337,6 +340,7 @@ pub fn Order.delay(edit self, name: Name, time: Time, now: Time) {
   place = @find_waiting(name)
   if @waiting[place].stage is :postponed { fail Refusal.wrong_stage(:postponed) }
   if time <= @waiting[place].time { fail Refusal.not_later }
+  times_before = @waiting.map(start => start.time)
   @waiting[place].move_to(time, now)
 
   // This shortens the proofs that compare a start with what it was.
@@ -347,6 +351,7 @@ pub fn Order.delay(edit self, name: Name, time: Time, now: Time) {
   }
 
   space_out(edit @waiting, @last_gun, @gap_from, @gap, now)
+  turns.end_if_moved(edit @waiting, times_before)
 }
 
 // Boats commit themselves at the preparatory signal, so a running countdown's flag is then fixed.
@@ -382,10 +387,12 @@ pub fn Order.general_recall(edit self, name: Name, now: Time) {
   claim keeps_others(old @past, @past, name)
 
   place = @find_started(name)
+  times_before = @waiting.map(other => other.time)
   var start = @past.remove(place).sent_back()
   start.move_to(start.time, now)
   @waiting.push(start)
   space_out(edit @waiting, @last_gun, @gap_from, @gap, now)
+  turns.end_if_moved(edit @waiting, times_before)
 }
 
 pub fn Order.recall(edit self, name: Name, sail: Sail) {
@@ -511,7 +518,7 @@ fn Order.find_past(self, name: Name) -> Size {
 fn Order.wrong_stage(self, name: Name) -> Refusal { :wrong_stage(@start(name).stage) }
 
 // Adds a start at its own time, or as soon after it as its countdown, the gap and the starts that
-// asked first allow. The starts behind it are delayed if they have to be.
+// asked first allow. The starts behind it are delayed if they have to be, but keep their turns.
 pub fn Order.schedule(edit self, take start: Start, now: Time) {
   proved require start.recalled.is_empty() and not start.has_general_recall and start.is_plain()
   claim succeeds == (old self).can_add((old start).name, (old start).fleets)
@@ -559,21 +566,15 @@ pub fn Order.schedule(edit self, take start: Start, now: Time) {
 
   @check_can_add(start)
   if @is_empty() { correct_for_fast_clock(edit @last_gun, edit @gap_from, now) }
-  start.move_to(start.time, now, is_scheduling: true)
-  place = if @waiting.find_last_where(other => other.goes_before(start)) is some(at) {
-    at + 1
-  } else {
-    0
-  }
-
-  @waiting.insert(place, start)
+  start.move_to(start.time, now)
+  @waiting.insert(turns.place_for(start, @waiting), start)
 
   // This shortens the proofs that compare a start with what it was.
   prove every before in old @waiting {
     every after in @waiting { after.name != before.name or identical(after, before) }
   }
 
-  space_out(edit @waiting, @last_gun, @gap_from, @gap, now, is_scheduling: true)
+  space_out(edit @waiting, @last_gun, @gap_from, @gap, now)
 }
 
 // The earliest time that's behind every waiting start.

@@ -10,7 +10,9 @@ pub fn Order.set_gap(edit self, gap: Seconds, now: Time) {
   claim @gap == gap
   claim gives_notice(old @waiting, @waiting, now)
 
+  times_before = @waiting.map(start => start.time)
   space_out(edit @waiting, @last_gun, @gap_from, gap, now)
+  turns.end_if_moved(edit @waiting, times_before)
   @gap = gap
 }
 
@@ -61,35 +63,14 @@ fn first_free_time(starts: [Start], last_gun: Time?, gap_from: Time?, gap: Secon
 }
 
 // Delays each start that's too close to the one ahead of it, and postpones each that's behind a
-// postponed one. Every change to a start's time ends with this.
-fn space_out(
-  edit starts: List<Start>,
-  last_gun: Time?,
-  gap_from: Time?,
-  gap: Seconds,
-  now: Time,
-  is_scheduling: Bool = false,
-) {
+// postponed one. Every change to a start's time is followed by this.
+fn space_out(edit starts: List<Start>, last_gun: Time?, gap_from: Time?, gap: Seconds, now: Time) {
   claim starts.size == old starts.size
   claim every i in 0..starts.size {
-    identical(starts[i], Start {
-      ..old starts[i],
-      time: starts[i].time,
-      stage: starts[i].stage,
-      asked_for: starts[i].asked_for,
-    })
+    identical(starts[i], Start { ..old starts[i], time: starts[i].time, stage: starts[i].stage })
       and follows(starts[i], old starts[i])
       and keeps_signals(starts[i], old starts[i])
       and (old starts[i].stage is not :postponed or starts[i].stage is :postponed)
-  }
-
-  claim every i in 0..starts.size {
-    starts[i].asked_for
-      == if is_scheduling or starts[i].time == old starts[i].time {
-        old starts[i].asked_for
-      } else {
-        none
-      }
   }
 
   claim every i in 0..starts.size {
@@ -140,7 +121,7 @@ fn space_out(
       }
 
     if at > 0 and starts[at - 1].stage is :postponed { starts[at].stage = :postponed }
-    if starts[at].time < earliest { starts[at].move_to(earliest, now, is_scheduling) }
+    if starts[at].time < earliest { starts[at].move_to(earliest, now) }
     earliest = starts[at].time + gap
   }
 }

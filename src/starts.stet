@@ -32,7 +32,7 @@ pub data Start {
   flag: Flag = :p,
   recalled_gun: Gun = Gun { time: 0, flag: :p },  // the latest that had a general recall
   penalties: Map<Sail, List<Gun>> = Map(),  // the guns that each boat was over at, earliest first
-  asked_for: Time? = none,  // the time that SCHEDULE named, until another command moves the start
+  asked_for: Time? = none,  // the time that SCHEDULE named, while its turn lasts (see turns.stet)
 }
 
 // The same start at another stage, with no recall of either kind in force.
@@ -71,17 +71,9 @@ pub fn Start.announced_time(self) -> Time? {
 
 // Begins the countdown afresh, unless it's postponed. The new time is `earliest`, unless that's too
 // little notice.
-pub fn Start.move_to(edit self, earliest: Int, now: Time, is_scheduling: Bool = false) {
-  time = Time(max(earliest, now + @sequence.notice()))
-  if time != @time and not is_scheduling { @asked_for = none }
-  @time = time
+pub fn Start.move_to(edit self, earliest: Int, now: Time) {
+  @time = Time(max(earliest, now + @sequence.notice()))
   if @stage is not :postponed { @stage = :scheduled }
-}
-
-// Whether a start that's being scheduled has to go behind this one.
-pub fn Start.goes_before(self, newcomer: Start) -> Bool {
-  @time <= newcomer.time
-    or (@asked_for is some(first) and newcomer.asked_for is some(second) and first <= second)
 }
 
 // The stage that a countdown which is running should have reached.
