@@ -52,7 +52,8 @@ fn compare(steps: [Step]) {
 
     for color in Color.all {
       name = names.parse(color.name) else panic("it's a name")
-      expect (list_penalties(state.order.start(name)) catch _ { "ERR" }) == model.penalties(color)
+      expect (replies.list_penalties(state.order.start(name)) catch _ { "ERR" })
+        == model.penalties(color)
     }
 
     for edit listener in listeners {

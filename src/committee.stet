@@ -11,6 +11,7 @@ import ./board
 import ./commands
 import ./protocol
 import ./refusal { Refusal }
+import ./replies
 import ./state { database }
 import ./timekeeper
 import ./times
@@ -57,7 +58,7 @@ fn carry_out(request: protocol.Request) -> Text {
 
   match request {
     :list_order => list_order()
-    :list_penalties(name) => commands.list_penalties(board.shown().order.start(name))
+    :list_penalties(name) => replies.list_penalties(board.shown().order.start(name))
     :change(command) => timekeeper.with_settled_order(() => {
       loop {
         if try_to_save(command) is some(reply) { return reply }
@@ -94,5 +95,5 @@ fn list_order() -> Text {
     timekeeper.give_due_signals() catch e { Log.line("can't catch up with the clock: {e}") }
   }
 
-  commands.list(board.shown().order)
+  replies.list_order(board.shown().order)
 }
