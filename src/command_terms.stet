@@ -70,7 +70,7 @@ proof fn black_flags_last(command: Command, before: Order, advanced: Order, afte
     not after.any_start(start => start.name == name and start.stage is not :cancelled)
   }
 
-  require if command is :renumber(_, to) { not advanced.lists(to) }
+  require if command is :renumber(_, to) { not advanced.has_record_of(to) }
 
   claim keeps_black_flags(command, before, after)
 
@@ -135,7 +135,7 @@ spec fn is_allowed(command: Command, state: State, now: Time) -> Bool? {
     :enter(_, sails) => if state.free_entries() >= sails.size { true } else { none }
     :withdraw(sail) => state.entry(sail) is not none
     :renumber(from, to) =>
-      state.entry(from) is not none and state.entry(to) is none and not order.lists(to)
+      state.entry(from) is not none and state.entry(to) is none and not order.has_record_of(to)
     :schedule(name, when, fleets) => may_schedule(state, name, when, fleets, now)
     :postpone(name) => order.is_waiting(name)
     :delay(name, when) => when.is_in_reach(now) and any start in order.waiting {

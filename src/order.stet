@@ -458,11 +458,11 @@ pub fn Order.pardon(edit self, name: Name, sail: Sail) {
 
 // A boat's record goes with her in every start, since she may have been moved out of its fleets.
 pub fn Order.renumber(edit self, from: Sail, to: Sail) {
-  claim fails == (old self).lists(to)
+  claim fails == (old self).has_record_of(to)
   claim if succeeds { @has_renumbered(old self, from, to) } else { identical(self, old self) }
 
   // A withdrawn boat keeps her record, which mustn't be lost or become another's.
-  if @waiting.any(start => start.lists(to)) or @past.any(start => start.lists(to)) {
+  if @waiting.any(start => start.has_record_of(to)) or @past.any(start => start.has_record_of(to)) {
     fail Refusal.boat_exists(to)
   }
 

@@ -170,7 +170,7 @@ pub spec fn Order.has_pardoned(self, before: Order, name: Name, sails: [Sail]) -
   })
 }
 
-pub spec fn Order.lists(self, sail: Sail) -> Bool {
+pub spec fn Order.has_record_of(self, sail: Sail) -> Bool {
   @any_start(start => start.recalled.has(sail) or not start.penalties_of(sail).is_empty())
 }
 

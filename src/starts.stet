@@ -212,14 +212,14 @@ pub fn Start.pardon(edit self, sail: Sail) {
   if guns.is_empty() { @penalties.swap_remove(sail) }
 }
 
-// Whether PENALTIES lists this boat.
-pub fn Start.lists(self, sail: Sail) -> Bool {
+// A boat's record is her penalties and her individual recall.
+pub fn Start.has_record_of(self, sail: Sail) -> Bool {
   @recalled.has(sail) or not @penalties_of(sail).is_empty()
 }
 
 // Moves a boat's recall and her penalties to her new sail number.
 pub fn Start.renumber(edit self, from: Sail, to: Sail) {
-  claim if not (old self).lists(to) { @is_renumbered(old self, from, to) }
+  claim if not (old self).has_record_of(to) { @is_renumbered(old self, from, to) }
 
   if @recalled.swap_remove(from) { @recalled.add(to) }
   if @penalties.swap_remove(from) is some(guns) { @penalties[to] = guns }

@@ -96,7 +96,9 @@ pub fn State.withdraw(edit self, sail: Sail) {
 pub fn State.renumber(edit self, from: Sail, to: Sail) {
   spec before = old self
   claim succeeds
-    == (before.entry(from) is not none and before.entry(to) is none and not before.order.lists(to))
+    == (before.entry(from) is not none
+      and before.entry(to) is none
+      and not before.order.has_record_of(to))
   claim if succeeds {
     @order.has_renumbered(before.order, from, to)
   } else {
