@@ -16,8 +16,7 @@ pub spec fn keep_rules(before: Order, after: Order, now: Int) -> Bool {
     and (not before.has_each_fleet_once() or after.has_each_fleet_once())
 }
 
-// A start that was waiting still is, unless it was cancelled or had its gun. One that has its gun
-// can be closed in the same change.
+// A start that was waiting still is, unless it was cancelled or had its gun.
 pub spec fn loses_no_start(before: Order, after: Order, now: Int) -> Bool {
   every was in before.waiting {
     any start in after.waiting { is_same_start(start, was) }

@@ -1,11 +1,6 @@
 // The terms that claims about the commands use. None of this is built into the program.
 part of commands
 
-// Only the first start can have its gun, since a missed one postpones those behind it.
-spec fn fires_now(start: Start, order: Order, now: Time) -> Bool {
-  order.waiting.first()?.name == start.name and changes.is_on_time(start, order.gap, now)
-}
-
 // **Settings.** Only GAP changes the gap, only SEQUENCE the sequence, and only ENTER, WITHDRAW
 // and RENUMBER the entries. Each sets just what it names.
 pub spec fn changes_only_its_settings(command: Command, before: State, after: State) -> Bool {

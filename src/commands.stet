@@ -15,20 +15,25 @@ import ./times { Time, When }
 
 const max_fleets_in_start = 32
 
-// Returns the reply.
+// Returns the reply. Any gun that's due has to be fired or found missed first, by the timekeeper.
 pub fn run(edit state: State, command: Command, now: Time) -> Text {
+  proved require not state.order.has_due_gun(now)
   claim changes.keep_rules(old state.order, state.order, now)
   claim if succeeds { changes_only_its_settings(command, old state, state) }
 
-  // **Stopping.** A start can always be cancelled, and can be postponed unless its gun fires first.
+  // No command fires a gun.
+  claim every start in state.order.past {
+    start.stage is :cancelled or (old state.order).has_gone(start.name)
+  }
+
+  // **Stopping.** A waiting start can always be cancelled or postponed.
   claim if command is :cancel(name) and (old state.order).is_waiting(name) {
     succeeds and any start in state.order.past { start.name == name and start.stage is :cancelled }
   }
 
   claim if command is :postpone(name) {
-    succeeds == any start in old state.order.waiting {
-      start.name == name and not fires_now(start, old state.order, now)
-    } and every start in state.order.waiting { start.name != name or start.stage is :postponed }
+    succeeds == (old state.order).is_waiting(name)
+      and every start in state.order.waiting { start.name != name or start.stage is :postponed }
   }
 
   // No command but her own pardon lets a black-flagged boat back into a start that can still go.
@@ -47,7 +52,7 @@ pub fn run(edit state: State, command: Command, now: Time) -> Text {
   claim before apply(_, given, at) { given == command and at == now }
   claim apply called and succeeds == (apply returned _)
 
-  // A command that comes just after a signal's time mustn't get in ahead of the timekeeper.
+  // A command mustn't get in ahead of a countdown's signal that the timekeeper has yet to give.
   state.order.advance(now)
   spec advanced = state.order
   prove every after: Order {
