@@ -1,7 +1,9 @@
 // A start's flag, and the penalties and pardons that go by it.
 import tasks
-import server/scenarios { kill, move_clock, power_loss, set_disk_fault, start }
-import ./helpers/clients { accept, command, receive, send, sign_in, signals, subscribe, welcome }
+import server/scenarios { kill, move_clock, power_loss, set_disk_fault, start, write_bytes }
+import ./helpers/clients {
+  accept, command, receive, send, sign_in, sign_in_again, signals, subscribe, welcome,
+}
 import ./helpers/clock { wait_past, wait_until }
 import ./helpers/faults { start_again }
 import ./helpers/openings {
@@ -311,6 +313,22 @@ test "a penalty that races a general recall stays under BLACK, and doesn't under
     } else {
       expect heard == welcome("GBR2") and heard.has("SIGNAL SCHEDULED A 09:01:13Z")
     }
+  })
+}
+
+// README.md gives this as the way to learn whether a PARDON that had no reply went through.
+test "PENALTIES may not show a pardon that's being saved, but does once a later GAP is confirmed" {
+  sync_time = each(3s, 40s)
+  with_gun_fired_under("Z", () => {
+    accept(["PENALIZE a GBR1"])
+    set_disk_fault(:slow(sync_time))
+    expect command("PARDON a GBR1") == ""
+    sign_in_again()
+    expect command("PENALTIES a") == "OK 1 FLAG Z\nGBR1 ZFP 1"
+
+    set_disk_fault(:ok)
+    expect write_bytes("committee", "GAP 300\n", 1m).bytes() == "OK\n"
+    expect command("PENALTIES a") == "OK 0 FLAG Z"
   })
 }
 
