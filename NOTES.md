@@ -19,12 +19,10 @@
 
 ## Other rules
 ### The order of starts
-- A fleet is in one start at a time, so its next race can't be scheduled until the last is closed. Nothing closes by itself, even overnight.
 - A fleet needs a boat in it before it can be scheduled, which catches a misspelled name.
 - When a start is placed, a postponed one counts by its last time and by the time that it asked for, so `POSTPONE` alone doesn't cost it its turn. It never goes before that last time.
 - A start that's scheduled for `NEXT` has asked for no time, so one that asks for a time before its own goes ahead of it.
 - A start that's scheduled or recalled to a place behind a postponed one is postponed too.
-- To make a start earlier, cancel it, close it and schedule it again. A narrower gap or a cancellation doesn't move the others up.
 
 ### Boats, recalls and penalties
 - A boat that's moved to another fleet follows its start at once, even if that's earlier or she's black-flagged in the one that she left, since the move corrects her entry.
@@ -42,9 +40,9 @@
 - Steps of the clock forward and back, of 3 seconds or more, cancel out, so a clock that's put right holds up no start. One that was postponed meanwhile still waits for `RESUME`. The gap never begins before the gun's own time.
 - After a stall while a gun is going out, the whole gap is kept from the end of the stall, rounded up to a second. A gun is going out until a fifth of a second has passed with no boat being sent it.
 - A signal is sent only once it's saved, so while the disk is failing, countdowns stand still. They catch up when it recovers. Until then, `ORDER` lists what was last saved.
+- A broker that doesn't get to listen gives no signal at all.
 - Once the broker is asked to stop, countdowns stand still. A command that then finds a gun due gets `ERR not_saved`.
 
 ### Connections
 - A boat that can't keep up skips the signals that began and ended meanwhile, and one that reads nothing for a minute while she has output waiting is disconnected. If her number is withdrawn or changed, and is entered again before she catches up, her connection stays and follows the boat that has it now.
 - A wrong token, a bad first line, or anything but `PING` from a boat ends the connection, and so does a minute's silence before the first line or partway through any. The committee's connection survives a typo.
-- There's room for 10,000 boats, 200 starts that haven't been closed, and 32 fleets in a start. A line can have 4,096 bytes, a time that's asked for can be 366 days ahead, and a gap or a countdown can be up to a day.

@@ -1,36 +1,51 @@
 # Regatta Signal Broker
-A TCP server that sends a race committee's signals to the boats that they concern. It runs each start's countdown, follows it through postponements and recalls, and saves the race day so that it survives a restart.
+On a busy race day, sailors struggle to tell which signals are meant for them. This broker is a TCP server that takes the race committee's commands, and sends each boat only the signals for her own start. It runs the countdowns, follows them through postponements and recalls, and saves the race day so that it survives a restart.
+
+## Run a start
+Build the broker and start it. The token is the committee's password, so choose your own for a real regatta.
 
     stet build
-    COMMITTEE_TOKEN=choose-a-long-random-token tmp/main --listen 127.0.0.1:7000 --data data
+    COMMITTEE_TOKEN=choose-a-long-random-token tmp/main --listen 127.0.0.1:7000
 
-Connect with a line client, such as `nc 127.0.0.1 7000`. Here the committee sets up a start with a short countdown, and recalls it after the gun:
+It's ready when it prints `listening on 127.0.0.1:7000`. A first run also prints two warnings, which [Running the broker](#running-the-broker) explains.
 
-    COMMITTEE choose-a-long-random-token    OK
-    ENTER laser GBR1 GBR2                   OK
-    ENTER finn NZL7                         OK
-    SEQUENCE 30 20 10                       OK
-    SCHEDULE first NEXT laser finn          OK SCHEDULED FIRST 2027-06-05T10:00:40Z LASER FINN
-    GENERAL_RECALL first                    OK SCHEDULED FIRST 2027-06-05T10:05:40Z LASER FINN
+In a second terminal, connect as the committee with a line client, such as `nc 127.0.0.1 7000`. Send the first line within a minute. These lines sign in, enter three boats in two fleets, and shorten the countdown to 30 seconds. Each gets `OK`.
 
-A boat that sends `SUBSCRIBE GBR1` just after the start is scheduled gets:
+    COMMITTEE choose-a-long-random-token
+    ENTER laser GBR1 GBR2
+    ENTER finn NZL7
+    SEQUENCE 30 20 10
 
-    OK 1
+In a third terminal, connect in the same way as a boat. She gets `OK 0`, since she has no signals yet.
+
+    SUBSCRIBE GBR1
+
+As the committee, schedule a start called `first`, which both fleets share.
+
+    SCHEDULE first NEXT laser finn
+
+The reply gives its time, as in `OK SCHEDULED FIRST 2027-06-05T10:00:40Z LASER FINN`. **Now wait 40 seconds for the gun.** The boat gets these lines meanwhile, with your own start's time in them:
+
     SIGNAL SCHEDULED FIRST 2027-06-05T10:00:40Z
     ENDED SCHEDULED FIRST 2027-06-05T10:00:40Z
     SIGNAL WARNING FIRST 2027-06-05T10:00:40Z
-    …
+    ENDED WARNING FIRST 2027-06-05T10:00:40Z
+    SIGNAL PREPARATORY FIRST 2027-06-05T10:00:40Z
+    ENDED PREPARATORY FIRST 2027-06-05T10:00:40Z
+    SIGNAL FINAL FIRST 2027-06-05T10:00:40Z
+    ENDED FINAL FIRST 2027-06-05T10:00:40Z
     SIGNAL STARTED FIRST 2027-06-05T10:00:40Z
-    ENDED STARTED FIRST 2027-06-05T10:00:40Z
-    SIGNAL GENERAL_RECALL FIRST
-    SIGNAL SCHEDULED FIRST 2027-06-05T10:05:40Z
 
-Boats need no password, and nothing is encrypted, so the committee should connect over a network that it trusts. Wrong tokens are only slowed down if they come from a public address, so choose one that can't be guessed. It has to be one word of 16 to 4,086 bytes, or the broker exits with 2.
+Once she has `STARTED`, the committee can recall her for starting early, clear her when she has come back, and close the start.
 
-Boats can't take the room that's kept for the committee. How many of their connections fit depends on the hard limit on open files: 520 if that's 1,024, and 10,000 if it's 18,000. A sail number can be subscribed more than once, until it holds as many connections as are still free. A boat that doesn't fit gets `ERR full`. So may an officer, during a flood of hundreds of new connections a second, so keep one connection signed in.
+    RECALL first GBR1
+    CLEAR first GBR1
+    CLOSE first
+
+She gets `SIGNAL RECALL FIRST`, and then an `ENDED` line for that and for `STARTED`. To run the whole start again, send `GENERAL_RECALL first` in place of `CLOSE first`.
 
 ## The protocol
-Each message is a line of words, and only the token is case-sensitive. A sail number, a fleet or a start is named by up to 32 letters, digits, `-` or `_`. The broker writes times in RFC 3339, in UTC. The committee can write them in RFC 3339 with any offset, or as `+600` for that many seconds from now.
+Each message is a line of words, and only the token is case-sensitive. The broker writes times in RFC 3339, in UTC. The committee can write them in RFC 3339 with any offset, or as `+600` for that many seconds from now.
 
 ### Boats
 A boat begins with `SUBSCRIBE sail`, once the committee has entered her. She gets `OK n` and the n signals that are in force for her. From then on, she gets `SIGNAL …` when one begins, and `ENDED …` with the same words when it ends. She can send `PING`, and gets `PONG` with the broker's time.
@@ -38,9 +53,9 @@ A boat begins with `SUBSCRIBE sail`, once the committee has entered her. She get
 | Signal | Meaning |
 |-|-|
 | `SCHEDULED start time` | Her start has this time. |
-| `WARNING start time`, `PREPARATORY start time`, `FINAL start time` | The countdown, by default 5, 4 and 1 minutes before that time. |
-| `STARTED start time` | The gun. |
-| `POSTPONED start` | There's no time yet. |
+| `WARNING start time`, `PREPARATORY start time`, `FINAL start time` | These are the countdown, by default 5, 4 and 1 minutes before that time. |
+| `STARTED start time` | This is the gun. |
+| `POSTPONED start` | Her start has no time yet. |
 | `CANCELLED start` | The start, or its race, is off. |
 | `RECALL start` | She started early, and has to come back. |
 | `GENERAL_RECALL start` | Her start will be run again. This lasts until its new countdown begins. |
@@ -68,20 +83,23 @@ The committee begins with `COMMITTEE token`, on as many connections as it likes.
 | `RECALL start sail…`, `CLEAR start sail…` | Gives or ends individual recalls, after the gun. |
 | `PENALIZE start sail…` | Names boats that were over the line at the start's latest gun. |
 | `PARDON start sail…` | Takes back each boat's latest penalty in that start. |
-| `GENERAL_RECALL start` | Sends a start that has gone to the back of the order, and ends its individual recalls. |
+| `GENERAL_RECALL start` | Sends a start that has gone to the back of the order, even behind tomorrow's, and ends its individual recalls. The other starts keep their times. |
 | `CANCEL start` | Calls a start off, before or after its gun. |
-| `CLOSE start` | Ends the signals of a start that went or was cancelled. Its name and fleets can then be scheduled again. |
+| `CLOSE start` | Ends the signals of a start that went or was cancelled, and frees its name and fleets. |
 | `ORDER` | Replies `OK n GAP seconds`, and a line for each of the n starts: its stage, name, time (or `-`) and fleets. |
 | `PENALTIES start` | Replies `OK n FLAG flag`, with the start's flag now, and n lines for the scorer. |
 
-A time that the committee asks for is the earliest that the start can go. The broker makes it later if it has to, to keep the gap and to leave room for the whole countdown after a pause as long as its final part (six minutes in all, by default). It then delays any starts behind that are too close. `SCHEDULE`, `DELAY` and `GENERAL_RECALL` reply with the start's line, which has its real time.
+`OK` means that the command is saved. `ERR` is followed by a reason, such as `unknown_boat GBR9` or `wrong_stage STARTED`, and src/refusal.stet lists them. A command that's refused changes nothing.
 
-A start that's scheduled for a time goes behind every waiting start that asked for that time or an earlier one, so starts that all ask for 10:00 are spaced out in the order that they were scheduled. A start only has that claim until something other than `SCHEDULE` changes its time, such as a `DELAY` of it or of one ahead. Otherwise, the new start goes behind those whose times are no later than its own, once it has room for its countdown, and ahead of the rest.
+### When a start goes
+A time that the committee asks for is the earliest that the start can go. The broker makes it later if it has to, to keep the gap and to leave room for the whole countdown after a pause as long as its final part. By default that's six minutes in all. It then delays any starts behind that are too close. `SCHEDULE`, `DELAY` and `GENERAL_RECALL` reply with the start's line, which has its real time.
 
-`OK` means that the command is saved. `ERR` is followed by a reason, such as `unknown_boat GBR9` or `wrong_stage STARTED` (src/refusal.stet lists them), and means that the command changed nothing. If the disk fails, the reason is `not_saved`, or `maybe_saved` if the command may have taken effect after all. After that or no reply, check `ORDER` or `PENALTIES` before you try again, since a second `PARDON` would take back another penalty.
+A start that's scheduled for a time goes behind every waiting start that asked for that time or an earlier one, so starts that all ask for 10:00 go in the order that they were scheduled. A start loses that turn when something other than `SCHEDULE` changes its time, such as a `DELAY` of it or of one ahead. Otherwise, the new start goes behind those whose times are no later than its own, once it has room for its countdown, and ahead of the rest.
+
+A start never moves earlier, even if the gap is narrowed or another start is cancelled. So to undo a mistyped `GAP` or `DELAY`, you have to cancel, close and schedule again each start that moved, which wipes its penalties. A fleet is in one start at a time, so close one race before you schedule its next. Nothing closes by itself, even overnight.
 
 ### Flags and penalties
-Every start begins under P. `FLAG` is accepted while the start is postponed, or is waiting and its preparatory signal isn't yet due. The flag lasts through delays, postponements, the gun and general recalls. `CANCEL` puts it back to P, and ends all the start's penalties. None of this moves a start.
+Every start begins under P. `FLAG` is accepted while the start is postponed, or is waiting and its preparatory signal isn't yet due. The flag lasts through delays, postponements, the gun and general recalls. `CANCEL` puts it back to P, and ends all the start's penalties. No flag or penalty moves a start.
 
 `PENALIZE` is accepted while the start is `STARTED`, and while its general recall is in force. The penalty goes by the flag that the latest gun fired under, even if `FLAG` has changed it since. Naming a boat again for the same gun changes nothing.
 
@@ -92,118 +110,120 @@ Every start begins under P. `FLAG` is accepted while the start is postponed, or 
 | U | `ERR wrong_flag U` | Gives `UFD` | It ends, and she restarts. `PENALIZE` gets `ERR wrong_flag U`. |
 | BLACK | `ERR wrong_flag BLACK` | Gives `BFD` | It stays, and she's out. Naming her for a later gun gets `ERR barred sail`. |
 
-`PARDON` is for a misread number, and works at any stage. A boat with no penalty gets `ERR not_penalized sail`. One that's no longer barred gets the signals in force at once.
+`PARDON` is for a misread number, and works at any stage. For a boat with no penalty, the reply is `ERR not_penalized sail`. A boat that's no longer barred gets the signals in force at once.
 
 Each line of `PENALTIES` is `sail ZFP count`, `sail UFD`, `sail BFD` or `sail RECALL`. They're sorted by the sail number's bytes, and then in that order. A penalty is only in force while she's in one of the start's fleets, but withdrawing or moving her doesn't wipe it, and she's still listed.
 
-Data from before there were flags opens with every start under P.
-
 ### A new sail number
-`RENUMBER old new` works at any stage, even when all the entries are taken, and moves no start. The boat stays in her fleet, and from then on she subscribes and is named by the new number. The old one is free for another boat, and its connections end as they do after `WITHDRAW`. Her penalties and individual recalls go with her, so a black flag still bars her, and `PENALTIES` lists her by the new number.
+`RENUMBER old new` works at any stage, even when all the entries are taken, and moves no start. The boat stays in her fleet, and her penalties and individual recalls go with her. The old number is free for another boat, and its connections end as they do after `WITHDRAW`.
 
-If `old` isn't entered, the reply is `ERR unknown_boat old`. Otherwise, if `new` is entered or is the same as `old`, it's `ERR boat_exists new`. That's also the reply while `PENALTIES` lists a withdrawn boat by that number, in any start. `ENTER` accepts that number, but takes whoever has it to be her, with her penalties and recalls.
+If `old` isn't entered, the reply is `ERR unknown_boat old`. Otherwise it's `ERR boat_exists new` if `new` is entered, or if any start has a penalty or a recall for a withdrawn boat with that number. `ENTER` does accept such a number, but takes whoever has it to be her, with her penalties and recalls. To free the number and keep her record, enter her again, renumber her to a spare number, and withdraw that.
 
-To free the number and keep her record, enter her again, renumber her to a spare number, and withdraw that. `PENALTIES` then lists her by the spare number.
+## Running the broker
+| Setting | What it does |
+|-|-|
+| `--listen HOST:PORT` | Says where the committee and the boats connect. It's required. |
+| `--data PATH` | Names the folder where the race day is saved, which is `data` by default. A folder that the broker makes is closed to other users. |
+| `COMMITTEE_TOKEN` | Holds the committee's password, which has to be one word of 16 to 4,086 bytes. It's required. |
+| `DATA_THERE=1` | Makes the broker refuse to start if the folder has no data. A first run warns about this, because a mistyped folder would otherwise begin an empty race day. Set it from the second run on. |
+| `BACKUP_SENT` | Names the folder where a backup that's sent off the machine leaves its receipt. Every run warns until it's set. The broker makes no backups itself, so set it to `none` if you keep none or make your own. |
+
+Stop the broker with Ctrl-C or SIGTERM.
+
+| Exit code | Meaning |
+|-|-|
+| 0 | It stopped cleanly. |
+| 1 | It failed in a way that has no code of its own, such as being unable to listen. |
+| 2 | A setting is missing or wrong, or this build can't use the data. |
+| 3 | Another broker has the data open, or the data is older than its last backup. |
+| 4 | The data is damaged. |
+| 101, 102 | It crashed on a bug, or ran out of memory. |
+| 143 | The stop interrupted a save. |
+
+This broker opens what any older one saved. Starts from before there were flags are under P, and one that was saved without the time that it asked for counts by the time that it has. An older broker may refuse what this one has saved, so keep a copy if you might go back.
+
+### Who can connect
+Nothing is encrypted, so the committee should connect over a network that it trusts. A guess at the token that has 16 bytes or more is never slowed down, whatever address it comes from, so only a random token is safe.
+
+Boats need no password, so whoever subscribes with a sail number is taken to be that boat. A number can be subscribed more than once, until it holds as many connections as are still free. A stranger who knows a few numbers can therefore take every boat's place, but not the room that's kept for the committee.
+
+### Limits
+- There's room for 10,000 boats, 200 starts that haven't been closed, and 32 fleets in a start.
+- A sail number, a fleet or a start is named by up to 32 letters, digits, `-` or `_`, and a line can have 4,096 bytes.
+- A time that's asked for can be 366 days ahead, and a gap or a countdown can be up to a day.
+- How many boats can be connected depends on the hard limit on open files. It's 520 if that's 1,024, and 10,000 if it's 18,000. A boat that doesn't fit gets `ERR full`.
+- An officer may get `ERR full` too, during a flood of hundreds of new connections a second, so keep one connection signed in.
+
+With 10,000 boats connected and 200 starts, a postponement reached them all in under a second, and each `PENALIZE` or `RENUMBER` took about a tenth of one.
+
+## When something fails
+### A command that may not have been saved
+If the disk fails, the reply is `ERR not_saved`, or `ERR maybe_saved` if the command may have taken effect after all. After that or no reply, find out before you try again, since a second `PARDON` would take back another penalty.
+
+On a slow disk, `ORDER` and `PENALTIES` may not yet show a command that's still being saved. So first send `GAP` with the gap that `ORDER` gives, which changes nothing, and wait for its `OK`. The lists are then up to date.
 
 ### A missed gun
-A gun is *missed* if the broker can first give it 3 seconds or more after its time, or the gap or more if that's less. It may have been down, stalled or unable to listen, its disk may have been failing or too slow to save the gun in time, or its clock may have been set forward.
+A gun is *missed* if the broker can first give it 3 seconds or more after its time, or the gap or more if that's less. The broker may have been down, stalled or unable to listen, its disk may have been failing or too slow, or its clock may have been set forward.
 
-A missed gun never fires, and the gap isn't kept from it. Its start is postponed with every start behind it, just as by `POSTPONE`, so a general recall stays in force. Boats are told, the log names the start, and the starts wait for `RESUME`. A gun that's less late fires with its own time. If only countdown signals were missed, the time stands and boats get the latest of them.
+A missed gun never fires, and the gap isn't kept from it. Its start is postponed with every start behind it, just as by `POSTPONE`, so a general recall stays in force. Boats are told, the log names the start, and the starts wait for `RESUME`. A gun that's less late fires with its own time, and doesn't hold back the next. If only countdown signals were missed, the time stands and boats get the latest of them.
 
-A gun counts as fired once it's saved and released to the boats. If the broker dies between the two, it can't tell afterward whether they heard it, so the gun stands.
+### A stop or a crash
+A gun counts as fired once it's saved and released to the boats. Once the broker is asked to stop, it releases no more. One that it has released goes to every boat that's reading, and any other is left to be fired or missed when the broker is back. If a gun was being saved, the broker allows the disk 20 seconds to take it back. If that fails, the log names the start and the exit code isn't 0.
+
+A gun that's saved stands if it couldn't be taken back or the broker crashed, even if no boat heard it. Killing a broker that's stopping, or a second Ctrl-C, counts as a crash. So check `ORDER` after the restart, and give such a start a general recall if it's `STARTED`.
+
+A crash loses no command that was confirmed. But if the data loses its end after a kill, as in a copy that's cut short, it may open as an earlier race day, with only a line in the log to say so. Check `ORDER` and `PENALTIES` if the log says that bytes of the journal were removed.
 
 ### A step of the clock, or a stall
 If the clock is set forward by 3 seconds or more, that doesn't count toward the gap from the last gun. Nor does a stall that long which begins while a gun is going out to its boats, and any that begins within a second of the gun's release may be taken for one.
 
-The gun stands. If the next start is now too close to it, that start is postponed with all behind it, just as for a missed gun. The broker takes up to a second to notice. A start that's far enough off keeps its time, and any time that's given afterward keeps the whole gap.
+The gun stands. If the next start is now too close to it, that start is postponed with all behind it, just as for a missed gun. The broker takes up to a second to notice. A start that's far enough off keeps its time, and any time that's given afterward keeps the whole gap. A pause of the whole machine can look like a step, and so postpone a start without need.
 
-These still come off the gap:
-- A step or a stall of under 3 seconds. Several can add up, and so can a late gun.
-- With a gap of 3 seconds or less, that can be all or nearly all of it, so two guns can go out together.
-- A step while the broker is down, and a step or a stall that it hadn't saved when it crashed, or when it stopped with its disk failing.
-
-A pause of the whole machine can look like a step, and so postpone a start without need.
-
-### Stopping
-After SIGTERM or SIGINT, the broker releases no more guns. One that it has released goes to every boat that's reading before her connection ends. Any other is left waiting, to be fired or missed when the broker is back.
-
-If a gun was being saved, the broker takes it back before it exits, and allows the disk 20 seconds for that. If it can't, the log names the start and the exit code isn't 0. Check `ORDER` after the restart, and give that start a general recall if it's `STARTED`. Killing a broker that's stopping, or a second Ctrl-C, counts as a crash.
+Some time still comes off the gap:
+- A step or a stall of under 3 seconds does, and so does a gun's lateness. Several of these can add up. With a gap of 3 seconds or less, that can be all or nearly all of it, so two guns can go out together.
+- A step while the broker is down does too. So does a step or a stall that it hadn't saved when it crashed, or when it stopped with its disk failing.
 
 ### A gun on a wrong clock
-If a gun fired while the clock was fast, the gap from it holds back every start once the clock is put right. To cure that, `CANCEL` any start that's waiting, `CLOSE` them all, and then `SCHEDULE`. When that's accepted while `ORDER` lists no start, a last gun that's ahead of the clock counts from then on as having fired at that moment.
+If a gun fired while the clock was fast, the gap from it holds back every start once the clock is put right. To cure that, put the clock right, `CANCEL` any start that's waiting, `CLOSE` them all, and then `SCHEDULE`. The last gun then counts as having fired at that moment, so the new start waits one whole gap.
 
-The remedy doesn't work while any start is listed, even a cancelled one, and the new start still waits a whole gap from that moment. Put the clock right first. If it's slow and is set forward afterward, the new start may be postponed.
+This doesn't work while `ORDER` lists any start, even a cancelled one. If the clock is slow and is set forward afterward, the new start may be postponed.
 
-### Older data
-This broker opens what any older one saved. A start that was saved without the time that it asked for counts by the time that it has. An older broker may refuse what this one has saved, so keep a copy if you might go back.
+## What's proved and what's tested
+`stet prove` checks the proofs, and `stet test --scripts` runs the tests. NOTES.md has the rules that they're meant to keep, and `stet prove --list-claims` gives each claim's exact words.
 
-## What's proved
-The proofs are about the race day as it's saved, and the signals that are worked out from it. They don't say that a boat hears a signal, or when. The gap that they keep is between times on the machine's clock. Noticing a step of that clock or a stall, and so keeping the gap in real time, is only tested.
+### Proved
+The proofs are about the race day as it's saved, and the signals that are worked out from it. The gap that they keep is between times on the machine's clock. They trust Stet's libraries to store data and check a token, and say nothing of a call that panics, as one would for a time past the year 9999.
 
-They trust Stet's libraries to store data and check a token, and say nothing of a call that panics, as one would for a time past the year 9999.
-
-**Of every saved change,** whether a command or the clock makes it (src/changes.stet and src/order.stet). A start is *waiting* until it has its gun or is cancelled, even while it's postponed.
-- No waiting start's time is closer than the gap to another's, or to that of the last gun. Only the remedy for a wrong clock moves that gun's time, and then only back to now.
-- Once the broker has saved when the last gun really went, after a step or a stall, no countdown runs to a time that's closer than the gap to that.
-- Two starts that are both still waiting never change places.
-- A waiting start never comes earlier. One that's added, moved or resumed begins its countdown afresh, and has room for all of it.
-- A waiting start is never dropped from the order. A cancelled one stays cancelled until it's closed.
-- A gun fires only for a waiting start that isn't postponed, and only if its time has come and it isn't missed. No change fires two.
+**Every saved change keeps these rules,** whether a command or the clock makes it. A start is *waiting* until it has its gun or is cancelled.
+- No waiting start is closer than the gap to another, or to the last gun. Only the remedy for a wrong clock moves that gun's time. Once a step or a stall has been saved, running countdowns keep the gap from that too.
+- A waiting start is never dropped, never comes earlier and never passes another. One that's added, moved or resumed has room for its whole countdown.
+- A gun fires only for a waiting start that isn't postponed, whose time has come and wasn't missed. No change fires two, and a cancelled start stays cancelled until it's closed.
 - A fleet is in one start at a time, and only a start that has gone has individual recalls.
-- From the preparatory signal on, a start's flag only changes if it's postponed or cancelled, or has been given a new countdown. Penalties go by the flag that flew when the gun fired.
+- From the preparatory signal on, a flag only changes if that countdown is stopped. Penalties go by the flag that flew at the gun.
 
-There's one exception. A gun is taken back before anyone sees it if, while it's being saved, it's missed, the broker is asked to stop, or a step or a stall is noticed. That change keeps the rules above from what boats were last shown, and **it undoes no command:** the gap and the entries stay, every start keeps its place, time, fleets, flag, penalties and individual recalls, and one that was postponed or cancelled stays so. This relies on a check that's made each time (see below). It's also the `skip_proof` that `stet prove` and `grade notes` mention.
+The one exception is taking back a gun that nobody has seen, which is the `skip_proof` that `stet prove` mentions. That change keeps the rules above from what boats were last shown, and undoes no command. This relies on a check that's made each time, and if the check fails, the broker takes nothing back and logs that.
 
-**Of the commands** (src/commands.stet and src/state.stet). "Accepted" is about the rules of the race, so a command can still fail if it can't be saved.
-- Only `GAP` changes the gap, only `SEQUENCE` the sequence, and only `ENTER`, `WITHDRAW` and `RENUMBER` the entries. Each sets just what it names.
-- `ENTER` is accepted if there's a free entry for each boat that it names.
-- `RENUMBER` is accepted exactly when the old number is entered, and the new one isn't entered and has no penalty or recall. She's then entered under just the new one, in the same fleet. Her penalties and recalls move to it, and nothing else changes. She has the same signals in force as before, and so does every other boat.
-- `SCHEDULE` is accepted exactly when its name and fleets are free, each fleet has a boat, and it's within the limits. The start has the fleets that were named and the sequence that was in force, and is under P with no penalties. If it asked for a time, it's behind every waiting start that asked for that time or an earlier one, and that only `SCHEDULE` has moved since. Starts from older data aren't known to have asked.
-- `DELAY` is accepted exactly when the start is waiting and isn't postponed, and the time is later and within the limits.
-- A waiting start can always be cancelled, and can be postponed unless its gun fires first.
-- `GENERAL_RECALL` is accepted exactly when the start has gone and hasn't been cancelled or closed. It puts that start last with the same fleets, and leaves the others as they were.
-- `RECALL` is accepted exactly when the start has gone under P, I or Z, and each boat is in one of its fleets and isn't barred. `CLEAR` is accepted exactly when each boat is recalled to that start. They give or end the recalls that they name, and no others.
-- `FLAG` is accepted exactly when the start is postponed, or is waiting and its preparatory signal hasn't been given and isn't due. Only it and `CANCEL` change a flag.
-- While a gun is open for penalties, `PENALIZE` is accepted exactly when the table of flags allows it, and each boat is in one of the start's fleets and isn't barred by an earlier gun. Each then has one penalty for that gun, however often she's named. How long a gun is open, from its firing until a restart's countdown begins, is only tested.
-- `PARDON` is accepted exactly when each boat has a penalty, and takes back just her latest. Neither it nor `PENALIZE` changes anything else.
-- Otherwise, a penalty only ends with `CANCEL` or `CLOSE`, or with a general recall if it's under U. So a black flag lasts through restarts and changes of number.
+**Commands do what they say.**
+- Each is accepted exactly when the rules of the race allow it, though it can still fail to be saved. For `ENTER`, it's only proved that it's accepted if there's a free entry for each boat that it names.
+- A command changes only the settings, entries, flags, penalties and recalls that it's meant to. A black flag lasts through restarts and new numbers, until it's pardoned or its start is cancelled or closed.
+- A new start goes behind those whose turn comes first, and a general recall goes last and leaves the others as they were.
+- A renumbered boat keeps her fleet and has the same signals as before, and so does every other boat.
 
-**Of countdowns and postponements** (src/order.stet). Each of these is proved of one step, such as catching up with the clock. That the broker takes the right step at the right time is only tested.
-- On catching up with the clock, the next start has its gun if that's on time. If it's missed, every waiting start is postponed and nothing else changes. Otherwise each running countdown gets the latest signal that's due, and none early. No flag or penalty changes.
-- When the broker has decided to hold fire, as it does at a stop, catching up saves no gun.
-- On learning when the last gun really went, every waiting start is postponed if a running one is too close to it. Otherwise no start changes.
-- The time that's worked out for the next signal is when it's due.
-- A start that's added to an empty order is held back by no more than the gap or the room for its countdown, whenever the last gun was. After a step or a stall, rounding can add a second.
-- A postponement spares the starts ahead of it, and only resuming restarts one that's postponed.
+**Countdowns follow the clock.** When the broker catches up with the clock, it fires a gun that's on time, postpones every waiting start if the gun was missed, and gives no signal early. If it has decided to hold fire, as at a stop, it saves no gun.
 
-**Of a boat's signals** (src/state.stet and src/signals.stet):
-- They're exactly those that her own fleet's start has in force for her, with an individual recall only if it's hers. They never include two times.
-- A black-flagged boat has `BFD` and no other signal from that start. A boat with no penalty on record is given none, whatever the others have. That a Z or U penalty gives the right signal and count, and doesn't bar her, is only tested.
-- An update holds exactly the differences between her earlier signals and her present ones. So a waiting start's new time is always in it, unless she's barred.
+**A boat's signals are her own.** They're exactly those that her fleet's start has in force for her, and never include two times or another boat's recall. A boat with no penalty is given none, and a black-flagged boat has only `BFD`. An update holds exactly what has changed.
 
-**Of the connections** (src/main.stet, src/committee.stet, src/boat.stet and src/berths.stet):
-- While the broker is serving, only the clock and a connection whose token was found valid can change the race day.
-- A command succeeds only once its save has.
-- A boat's connection works out signals only for the sail number that it subscribed with. If that number passes to another boat while the connection is stalled, it gets that boat's signals (see NOTES.md).
-- Boats never hold more connections than there are places for them. A sail number that holds none is refused one only when they're all taken.
+**Only the committee gives commands.** While the broker is serving, nothing but the clock and a connection whose token was found valid can change the race day, and a command succeeds only once its save has. Boats never hold more places than they have room for.
 
-### Checked at run time
-An order that's read from disk is tested for the gap, for unique names and for which starts have recalls. That a fleet is in one start is proved from an empty race day onward, but isn't tested then, since that would be slow.
-
-Before a gun is taken back, the broker checks that what's saved differs from what boats were shown only by countdown signals and that gun. If there's anything more, it takes nothing back, and logs that.
+An order that's read from disk is checked for the gap, for unique names and for which starts have recalls. It isn't checked for a fleet that's in two starts, since that would be slow.
 
 ### Only tested
-- Parsing, that each command which arrives is then carried out, and the wording of replies and signals, including that endings are sent first.
-- The list that `PENALTIES` gives, and which reason a refused command gets.
-- The exact time that a start gets, that it goes no further back in the order than it has to, and when `ENTER` is refused.
-- The sizes of the limits, that a start needs no more room than its countdown and the pause before it, which second a written time means, and whether a fleet has a boat. The proofs take those from the code.
-- That a connection remembers what its boat was last told and really sends her updates, that the broker wakes on time, that a missed gun is logged, and that a slow boat holds up nobody.
-- That a gun which is missed while it's being saved is taken back, and that no boat or command sees it meanwhile.
-- That a broker which can't listen gives no signal. That one which is stopping releases no gun, sends those that it has released, and takes back any other or says that it can't.
-- That a step of the clock or a stall is noticed, measured and saved before the next gun or command.
-- That a refused command changes nothing, that a confirmed one survives a crash, and that a crash leaves a renumbered boat just one number.
-- That a boat's connections end when she's withdrawn or renumbered.
-- That COMMITTEE_TOKEN signs in and nothing else does, that a short one is refused, and that it stays out of replies, the log and the disk.
-- That a boat holds her place for just as long as she's connected, that one sail number can't take them all, and that the committee gets in through a crowd or a flood of `PING`s. Those tests only use local addresses.
+- Reading and carrying out each line that arrives is only tested, as is the wording of replies and signals. That includes the list that `PENALTIES` gives, and which reason a refusal gets.
+- So are the exact time and place that a start gets, how long boats can be named for a gun, and the signal and count for a Z or U penalty, including that it doesn't bar her.
+- The proofs take the sizes of the limits from the code, along with the room that a countdown needs, which second a written time means, and whether a fleet has a boat.
+- Nothing is proved about whether a boat hears a signal, or when. Tests cover waking on time, sending updates, slow boats, and ending a withdrawn or renumbered boat's connections.
+- Noticing a step or a stall, taking back a gun at the right moment, hiding it meanwhile, and what the broker does when it can't listen or is stopping are only tested.
+- Tests alone show that a refused command changes nothing, that a confirmed one survives a crash, and that a crash leaves a renumbered boat one number.
+- They also show that only `COMMITTEE_TOKEN` signs in, that it stays out of replies, the log and the disk, that a boat holds a place for just as long as she's connected, and that neither one sail number nor a crowd shuts the committee out. Those tests only use local addresses.
 
-The tests compare generated race days with a plain model (src/model.tests). Those days use every command that changes something and set the clock back and forward, and some run through the whole server, with restarts. Other tests put the server through races, power cuts and disk faults, and time when boats hear their guns through generated outages, stops, steps and stalls. With 10,000 boats connected and 200 starts, a postponement reached them all in under a second, and each `PENALIZE` or `RENUMBER` took about a tenth of one.
+The tests compare generated race days with a plain model. They also put the whole server through races, power cuts, disk faults, stops, steps and stalls on a simulated machine, and run the largest regatta through the built broker.
