@@ -19,7 +19,8 @@ fn asked_first(start: Start, newcomer: Start) -> Bool {
   start.asked_for is some(first) and newcomer.asked_for is some(second) and first <= second
 }
 
-// Ends the turn of each start that no longer has the time that it had in `times_before`.
+// Ends the turn of each start whose time isn't the one for its place in `times_before`. That
+// includes a start that has since been sent to the back.
 pub fn end_if_moved(edit waiting: List<Start>, times_before: [Time]) {
   claim waiting.size == old waiting.size
   claim every i in 0..waiting.size {
